@@ -1,0 +1,3 @@
+# schemas
+
+Expands schemas with type parameters, such as a page of anything, into concrete named definitions.

@@ -1,0 +1,68 @@
+import ../schemas { Definition, Field, Parameter, ParseError, Schema, parse, parse_schema }
+
+fn error_in(text: Str) -> Text {
+  _ = parse(text) catch e { return "{e.line}:{e.column} {e.message}" }
+  "accepted"
+}
+
+test "a definition is read into its parts" {
+  id = Field { name: "id", schema: :primitive(:string) }
+  page = Definition {
+    name: "Page",
+    parameters: [
+      Parameter { name: "T", requirement: :record([id]) },
+      Parameter { name: "C", default: :primitive(:integer) },
+    ],
+    body: :record([
+      Field { name: "items", schema: :list(:named("T", [])) },
+      Field { name: "next", schema: :named("C", []), is_optional: true },
+    ]),
+  }
+
+  expect parse(`type Page<T: { id: string }, C = integer> = { items: list<T>, next?: C }`) == [page]
+}
+
+test "a definition prints as it was written" {
+  text = each(
+    `type A = any | null | boolean | integer | number | string`,
+    `type A = true | false | -9223372036854775808 | "a \"b\" \\ é\n"`,
+    `type A<T: {} = map<T>, U = B<T, list<T | null>>> = U`,
+    `type type = { type: type, "content-type"?: string, "": null }`,
+  )
+
+  expect parse(text).map(definition => "{definition}") == [text]
+}
+
+test "comments, a leading bar and trailing commas are allowed" {
+  expect parse("// One.\ntype A<T,> =\n  | \{ a: T, } // Two.\n  | B<T,>\ntype C = null")
+    == parse(`type A<T> = { a: T } | B<T> type C = null`)
+  expect parse(" // Nothing.").is_empty()
+}
+
+expect error_in("A = string") == `1:1 expected "type"`
+expect error_in("type 1A = string") == "1:6 expected a name"
+expect error_in("type A<> = string") == "1:8 expected a parameter"
+expect error_in("type A =\n") == "2:1 expected a schema"
+expect error_in(`type A = { a: B c: D }`) == `1:17 expected "," or "}"`
+expect error_in(`type A = "open`) == "1:10 expected a JSON string"
+expect error_in(`type A = "\q"`) == "1:10 expected a JSON string"
+expect error_in("type A = 9223372036854775808") == "1:10 expected a 64-bit integer"
+expect parse_schema("Page<User> extra") fails ParseError { column: 12, .. }
+
+test "nesting is limited to what the stack holds" {
+  expect error_in("type A = {"list<".repeat(999)}null{">".repeat(999)}") == "accepted"
+  expect error_in("type A = {"list<".repeat(100_000)}")
+    == "1:5010 nested more than 1000 levels deep"
+}
+
+test "any string can be a field's name or a literal" (name: Text, is_optional: Bool) {
+  schema: Schema = :record([Field { name, schema: :literal(:string(name)), is_optional }])
+  expect parse_schema("{schema}") == schema
+}
+
+test "damaged text is refused, or prints as something that reads back" (at: u8, junk: Text) {
+  text = `type A<T: { id: string } = B, U = 1> = { "a"?: list<T | "x">, b: map<A<U>> }`
+  cut = Int(at) % text.size
+  definitions = parse(text[..cut] + junk + text[cut + 1..]) catch _ { return }
+  expect parse(definitions.map(definition => "{definition}").join("\n")) == definitions
+}

@@ -4,7 +4,9 @@
 pub module
 
 import scan
+import ./core/catalog { Catalog }
 import ./core/parser
+import ./core/problems
 import ./core/syntax
 
 pub type Definition = syntax.Definition
@@ -15,6 +17,10 @@ pub type Primitive = syntax.Primitive
 pub type Literal = syntax.Literal
 
 pub type ParseError = scan.ParseError
+pub type Problem = problems.Problem
+pub type Place = problems.Place
+pub type Fault = problems.Fault
+pub type ArgumentCount = problems.ArgumentCount
 
 // Reads definitions such as `type Page<T> = { items: list<T> }`. If you have several files, join
 // their lists.
@@ -22,3 +28,6 @@ pub fn parse(text: Str) -> List<Definition> fails ParseError { parser.parse_defi
 
 // Reads one schema, such as the root `Page<User>`.
 pub fn parse_schema(text: Str) -> Schema fails ParseError { parser.parse_schema(text) }
+
+// Checks every definition, without expanding any, and fails with the first problem.
+pub fn check(definitions: [Definition]) fails Problem { _ = Catalog(definitions) }

@@ -1,0 +1,69 @@
+// Why definitions or roots are refused.
+
+import ./syntax { max_nesting }
+
+pub data Problem { place: Place, fault: Fault }
+
+// A root is known by its index in the caller's list.
+pub type Place = definition(Text) | root(Int)
+
+pub type Fault =
+  | invalid_name(Text)
+  | duplicate_definition
+  | duplicate_parameter(Text)
+  | duplicate_field(Text)
+  | empty_union
+  | unknown_name(Text)
+  | wrong_argument_count(ArgumentCount)
+  // This parameter has no default, but follows one that has.
+  | missing_default(Text)
+  // A default mentions this parameter, which is its own or a later one.
+  | parameter_used_early(Text)
+  | too_deep
+
+pub data ArgumentCount { name: Text, given: Int, fewest: Int, most: Int }
+
+// Runs some work, and says where it was if it finds a fault.
+pub fn at<T>(place: Place, work: fn() -> T fails Fault | TooDeep) -> T fails Problem {
+  work() catch failure {
+    match failure {
+      Fault(fault) => fail Problem { place, fault }
+      TooDeep(_) => fail Problem { place, fault: :too_deep }
+    }
+  }
+}
+
+pub Problem is Shown {
+  fn text(self) -> Text {
+    match @place {
+      :definition(name) => "in {name}: {@fault}"
+      :root(index) => "in root {index + 1}: {@fault}"
+    }
+  }
+}
+
+pub Fault is Shown {
+  fn text(self) -> Text {
+    match self {
+      :invalid_name(name) => "\"{name}\" is built in or isn't an identifier, so it can't be a name"
+      :duplicate_definition => "another definition has the same name"
+      :duplicate_parameter(name) => "two parameters are named {name}"
+      :duplicate_field(name) => "two fields are named {syntax.field_label(name, false)}"
+      :empty_union => "a union has no members"
+      :unknown_name(name) => "{name} isn't defined"
+      :wrong_argument_count(count) => count.text()
+      :missing_default(name) => "{name} needs a default, since the parameter before it has one"
+      :parameter_used_early(name) =>
+        "a default can use only earlier parameters, and {name} isn't one"
+      :too_deep => "a schema is nested more than {max_nesting} levels deep"
+    }
+  }
+}
+
+pub ArgumentCount is Shown {
+  fn text(self) -> Text {
+    most = @most.with_noun("argument", "arguments")
+    expected = if @fewest == @most { most } else { "{@fewest} to {most}" }
+    "{@name} takes {expected}, but is given {@given}"
+  }
+}

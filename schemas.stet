@@ -7,6 +7,7 @@ import scan
 import ./core/catalog { Catalog }
 import ./core/parser
 import ./core/problems
+import ./core/resolver { Resolver }
 import ./core/syntax
 
 pub type Definition = syntax.Definition
@@ -30,4 +31,7 @@ pub fn parse(text: Str) -> List<Definition> fails ParseError { parser.parse_defi
 pub fn parse_schema(text: Str) -> Schema fails ParseError { parser.parse_schema(text) }
 
 // Checks every definition, without expanding any, and fails with the first problem.
-pub fn check(definitions: [Definition]) fails Problem { _ = Catalog(definitions) }
+pub fn check(definitions: [Definition]) fails Problem {
+  var resolver = Resolver(Catalog(definitions))
+  _ = resolver.resolve_definitions()
+}

@@ -19,6 +19,9 @@ pub type Fault =
   | missing_default(Text)
   // A default mentions this parameter, which is its own or a later one.
   | parameter_used_early(Text)
+  // Each of these defaults, written as Definition.Parameter, needs the next, and the last the
+  // first.
+  | default_cycle(List<Text>)
   | too_deep
 
 pub data ArgumentCount { name: Text, given: Int, fewest: Int, most: Int }
@@ -55,6 +58,7 @@ pub Fault is Shown {
       :missing_default(name) => "{name} needs a default, since the parameter before it has one"
       :parameter_used_early(name) =>
         "a default can use only earlier parameters, and {name} isn't one"
+      :default_cycle(names) => "defaults need each other forever: {as_loop(names)}"
       :too_deep => "a schema is nested more than {max_nesting} levels deep"
     }
   }
@@ -67,3 +71,5 @@ pub ArgumentCount is Shown {
     "{@name} takes {expected}, but is given {@given}"
   }
 }
+
+fn as_loop(names: [Text]) -> Text { (names + names.first_items(1)).join(" -> ") }

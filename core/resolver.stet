@@ -1,0 +1,114 @@
+// Turns written schemas into terms, putting arguments in place of parameters and filling in
+// defaults. It never follows an application into its definition unless it's asked to.
+
+import ./catalog { Catalog }
+import ./problems { Fault }
+import ./syntax { Schema, max_nesting }
+import ./terms { Application, Property, Slot, Term, Terms }
+
+pub type Resolver {
+  pub readonly catalog: Catalog,
+  pub terms: Terms,
+  // Applications that left out arguments. Without this, chained defaults take exponential time.
+  completed: Map<Application, Term>,
+  // The parameters whose defaults are being resolved, outermost first.
+  open_defaults: List<Slot>,
+}
+
+// The definition that a schema is written in, if any, and what its parameters stand for.
+pub data Scope { owner: Int? = none, arguments: List<Term> = [] }
+
+pub fn Resolver.new(take catalog: Catalog) -> Resolver {
+  Resolver { catalog, terms: Terms(), completed: Map(), open_defaults: [] }
+}
+
+pub fn scope_of(application: Application) -> Scope {
+  Scope { owner: application.definition, arguments: application.arguments }
+}
+
+pub fn Resolver.slot(self, definition: Int, position: Int) -> Slot {
+  Slot { definition, position, name: @catalog.definitions[definition].parameters[position].name }
+}
+
+// Returns the scope in which each of a definition's parameters stands for itself.
+pub fn Resolver.generic_scope(edit self, definition: Int) -> Scope {
+  var arguments = List<Term>()
+  for position in 0..@catalog.definitions[definition].parameters.size {
+    arguments.push(@terms.add(:parameter(@slot(definition, position))))
+  }
+
+  Scope { owner: definition, arguments }
+}
+
+// The catalog must have checked the schema.
+pub fn Resolver.resolve(edit self, schema: Schema, scope: Scope) -> Term {
+  max_depth max_nesting
+
+  match schema {
+    :primitive(primitive) => @terms.add(:primitive(primitive))
+    :literal(literal) => @terms.add(:literal(literal))
+    :list(item) => @terms.add(:list(@resolve(item, scope)))
+    :map(value) => @terms.add(:map(@resolve(value, scope)))
+    :record(fields) => @terms.add_record(fields.map(field => Property {
+      name: field.name,
+      term: @resolve(field.schema, scope),
+      is_optional: field.is_optional,
+    }))
+    :union(members) => @terms.add_union(members.map(member => @resolve(member, scope)))
+    :named(name, given) => match @catalog.meaning(name, scope.owner) {
+      :parameter(position) => scope.arguments[position]
+      :definition(definition) => {
+        arguments = given.map(argument => @resolve(argument, scope))
+        @apply(Application { definition, name, arguments })
+      }
+    }
+  }
+}
+
+// Fills in the arguments that were left out.
+fn Resolver.apply(edit self, written: Application) -> Term {
+  parameters = @catalog.definitions[written.definition].parameters
+  if written.arguments.size == parameters.size { return @terms.add(:application(written)) }
+  if @completed.get(written) is some(term) { return term }
+
+  var scope = scope_of(written)
+  for position in written.arguments.size..parameters.size {
+    default = parameters[position].default else panic("the catalog counts each use's arguments")
+    @open_default(@slot(written.definition, position))
+    scope.arguments.push(@resolve(default, scope))
+    _ = @open_defaults.pop()
+  }
+
+  term = @terms.add(:application(Application { ..written, arguments: scope.arguments }))
+  @completed[written] = term
+  term
+}
+
+// Which defaults a default needs doesn't depend on the arguments, so one that's needed again while
+// it's open would be needed forever.
+fn Resolver.open_default(edit self, take slot: Slot) {
+  if @open_defaults.find(slot) is some(start) {
+    fail Fault.default_cycle(@open_defaults[start..].map(open => {
+      "{@catalog.definitions[open.definition].name}.{open.name}"
+    }))
+  }
+
+  @open_defaults.push(slot)
+}
+
+// Resolves everything that's written in each definition, and returns the terms for their bodies.
+pub fn Resolver.resolve_definitions(edit self) -> List<Term> fails problems.Problem {
+  definitions = @catalog.definitions
+  List.filled_by(
+    definitions.size,
+    owner => problems.at(:definition(definitions[owner].name), () => {
+      scope = @generic_scope(owner)
+      for parameter in definitions[owner].parameters {
+        if parameter.requirement is some(requirement) { _ = @resolve(requirement, scope) }
+        if parameter.default is some(default) { _ = @resolve(default, scope) }
+      }
+
+      @resolve(definitions[owner].body, scope)
+    }),
+  )
+}

@@ -1,0 +1,149 @@
+// Schemas in a canonical form, each stored once.
+//
+// Two schemas are equal if they differ only in the order of a record's fields, or in the order,
+// grouping or repetition of a union's members. Equal schemas are the same Term, so comparing them
+// is quick, and an argument that doubles at each step takes little room.
+
+import ./problems { Fault }
+import ./syntax { Field, Literal, Primitive, Schema, max_nesting }
+
+pub type Term = index of Terms.entries
+
+pub type Node =
+  | primitive(Primitive)
+  | literal(Literal)
+  | list(Term)
+  | map(Term)
+  // The properties are in order of their names.
+  | record(List<Property>)
+  // There are at least two members, all different and in the order of `is_before`. None is a union.
+  | union(List<Term>)
+  | parameter(Slot)
+  | application(Application)
+
+pub data Property { name: Text, term: Term, is_optional: Bool }
+
+// A parameter of a definition.
+pub data Slot { definition: Int, position: Int, name: Text }
+
+// There's an argument for each of the definition's parameters.
+pub data Application { definition: Int, name: Text, arguments: List<Term> }
+
+pub type Terms { entries: List<Entry>, known: Map<Node, Term> }
+
+type Entry { node: Node, label: Text, depth: Int }
+
+pub fn Terms.new() -> Terms { Terms { entries: [], known: Map() } }
+
+pub fn Terms.node(self, term: Term) -> read Node { @entries[term].node }
+
+// Says all about a term but its children. It doesn't depend on the order in which terms were added,
+// or on the order of the definitions.
+pub fn Terms.label(self, term: Term) -> Str { @entries[term].label }
+
+// Returns the term for a node that's already in canonical form. For a record or a union, call
+// `add_record` or `add_union`.
+pub fn Terms.add(edit self, take node: Node) -> Term fails Fault {
+  if @known.get(node) is some(term) { return term }
+  depth = 1 + (node.children().map(child => @entries[child].depth).max() else 0)
+  if depth > max_nesting { fail Fault.too_deep }
+  @entries.push(Entry { node, label: label_of(node), depth })
+  term = Term.at(@entries, @entries.size - 1)
+  @known[node] = term
+  term
+}
+
+pub fn Terms.add_record(edit self, take properties: List<Property>) -> Term fails Fault {
+  properties.sort_with((a, b) => a.name < b.name)
+  @add(:record(properties))
+}
+
+pub fn Terms.add_union(edit self, members: [Term]) -> Term fails Fault {
+  require not members.is_empty()
+
+  var flat = members.flat_map(member => @members(member))
+  flat.sort_with((a, b) => @is_before(a, b))
+  flat.dedup()
+  if flat.size == 1 { flat[0] } else { @add(:union(flat)) }
+}
+
+// Returns the members of a union, or else the term alone.
+pub fn Terms.members(self, term: Term) -> List<Term> {
+  if @node(term) is :union(members) { members } else { [term] }
+}
+
+pub fn Node.children(self) -> List<Term> {
+  match self {
+    :primitive(_) | :literal(_) | :parameter(_) => []
+    :list(inner) | :map(inner) => [inner]
+    :record(properties) => properties.map(property => property.term)
+    :union(members) => members
+    :application(application) => application.arguments
+  }
+}
+
+fn label_of(node: Node) -> Text {
+  match node {
+    :primitive(primitive) => primitive.name
+    :literal(literal) => literal.text()
+    :list(_) => "list"
+    :map(_) => "map"
+    :record(properties) => {
+      "\{{properties.map(each => syntax.field_label(each.name, each.is_optional)).join(",")}}"
+    }
+    :union(_) => "|"
+    :parameter(slot) => "${slot.name}"
+    :application(application) => application.name
+  }
+}
+
+// Orders terms by their labels and then by their children, so that names are stable. Only the
+// parameters of different definitions can tie, and those never meet in one union.
+fn Terms.is_before(self, first: Term, second: Term) -> Bool {
+  if first == second { return false }
+  if @label(first) != @label(second) { return @label(first) < @label(second) }
+  ours = @node(first).children()
+  theirs = @node(second).children()
+  for at in 0..min(ours.size, theirs.size) {
+    if ours[at] != theirs[at] { return @is_before(ours[at], theirs[at]) }
+  }
+
+  ours.size < theirs.size
+}
+
+// A term can be exponentially larger than the text it came from, so a description is cut short.
+const described_nodes = 60
+
+// Returns a term in the notation, for people to read. What's left out of a large one is "…".
+pub fn Terms.describe(self, term: Term) -> Text {
+  var room = described_nodes
+  @abridge(term, edit room).text()
+}
+
+fn Terms.abridge(self, term: Term, edit room: Int) -> Schema {
+  room -= 1
+  var parts = List<Schema>()
+  for child in @node(term).children() {
+    if room <= 0 {
+      parts.push(:named("…", []))
+      break
+    }
+
+    parts.push(@abridge(child, edit room))
+  }
+
+  match @node(term) {
+    :primitive(primitive) => :primitive(primitive)
+    :literal(literal) => :literal(literal)
+    :list(_) => :list(parts[0])
+    :map(_) => :map(parts[0])
+    :record(properties) => :record(List.filled_by(parts.size, at => Field {
+      name: properties[at].name,
+      schema: parts[at],
+      is_optional: properties[at].is_optional,
+    }))
+    :union(_) => :union(parts)
+    :parameter(slot) => :named(slot.name, [])
+    :application(application) => :named(application.name, parts)
+  }
+}

@@ -1,0 +1,27 @@
+import ./helpers { verdict }
+
+test "a default may use its own definition, if it gives the argument" {
+  expect verdict("type Node<T = Node<null>> = list<T>") == "accepted"
+  expect verdict("type A<T = B<B>> = T type B<U = null> = list<A<U>>") == "accepted"
+}
+
+test "a default that needs itself is refused, even if nothing uses it" {
+  expect verdict("type A<T = list<A>> = T") == "in A: defaults need each other forever: A.T -> A.T"
+  expect verdict("type C = A type A<T = B<null>> = T type B<U, V = A> = V")
+    == "in C: defaults need each other forever: A.T -> B.V -> A.T"
+}
+
+test "defaults that double at each step are resolved quickly" {
+  var source = "type D0<T = null> = T"
+  for n in 1..100 {
+    source.add(" type D{n}<T = \{ a: D{n - 1}, b: D{n - 1} }> = T")
+  }
+
+  expect verdict(source) == "accepted"
+}
+
+test "defaults that nest too deeply are refused" {
+  var source = "type D0<T = null> = T"
+  for n in 1..1100 { source.add(" type D{n}<T = D{n - 1}> = T") }
+  expect verdict(source) == "in D1000: a schema is nested more than 1000 levels deep"
+}

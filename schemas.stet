@@ -5,6 +5,7 @@ pub module
 
 import scan
 import ./core/catalog { Catalog }
+import ./core/growth
 import ./core/parser
 import ./core/problems
 import ./core/resolver { Resolver }
@@ -22,6 +23,7 @@ pub type Problem = problems.Problem
 pub type Place = problems.Place
 pub type Fault = problems.Fault
 pub type ArgumentCount = problems.ArgumentCount
+pub type GrowthStep = problems.GrowthStep
 
 // Reads definitions such as `type Page<T> = { items: list<T> }`. If you have several files, join
 // their lists.
@@ -33,5 +35,6 @@ pub fn parse_schema(text: Str) -> Schema fails ParseError { parser.parse_schema(
 // Checks every definition, without expanding any, and fails with the first problem.
 pub fn check(definitions: [Definition]) fails Problem {
   var resolver = Resolver(Catalog(definitions))
-  _ = resolver.resolve_definitions()
+  bodies = resolver.resolve_definitions()
+  growth.check(resolver, bodies)
 }

@@ -22,9 +22,14 @@ pub type Fault =
   // Each of these defaults, written as Definition.Parameter, needs the next, and the last the
   // first.
   | default_cycle(List<Text>)
+  // Each step leads to the next, and the last leads to the first. The first one wraps.
+  | endless_growth(List<GrowthStep>)
   | too_deep
 
 pub data ArgumentCount { name: Text, given: Int, fewest: Int, most: Int }
+
+// A definition passes its parameter on in an application, which is shown with its defaults.
+pub data GrowthStep { definition: Text, parameter: Text, application: Text, wraps: Bool }
 
 // Runs some work, and says where it was if it finds a fault.
 pub fn at<T>(place: Place, work: fn() -> T fails Fault | TooDeep) -> T fails Problem {
@@ -59,6 +64,8 @@ pub Fault is Shown {
       :parameter_used_early(name) =>
         "a default can use only earlier parameters, and {name} isn't one"
       :default_cycle(names) => "defaults need each other forever: {as_loop(names)}"
+      :endless_growth(steps) =>
+        "recursion grows forever: {steps.map(step => step.text()).join("; ")}"
       :too_deep => "a schema is nested more than {max_nesting} levels deep"
     }
   }
@@ -69,6 +76,12 @@ pub ArgumentCount is Shown {
     most = @most.with_noun("argument", "arguments")
     expected = if @fewest == @most { most } else { "{@fewest} to {most}" }
     "{@name} takes {expected}, but is given {@given}"
+  }
+}
+
+pub GrowthStep is Shown {
+  fn text(self) -> Text {
+    "{@definition} {if @wraps { "wraps" } else { "passes" }} {@parameter} in {@application}"
   }
 }
 

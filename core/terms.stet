@@ -31,7 +31,7 @@ pub data Application { definition: Int, name: Text, arguments: List<Term> }
 
 pub type Terms { entries: List<Entry>, known: Map<Node, Term> }
 
-type Entry { node: Node, label: Text, depth: Int }
+type Entry { node: Node, label: Text, depth: Int, parameters: List<Int> }
 
 pub fn Terms.new() -> Terms { Terms { entries: [], known: Map() } }
 
@@ -41,16 +41,28 @@ pub fn Terms.node(self, term: Term) -> read Node { @entries[term].node }
 // or on the order of the definitions.
 pub fn Terms.label(self, term: Term) -> Str { @entries[term].label }
 
+// Returns the positions of the parameters that occur anywhere in a term.
+pub fn Terms.parameters(self, term: Term) -> [Int] { @entries[term].parameters }
+
 // Returns the term for a node that's already in canonical form. For a record or a union, call
 // `add_record` or `add_union`.
 pub fn Terms.add(edit self, take node: Node) -> Term fails Fault {
   if @known.get(node) is some(term) { return term }
   depth = 1 + (node.children().map(child => @entries[child].depth).max() else 0)
   if depth > max_nesting { fail Fault.too_deep }
-  @entries.push(Entry { node, label: label_of(node), depth })
+  @entries.push(Entry { node, label: label_of(node), depth, parameters: @parameters_in(node) })
   term = Term.at(@entries, @entries.size - 1)
   @known[node] = term
   term
+}
+
+fn Terms.parameters_in(self, node: Node) -> List<Int> {
+  if node is :parameter(slot) { return [slot.position] }
+  var positions = List<Int>()
+  for child in node.children() { positions.extend(@parameters(child)) }
+  positions.sort()
+  positions.dedup()
+  positions
 }
 
 pub fn Terms.add_record(edit self, take properties: List<Property>) -> Term fails Fault {

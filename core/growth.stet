@@ -1,0 +1,64 @@
+// Refuses recursion that would expand forever, without expanding anything.
+//
+// Expansion is endless exactly when some parameter is passed around a cycle and wrapped on the way,
+// since it then comes back deeper each time. A union doesn't wrap its members: `T | null` is the
+// same on the second round as on the first.
+
+import graph
+import ./flows { Flow }
+import ./problems { GrowthStep, Problem }
+import ./resolver { Resolver }
+import ./terms { Slot, Term, Terms }
+
+// An application in a definition's body, and the parameter of that definition which it passes on.
+data Origin { slot: Slot, application: Term }
+
+// `bodies` has each definition's body, with its parameters standing for themselves.
+pub fn check(resolver: Resolver, bodies: [Term]) fails Problem {
+  definitions = resolver.catalog.definitions
+
+  // The parameters of all the definitions are numbered in one sequence.
+  var starts = List<Int>(), count = 0
+  for definition in definitions {
+    starts.push(count)
+    count += definition.parameters.size
+  }
+
+  var all_flows = List<Flow>(), origins = List<Origin>()
+  for owner, body in bodies {
+    for term in parts_with_parameters(resolver.terms, body) {
+      :application(application) = resolver.terms.node(term) else continue
+      for target, argument in application.arguments {
+        to = starts[application.definition] + target
+        for (position, wraps) in occurrences(resolver.terms, argument) {
+          all_flows.push(Flow { from: starts[owner] + position, to, wraps })
+          origins.push(Origin { slot: resolver.slot(owner, position), application: term })
+        }
+      }
+    }
+  }
+
+  cycle = flows.growing_cycle(count, all_flows) else return
+  steps = cycle.map(at => GrowthStep {
+    definition: definitions[origins[at].slot.definition].name,
+    parameter: origins[at].slot.name,
+    application: resolver.terms.describe(origins[at].application),
+    wraps: all_flows[at].wraps,
+  })
+
+  fail Problem { place: :definition(steps[0].definition), fault: :endless_growth(steps) }
+}
+
+fn parts_with_parameters(terms: Terms, body: Term) -> Set<Term> {
+  graph.reachable([body], term => {
+    terms.node(term).children().filter(child => not terms.parameters(child).is_empty())
+  })
+}
+
+// Returns the position of each parameter in an argument, and whether it's wrapped there.
+fn occurrences(terms: Terms, argument: Term) -> List<(Int, Bool)> {
+  terms.members(argument).flat_map(member => {
+    wraps = terms.node(member) is not :parameter(_)
+    terms.parameters(member).map(position => (position, wraps))
+  })
+}

@@ -5,6 +5,7 @@ pub module
 
 import scan
 import ./core/catalog { Catalog }
+import ./core/circularity
 import ./core/growth
 import ./core/parser
 import ./core/problems
@@ -37,4 +38,5 @@ pub fn check(definitions: [Definition]) fails Problem {
   var resolver = Resolver(Catalog(definitions))
   bodies = resolver.resolve_definitions()
   growth.check(resolver, bodies)
+  circularity.check(edit resolver, bodies)
 }

@@ -24,6 +24,10 @@ pub type Fault =
   | default_cycle(List<Text>)
   // Each step leads to the next, and the last leads to the first. The first one wraps.
   | endless_growth(List<GrowthStep>)
+  // Each of these definitions is the next, or a union that has it, and the last is the first.
+  | circular_definition(List<Text>)
+  // Each of these parameters is required to be the next, and the last the first.
+  | circular_requirement(List<Text>)
   | too_deep
 
 pub data ArgumentCount { name: Text, given: Int, fewest: Int, most: Int }
@@ -66,6 +70,9 @@ pub Fault is Shown {
       :default_cycle(names) => "defaults need each other forever: {as_loop(names)}"
       :endless_growth(steps) =>
         "recursion grows forever: {steps.map(step => step.text()).join("; ")}"
+      :circular_definition(names) =>
+        "recursion has to pass through a list, a map or a record: {as_loop(names)}"
+      :circular_requirement(names) => "a parameter is its own requirement: {as_loop(names)}"
       :too_deep => "a schema is nested more than {max_nesting} levels deep"
     }
   }

@@ -9,6 +9,7 @@ import ./core/circularity
 import ./core/growth
 import ./core/parser
 import ./core/problems
+import ./core/requirements { Checker }
 import ./core/resolver { Resolver }
 import ./core/syntax
 
@@ -25,6 +26,9 @@ pub type Place = problems.Place
 pub type Fault = problems.Fault
 pub type ArgumentCount = problems.ArgumentCount
 pub type GrowthStep = problems.GrowthStep
+pub type Unmet = problems.Unmet
+pub type Mismatch = problems.Mismatch
+pub type WrongSchema = problems.WrongSchema
 
 // Reads definitions such as `type Page<T> = { items: list<T> }`. If you have several files, join
 // their lists.
@@ -39,4 +43,6 @@ pub fn check(definitions: [Definition]) fails Problem {
   bodies = resolver.resolve_definitions()
   growth.check(resolver, bodies)
   circularity.check(edit resolver, bodies)
+  var checker = Checker()
+  checker.check_definitions(edit resolver, bodies)
 }

@@ -28,12 +28,21 @@ pub type Fault =
   | circular_definition(List<Text>)
   // Each of these parameters is required to be the next, and the last the first.
   | circular_requirement(List<Text>)
+  | unmet_requirement(Unmet)
   | too_deep
 
 pub data ArgumentCount { name: Text, given: Int, fewest: Int, most: Int }
 
 // A definition passes its parameter on in an application, which is shown with its defaults.
 pub data GrowthStep { definition: Text, parameter: Text, application: Text, wraps: Bool }
+
+// The application's argument for `parameter` doesn't meet the requirement.
+pub data Unmet { application: Text, parameter: Text, requirement: Text, mismatch: Mismatch }
+
+// Each case has a path into the argument, such as `.owner.tags[]`. A map's values are `.*`.
+pub type Mismatch = missing_field(Text) | optional_field(Text) | wrong_schema(WrongSchema)
+
+pub data WrongSchema { path: Text, actual: Text, expected: Text }
 
 // Runs some work, and says where it was if it finds a fault.
 pub fn at<T>(place: Place, work: fn() -> T fails Fault | TooDeep) -> T fails Problem {
@@ -73,6 +82,7 @@ pub Fault is Shown {
       :circular_definition(names) =>
         "recursion has to pass through a list, a map or a record: {as_loop(names)}"
       :circular_requirement(names) => "a parameter is its own requirement: {as_loop(names)}"
+      :unmet_requirement(unmet) => unmet.text()
       :too_deep => "a schema is nested more than {max_nesting} levels deep"
     }
   }
@@ -89,6 +99,19 @@ pub ArgumentCount is Shown {
 pub GrowthStep is Shown {
   fn text(self) -> Text {
     "{@definition} {if @wraps { "wraps" } else { "passes" }} {@parameter} in {@application}"
+  }
+}
+
+pub Unmet is Shown {
+  fn text(self) -> Text {
+    reason = match @mismatch {
+      :missing_field(path) => "{@parameter}{path} is missing"
+      :optional_field(path) => "{@parameter}{path} is optional"
+      :wrong_schema(wrong) =>
+        "{@parameter}{wrong.path} may be {wrong.actual}, which doesn't fit {wrong.expected}"
+    }
+
+    "{@application} requires {@parameter}: {@requirement}, but {reason}"
   }
 }
 

@@ -11,6 +11,8 @@ pub type Resolver {
   pub terms: Terms,
   // Applications that left out arguments. Without this, chained defaults take exponential time.
   completed: Map<Application, Term>,
+  // The body of each application that has been unfolded.
+  unfolded: Map<Term, Term>,
   // The parameters whose defaults are being resolved, outermost first.
   open_defaults: List<Slot>,
 }
@@ -19,7 +21,7 @@ pub type Resolver {
 pub data Scope { owner: Int? = none, arguments: List<Term> = [] }
 
 pub fn Resolver.new(take catalog: Catalog) -> Resolver {
-  Resolver { catalog, terms: Terms(), completed: Map(), open_defaults: [] }
+  Resolver { catalog, terms: Terms(), completed: Map(), unfolded: Map(), open_defaults: [] }
 }
 
 pub fn scope_of(application: Application) -> Scope {
@@ -66,7 +68,7 @@ pub fn Resolver.resolve(edit self, schema: Schema, scope: Scope) -> Term {
 }
 
 // Fills in the arguments that were left out.
-fn Resolver.apply(edit self, written: Application) -> Term {
+pub fn Resolver.apply(edit self, written: Application) -> Term {
   parameters = @catalog.definitions[written.definition].parameters
   if written.arguments.size == parameters.size { return @terms.add(:application(written)) }
   if @completed.get(written) is some(term) { return term }
@@ -94,6 +96,21 @@ fn Resolver.open_default(edit self, take slot: Slot) {
   }
 
   @open_defaults.push(slot)
+}
+
+// Returns an application's body, with its arguments in place.
+pub fn Resolver.unfold(edit self, term: Term) -> Term {
+  if @unfolded.get(term) is some(body) { return body }
+  application = @terms.application(term)
+  body = @resolve(@catalog.definitions[application.definition].body, scope_of(application))
+  @unfolded[term] = body
+  body
+}
+
+// Returns a parameter's requirement, as its own definition sees it.
+pub fn Resolver.generic_requirement(edit self, slot: Slot) -> Term? {
+  requirement = try @catalog.definitions[slot.definition].parameters[slot.position].requirement
+  @resolve(requirement, @generic_scope(slot.definition))
 }
 
 // Resolves everything that's written in each definition, and returns the terms for their bodies.

@@ -37,6 +37,11 @@ pub fn Terms.new() -> Terms { Terms { entries: [], known: Map() } }
 
 pub fn Terms.node(self, term: Term) -> read Node { @entries[term].node }
 
+pub fn Terms.application(self, term: Term) -> read Application {
+  :application(application) = @node(term) else panic("the term is an application")
+  application
+}
+
 // Says all about a term but its children. It doesn't depend on the order in which terms were added,
 // or on the order of the definitions.
 pub fn Terms.label(self, term: Term) -> Str { @entries[term].label }
@@ -82,6 +87,12 @@ pub fn Terms.add_union(edit self, members: [Term]) -> Term fails Fault {
 // Returns the members of a union, or else the term alone.
 pub fn Terms.members(self, term: Term) -> List<Term> {
   if @node(term) is :union(members) { members } else { [term] }
+}
+
+// Returns whether `members(term)` has the member, by binary search.
+pub fn Terms.has_member(self, term: Term, member: Term) -> Bool {
+  :union(members) = @node(term) else return term == member
+  members.get(members.partition_point(each => @is_before(each, member))) == member
 }
 
 pub fn Node.children(self) -> List<Term> {

@@ -1,0 +1,178 @@
+// Decides whether one schema fits another, which means that its values are all values of the other.
+//
+// Each question is a goal, which depends on goals about the schemas' parts. Recursive schemas lead
+// back to the same goals, so a goal holds unless it's refuted. That's only sound, and only ends,
+// once circularity and growth have been ruled out.
+
+import ./problems { Mismatch }
+import ./resolver { Resolver }
+import ./syntax { Literal, Primitive }
+import ./terms { Property, Term, Terms }
+
+pub data Goal { actual: Term, expected: Term }
+
+// `path` leads from a value of the goal to a value of the subgoal.
+data Subgoal { goal: Goal, path: Text = "" }
+
+type Rule = all_of(List<Subgoal>) | any_of(List<Goal>) | missing_field(Text) | optional_field(Text)
+
+const holds: Rule = :all_of([])
+const differs: Rule = :any_of([])
+
+// A goal is refuted once `lives` of its subgoals are. `cause` is the last of those.
+type Status { lives: Int = 1, cause: Goal? = none }
+
+// Remembers the goals that have been decided.
+pub type Judge { statuses: Map<Goal, Status> }
+
+pub fn Judge.new() -> Judge { Judge { statuses: Map() } }
+
+// Returns why the goal doesn't hold, or none if it does.
+pub fn Judge.mismatch(edit self, edit resolver: Resolver, goal: Goal) -> Mismatch? {
+  @decide(edit resolver, goal)
+  if @statuses[goal].lives > 0 { none } else { @explain(edit resolver, goal) }
+}
+
+fn Judge.decide(edit self, edit resolver: Resolver, start: Goal) {
+  var next = @statuses.size
+  var dependents = Map<Goal, List<Goal>>()
+  _ = @statuses.get_or_insert(start, Status {})
+  while next < @statuses.size {
+    goal = copy @statuses.key_at(next)
+    (subgoals, lives) = match rule_for(edit resolver, goal) {
+      :all_of(subgoals) => (subgoals.map(subgoal => subgoal.goal), 1)
+      :any_of(goals) => (goals, goals.size)
+      :missing_field(_) | :optional_field(_) => (List<Goal>(), 0)
+    }
+
+    @statuses[goal].lives = lives
+    for subgoal in subgoals {
+      _ = @statuses.get_or_insert(subgoal, Status {})
+      dependents.get_or_insert(subgoal, []).push(goal)
+    }
+
+    next += 1
+  }
+
+  @spread_refutations(dependents)
+}
+
+fn Judge.spread_refutations(edit self, dependents: Map<Goal, List<Goal>>) {
+  var refuted = dependents.keys().filter(goal => @statuses[goal].lives == 0)
+  while refuted.pop() is some(cause) {
+    for goal in dependents.get(cause) else continue {
+      edit status = @statuses[goal]
+      if status.lives == 0 { continue }
+      status.lives -= 1
+      status.cause = cause
+      if status.lives == 0 { refuted.push(goal) }
+    }
+  }
+}
+
+// Follows the causes of a refutation. Each was refuted before its dependent, so they don't loop.
+fn Judge.explain(self, edit resolver: Resolver, start: Goal) -> Mismatch {
+  var goal = start, path = ""
+  loop {
+    match rule_for(edit resolver, goal) {
+      :missing_field(name) => return :missing_field(path + step_into(name))
+      :optional_field(name) => return :optional_field(path + step_into(name))
+      :any_of(_) => return :wrong_schema(problems.WrongSchema {
+        path,
+        actual: resolver.terms.describe(goal.actual),
+        expected: resolver.terms.describe(goal.expected),
+      })
+      :all_of(subgoals) => {
+        cause = subgoals.first_where(subgoal => @statuses[goal].cause == subgoal.goal)
+          else panic("a refuted goal has a cause")
+        path.add(cause.path)
+        goal = cause.goal
+      }
+    }
+  }
+}
+
+fn step_into(field: Str) -> Text { ".{syntax.field_label(field, false)}" }
+
+fn just(actual: Term, expected: Term, path: Str = "") -> Rule {
+  :all_of([Subgoal { goal: Goal { actual, expected }, path }])
+}
+
+fn rule_for(edit resolver: Resolver, goal: Goal) -> Rule {
+  Goal { actual, expected } = goal
+  if resolver.terms.has_member(expected, actual) { return holds }
+  match (resolver.terms.node(actual), resolver.terms.node(expected)) {
+    (_, :primitive(:any)) => holds
+    (:application(_), _) => just(resolver.unfold(actual), expected)
+    (:union(members), _) => each_fits(members, expected)
+    (_, :application(_)) => just(actual, resolver.unfold(expected))
+    (:primitive(:boolean), :union(_)) => {
+      each_fits([true, false].map(value => resolver.terms.add(:literal(:boolean(value)))), expected)
+    }
+    (:parameter(slot), :union(members)) => {
+      var goals = members.map(member => Goal { actual, expected: member })
+      if resolver.generic_requirement(slot) is some(known) {
+        goals.push(Goal { actual: known, expected })
+      }
+
+      :any_of(goals)
+    }
+    (:parameter(slot), _) => just(resolver.generic_requirement(slot) else return differs, expected)
+    (_, :union(members)) => :any_of(members.map(member => Goal { actual, expected: member }))
+    (:primitive(:integer), :primitive(:number)) => holds
+    (:literal(literal), :primitive(primitive)) if is_value_of(literal, primitive) => holds
+    (:list(item), :list(expected_item)) => just(item, expected_item, "[]")
+    else => {
+      object = as_object(edit resolver.terms, actual) else return differs
+      object_rule(object, as_object(edit resolver.terms, expected) else return differs)
+    }
+  }
+}
+
+fn each_fits(members: [Term], expected: Term) -> Rule {
+  :all_of(members.map(actual => Subgoal { goal: Goal { actual, expected } }))
+}
+
+table is_value_of(literal: Literal, primitive: Primitive) -> Bool {
+  :boolean(_) | :boolean            => true
+  :integer(_) | :integer or :number => true
+  :string(_)  | :string             => true
+  _           | _                   => false
+}
+
+// A record or a map. `others` is the schema of the fields that aren't listed.
+data Object { properties: Map<Text, Property>, others: Term }
+
+fn as_object(edit terms: Terms, term: Term) -> Object? {
+  match terms.node(term) {
+    :record(properties) => Object {
+      properties: Map.of(properties, property => (property.name, property)),
+      others: terms.add(:primitive(:any)),
+    }
+    :map(value) => Object { properties: Map(), others: value }
+    else => none
+  }
+}
+
+fn object_rule(actual: Object, expected: Object) -> Rule {
+  var subgoals = List<Subgoal>()
+  for name, wanted in expected.properties {
+    found = actual.properties.get(name)
+    if not wanted.is_optional {
+      property = found else return :missing_field(name)
+      if property.is_optional { return :optional_field(name) }
+    }
+
+    goal = Goal { actual: found?.term else actual.others, expected: wanted.term }
+    subgoals.push(Subgoal { goal, path: step_into(name) })
+  }
+
+  // The actual's other fields need no goals of their own. If it lists any, it's a record, whose
+  // `others` is `any`, and what that fits, everything does.
+  subgoals.push(Subgoal {
+    goal: Goal { actual: actual.others, expected: expected.others },
+    path: ".*",
+  })
+
+  :all_of(subgoals)
+}

@@ -1,0 +1,67 @@
+// Checks that the arguments of each application meet their requirements. Inside a definition, all
+// that's known about a parameter is its own requirement.
+
+import ./fitting { Goal, Judge }
+import ./problems { Fault, Problem, Unmet }
+import ./resolver { Resolver, scope_of }
+import ./terms { Application, Term }
+
+pub type Checker { judge: Judge, checked: Set<Term> }
+
+pub fn Checker.new() -> Checker { Checker { judge: Judge(), checked: Set() } }
+
+// `bodies` has each definition's body, with its parameters standing for themselves.
+pub fn Checker.check_definitions(edit self, edit resolver: Resolver, bodies: [Term]) fails Problem {
+  // Parameters come first, so that a bad default isn't blamed on a body that relies on it.
+  for owner, definition in resolver.catalog.definitions {
+    problems.at(:definition(definition.name), () => @check_parameters(edit resolver, owner))
+  }
+
+  for owner, definition in resolver.catalog.definitions {
+    problems.at(:definition(definition.name), () => @check_uses(edit resolver, bodies[owner]))
+  }
+}
+
+fn Checker.check_parameters(edit self, edit resolver: Resolver, owner: Int) {
+  definition = resolver.catalog.definitions[owner]
+  scope = resolver.generic_scope(owner)
+  for position, parameter in definition.parameters {
+    if parameter.requirement is some(requirement) {
+      @check_uses(edit resolver, resolver.resolve(requirement, scope))
+    }
+
+    default = parameter.default else continue
+    @check_uses(edit resolver, resolver.resolve(default, scope))
+    if parameter.requirement is none { continue }
+
+    // A use that leaves out this argument leaves out the later ones too.
+    arguments = copy scope.arguments[..position]
+    use = resolver.apply(Application { definition: owner, name: definition.name, arguments })
+    @check_argument(edit resolver, use, position)
+  }
+}
+
+// Checks every application in a term, innermost first.
+pub fn Checker.check_uses(edit self, edit resolver: Resolver, term: Term) {
+  if not @checked.add(term) { return }
+  children = resolver.terms.node(term).children()
+  for child in children { @check_uses(edit resolver, child) }
+  if resolver.terms.node(term) is :application(_) {
+    for position in 0..children.size { @check_argument(edit resolver, term, position) }
+  }
+}
+
+fn Checker.check_argument(edit self, edit resolver: Resolver, use: Term, position: Int) {
+  application = resolver.terms.application(use)
+  parameter = resolver.catalog.definitions[application.definition].parameters[position]
+  requirement = parameter.requirement else return
+  actual = application.arguments[position]
+  expected = resolver.resolve(requirement, scope_of(application))
+  mismatch = @judge.mismatch(edit resolver, Goal { actual, expected }) else return
+  fail Fault.unmet_requirement(Unmet {
+    application: resolver.terms.describe(use),
+    parameter: parameter.name,
+    requirement: resolver.terms.describe(expected),
+    mismatch,
+  })
+}

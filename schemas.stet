@@ -4,13 +4,10 @@
 pub module
 
 import scan
-import ./core/catalog { Catalog }
-import ./core/circularity
-import ./core/growth
+import ./core/concrete
+import ./core/expander { Expander }
 import ./core/parser
 import ./core/problems
-import ./core/requirements { Checker }
-import ./core/resolver { Resolver }
 import ./core/syntax
 
 pub type Definition = syntax.Definition
@@ -19,6 +16,11 @@ pub type Schema = syntax.Schema
 pub type Field = syntax.Field
 pub type Primitive = syntax.Primitive
 pub type Literal = syntax.Literal
+
+pub type Expansion = concrete.Expansion
+pub type Instance = concrete.Instance
+pub type Concrete = concrete.Concrete
+pub type ConcreteField = concrete.ConcreteField
 
 pub type ParseError = scan.ParseError
 pub type Problem = problems.Problem
@@ -29,6 +31,7 @@ pub type GrowthStep = problems.GrowthStep
 pub type Unmet = problems.Unmet
 pub type Mismatch = problems.Mismatch
 pub type WrongSchema = problems.WrongSchema
+pub type NameClash = problems.NameClash
 
 // Reads definitions such as `type Page<T> = { items: list<T> }`. If you have several files, join
 // their lists.
@@ -38,11 +41,15 @@ pub fn parse(text: Str) -> List<Definition> fails ParseError { parser.parse_defi
 pub fn parse_schema(text: Str) -> Schema fails ParseError { parser.parse_schema(text) }
 
 // Checks every definition, without expanding any, and fails with the first problem.
-pub fn check(definitions: [Definition]) fails Problem {
-  var resolver = Resolver(Catalog(definitions))
-  bodies = resolver.resolve_definitions()
-  growth.check(resolver, bodies)
-  circularity.check(edit resolver, bodies)
-  var checker = Checker()
-  checker.check_definitions(edit resolver, bodies)
+pub fn check(definitions: [Definition]) fails Problem { _ = Expander(definitions) }
+
+// Checks every definition and root, and then creates the concrete definitions that the roots reach.
+pub fn expand(definitions: [Definition], roots: [Schema]) -> Expansion fails Problem {
+  var expander = Expander(definitions)
+  expander.expand(roots)
+}
+
+// Parses the definitions and the roots, and then expands them.
+pub fn expand_text(source: Str, roots: [Str]) -> Expansion fails ParseError | Problem {
+  expand(parse(source), roots.map(root => parse_schema(root)))
 }

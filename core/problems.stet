@@ -29,6 +29,7 @@ pub type Fault =
   // Each of these parameters is required to be the next, and the last the first.
   | circular_requirement(List<Text>)
   | unmet_requirement(Unmet)
+  | name_clash(NameClash)
   | too_deep
 
 pub data ArgumentCount { name: Text, given: Int, fewest: Int, most: Int }
@@ -43,6 +44,9 @@ pub data Unmet { application: Text, parameter: Text, requirement: Text, mismatch
 pub type Mismatch = missing_field(Text) | optional_field(Text) | wrong_schema(WrongSchema)
 
 pub data WrongSchema { path: Text, actual: Text, expected: Text }
+
+// A definition without parameters keeps its own name, which an application may need too.
+pub data NameClash { name: Text, first: Text, second: Text }
 
 // Runs some work, and says where it was if it finds a fault.
 pub fn at<T>(place: Place, work: fn() -> T fails Fault | TooDeep) -> T fails Problem {
@@ -83,6 +87,7 @@ pub Fault is Shown {
         "recursion has to pass through a list, a map or a record: {as_loop(names)}"
       :circular_requirement(names) => "a parameter is its own requirement: {as_loop(names)}"
       :unmet_requirement(unmet) => unmet.text()
+      :name_clash(clash) => "{clash.first} and {clash.second} would both be named {clash.name}"
       :too_deep => "a schema is nested more than {max_nesting} levels deep"
     }
   }

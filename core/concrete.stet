@@ -1,0 +1,49 @@
+// The result of an expansion. Its types have no way to hold a parameter or an argument.
+
+import ./syntax { Field, Literal, Primitive, Schema }
+
+pub type Concrete =
+  | primitive(Primitive)
+  | literal(Literal)
+  | list(Concrete)
+  | map(Concrete)
+  | record(List<ConcreteField>)
+  | union(List<Concrete>)
+  // The name of one of the expansion's definitions.
+  | reference(Text)
+
+pub data ConcreteField { name: Text, schema: Concrete, is_optional: Bool }
+
+// `template` names the definition that this was made from. `application` shows it with its
+// arguments, for people to read, and is cut short if it's very large.
+pub data Instance { template: Text, application: Text, body: Concrete }
+
+// The roots are in the order that they were given, and the definitions in order of their names.
+pub data Expansion { roots: List<Concrete>, definitions: Map<Text, Instance> }
+
+pub Concrete is Shown {
+  fn text(self) -> Text { @as_written().text() }
+}
+
+// Prints the definitions in the notation, one on each line.
+pub Expansion is Shown {
+  fn text(self) -> Text {
+    @definitions.map((name, instance) => "type {name} = {instance.body}").join("\n")
+  }
+}
+
+fn Concrete.as_written(self) -> Schema {
+  match self {
+    :primitive(primitive) => :primitive(primitive)
+    :literal(literal) => :literal(literal)
+    :list(item) => :list(item.as_written())
+    :map(value) => :map(value.as_written())
+    :record(fields) => :record(fields.map(field => Field {
+      name: field.name,
+      schema: field.schema.as_written(),
+      is_optional: field.is_optional,
+    }))
+    :union(members) => :union(members.map(member => member.as_written()))
+    :reference(name) => :named(name, [])
+  }
+}

@@ -1,0 +1,91 @@
+import ../schemas { Problem, expand_text }
+
+const source = `
+  type User = { name: string, id: Id<User>, team?: Id<Team> }
+  type Team = { id: Id<Team> }
+  type Error = { message: string }
+  type Id<Of> = string
+  type Box<T> = { item: T }
+  type Maybe<T> = T | null
+  type Page<T: { id: string }, Cursor = string> = { items: list<T>, next?: Cursor }
+  type Result<T, E = Error> = { ok: true, value: T } | { ok: false, error: E }
+  type Tree<T> = { value: T, children: list<Tree<T>> }
+  type Swap<A, B> = { head: A, tail?: Swap<B, A> }
+  type Loose<T> = { item: T, next?: Loose<T | null> }
+  type Box_of_null = "written by hand"
+  `
+
+fn output(roots: [Str]) -> Text {
+  expand_text(source, roots).text() catch e { "{e}" }
+}
+
+test "the output has what the roots reach, and not an argument that's never used" {
+  expect output(["Result<Page<User>>"]) == `
+    type Error = { message: string }
+    type Id_of_Team = string
+    type Id_of_User = string
+    type Page_of_User_and_string = { items: list<User>, next?: string }
+    type Result_of_Page_of_User_and_string_and_Error = { ok: true, value: Page_of_User_and_string } | { ok: false, error: Error }
+    type User = { name: string, id: Id_of_User, team?: Id_of_Team }
+    `
+  expect output([]) == ""
+}
+
+test "a root can be any schema, and an instance says where it came from" {
+  expansion = expand_text(source, ["list<Page<Team>>", "Error", "null"])
+  expect expansion.roots
+    == [:list(:reference("Page_of_Team_and_string")), :reference("Error"), :primitive(:null)]
+
+  page = expansion.definitions["Page_of_Team_and_string"]
+  expect page.template == "Page" and page.application == "Page<Team, string>"
+}
+
+test "recursion refers back to the same definitions" {
+  expect output(["Tree<1>"]) == `type Tree_of_1 = { value: 1, children: list<Tree_of_1> }`
+  expect output(["Swap<1, 2>"]) == `
+    type Swap_of_1_and_2 = { head: 1, tail?: Swap_of_2_and_1 }
+    type Swap_of_2_and_1 = { head: 2, tail?: Swap_of_1_and_2 }
+    `
+  expect output(["Loose<1>"]) == `
+    type Loose_of_1 = { item: 1, next?: Loose_of_1_or_null }
+    type Loose_of_1_or_null = { item: 1 | null, next?: Loose_of_1_or_null }
+    `
+}
+
+test "equal applications share one definition, whichever comes first" {
+  (first, second) = each(
+    (`Result<null>`, `Result<null, Error>`),
+    (`Box<{ a: 1, b: 2 }>`, `Box<{ b: 2, a: 1 }>`),
+    (`Box<string | null>`, `Box<null | string | null>`),
+  )
+
+  both = expand_text(source, [first, second])
+  expect both.roots[0] == both.roots[1]
+  expect both.text() == output([first]) and both.text() == output([second])
+}
+
+test "a union is flattened once its arguments are in place" {
+  expect output(["Maybe<null | string>"]) == "type Maybe_of_null_or_string = null | string"
+  expect output(["Maybe<null>"]) == "type Maybe_of_null = null"
+}
+
+test "a root is checked as any use is" {
+  expect output(["User", "Page<Error>"])
+    == `in root 2: Page<Error, string> requires T: { id: string }, but T.id is missing`
+  expect output(["Id<Page<Error>>"]).ends_with("T.id is missing")
+  expect output(["Box<T>"]) == "in root 1: T isn't defined"
+  expect output(["Box"]) == "in root 1: Box takes 1 argument, but is given 0"
+}
+
+test "a name that was written by hand is never shared with an application" {
+  expect output(["Box<null>", "Box_of_null"])
+    == "in root 2: Box<null> and Box_of_null would both be named Box_of_null"
+  expect output(["Box_of_null"]) == `type Box_of_null = "written by hand"`
+}
+
+test "growth is refused even if no root reaches it" {
+  expect expand_text("type A = null type B<T> = list<B<list<T>>>", ["A"]) fails Problem {
+    fault: :endless_growth(_),
+    ..,
+  }
+}

@@ -3,9 +3,11 @@
 
 pub module
 
+import json
 import scan
 import ./core/concrete
 import ./core/expander { Expander }
+import ./core/json_schema
 import ./core/parser
 import ./core/problems
 import ./core/syntax
@@ -52,4 +54,14 @@ pub fn expand(definitions: [Definition], roots: [Schema]) -> Expansion fails Pro
 // Parses the definitions and the roots, and then expands them.
 pub fn expand_text(source: Str, roots: [Str]) -> Expansion fails ParseError | Problem {
   expand(parse(source), roots.map(root => parse_schema(root)))
+}
+
+// Returns a JSON Schema document, with the definitions under `$defs`. It accepts a value that any
+// root does, or any value if there are no roots.
+pub fn to_json_schema(expansion: Expansion) -> json.Tree { json_schema.document(expansion) }
+
+// Returns an object with each definition's JSON Schema, to put in a document of your own. Each
+// reference starts with `prefix`, which for OpenAPI 3.1 is "#/components/schemas/".
+pub fn to_json_definitions(expansion: Expansion, prefix: Str) -> json.Tree {
+  json_schema.definitions(expansion, prefix)
 }

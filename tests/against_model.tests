@@ -1,0 +1,92 @@
+import random
+import ../schemas { Concrete, Definition, Field, Problem, Schema, check, expand, parse }
+import ./model { Model }
+import ./samples
+
+fn problem_with(definitions: [Definition]) -> Problem? {
+  check(definitions) catch problem { return problem }
+  none
+}
+
+test "recursion is refused exactly when following it never ends" {
+  set_time_limit(120s)
+  var counts = Map<Text, Int>()
+  for seed in 0..3000 {
+    var rng = random.new(seed)
+    plain = Model { all: samples.definitions(edit rng, false) }
+    expected = if plain.grows() {
+      "grows"
+    } else if plain.is_circular() {
+      "circular"
+    } else {
+      "fine"
+    }
+
+    actual = match problem_with(plain.all)?.fault {
+      none => "fine"
+      some(:endless_growth(_)) => "grows"
+      some(:circular_definition(_)) => "circular"
+      some(_) => "something else"
+    }
+
+    expect (seed, actual) == (seed, expected)
+    counts.increment(expected)
+  }
+
+  expect counts.size == 3 and counts.all((_, count) => count >= 200)
+}
+
+// Puts back the use that each name stands for.
+fn with_uses(schema: Concrete, uses: Map<Text, Schema>) -> Schema {
+  match schema {
+    :primitive(primitive) => :primitive(primitive)
+    :literal(literal) => :literal(literal)
+    :list(item) => :list(with_uses(item, uses))
+    :map(value) => :map(with_uses(value, uses))
+    :record(fields) => :record(fields.map(field => Field {
+      name: field.name,
+      schema: with_uses(field.schema, uses),
+      is_optional: field.is_optional,
+    }))
+    :union(members) => :union(members.map(member => with_uses(member, uses)))
+    :reference(name) => uses[name]
+  }
+}
+
+test "the output has one stable definition for each use that the model reaches" {
+  set_time_limit(120s)
+  var compared = 0
+  for seed in 0..3000 {
+    var rng = random.new(seed)
+    plain = Model { all: samples.definitions(edit rng, false) }
+    if problem_with(plain.all) is not none { continue }
+    roots = List.filled_by(2, _ => samples.root(edit rng, plain.all, true))
+    expansion = expand(plain.all, roots)
+
+    // Each use is named by expanding it alone, from the definitions in another order.
+    var uses = Map<Text, Schema>()
+    for use in plain.reached(plain.normal(:union(roots)), false) else panic("it was accepted") {
+      alone = expand(plain.all.reversed(), [use])
+      [:reference(name)] = alone.roots else panic("a use becomes a reference")
+      expect not uses.has(name)
+      expect expansion.definitions.get(name) == alone.definitions[name]
+      uses[name] = use
+    }
+
+    expect expansion.definitions.keys() == uses.keys().sorted()
+    for name, instance in expansion.definitions {
+      expect plain.normal(with_uses(instance.body, uses)) == plain.body(uses[name])
+    }
+
+    for at, root in roots {
+      expect with_uses(expansion.roots[at], uses) == plain.normal(root)
+    }
+
+    // The output is valid input, and expanding it again changes nothing.
+    again = expand(parse(expansion.text()), uses.keys().map(name => :named(name, [])))
+    expect again.text() == expansion.text()
+    compared += uses.size
+  }
+
+  expect compared >= 4000
+}

@@ -114,3 +114,47 @@ fn Model.returns_to(self, schema: Schema, open: List<Schema>) -> Bool {
     member is :named(_, _) and (open.has(member) or @returns_to(@body(member), open + [member]))
   })
 }
+
+// The rules for requirements that README.md gives, for normal schemas. A pair that's already being
+// compared is taken to fit.
+pub fn Model.fits(
+  self,
+  actual: Schema,
+  expected: Schema,
+  outer: List<(Schema, Schema)> = [],
+) -> Bool {
+  if outer.has((actual, expected)) { return true }
+  open = outer + [(actual, expected)]
+  @choices(actual).all(ours => @choices(expected).any(theirs => match (ours, theirs) {
+    (_, :primitive(:any)) => true
+    (:primitive(:integer) | :literal(:integer(_)), :primitive(:integer | :number)) => true
+    (:literal(:string(_)), :primitive(:string)) => true
+    (:list(a), :list(b)) => @fits(a, b, open)
+    (:record(_) | :map(_), :record(_) | :map(_)) => ["a", "b", "other"].all(name => {
+      a = field_of(ours, name)
+      b = field_of(theirs, name)
+      (b.is_optional or not a.is_optional) and @fits(a.schema, b.schema, open)
+    })
+    else => ours == theirs
+  }))
+}
+
+fn Model.choices(self, schema: Schema) -> List<Schema> {
+  members_of(schema).flat_map(member => match member {
+    :named(_, _) => @choices(@body(member))
+    :primitive(:boolean) => [:literal(:boolean(true)), :literal(:boolean(false))]
+    else => [member]
+  })
+}
+
+fn field_of(object: Schema, name: Str) -> Field {
+  if object is :record(fields) and fields.first_where(each => each.name == name) is some(field) {
+    return field
+  }
+
+  Field {
+    name,
+    is_optional: true,
+    schema: if object is :map(value) { value } else { :primitive(:any) },
+  }
+}

@@ -109,13 +109,11 @@ fn rule_for(edit resolver: Resolver, goal: Goal) -> Rule {
     (:primitive(:boolean), :union(_)) => {
       each_fits([true, false].map(value => resolver.terms.add(:literal(:boolean(value)))), expected)
     }
+    (:primitive(:any), :union(_)) => each_fits(kinds_of_value(edit resolver.terms), expected)
     (:parameter(slot), :union(members)) => {
-      var goals = members.map(member => Goal { actual, expected: member })
-      if resolver.generic_requirement(slot) is some(known) {
-        goals.push(Goal { actual: known, expected })
-      }
-
-      :any_of(goals)
+      goals = members.map(member => Goal { actual, expected: member })
+      known = resolver.generic_requirement(slot) else resolver.terms.add(:primitive(:any))
+      :any_of(goals + [Goal { actual: known, expected }])
     }
     (:parameter(slot), _) => just(resolver.generic_requirement(slot) else return differs, expected)
     (_, :union(members)) => :any_of(members.map(member => Goal { actual, expected: member }))
@@ -131,6 +129,14 @@ fn rule_for(edit resolver: Resolver, goal: Goal) -> Rule {
 
 fn each_fits(members: [Term], expected: Term) -> Rule {
   :all_of(members.map(actual => Subgoal { goal: Goal { actual, expected } }))
+}
+
+// Returns schemas that together have every value.
+fn kinds_of_value(edit terms: Terms) -> List<Term> {
+  anything = terms.add(:primitive(:any))
+  scalars: List<Primitive> = [:null, :boolean, :number, :string]
+  scalars.map(scalar => terms.add(:primitive(scalar)))
+    + [terms.add(:list(anything)), terms.add(:map(anything))]
 }
 
 table is_value_of(literal: Literal, primitive: Primitive) -> Bool {

@@ -2,7 +2,7 @@
 
 import random { Rng }
 import ../schemas { Definition, Field, Literal, Parameter, Problem, Schema, check, expand }
-import ./model { Model }
+import ./model { Model, anything }
 import ./samples
 
 type Value = null | fraction | scalar(Literal) | list(List<Value>) | object(List<(Text, Value)>)
@@ -25,15 +25,6 @@ fn accepts(plain: Model, schema: Schema, value: Value) -> Bool {
     else => false
   }
 }
-
-const anything: Schema = :union([
-  :primitive(:null),
-  :primitive(:boolean),
-  :primitive(:number),
-  :primitive(:string),
-  :list(:primitive(:any)),
-  :record([]),
-])
 
 // Returns a random value of the schema, or none if it gets too deep.
 fn value_of(edit rng: Rng, plain: Model, schema: Schema, room: Int) -> Value? {

@@ -7,6 +7,15 @@ import ../schemas { Definition, Field, Schema }
 const endless_depth = 16
 const endless_size = 2000
 
+pub const anything: Schema = :union([
+  :primitive(:null),
+  :primitive(:boolean),
+  :primitive(:number),
+  :primitive(:string),
+  :list(:primitive(:any)),
+  :record([]),
+])
+
 pub type Model { pub all: List<Definition> }
 
 pub fn Model.definition(self, name: Str) -> read Definition {
@@ -123,10 +132,9 @@ pub fn Model.fits(
   expected: Schema,
   outer: List<(Schema, Schema)> = [],
 ) -> Bool {
-  if outer.has((actual, expected)) { return true }
+  if expected == :primitive(:any) or outer.has((actual, expected)) { return true }
   open = outer + [(actual, expected)]
   @choices(actual).all(ours => @choices(expected).any(theirs => match (ours, theirs) {
-    (_, :primitive(:any)) => true
     (:primitive(:integer) | :literal(:integer(_)), :primitive(:integer | :number)) => true
     (:literal(:string(_)), :primitive(:string)) => true
     (:list(a), :list(b)) => @fits(a, b, open)
@@ -143,6 +151,7 @@ fn Model.choices(self, schema: Schema) -> List<Schema> {
   members_of(schema).flat_map(member => match member {
     :named(_, _) => @choices(@body(member))
     :primitive(:boolean) => [:literal(:boolean(true)), :literal(:boolean(false))]
+    :primitive(:any) => @choices(anything)
     else => [member]
   })
 }

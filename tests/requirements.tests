@@ -50,6 +50,12 @@ test "an unmet requirement says where the argument differs" {
     == "in Use: Needs<{argument}> requires T: {requirement}, but {reason}"
 }
 
+test "everything meets a requirement that lists every kind of value" {
+  json = `type Json = null | boolean | number | string | list<Json> | map<Json> type N<T: Json> = T`
+  expect verdict("{shared} {json} type Use<U> = N<User> | N<any> | N<U>") == "accepted"
+  expect check_fit(`any`, `null | boolean | integer | string | list<any> | {}`) != "accepted"
+}
+
 test "a definition has to pass on a requirement" {
   expect verdict("{shared} type Feed<U: User> = Page<U>") == "accepted"
   expect verdict("{shared} type Feed<U: User, V: U> = Page<V | \{ id: \"x\" }>") == "accepted"

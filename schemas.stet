@@ -43,17 +43,24 @@ pub fn parse(text: Str) -> List<Definition> fails ParseError { parser.parse_defi
 pub fn parse_schema(text: Str) -> Schema fails ParseError { parser.parse_schema(text) }
 
 // Checks every definition, without expanding any, and fails with the first problem.
-pub fn check(definitions: [Definition]) fails Problem { _ = Expander(definitions) }
+pub fn check(definitions: [Definition], max_steps: Int? = none) fails Problem {
+  _ = Expander(definitions, max_steps)
+}
 
 // Checks every definition and root, and then creates the concrete definitions that the roots reach.
-pub fn expand(definitions: [Definition], roots: [Schema]) -> Expansion fails Problem {
-  var expander = Expander(definitions)
+//
+// A finite expansion can still be exponentially large, so set `max_steps` if you don't trust the
+// input. A step is about one part of a schema being read, compared or written.
+pub fn expand(definitions: [Definition], roots: [Schema], max_steps: Int? = none) -> Expansion
+    fails Problem {
+  var expander = Expander(definitions, max_steps)
   expander.expand(roots)
 }
 
 // Parses the definitions and the roots, and then expands them.
-pub fn expand_text(source: Str, roots: [Str]) -> Expansion fails ParseError | Problem {
-  expand(parse(source), roots.map(root => parse_schema(root)))
+pub fn expand_text(source: Str, roots: [Str], max_steps: Int? = none) -> Expansion
+    fails ParseError | Problem {
+  expand(parse(source), roots.map(root => parse_schema(root)), max_steps)
 }
 
 // Returns a JSON Schema document, with the definitions under `$defs`. It accepts a value that any

@@ -15,8 +15,8 @@ import ./terms { Term }
 // There's only an Expander for definitions that have passed every check.
 pub type Expander { resolver: Resolver, checker: Checker, speller: Speller, names: Names }
 
-pub fn Expander.new(definitions: [Definition]) -> Expander fails Problem {
-  var resolver = Resolver(Catalog(definitions)), checker = Checker()
+pub fn Expander.new(definitions: [Definition], max_steps: Int?) -> Expander fails Problem {
+  var resolver = Resolver(Catalog(definitions), max_steps), checker = Checker()
   bodies = resolver.resolve_definitions()
 
   // Requirements are checked by unfolding definitions, which is only safe after the other two.
@@ -67,6 +67,7 @@ fn Expander.instantiate(edit self, term: Term) -> Instance {
 // This follows the written schema, and not its term, to keep the author's order of fields and
 // members.
 fn Expander.render(edit self, schema: Schema, scope: Scope) -> Concrete {
+  @resolver.spend(1)
   match schema {
     :primitive(primitive) => :primitive(primitive)
     :literal(literal) => :literal(literal)
@@ -87,6 +88,7 @@ fn Expander.render(edit self, schema: Schema, scope: Scope) -> Concrete {
 
 // An argument is rendered in canonical order, since equal applications may be written differently.
 fn Expander.render_term(edit self, term: Term) -> Concrete {
+  @resolver.spend(1)
   match copy @resolver.terms.node(term) {
     :primitive(primitive) => :primitive(primitive)
     :literal(literal) => :literal(literal)

@@ -45,6 +45,7 @@ fn Judge.decide(edit self, edit resolver: Resolver, start: Goal) {
       :missing_field(_) | :optional_field(_) => (List<Goal>(), 0)
     }
 
+    resolver.spend(1 + subgoals.size)
     @statuses[goal].lives = lives
     for subgoal in subgoals {
       _ = @statuses.get_or_insert(subgoal, Status {})

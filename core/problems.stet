@@ -31,6 +31,8 @@ pub type Fault =
   | unmet_requirement(Unmet)
   | name_clash(NameClash)
   | too_deep
+  // The work went past the caller's `max_steps`, which this holds.
+  | too_many_steps(Int)
 
 pub data ArgumentCount { name: Text, given: Int, fewest: Int, most: Int }
 
@@ -88,6 +90,7 @@ pub Fault is Shown {
       :circular_requirement(names) => "a parameter is its own requirement: {as_loop(names)}"
       :unmet_requirement(unmet) => unmet.text()
       :name_clash(clash) => "{clash.first} and {clash.second} would both be named {clash.name}"
+      :too_many_steps(limit) => "the work takes more than max_steps, which is {limit}"
       :too_deep => "a schema is nested more than {max_nesting} levels deep"
     }
   }

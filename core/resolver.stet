@@ -15,13 +15,28 @@ pub type Resolver {
   unfolded: Map<Term, Term>,
   // The parameters whose defaults are being resolved, outermost first.
   open_defaults: List<Slot>,
+  max_steps: Int?,
+  steps: Int = 0,
 }
 
 // The definition that a schema is written in, if any, and what its parameters stand for.
 pub data Scope { owner: Int? = none, arguments: List<Term> = [] }
 
-pub fn Resolver.new(take catalog: Catalog) -> Resolver {
-  Resolver { catalog, terms: Terms(), completed: Map(), unfolded: Map(), open_defaults: [] }
+pub fn Resolver.new(take catalog: Catalog, max_steps: Int? = none) -> Resolver {
+  Resolver {
+    catalog,
+    terms: Terms(),
+    completed: Map(),
+    unfolded: Map(),
+    open_defaults: [],
+    max_steps,
+  }
+}
+
+// Counts work against the caller's limit. Everything that can be exponential has to call this.
+pub fn Resolver.spend(edit self, steps: Int) fails Fault {
+  @steps += steps
+  if @max_steps is some(limit) and @steps > limit { fail Fault.too_many_steps(limit) }
 }
 
 pub fn scope_of(application: Application) -> Scope {
@@ -46,6 +61,7 @@ pub fn Resolver.generic_scope(edit self, definition: Int) -> Scope {
 pub fn Resolver.resolve(edit self, schema: Schema, scope: Scope) -> Term {
   max_depth max_nesting
 
+  @spend(1)
   match schema {
     :primitive(primitive) => @terms.add(:primitive(primitive))
     :literal(literal) => @terms.add(:literal(literal))

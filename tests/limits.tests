@@ -1,0 +1,51 @@
+import ../schemas { Problem, expand_text, to_json_schema }
+
+// Returns definitions D0 to D{count}, in which NEXT stands for the following one.
+fn chain(count: Int, parameters: Str, body: Str) -> Text {
+  var source = "type D{count}<T> = T"
+  for n in 0..count {
+    source.add(" type D{n}" + "{parameters} = {body}".replace("NEXT", "D{n + 1}"))
+  }
+
+  source
+}
+
+test "max_steps stops each kind of exponential work" {
+  source = each(
+    // The number of definitions doubles.
+    chain(60, "<T>", `{ a: NEXT<list<T>>, b: NEXT<map<T>> }`),
+    // The size of an argument doubles.
+    chain(60, "<T>", `NEXT<{ a: T, b: T }>`),
+    // The number of defaults doubles.
+    chain(60, `<T, U = { a: NEXT<list<T>>, b: NEXT<map<T>> }>`, "null"),
+    // The number of comparisons doubles.
+    chain(60, "<T>", `NEXT<list<T>> | NEXT<map<T>>`) + " type N<T: string> = T type U = N<D0<1>>",
+  )
+
+  expect expand_text(source, ["D0<null>"], 20_000) fails Problem {
+    fault: :too_many_steps(20_000),
+    ..,
+  }
+}
+
+test "there's no limit on steps unless one is given" {
+  source = chain(10, "<T>", `{ a: NEXT<list<T>>, b: NEXT<map<T>> }`)
+  expect expand_text(source, ["D0<null>"]).definitions.size == 2047
+  expect expand_text(source, ["D0<null>"], 2047) fails Problem { fault: :too_many_steps(_), .. }
+}
+
+test "an argument that's exponentially large has a short name" {
+  source = chain(60, "<T>", `NEXT<{ a: T, b: T }>`).replace("type D60<T> = T", "type D60<T> = null")
+  definitions = expand_text(source, ["D0<null>"]).definitions
+  expect definitions.size == 61
+  expect definitions.all((name, instance) => name.size <= 97 and instance.application.size < 1000)
+}
+
+test "an argument can be nested as deeply as a written schema, and no more" {
+  deep_body = "{`{ a: `.repeat(998)}T{" }".repeat(998)}"
+  source = chain(998, "<T>", `NEXT<{ a: T }>`).replace("D998<T> = T", "D998<T> = {deep_body}")
+  expansion = expand_text(source, ["D0<null>"])
+  expect to_json_schema(expansion).json().count("properties") == 2 * 998
+  expect expansion.text().count(`{`) == 2 * 998
+  expect expand_text(source, ["D0<list<null>>"]) fails Problem { fault: :too_deep, .. }
+}

@@ -87,6 +87,7 @@ fn Expander.render(edit self, schema: Schema, scope: Scope) -> Concrete {
 }
 
 // An argument is rendered in canonical order, since equal applications may be written differently.
+// allow(may-not-terminate): a term is at most max_nesting deep.
 fn Expander.render_term(edit self, term: Term) -> Concrete {
   @resolver.spend(1)
   match copy @resolver.terms.node(term) {

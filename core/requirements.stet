@@ -3,7 +3,7 @@
 
 import ./fitting { Goal, Judge }
 import ./problems { Fault, Problem, Unmet }
-import ./resolver { Resolver, scope_of }
+import ./resolver { Resolver }
 import ./terms { Application, Term }
 
 pub type Checker { judge: Judge, checked: Set<Term> }
@@ -42,6 +42,7 @@ fn Checker.check_parameters(edit self, edit resolver: Resolver, owner: Int) {
 }
 
 // Checks every application in a term, innermost first.
+// allow(may-not-terminate): a term is at most max_nesting deep.
 pub fn Checker.check_uses(edit self, edit resolver: Resolver, term: Term) {
   if not @checked.add(term) { return }
   children = resolver.terms.node(term).children()
@@ -52,15 +53,13 @@ pub fn Checker.check_uses(edit self, edit resolver: Resolver, term: Term) {
 }
 
 fn Checker.check_argument(edit self, edit resolver: Resolver, use: Term, position: Int) {
-  application = resolver.terms.application(use)
-  parameter = resolver.catalog.definitions[application.definition].parameters[position]
-  requirement = parameter.requirement else return
+  application = copy resolver.terms.application(use)
+  expected = resolver.requirement(application, position) else return
   actual = application.arguments[position]
-  expected = resolver.resolve(requirement, scope_of(application))
   mismatch = @judge.mismatch(edit resolver, Goal { actual, expected }) else return
   fail Fault.unmet_requirement(Unmet {
     application: resolver.terms.describe(use),
-    parameter: parameter.name,
+    parameter: resolver.slot(application.definition, position).name,
     requirement: resolver.terms.describe(expected),
     mismatch,
   })

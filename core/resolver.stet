@@ -13,6 +13,7 @@ pub type Resolver {
   completed: Map<Application, Term>,
   // The body of each application that has been unfolded.
   unfolded: Map<Term, Term>,
+  generic_requirements: Map<Slot, Term>,
   // The parameters whose defaults are being resolved, outermost first.
   open_defaults: List<Slot>,
   max_steps: Int?,
@@ -28,6 +29,7 @@ pub fn Resolver.new(take catalog: Catalog, max_steps: Int? = none) -> Resolver {
     terms: Terms(),
     completed: Map(),
     unfolded: Map(),
+    generic_requirements: Map(),
     open_defaults: [],
     max_steps,
   }
@@ -125,8 +127,24 @@ pub fn Resolver.unfold(edit self, term: Term) -> Term {
 
 // Returns a parameter's requirement, as its own definition sees it.
 pub fn Resolver.generic_requirement(edit self, slot: Slot) -> Term? {
-  requirement = try @catalog.definitions[slot.definition].parameters[slot.position].requirement
-  @resolve(requirement, @generic_scope(slot.definition))
+  if @generic_requirements.get(slot) is some(term) { return term }
+  term = @resolve(try @written_requirement(slot), @generic_scope(slot.definition))
+  @generic_requirements[slot] = term
+  term
+}
+
+// Returns what an application requires of one of its arguments.
+pub fn Resolver.requirement(edit self, application: Application, position: Int) -> Term? {
+  slot = @slot(application.definition, position)
+  generic = try @generic_requirement(slot)
+
+  // Most requirements mention no parameter, and a large one would be slow to resolve for each use.
+  if @terms.parameters(generic).is_empty() { return generic }
+  @resolve(try @written_requirement(slot), scope_of(application))
+}
+
+fn Resolver.written_requirement(self, slot: Slot) -> read Schema? {
+  try @catalog.definitions[slot.definition].parameters[slot.position].requirement
 }
 
 // Resolves everything that's written in each definition, and returns the terms for their bodies.

@@ -30,6 +30,7 @@ pub fn Speller.name(edit self, terms: Terms, term: Term) -> Text {
   "{spelling.words}_{codec.hex(spelling.digest[..hash_bytes])}"
 }
 
+// allow(may-not-terminate): a term is at most max_nesting deep.
 fn Speller.spell(edit self, terms: Terms, term: Term) -> Spelling {
   if @spellings.get(term) is some(known) { return known }
   parts = terms.node(term).children().map(child => @spell(terms, child))

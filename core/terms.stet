@@ -122,6 +122,7 @@ fn label_of(node: Node) -> Text {
 
 // Orders terms by their labels and then by their children, so that names are stable. Only the
 // parameters of different definitions can tie, and those never meet in one union.
+// allow(may-not-terminate): a term is at most max_nesting deep.
 fn Terms.is_before(self, first: Term, second: Term) -> Bool {
   if first == second { return false }
   if @label(first) != @label(second) { return @label(first) < @label(second) }
@@ -143,6 +144,7 @@ pub fn Terms.describe(self, term: Term) -> Text {
   @abridge(term, edit room).text()
 }
 
+// allow(may-not-terminate): a term is at most max_nesting deep.
 fn Terms.abridge(self, term: Term, edit room: Int) -> Schema {
   room -= 1
   var parts = List<Schema>()

@@ -1,0 +1,59 @@
+// Runs long and wide inputs, which would show a recursion that follows names, or quadratic work.
+
+import json
+import schemas
+
+const count = 50_000
+
+// Repeats a piece of text, with HERE for its number and NEXT for the following one.
+fn repeated(piece: Str, times: Int = count) -> Text {
+  List.filled_by(times, n => piece.replace("HERE", "{n}").replace("NEXT", "{n + 1}")).join(" ")
+}
+
+fn outcome(source: Str) -> Text {
+  expansion = schemas.expand_text(source.replace("LAST", "{count}"), ["Root"]) catch problem {
+    return "{problem}"
+  }
+
+  _ = json.parse(schemas.to_json_schema(expansion).json()) catch _ { panic("it isn't JSON") }
+  "{expansion.definitions.size} definitions"
+}
+
+fn run(title: Str, source: Str, expected_start: Str) {
+  start = Clock.monotonic()
+  actual = outcome(source)
+  Log.line("{title}: {Clock.monotonic() - start}")
+  if not actual.starts_with(expected_start) { panic("{title}: {actual.first_bytes(200)}") }
+}
+
+fn main() {
+  models = repeated(`type MHERE = { id: string, rest: Page<MNEXT> }`)
+  page = `type Page<T: { id: string }, C = string> = { items: list<T>, next?: C }`
+  run("pages", models + page + `type Root = M0 type MLAST = { id: "x" }`, "100002 definitions")
+
+  aliases = repeated("type AHERE<T> = ANEXT<T>") + " type Root = A0<1> type ALAST<T> = "
+  run("aliases", aliases + "T", "50002 definitions")
+  run("a circle", aliases + "A0<T>", "in A0: recursion has to pass")
+  run("growth", aliases + "list<A0<map<T>>>", "in A50000: recursion grows forever")
+
+  chains = repeated(`type AHERE = { a: ANEXT } type BHERE = { a: BNEXT }`)
+    + ` type N<T: B0> = null type Root = N<A0> type BLAST = number type ALAST = `
+  run("a deep fit", chains + "integer", "2 definitions")
+  run("a deep mismatch", chains + "string", "in Root: N<A0> requires T: B0, but T.a.a.a")
+
+  fields = repeated("fHERE: HERE,")
+  run("fields", "type N<T: \{{fields}}> = T type Root = N<\{{fields} z: 1}>", "2 definitions")
+
+  members = repeated("| HERE")
+  run("an enum", "type N<T: {members} | null> = T type Root = N<{members}>", "2 definitions")
+
+  events = repeated(`| { kind: HERE, id: string, more: 1 }`, 1000)
+  wanted = repeated(`| { kind: HERE, id: string }`, 1000)
+  run("tagged records", "type N<T: {wanted}> = T type Root = N<{events}>", "2 definitions")
+
+  parameters = repeated("THERE: integer = HERE,", 1000)
+  run("parameters", "type N<{parameters}> = T0 type Root = N", "2 definitions")
+
+  uses = repeated(`type UHERE = N<{ id: HERE }, HERE>`)
+  run("uses", "type N<T: \{ id: K }, K: {members}> = T {uses} type Root = U0", "3 definitions")
+}

@@ -30,6 +30,8 @@ pub data Slot { definition: Int, position: Int, name: Text }
 pub data Application { definition: Int, name: Text, arguments: List<Term> }
 
 pub type Terms { entries: List<Entry>, known: Map<Node, Term> }
+  claim every node, term in @known { Int(term) < @entries.size and @entries[term].node == node }
+  claim every at, entry in @entries { @known.get(entry.node) is some(term) and Int(term) == at }
 
 type Entry { node: Node, label: Text, depth: Int, parameters: List<Int> }
 
@@ -52,6 +54,9 @@ pub fn Terms.parameters(self, term: Term) -> [Int] { @entries[term].parameters }
 // Returns the term for a node that's already in canonical form. For a record or a union, call
 // `add_record` or `add_union`.
 pub fn Terms.add(edit self, take node: Node) -> Term fails Fault {
+  claim if succeeds { Int(result) < @entries.size and @node(result) == old node }
+  claim @entries.size >= old @entries.size and @entries[..old @entries.size] == old @entries
+
   if @known.get(node) is some(term) { return term }
   depth = 1 + (node.children().map(child => @entries[child].depth).max() else 0)
   if depth > max_nesting { fail Fault.too_deep }
@@ -171,4 +176,10 @@ fn Terms.abridge(self, term: Term, edit room: Int) -> Schema {
     :parameter(slot) => :named(slot.name, [])
     :application(application) => :named(application.name, parts)
   }
+}
+
+pub proof fn equal_nodes_are_one_term(terms: Terms, first: Term, second: Term) {
+  require Int(first) < terms.entries.size, Int(second) < terms.entries.size
+
+  claim (terms.node(first) == terms.node(second)) == (first == second)
 }

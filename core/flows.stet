@@ -8,6 +8,8 @@ pub data Flow { from: Int, to: Int, wraps: Bool }
 // Returns a cycle whose first flow wraps, as positions in `flows`, or none if no cycle has a flow
 // that wraps. Parameters are numbered from 0 up to `count`.
 pub fn growing_cycle(count: Size, flows: [Flow]) -> List<Int>? {
+  require flows.all(flow => 0 <= flow.from < count and 0 <= flow.to < count)
+
   claim if result is none {
     every cycle: List<Int> { not is_growing_cycle(flows, cycle) }
   }
@@ -15,7 +17,7 @@ pub fn growing_cycle(count: Size, flows: [Flow]) -> List<Int>? {
   tested claim if result is some(cycle) { is_growing_cycle(flows, cycle) }
 
   links = Graph.from_edges(count, flows.map(flow => (flow.from, flow.to)))
-    else panic("flows join known parameters")
+    else panic("there are at most 2^30 parameters and flows")
 
   // A component's number serves as its level. The library doesn't prove its order, so it's checked.
   levels = links.strongly_connected_components().labels

@@ -89,3 +89,20 @@ test "growth is refused even if no root reaches it" {
     ..,
   }
 }
+
+test "applications that are built from confusable words all get names of their own" {
+  names = ["a", "a_", "_a", "_", "of", "a_and_a", "a_or_a", "list_of_a", "literal_a", "record_a"]
+  var words = names.map(name => Text(name)) + names.map(name => "\"{name}\"")
+  words.append([`""`, `1`, `"1"`, `list<a>`, `{ a: a }`, `a | _`, `list<a | _>`, `list<a> | _`])
+  var roots = List<Text>()
+  for first in words {
+    for second in words {
+      roots.append(["Two<{first}, {second}>", "Two<Two<a, {first}>, {second}>"])
+      roots.append(["Two<{first}, Two<{second}, a>>", "Two_of_Two<{first}, {second}>"])
+    }
+  }
+
+  definitions = names.map(name => "type {name} = null ").join("")
+    + "type Two<A, B> = null type Two_of_Two<A, B> = null"
+  expect expand_text(definitions, roots.map(root => root[..])).definitions.size == roots.size
+}

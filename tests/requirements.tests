@@ -72,6 +72,14 @@ test "a requirement can mention any parameter, including its own" {
   ) == "accepted"
 }
 
+test "a requirement can apply its own definition" {
+  source =
+    `type Linked<T: Linked<T>> = { next?: T } type Good = { next?: Good } type Bad = { next: 1 }`
+  expect verdict("{source} type Use = Linked<Good>") == "accepted"
+  expect verdict("{source} type Use = Linked<Bad>")
+    .ends_with("T.next may be 1, which doesn't fit \{ next: 1 }")
+}
+
 test "uses are checked in requirements, in defaults and in unused arguments" {
   source = each(
     `type Use<U: Page<null>> = U`,

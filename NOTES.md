@@ -17,3 +17,16 @@ SPEC.md is a short brief. These are the answers that the package gives until the
 5. No parameter remains in the output.
 6. Every argument meets its requirements.
 7. The output has exactly the definitions that my roots reach, and each means what I wrote.
+
+## Other rules
+- A name is an ASCII identifier, and can't be `any`, `null`, `boolean`, `integer`, `number`, `string`, `true`, `false`, `list` or `map`. A field's name can be any string.
+- A parameter hides a definition of the same name, and can't take arguments.
+- Parameters with defaults come last. A default can use only earlier parameters, while a requirement can use any, including its own.
+- A default has to meet its requirement even if nothing relies on it. Defaults that need each other forever, as in `type A<T = A> = T`, are refused.
+- A parameter can't be its own requirement, as in `T: T`, or `T: U` with `U: T`.
+- A definition that's only an unused argument, as `Team` is in `Id<Team>` given `type Id<T> = string`, isn't in the output. Its use is still checked.
+- An alias such as `type Users = Page<User>` stays in the output, as a reference.
+- Fields and union members keep the order that they were written in, except in an argument, where they're sorted. Definitions are sorted by name.
+- A schema that has no finite value, such as `type A = { next: A }`, is accepted, and has to meet requirements by its shape.
+- If two applications' hashes ever collided, the expansion would be refused, as with a name that was written by hand.
+- A message, or an instance's `application`, shows about 60 parts of a schema, and `…` for the rest.

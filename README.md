@@ -1,3 +1,79 @@
 # schemas
+A Stet package that expands schemas with type parameters, such as a page of anything, into concrete named definitions, for tools that accept nothing else. It checks each use against its requirements, and refuses recursion that would expand forever.
 
-Expands schemas with type parameters, such as a page of anything, into concrete named definitions.
+Add it to your project with `stet add DIR team/schemas`, where DIR is this folder.
+
+```stet
+import team/schemas
+
+const api = `
+  type Page<T: { id: string }, Cursor = string> = { items: list<T>, next?: Cursor }
+  type Tree<T> = { value: T, children: list<Tree<T>> }
+  type User = { id: string, role: "admin" | "member" }
+  `
+
+fn main() {
+  expansion = schemas.expand_text(api, ["Tree<Page<User>>"])
+  Console.print("{expansion}")
+}
+```
+```text
+type Page_of_User_and_string = { items: list<User>, next?: string }
+type Tree_of_Page_of_User_and_string = { value: Page_of_User_and_string, children: list<Tree_of_Page_of_User_and_string> }
+type User = { id: string, role: "admin" | "member" }
+```
+
+demo/main.stet also writes JSON Schema, and shows these two refusals. Build it with `stet build demo/main.stet -o tmp/demo`.
+```text
+in root 1: Page<Error, string> requires T: { id: string }, but T.id is missing
+in Nest: recursion grows forever: Nest wraps T in Step<list<T>>; Step passes U in Nest<U>
+```
+
+## Calls
+| Call | What it does |
+|-|-|
+| `parse(text)`, `parse_schema(text)` | Read definitions, or one root. You can also build `Definition` and `Schema` values yourself. |
+| `check(definitions)` | Checks every definition, and expands nothing. |
+| `expand(definitions, roots)` | Checks them and the roots, and returns an `Expansion`: the concrete `roots`, and the `definitions` that they reach, by name. |
+| `expand_text(source, roots)` | Parses, and then expands. |
+| `to_json_schema(expansion)` | Returns a JSON Schema 2020-12 document as a `json.Tree`. Its `.json()` is the text. |
+| `to_json_definitions(expansion, prefix)` | Returns the definitions alone, as for OpenAPI's `"#/components/schemas/"`. |
+
+Parsing fails with a `ParseError`, which has a line and a column. The rest fails with the first `Problem`, which you can print, or match on its `place` and `fault` (core/problems.stet).
+
+A finite expansion can still be exponentially large. If you don't trust the input, pass `max_steps` to `check`, `expand` or `expand_text`. A million steps allow some tens of thousands of small definitions. There's no such limit by default. Nesting is always limited to 1,000 levels, for the stack's sake.
+
+## Notation
+| Write | For |
+|-|-|
+| `type Name<T, U: Requirement = Default> = …` | A definition. Its parameters are optional, and so are their requirements and defaults. |
+| `any`, `null`, `boolean`, `integer`, `number`, `string` | JSON's kinds of value. |
+| `"admin"`, `42`, `true` | Just that value. |
+| `list<T>`, `map<T>` | An array, or an object with any keys. |
+| `{ id: string, "content-type"?: T }` | A record. `?` marks a field that may be absent. |
+| `A \| B` | A value of either. |
+| `Name`, `Name<A, B>` | A parameter, or a use of a definition. |
+| `// …` | A comment. |
+
+## Rules
+**Equal applications** have the same arguments once defaults are filled in. The order of a record's fields doesn't count, and nor does the order, grouping or repetition of a union's members. A definition that's an argument is compared by its name.
+
+**Names** depend only on the application. A definition without parameters keeps its name, and the others spell out every argument, as in `Page_of_User_and_string`. If the words would be ambiguous or longer than 80 characters, as with a record for an argument, they end with a hash: `Page_of_record_id_` and 16 hex digits. To get a better name, define the argument.
+
+**Requirements** are schemas, and an argument meets one if its values are all values of it. So `User` meets `{ id: string }`, and `1 | 2` meets `number`.
+- A record may have fields that it doesn't list, with any value. So `{ id: string }` doesn't meet `{ age?: integer }` or `map<string>`.
+- Each member of a union has to fit one member of the requirement by itself. So `{ a: 1 | 2 }` doesn't meet `{ a: 1 } | { a: 2 }`.
+- A definition that passes its parameter on has to require enough of it.
+
+**Recursion** is refused if a parameter comes back to itself wrapped in a list, a map, a record or an application. Trees, swapped arguments and `A<T | null>` are all finite, and accepted. Recursion also has to pass through a list, a map or a record, since `type A = A` describes nothing.
+
+## What's proved
+- The table that names are given out from never has one name for two applications, never changes a name, and refuses one only if it's in use. That the expander writes those names is only tested.
+- Schemas with the same canonical form are stored as one, and those with different forms never are. Putting a schema in that form is only tested.
+- The search for growth misses no cycle that wraps a parameter. This relies on a check, on every call, of the graph library's answer. Finding how parameters are passed on, and that a reported cycle is real, are only tested.
+
+No parameter can remain in the output, because its types have no way to hold one.
+
+The requirements of each definition in the output are checked again, with its real arguments, on every call. That check's own rules are only tested, against a plain model and against random values.
+
+The rest is tested too. On thousands of random sets of definitions, a plain model has to agree on which recursion is refused, which definitions are created and what each contains, and names have to stay the same when the roots and the order of definitions change. test/large.stet runs inputs of up to 100,000 definitions, each in a second or two.

@@ -58,7 +58,7 @@ A finite expansion can still be exponentially large. If you don't trust the inpu
 ## Rules
 **Equal applications** have the same arguments once defaults are filled in. The order of a record's fields doesn't count, and nor does the order, grouping or repetition of a union's members. A definition that's an argument is compared by its name.
 
-**Names** depend only on the application. A definition without parameters keeps its name, and the others spell out every argument, as in `Page_of_User_and_string`. If the words would be ambiguous or longer than 80 characters, as with a record for an argument, they end with a hash: `Page_of_record_id_` and 16 hex digits. To get a better name, define the argument.
+**Names** depend only on the application. A definition without parameters keeps its name, and the others spell out every argument, as in `Page_of_User_and_string`. If the words would be ambiguous or longer than 80 characters, as with a record for an argument, they end with a hash, so `Page<{ id: string }>` is `Page_of_record_id_and_string_052e17fc510e3b04`. To get a better name, define the argument.
 
 **Requirements** are schemas, and an argument meets one if its values are all values of it. So `User` meets `{ id: string }`, and `1 | 2` meets `number`.
 - A record may have fields that it doesn't list, with any value. So `{ id: string }` doesn't meet `{ age?: integer }` or `map<string>`.

@@ -67,7 +67,7 @@ fn Expander.instantiate(edit self, term: Term) -> Instance {
 // This follows the written schema, and not its term, to keep the author's order of fields and
 // members.
 fn Expander.render(edit self, schema: Schema, scope: Scope) -> Concrete {
-  @resolver.spend(1)
+  @resolver.budget.spend(1)
   match schema {
     :primitive(primitive) => :primitive(primitive)
     :literal(literal) => :literal(literal)
@@ -89,7 +89,7 @@ fn Expander.render(edit self, schema: Schema, scope: Scope) -> Concrete {
 // An argument is rendered in canonical order, since equal applications may be written differently.
 // allow(may-not-terminate): a term is at most max_nesting deep.
 fn Expander.render_term(edit self, term: Term) -> Concrete {
-  @resolver.spend(1)
+  @resolver.budget.spend(1)
   match copy @resolver.terms.node(term) {
     :primitive(primitive) => :primitive(primitive)
     :literal(literal) => :literal(literal)

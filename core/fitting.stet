@@ -45,7 +45,7 @@ fn Judge.decide(edit self, edit resolver: Resolver, start: Goal) {
       :missing_field(_) | :optional_field(_) => (List<Goal>(), 0)
     }
 
-    resolver.spend(1 + subgoals.size)
+    resolver.budget.spend(1 + subgoals.size)
     @statuses[goal].lives = lives
     for subgoal in subgoals {
       _ = @statuses.get_or_insert(subgoal, Status {})
@@ -101,7 +101,7 @@ fn just(actual: Term, expected: Term, path: Str = "") -> Rule {
 
 fn rule_for(edit resolver: Resolver, goal: Goal) -> Rule {
   Goal { actual, expected } = goal
-  if resolver.terms.has_member(expected, actual) { return holds }
+  if resolver.terms.has_member(expected, actual, edit resolver.budget) { return holds }
   match (resolver.terms.node(actual), resolver.terms.node(expected)) {
     (_, :primitive(:any)) => holds
     (:application(_), _) => just(resolver.unfold(actual), expected)

@@ -1,6 +1,7 @@
 // Turns written schemas into terms, putting arguments in place of parameters and filling in
 // defaults. It never follows an application into its definition unless it's asked to.
 
+import ./budget { Budget }
 import ./catalog { Catalog }
 import ./problems { Fault }
 import ./syntax { Schema, max_nesting }
@@ -9,6 +10,7 @@ import ./terms { Application, Property, Slot, Term, Terms }
 pub type Resolver {
   pub readonly catalog: Catalog,
   pub terms: Terms,
+  pub budget: Budget,
   // Applications that left out arguments. Without this, chained defaults take exponential time.
   completed: Map<Application, Term>,
   // The body of each application that has been unfolded.
@@ -16,8 +18,6 @@ pub type Resolver {
   generic_requirements: Map<Slot, Term>,
   // The parameters whose defaults are being resolved, outermost first.
   open_defaults: List<Slot>,
-  max_steps: Int?,
-  steps: Int = 0,
 }
 
 // The definition that a schema is written in, if any, and what its parameters stand for.
@@ -27,18 +27,12 @@ pub fn Resolver.new(take catalog: Catalog, max_steps: Int? = none) -> Resolver {
   Resolver {
     catalog,
     terms: Terms(),
+    budget: Budget(max_steps),
     completed: Map(),
     unfolded: Map(),
     generic_requirements: Map(),
     open_defaults: [],
-    max_steps,
   }
-}
-
-// Counts work against the caller's limit. Everything that can be exponential has to call this.
-pub fn Resolver.spend(edit self, steps: Int) fails Fault {
-  @steps += steps
-  if @max_steps is some(limit) and @steps > limit { fail Fault.too_many_steps(limit) }
 }
 
 pub fn scope_of(application: Application) -> Scope {
@@ -63,7 +57,7 @@ pub fn Resolver.generic_scope(edit self, definition: Int) -> Scope {
 pub fn Resolver.resolve(edit self, schema: Schema, scope: Scope) -> Term {
   max_depth max_nesting
 
-  @spend(1)
+  @budget.spend(1)
   match schema {
     :primitive(primitive) => @terms.add(:primitive(primitive))
     :literal(literal) => @terms.add(:literal(literal))
@@ -74,7 +68,10 @@ pub fn Resolver.resolve(edit self, schema: Schema, scope: Scope) -> Term {
       term: @resolve(field.schema, scope),
       is_optional: field.is_optional,
     }))
-    :union(members) => @terms.add_union(members.map(member => @resolve(member, scope)))
+    :union(members) => {
+      resolved = members.map(member => @resolve(member, scope))
+      @terms.add_union(resolved, edit @budget)
+    }
     :named(name, given) => match @catalog.meaning(name, scope.owner) {
       :parameter(position) => scope.arguments[position]
       :definition(definition) => {

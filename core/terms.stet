@@ -4,6 +4,7 @@
 // grouping or repetition of a union's members. Equal schemas are the same Term, so comparing them
 // is quick, and an argument that doubles at each step takes little room.
 
+import ./budget { Budget }
 import ./problems { Fault }
 import ./syntax { Field, Literal, Primitive, Schema, max_nesting }
 
@@ -80,11 +81,17 @@ pub fn Terms.add_record(edit self, take properties: List<Property>) -> Term fail
   @add(:record(properties))
 }
 
-pub fn Terms.add_union(edit self, members: [Term]) -> Term fails Fault {
+pub fn Terms.add_union(edit self, members: [Term], edit budget: Budget) -> Term fails Fault {
   require not members.is_empty()
 
-  var flat = members.flat_map(member => @members(member))
-  flat.sort_with((a, b) => @is_before(a, b))
+  var flat = List<Term>()
+  for member in members {
+    inner = @members(member)
+    budget.spend(inner.size)
+    flat.append(inner)
+  }
+
+  flat.sort_with((a, b) => @is_before(a, b, edit budget))
   flat.dedup()
   if flat.size == 1 { flat[0] } else { @add(:union(flat)) }
 }
@@ -95,9 +102,9 @@ pub fn Terms.members(self, term: Term) -> List<Term> {
 }
 
 // Returns whether `members(term)` has the member, by binary search.
-pub fn Terms.has_member(self, term: Term, member: Term) -> Bool {
+pub fn Terms.has_member(self, term: Term, member: Term, edit budget: Budget) -> Bool {
   :union(members) = @node(term) else return term == member
-  members.get(members.partition_point(each => @is_before(each, member))) == member
+  members.get(members.partition_point(each => @is_before(each, member, edit budget))) == member
 }
 
 pub fn Node.children(self) -> List<Term> {
@@ -107,6 +114,17 @@ pub fn Node.children(self) -> List<Term> {
     :record(properties) => properties.map(property => property.term)
     :union(members) => members
     :application(application) => application.arguments
+  }
+}
+
+// Returns `children().get(at)`, without copying the others.
+fn Node.child(self, at: Int) -> Term? {
+  match self {
+    :primitive(_) | :literal(_) | :parameter(_) => none
+    :list(inner) | :map(inner) => if at == 0 { inner } else { none }
+    :record(properties) => properties.get(at)?.term
+    :union(members) => members.get(at)
+    :application(application) => application.arguments.get(at)
   }
 }
 
@@ -128,16 +146,17 @@ fn label_of(node: Node) -> Text {
 // Orders terms by their labels and then by their children, so that names are stable. Only the
 // parameters of different definitions can tie, and those never meet in one union.
 // allow(may-not-terminate): a term is at most max_nesting deep.
-fn Terms.is_before(self, first: Term, second: Term) -> Bool {
+fn Terms.is_before(self, first: Term, second: Term, edit budget: Budget) -> Bool {
   if first == second { return false }
   if @label(first) != @label(second) { return @label(first) < @label(second) }
-  ours = @node(first).children()
-  theirs = @node(second).children()
-  for at in 0..min(ours.size, theirs.size) {
-    if ours[at] != theirs[at] { return @is_before(ours[at], theirs[at]) }
+  var at = 0
+  loop {
+    budget.spend(1)
+    theirs = @node(second).child(at) else return false
+    ours = @node(first).child(at) else return true
+    if ours != theirs { return @is_before(ours, theirs, edit budget) }
+    at += 1
   }
-
-  ours.size < theirs.size
 }
 
 // A term can be exponentially larger than the text it came from, so a description is cut short.

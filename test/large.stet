@@ -2,13 +2,7 @@
 
 import json
 import schemas
-
-const count = 50_000
-
-// Repeats a piece of text, with HERE for its number and NEXT for the following one.
-fn repeated(piece: Str, times: Int = count) -> Text {
-  List.filled_by(times, n => piece.replace("HERE", "{n}").replace("NEXT", "{n + 1}")).join(" ")
-}
+import ./support/pieces { count, repeated }
 
 fn outcome(source: Str) -> Text {
   expansion = schemas.expand_text(source.replace("LAST", "{count}"), ["Root"]) catch problem {

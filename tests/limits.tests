@@ -49,3 +49,15 @@ test "an argument can be nested as deeply as a written schema, and no more" {
   expect expansion.text().count(`{`) == 2 * 998
   expect expand_text(source, ["D0<list<null>>"]) fails Problem { fault: :too_deep, .. }
 }
+
+test "max_steps counts the members of a union that an argument brings in" {
+  numbers = List.filled_by(1000, n => "{n}").join(" | ")
+  fields = List.filled_by(100, n => "f{n}: Q<T | \"{n}\">").join(", ")
+  source = "type Q<T> = null type W<T> = \{ {fields} }"
+  expect expand_text(source, ["W<0 | 1>"], 20_000) succeeds
+  expect expand_text(source, ["Q<{numbers}>"], 20_000) succeeds
+  expect expand_text(source, ["W<{numbers}>"], 20_000) fails Problem {
+    fault: :too_many_steps(20_000),
+    ..,
+  }
+}

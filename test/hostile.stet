@@ -1,0 +1,56 @@
+// Runs inputs that multiply one large piece by many uses of it. Work that `max_steps` doesn't count
+// shows as an input that's accepted, or as one that takes too long.
+
+import schemas
+import unix { Process }
+import ./support/pieces { repeated }
+
+const max_steps = 1_000_000
+const refused = "the work takes more than max_steps, which is 1000000"
+
+// This is several times what the slowest input takes.
+const max_cpu_time = 3s
+
+fn cpu_time() -> Duration {
+  :ok(user, kernel, _) = Process.resource_usage() else panic("the process has a usage")
+  Duration.from_ms((user + kernel) / 1000)
+}
+
+fn outcome(source: Str) -> Text {
+  expansion = schemas.expand_text(source, ["Root"], max_steps) catch problem { return "{problem}" }
+  "{expansion.definitions.size} definitions"
+}
+
+fn run(title: Str, source: Str, expected_end: Str = refused) {
+  start = cpu_time()
+  actual = outcome(source)
+  time = cpu_time() - start
+  Log.line("{title}: {time}")
+  if not actual.ends_with(expected_end) { panic("{title}: {actual.first_bytes(200)}") }
+  if time > max_cpu_time { panic("{title} took {time}") }
+}
+
+// Returns a record with a field of this schema for each number, which HERE stands for.
+fn record_of(schema: Str, fields: Int = 5000) -> Text {
+  "\{ {repeated("fHERE: {schema},", fields)} }"
+}
+
+// Returns definitions that put one argument in place of T in a body. Q ignores its arguments.
+fn passing(argument: Str, body: Str) -> Text {
+  "type Q<T, U = null> = null type W<T> = {body} type Root = W<{argument}>"
+}
+
+fn wide_unions() {
+  numbers = repeated("| HERE", 25_000)
+  run("a union that's added to", passing(numbers, record_of(`Q<T | "HERE">`)))
+  run("a union that's repeated", passing(numbers, "Q<{repeated("| T", 5000)}>"))
+
+  fields = repeated("fHERE: 1,", 50_000)
+  run(
+    "members that differ only at their end",
+    "type Q<T> = null type W<T, U> = {record_of("Q<T | U>", 20_000)}"
+      + " type Root = W<\{ {fields} z: 1 }, \{ {fields} z: 2 }>",
+  )
+}
+
+fn main() { wide_unions() }

@@ -4,6 +4,10 @@
 // proportion to its size. An argument is such a piece, since it's handled wherever it's used.
 
 import ./problems { Fault }
+import ./syntax { Schema }
+
+// Copying or hashing this much text costs no more than handling one part of a schema.
+const bytes_per_step = 64
 
 pub type Budget { limit: Int?, steps: Int }
 
@@ -12,4 +16,17 @@ pub fn Budget.new(limit: Int?) -> Budget { Budget { limit, steps: 0 } }
 pub fn Budget.spend(edit self, steps: Int) fails Fault {
   @steps += steps
   if @limit is some(limit) and @steps > limit { fail Fault.too_many_steps(limit) }
+}
+
+// Pays for a name or a string. A short one is free.
+pub fn Budget.spend_on(edit self, text: Str) fails Fault { @spend(text.size / bytes_per_step) }
+
+// Pays for one part of a schema and the text in it, but not for the parts inside it.
+pub fn Budget.spend_on_part(edit self, schema: Schema) fails Fault {
+  @spend(1)
+  match schema {
+    :literal(:string(text)) | :named(text, _) => @spend_on(text)
+    :record(fields) => for field in fields { @spend_on(field.name) }
+    :primitive(_) | :literal(_) | :list(_) | :map(_) | :union(_) => {}
+  }
 }

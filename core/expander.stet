@@ -20,7 +20,7 @@ pub fn Expander.new(definitions: [Definition], max_steps: Int?) -> Expander fail
   bodies = resolver.resolve_definitions()
 
   // Requirements are checked by unfolding definitions, which is only safe after the other two.
-  growth.check(resolver, bodies)
+  growth.check(edit resolver, bodies)
   circularity.check(edit resolver, bodies)
   checker.check_definitions(edit resolver, bodies)
   Expander { resolver, checker, speller: Speller(), names: Names() }
@@ -57,9 +57,11 @@ fn Expander.instantiate(edit self, term: Term) -> Instance {
 
   application = copy @resolver.terms.application(term)
   definitions = @resolver.catalog.definitions
+  description = @resolver.terms.describe(term)
+  @resolver.budget.spend_on(description)
   Instance {
     template: application.name,
-    application: @resolver.terms.describe(term),
+    application: description,
     body: @render(definitions[application.definition].body, scope_of(application)),
   }
 }
@@ -67,7 +69,7 @@ fn Expander.instantiate(edit self, term: Term) -> Instance {
 // This follows the written schema, and not its term, to keep the author's order of fields and
 // members.
 fn Expander.render(edit self, schema: Schema, scope: Scope) -> Concrete {
-  @resolver.budget.spend(1)
+  @resolver.budget.spend_on_part(schema)
   match schema {
     :primitive(primitive) => :primitive(primitive)
     :literal(literal) => :literal(literal)
@@ -90,6 +92,7 @@ fn Expander.render(edit self, schema: Schema, scope: Scope) -> Concrete {
 // allow(may-not-terminate): a term is at most max_nesting deep.
 fn Expander.render_term(edit self, term: Term) -> Concrete {
   @resolver.budget.spend(1)
+  @resolver.budget.spend_on(@resolver.terms.label(term))
   match copy @resolver.terms.node(term) {
     :primitive(primitive) => :primitive(primitive)
     :literal(literal) => :literal(literal)

@@ -122,8 +122,8 @@ fn rule_for(edit resolver: Resolver, goal: Goal) -> Rule {
     (:literal(literal), :primitive(primitive)) if is_value_of(literal, primitive) => holds
     (:list(item), :list(expected_item)) => just(item, expected_item, "[]")
     else => {
-      object = as_object(edit resolver.terms, actual) else return differs
-      object_rule(object, as_object(edit resolver.terms, expected) else return differs)
+      object = as_object(edit resolver, actual) else return differs
+      object_rule(object, as_object(edit resolver, expected) else return differs)
     }
   }
 }
@@ -150,11 +150,12 @@ table is_value_of(literal: Literal, primitive: Primitive) -> Bool {
 // A record or a map. `others` is the schema of the fields that aren't listed.
 data Object { properties: Map<Text, Property>, others: Term }
 
-fn as_object(edit terms: Terms, term: Term) -> Object? {
-  match terms.node(term) {
+fn as_object(edit resolver: Resolver, term: Term) -> Object? {
+  resolver.budget.spend_on(resolver.terms.label(term))
+  match resolver.terms.node(term) {
     :record(properties) => Object {
       properties: Map.of(properties, property => (property.name, property)),
-      others: terms.add(:primitive(:any)),
+      others: resolver.terms.add(:primitive(:any)),
     }
     :map(value) => Object { properties: Map(), others: value }
     else => none

@@ -6,15 +6,15 @@
 
 import graph
 import ./flows { Flow }
-import ./problems { GrowthStep, Problem }
+import ./problems { Fault, GrowthStep, Problem }
 import ./resolver { Resolver }
-import ./terms { Slot, Term, Terms }
+import ./terms { Term, Terms }
 
 // An application in a definition's body, and the parameter of that definition which it passes on.
-data Origin { slot: Slot, application: Term }
+data Origin { owner: Int, position: Int, application: Term }
 
 // `bodies` has each definition's body, with its parameters standing for themselves.
-pub fn check(resolver: Resolver, bodies: [Term]) fails Problem {
+pub fn check(edit resolver: Resolver, bodies: [Term]) fails Problem {
   definitions = resolver.catalog.definitions
 
   // The parameters of all the definitions are numbered in one sequence.
@@ -32,21 +32,30 @@ pub fn check(resolver: Resolver, bodies: [Term]) fails Problem {
         to = starts[application.definition] + target
         for (position, wraps) in occurrences(resolver.terms, argument) {
           all_flows.push(Flow { from: starts[owner] + position, to, wraps })
-          origins.push(Origin { slot: resolver.slot(owner, position), application: term })
+          origins.push(Origin { owner, position, application: term })
         }
       }
     }
   }
 
   cycle = flows.growing_cycle(count, all_flows) else return
-  steps = cycle.map(at => GrowthStep {
-    definition: definitions[origins[at].slot.definition].name,
-    parameter: origins[at].slot.name,
-    application: resolver.terms.describe(origins[at].application),
-    wraps: all_flows[at].wraps,
+  problems.at(:definition(definitions[origins[cycle[0]].owner].name), () => {
+    fail Fault.endless_growth(cycle.map(at => {
+      step_for(edit resolver, origins[at], all_flows[at].wraps)
+    }))
   })
+}
 
-  fail Problem { place: :definition(steps[0].definition), fault: :endless_growth(steps) }
+fn step_for(edit resolver: Resolver, origin: Origin, wraps: Bool) -> GrowthStep {
+  definition = resolver.catalog.definitions[origin.owner]
+  application = resolver.terms.describe(origin.application)
+  resolver.budget.spend_on(application)
+  GrowthStep {
+    definition: definition.name,
+    parameter: definition.parameters[origin.position].name,
+    application,
+    wraps,
+  }
 }
 
 fn parts_with_parameters(terms: Terms, body: Term) -> Set<Term> {

@@ -57,7 +57,7 @@ pub fn Resolver.generic_scope(edit self, definition: Int) -> Scope {
 pub fn Resolver.resolve(edit self, schema: Schema, scope: Scope) -> Term {
   max_depth max_nesting
 
-  @budget.spend(1)
+  @budget.spend_on_part(schema)
   match schema {
     :primitive(primitive) => @terms.add(:primitive(primitive))
     :literal(literal) => @terms.add(:literal(literal))
@@ -104,6 +104,7 @@ pub fn Resolver.apply(edit self, written: Application) -> Term {
 // Which defaults a default needs doesn't depend on the arguments, so one that's needed again while
 // it's open would be needed forever.
 fn Resolver.open_default(edit self, take slot: Slot) {
+  @budget.spend_on(slot.name)
   if @open_defaults.find(slot) is some(start) {
     fail Fault.default_cycle(@open_defaults[start..].map(open => {
       "{@catalog.definitions[open.definition].name}.{open.name}"

@@ -148,6 +148,7 @@ fn label_of(node: Node) -> Text {
 // allow(may-not-terminate): a term is at most max_nesting deep.
 fn Terms.is_before(self, first: Term, second: Term, edit budget: Budget) -> Bool {
   if first == second { return false }
+  budget.spend_on(@label(first))
   if @label(first) != @label(second) { return @label(first) < @label(second) }
   var at = 0
   loop {
@@ -172,7 +173,7 @@ pub fn Terms.describe(self, term: Term) -> Text {
 fn Terms.abridge(self, term: Term, edit room: Int) -> Schema {
   room -= 1
   var parts = List<Schema>()
-  for child in @node(term).children() {
+  while @node(term).child(parts.size) is some(child) {
     if room <= 0 {
       parts.push(:named("…", []))
       break

@@ -53,4 +53,42 @@ fn wide_unions() {
   )
 }
 
-fn main() { wide_unions() }
+fn long_texts() {
+  long = "x".repeat(200_000)
+  quoted = "\"{long}\""
+  run("a long string as an argument", passing(quoted, record_of("T")))
+  run("a long field in an argument", passing("\{ {long}: 1 }", record_of("T")))
+  run("a long name as an argument", passing(long, record_of("T")) + " type {long} = null")
+  run("a long string in each description", passing(quoted, record_of("Q<T, HERE>")))
+  run(
+    "long strings that differ only at their end",
+    "type Q<T> = null type W<T, U> = {record_of("Q<T | U>", 20_000)}"
+      + " type Root = W<\"{long}1\", \"{long}2\">",
+  )
+
+  uses = "type Root = {record_of("N<HERE>")}"
+  run("a long field in a body", "type N<T> = \{ {long}: T } {uses}")
+  run("a long string in a body", "type N<T> = {quoted} {uses}")
+
+  unexpanded = "type Root = null type Unused = {record_of("N<HERE>")}"
+  run("a long string in a default", "type N<T, U = {quoted}> = null {unexpanded}")
+  run("a long parameter with a default", "type N<T, {long} = 1> = null {unexpanded}")
+
+  links = repeated("type AHERE<T, U> = ANEXT<T, Long>", 5000)
+  run(
+    "a long string in each step of a cycle",
+    "type Long<T = {quoted}> = T {links} type A5000<T, U> = list<A0<list<T>, 1>>",
+  )
+
+  chain = repeated("type CHERE = Link<CNEXT>", 5000) + " type C5000 = 1"
+  run(
+    "a long field in each step of a mismatch",
+    "type Link<T> = \{ {long}: T } {chain} type Endless = Link<Endless>"
+      + " type N<T: Endless> = null type Root = N<C0>",
+  )
+}
+
+fn main() {
+  wide_unions()
+  long_texts()
+}

@@ -78,11 +78,10 @@ fn search_definition(resolver: Resolver, bodies: [Term], start: Int, edit exposu
 
 fn check_requirements(edit resolver: Resolver, owner: Int, exposures: Exposures) {
   parameters = resolver.catalog.definitions[owner].parameters
-  scope = resolver.generic_scope(owner)
   var edges = List<(Int, Int)>()
-  for position, parameter in parameters {
-    requirement = parameter.requirement else continue
-    var search = Search { pending: [resolver.resolve(requirement, scope)] }
+  for position in 0..parameters.size {
+    requirement = resolver.generic_requirement(owner, position) else continue
+    var search = Search { pending: [requirement] }
     if search.advance(resolver.terms, exposures) is not none {
       panic("every body has been searched")
     }

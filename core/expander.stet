@@ -93,17 +93,17 @@ fn Expander.render(edit self, schema: Schema, scope: Scope) -> Concrete {
 fn Expander.render_term(edit self, term: Term) -> Concrete {
   @resolver.budget.spend(1)
   @resolver.budget.spend_on(@resolver.terms.label(term))
-  match copy @resolver.terms.node(term) {
+  match @resolver.terms.node(term) {
     :primitive(primitive) => :primitive(primitive)
     :literal(literal) => :literal(literal)
     :list(item) => :list(@render_term(item))
     :map(value) => :map(@render_term(value))
-    :record(properties) => :record(properties.map(property => ConcreteField {
+    :record(properties) => :record((copy properties).map(property => ConcreteField {
       name: property.name,
       schema: @render_term(property.term),
       is_optional: property.is_optional,
     }))
-    :union(members) => :union(members.map(member => @render_term(member)))
+    :union(members) => :union((copy members).map(member => @render_term(member)))
     :application(_) => :reference(@name_of(term))
     :parameter(_) => panic("a root has no parameters, so nor have the arguments that come from it")
   }

@@ -113,10 +113,14 @@ fn rule_for(edit resolver: Resolver, goal: Goal) -> Rule {
     (:primitive(:any), :union(_)) => each_fits(kinds_of_value(edit resolver.terms), expected)
     (:parameter(slot), :union(members)) => {
       goals = members.map(member => Goal { actual, expected: member })
-      known = resolver.generic_requirement(slot) else resolver.terms.add(:primitive(:any))
+      known = resolver.generic_requirement(slot.definition, slot.position)
+        else resolver.terms.add(:primitive(:any))
       :any_of(goals + [Goal { actual: known, expected }])
     }
-    (:parameter(slot), _) => just(resolver.generic_requirement(slot) else return differs, expected)
+    (:parameter(slot), _) => {
+      known = resolver.generic_requirement(slot.definition, slot.position) else return differs
+      just(known, expected)
+    }
     (_, :union(members)) => :any_of(members.map(member => Goal { actual, expected: member }))
     (:primitive(:integer), :primitive(:number)) => holds
     (:literal(literal), :primitive(primitive)) if is_value_of(literal, primitive) => holds

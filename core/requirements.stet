@@ -3,7 +3,7 @@
 
 import ./fitting { Goal, Judge }
 import ./problems { Fault, Problem, Unmet }
-import ./resolver { Resolver }
+import ./resolver { Resolver, Scope, scope_of }
 import ./terms { Application, Term }
 
 pub type Checker { judge: Judge, checked: Set<Term> }
@@ -26,8 +26,8 @@ fn Checker.check_parameters(edit self, edit resolver: Resolver, owner: Int) {
   definition = resolver.catalog.definitions[owner]
   scope = resolver.generic_scope(owner)
   for position, parameter in definition.parameters {
-    if parameter.requirement is some(requirement) {
-      @check_uses(edit resolver, resolver.resolve(requirement, scope))
+    if resolver.generic_requirement(owner, position) is some(requirement) {
+      @check_uses(edit resolver, requirement)
     }
 
     default = parameter.default else continue
@@ -35,9 +35,11 @@ fn Checker.check_parameters(edit self, edit resolver: Resolver, owner: Int) {
     if parameter.requirement is none { continue }
 
     // A use that leaves out this argument leaves out the later ones too.
+    resolver.budget.spend(position)
+    resolver.budget.spend_on(definition.name)
     arguments = copy scope.arguments[..position]
     use = resolver.apply(Application { definition: owner, name: definition.name, arguments })
-    @check_argument(edit resolver, use, position)
+    @check_argument(edit resolver, use, scope_of(resolver.terms.application(use)), position)
   }
 }
 
@@ -47,19 +49,27 @@ pub fn Checker.check_uses(edit self, edit resolver: Resolver, term: Term) {
   if not @checked.add(term) { return }
   children = resolver.terms.node(term).children()
   for child in children { @check_uses(edit resolver, child) }
-  if resolver.terms.node(term) is :application(_) {
-    for position in 0..children.size { @check_argument(edit resolver, term, position) }
+  if resolver.terms.node(term) is :application(application) {
+    scope = scope_of(application)
+    for position in 0..children.size { @check_argument(edit resolver, term, scope, position) }
   }
 }
 
-fn Checker.check_argument(edit self, edit resolver: Resolver, use: Term, position: Int) {
-  application = copy resolver.terms.application(use)
-  expected = resolver.requirement(application, position) else return
-  actual = application.arguments[position]
+// `scope` is that of `use`. The caller makes it once, as it's as large as all the arguments.
+fn Checker.check_argument(
+  edit self,
+  edit resolver: Resolver,
+  use: Term,
+  scope: Scope,
+  position: Int,
+) {
+  expected = resolver.requirement(scope, position) else return
+  actual = scope.arguments[position]
   mismatch = @judge.mismatch(edit resolver, Goal { actual, expected }) else return
+  definition = resolver.catalog.definitions[resolver.terms.application(use).definition]
   fail Fault.unmet_requirement(Unmet {
     application: resolver.terms.describe(use),
-    parameter: resolver.slot(application.definition, position).name,
+    parameter: definition.parameters[position].name,
     requirement: resolver.terms.describe(expected),
     mismatch,
   })

@@ -15,7 +15,8 @@ pub type Resolver {
   completed: Map<Application, Term>,
   // The body of each application that has been unfolded.
   unfolded: Map<Term, Term>,
-  generic_requirements: Map<Slot, Term>,
+  // Each requirement, by its definition and position, with the parameters standing for themselves.
+  generic_requirements: Map<(Int, Int), Term>,
   // The parameters whose defaults are being resolved, outermost first.
   open_defaults: List<Slot>,
 }
@@ -39,7 +40,7 @@ pub fn scope_of(application: Application) -> Scope {
   Scope { owner: application.definition, arguments: application.arguments }
 }
 
-pub fn Resolver.slot(self, definition: Int, position: Int) -> Slot {
+fn Resolver.slot(self, definition: Int, position: Int) -> Slot {
   Slot { definition, position, name: @catalog.definitions[definition].parameters[position].name }
 }
 
@@ -58,7 +59,7 @@ pub fn Resolver.resolve(edit self, schema: Schema, scope: Scope) -> Term {
   max_depth max_nesting
 
   @budget.spend_on_part(schema)
-  match schema {
+  term = match schema {
     :primitive(primitive) => @terms.add(:primitive(primitive))
     :literal(literal) => @terms.add(:literal(literal))
     :list(item) => @terms.add(:list(@resolve(item, scope)))
@@ -80,6 +81,10 @@ pub fn Resolver.resolve(edit self, schema: Schema, scope: Scope) -> Term {
       }
     }
   }
+
+  // Whatever this becomes a part of has to list its parameters too.
+  @budget.spend(@terms.parameters(term).size)
+  term
 }
 
 // Fills in the arguments that were left out.
@@ -123,26 +128,21 @@ pub fn Resolver.unfold(edit self, term: Term) -> Term {
   body
 }
 
-// Returns a parameter's requirement, as its own definition sees it.
-pub fn Resolver.generic_requirement(edit self, slot: Slot) -> Term? {
-  if @generic_requirements.get(slot) is some(term) { return term }
-  term = @resolve(try @written_requirement(slot), @generic_scope(slot.definition))
-  @generic_requirements[slot] = term
-  term
+// Returns a parameter's requirement, as its own definition sees it. Call `resolve_definitions`
+// first.
+pub fn Resolver.generic_requirement(self, definition: Int, position: Int) -> Term? {
+  @generic_requirements.get((definition, position))
 }
 
-// Returns what an application requires of one of its arguments.
-pub fn Resolver.requirement(edit self, application: Application, position: Int) -> Term? {
-  slot = @slot(application.definition, position)
-  generic = try @generic_requirement(slot)
+// Returns what an application, whose scope this is, requires of one of its arguments.
+pub fn Resolver.requirement(edit self, scope: Scope, position: Int) -> Term? {
+  owner = scope.owner else panic("it's an application's scope")
+  generic = try @generic_requirement(owner, position)
 
   // Most requirements mention no parameter, and a large one would be slow to resolve for each use.
   if @terms.parameters(generic).is_empty() { return generic }
-  @resolve(try @written_requirement(slot), scope_of(application))
-}
-
-fn Resolver.written_requirement(self, slot: Slot) -> read Schema? {
-  try @catalog.definitions[slot.definition].parameters[slot.position].requirement
+  definitions = @catalog.definitions
+  @resolve(try definitions[owner].parameters[position].requirement, scope)
 }
 
 // Resolves everything that's written in each definition, and returns the terms for their bodies.
@@ -152,8 +152,11 @@ pub fn Resolver.resolve_definitions(edit self) -> List<Term> fails problems.Prob
     definitions.size,
     owner => problems.at(:definition(definitions[owner].name), () => {
       scope = @generic_scope(owner)
-      for parameter in definitions[owner].parameters {
-        if parameter.requirement is some(requirement) { _ = @resolve(requirement, scope) }
+      for position, parameter in definitions[owner].parameters {
+        if parameter.requirement is some(requirement) {
+          @generic_requirements[(owner, position)] = @resolve(requirement, scope)
+        }
+
         if parameter.default is some(default) { _ = @resolve(default, scope) }
       }
 

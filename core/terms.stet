@@ -87,7 +87,7 @@ pub fn Terms.add_union(edit self, members: [Term], edit budget: Budget) -> Term 
   var flat = List<Term>()
   for member in members {
     inner = @members(member)
-    budget.spend(inner.size)
+    budget.spend(inner.sum(each => 1 + @parameters(each).size))
     flat.append(inner)
   }
 

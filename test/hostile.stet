@@ -88,7 +88,37 @@ fn long_texts() {
   )
 }
 
+fn many_parameters() {
+  ones = repeated("1,", 20_000)
+  use = "type Root = N<1, {ones}>"
+  run(
+    "requirements",
+    "type N<K, {repeated("THERE: integer,", 20_000)}> = null {use}",
+    "2 definitions",
+  )
+  run(
+    "requirements on a parameter",
+    "type N<K, {repeated("THERE: K,", 20_000)}> = null {use}",
+    "2 definitions",
+  )
+
+  run(
+    "a wide application as an argument",
+    "type N<{repeated("THERE,", 100_000)}> = null type Many<T> = {record_of("T", 1000)} "
+      + passing("N<{repeated("1,", 100_000)}>", record_of("Many<T | HERE>", 1000)),
+  )
+
+  parameters = repeated("THERE,", 10_000)
+  defaults = repeated("UHERE: integer = 1,", 500)
+  run("defaults after many parameters", "type N<{parameters} {defaults}> = null type Root = null")
+
+  spread = "type Q<T, U> = null type D<T, U = {record_of("Q<T, HERE>")}> = null type Root = null"
+  all = record_of("THERE", 10_000)
+  run("many parameters in each part", "{spread} type N<{parameters}> = D<{all}>")
+}
+
 fn main() {
   wide_unions()
   long_texts()
+  many_parameters()
 }

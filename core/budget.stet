@@ -3,6 +3,7 @@
 // Anything that can be done more than once for the same piece of the input has to be paid for, in
 // proportion to its size. An argument is such a piece, since it's handled wherever it's used.
 
+import ./concrete { Concrete }
 import ./problems { Fault }
 import ./syntax { Schema }
 
@@ -28,5 +29,20 @@ pub fn Budget.spend_on_part(edit self, schema: Schema) fails Fault {
     :literal(:string(text)) | :named(text, _) => @spend_on(text)
     :record(fields) => for field in fields { @spend_on(field.name) }
     :primitive(_) | :literal(_) | :list(_) | :map(_) | :union(_) => {}
+  }
+}
+
+// Pays for every part of a concrete schema, and the text in them.
+pub fn Budget.spend_on_whole(edit self, schema: Concrete) fails Fault {
+  @spend(1)
+  match schema {
+    :primitive(_) | :literal(:boolean(_) | :integer(_)) => {}
+    :literal(:string(text)) | :reference(text) => @spend_on(text)
+    :list(inner) | :map(inner) => @spend_on_whole(inner)
+    :record(fields) => for field in fields {
+      @spend_on(field.name)
+      @spend_on_whole(field.schema)
+    }
+    :union(members) => for member in members { @spend_on_whole(member) }
   }
 }

@@ -5,6 +5,7 @@
 // may expose itself.
 
 import graph
+import ./budget { Budget }
 import ./problems { Fault, Problem }
 import ./resolver { Resolver }
 import ./terms { Term, Terms }
@@ -20,7 +21,7 @@ type Search { pending: List<Term>, seen: Set<Term> = Set(), parameters: Set<Int>
 pub fn check(edit resolver: Resolver, bodies: [Term]) fails Problem {
   var exposures = Exposures()
   for definition in 0..bodies.size {
-    search_definition(resolver, bodies, definition, edit exposures)
+    search_definition(edit resolver, bodies, definition, edit exposures)
   }
 
   for owner, definition in resolver.catalog.definitions {
@@ -33,19 +34,23 @@ pub fn check(edit resolver: Resolver, bodies: [Term]) fails Problem {
 
 // Runs the search to its end, or until it needs a definition that hasn't been searched, which it
 // returns.
-fn Search.advance(edit self, terms: Terms, exposures: Exposures) -> Int? {
+fn Search.advance(edit self, terms: Terms, exposures: Exposures, edit budget: Budget) -> Int? {
   while @pending.pop() is some(term) {
     if @seen.has(term) { continue }
     match terms.node(term) {
       :primitive(_) | :literal(_) | :list(_) | :map(_) | :record(_) => {}
       :parameter(slot) => @parameters.add(slot.position)
-      :union(members) => @pending.extend(members)
+      :union(members) => {
+        budget.spend(members.size)
+        @pending.extend(members)
+      }
       :application(application) => {
         exposed = exposures.get(application.definition) else {
           @pending.push(term)
           return application.definition
         }
 
+        budget.spend(exposed.size)
         for position in exposed { @pending.push(application.arguments[position]) }
       }
     }
@@ -56,12 +61,21 @@ fn Search.advance(edit self, terms: Terms, exposures: Exposures) -> Int? {
   none
 }
 
-fn search_definition(resolver: Resolver, bodies: [Term], start: Int, edit exposures: Exposures) {
+fn search_definition(
+  edit resolver: Resolver,
+  bodies: [Term],
+  start: Int,
+  edit exposures: Exposures,
+) {
   // This is a stack, in which each definition waits for the next.
   var open = Map.of_pairs([(start, Search { pending: [bodies[start]] })])
   while not open.is_empty() {
     definition = open.key_at(open.size - 1)
-    needed = open[definition].advance(resolver.terms, exposures) else {
+    waits_for = problems.at(:definition(resolver.catalog.definitions[definition].name), () => {
+      open[definition].advance(resolver.terms, exposures, edit resolver.budget)
+    })
+
+    needed = waits_for else {
       exposures[definition] = open[definition].parameters
       open.swap_remove(definition)
       continue
@@ -82,7 +96,7 @@ fn check_requirements(edit resolver: Resolver, owner: Int, exposures: Exposures)
   for position in 0..parameters.size {
     requirement = resolver.generic_requirement(owner, position) else continue
     var search = Search { pending: [requirement] }
-    if search.advance(resolver.terms, exposures) is not none {
+    if search.advance(resolver.terms, exposures, edit resolver.budget) is not none {
       panic("every body has been searched")
     }
 

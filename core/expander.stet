@@ -80,7 +80,14 @@ fn Expander.render(edit self, schema: Schema, scope: Scope) -> Concrete {
       schema: @render(field.schema, scope),
       is_optional: field.is_optional,
     }))
-    :union(members) => flat_union(members.map(member => @render(member, scope)))
+    :union(members) => {
+      rendered = members.map(member => @render(member, scope))
+
+      // Removing repeats reads the whole of each member, and does so again at each level of
+      // nesting.
+      for member in rendered { @resolver.budget.spend_on_whole(member) }
+      flat_union(rendered)
+    }
     :named(_, _) => {
       term = @resolver.resolve(schema, scope)
       @render_term(term)

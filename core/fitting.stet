@@ -157,9 +157,12 @@ data Object { properties: Map<Text, Property>, others: Term }
 fn as_object(edit resolver: Resolver, term: Term) -> Object? {
   resolver.budget.spend_on(resolver.terms.label(term))
   match resolver.terms.node(term) {
-    :record(properties) => Object {
-      properties: Map.of(properties, property => (property.name, property)),
-      others: resolver.terms.add(:primitive(:any)),
+    :record(properties) => {
+      resolver.budget.spend(properties.size)
+      Object {
+        properties: Map.of(properties, property => (property.name, property)),
+        others: resolver.terms.add(:primitive(:any)),
+      }
     }
     :map(value) => Object { properties: Map(), others: value }
     else => none

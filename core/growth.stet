@@ -5,6 +5,7 @@
 // same on the second round as on the first.
 
 import graph
+import ./budget { Budget }
 import ./flows { Flow }
 import ./problems { Fault, GrowthStep, Problem }
 import ./resolver { Resolver }
@@ -26,16 +27,18 @@ pub fn check(edit resolver: Resolver, bodies: [Term]) fails Problem {
 
   var all_flows = List<Flow>(), origins = List<Origin>()
   for owner, body in bodies {
-    for term in parts_with_parameters(resolver.terms, body) {
-      :application(application) = resolver.terms.node(term) else continue
-      for target, argument in application.arguments {
-        to = starts[application.definition] + target
-        for (position, wraps) in occurrences(resolver.terms, argument) {
-          all_flows.push(Flow { from: starts[owner] + position, to, wraps })
-          origins.push(Origin { owner, position, application: term })
+    problems.at(:definition(definitions[owner].name), () => {
+      for term in parts_with_parameters(resolver.terms, body) {
+        :application(application) = resolver.terms.node(term) else continue
+        for target, argument in application.arguments {
+          to = starts[application.definition] + target
+          for (position, wraps) in occurrences(resolver.terms, argument, edit resolver.budget) {
+            all_flows.push(Flow { from: starts[owner] + position, to, wraps })
+            origins.push(Origin { owner, position, application: term })
+          }
         }
       }
-    }
+    })
   }
 
   cycle = flows.growing_cycle(count, all_flows) else return
@@ -65,8 +68,9 @@ fn parts_with_parameters(terms: Terms, body: Term) -> Set<Term> {
 }
 
 // Returns the position of each parameter in an argument, and whether it's wrapped there.
-fn occurrences(terms: Terms, argument: Term) -> List<(Int, Bool)> {
-  terms.members(argument).flat_map(member => {
+fn occurrences(terms: Terms, argument: Term, edit budget: Budget) -> List<(Int, Bool)> {
+  if terms.parameters(argument).is_empty() { return [] }
+  terms.members(argument, edit budget).flat_map(member => {
     wraps = terms.node(member) is not :parameter(_)
     terms.parameters(member).map(position => (position, wraps))
   })

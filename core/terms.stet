@@ -84,21 +84,17 @@ pub fn Terms.add_record(edit self, take properties: List<Property>) -> Term fail
 pub fn Terms.add_union(edit self, members: [Term], edit budget: Budget) -> Term fails Fault {
   require not members.is_empty()
 
-  var flat = List<Term>()
-  for member in members {
-    inner = @members(member)
-    budget.spend(inner.sum(each => 1 + @parameters(each).size))
-    flat.append(inner)
-  }
-
+  var flat = members.flat_map(member => @members(member, edit budget))
   flat.sort_with((a, b) => @is_before(a, b, edit budget))
   flat.dedup()
   if flat.size == 1 { flat[0] } else { @add(:union(flat)) }
 }
 
-// Returns the members of a union, or else the term alone.
-pub fn Terms.members(self, term: Term) -> List<Term> {
-  if @node(term) is :union(members) { members } else { [term] }
+// Returns the members of a union, or else the term alone. It pays for each and for its parameters.
+pub fn Terms.members(self, term: Term, edit budget: Budget) -> List<Term> {
+  members: List<Term> = if @node(term) is :union(inner) { inner } else { [term] }
+  budget.spend(members.sum(member => 1 + @parameters(member).size))
+  members
 }
 
 // Returns whether `members(term)` has the member, by binary search.

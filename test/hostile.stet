@@ -117,8 +117,37 @@ fn many_parameters() {
   run("many parameters in each part", "{spread} type N<{parameters}> = D<{all}>")
 }
 
+fn repeated_searches() {
+  numbers = repeated("| HERE", 25_000)
+  spread = "type Q<T, U> = null type D<T, U = {record_of("Q<T, HERE>")}> = null type Root = null"
+  run("a union in each search for growth", "{spread} type N<T> = D<T {numbers}>")
+
+  wide = "type Wide<T = {numbers}> = T type Root = null"
+  run("a union behind each alias", "{wide} {repeated("type AHERE = Wide", 10_000)}")
+  run("a union behind each requirement", "{wide} type N<{repeated("THERE: Wide,", 10_000)}> = null")
+
+  choices = repeated(`| { aHERE: 1 }`, 5000) + ` | {}`
+  run(
+    "a record against each member",
+    "type N<T: {choices}> = null type Root = N<{record_of("1", 15_000)}>",
+  )
+
+  inner = record_of("1", 40_000)
+  run("nested unions", "type Root = {"list<null | ".repeat(490)}{inner}{">".repeat(490)}")
+}
+
+// The limit would be of no use if it refused these too.
+fn ordinary_definitions() {
+  models = repeated(`type MHERE = { id: string, role: "a" | "b", rest: Page<MNEXT> }`, 15_000)
+  page = `type Page<T: { id: string }, C = string> = { items: list<T>, next?: C }`
+  ends = `type Root = M0 type M15000 = { id: "x" }`
+  run("ordinary definitions", "{models} {page} {ends}", "30002 definitions")
+}
+
 fn main() {
+  ordinary_definitions()
   wide_unions()
   long_texts()
   many_parameters()
+  repeated_searches()
 }

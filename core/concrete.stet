@@ -47,3 +47,14 @@ fn Concrete.as_written(self) -> Schema {
     :reference(name) => :named(name, [])
   }
 }
+
+// Returns whether the schema has a reference to this name anywhere in it.
+pub spec fn Concrete.refers_to(self, name: Text) -> Bool {
+  match self {
+    :primitive(_) | :literal(_) => false
+    :list(inner) | :map(inner) => inner.refers_to(name)
+    :record(fields) => any field in fields { field.schema.refers_to(name) }
+    :union(members) => any member in members { member.refers_to(name) }
+    :reference(target) => target == name
+  }
+}

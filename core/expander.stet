@@ -69,6 +69,8 @@ fn Expander.instantiate(edit self, term: Term) -> Instance {
 // This follows the written schema, and not its term, to keep the author's order of fields and
 // members.
 fn Expander.render(edit self, schema: Schema, scope: Scope) -> Concrete {
+  claim if succeeds { names_only((old @names).given(), @names.given(), result) }
+
   @resolver.budget.spend_on_part(schema)
   match schema {
     :primitive(primitive) => :primitive(primitive)
@@ -86,6 +88,7 @@ fn Expander.render(edit self, schema: Schema, scope: Scope) -> Concrete {
       // Removing repeats reads the whole of each member, and does so again at each level of
       // nesting.
       for member in rendered { @resolver.budget.spend_on_whole(member) }
+      prove names_only((old @names).given(), @names.given(), :union(rendered))
       flat_union(rendered)
     }
     :named(_, _) => {
@@ -98,6 +101,8 @@ fn Expander.render(edit self, schema: Schema, scope: Scope) -> Concrete {
 // An argument is rendered in canonical order, since equal applications may be written differently.
 // allow(may-not-terminate): a term is at most max_nesting deep.
 fn Expander.render_term(edit self, term: Term) -> Concrete {
+  claim if succeeds { names_only((old @names).given(), @names.given(), result) }
+
   @resolver.budget.spend(1)
   @resolver.budget.spend_on(@resolver.terms.label(term))
   match @resolver.terms.node(term) {
@@ -116,9 +121,18 @@ fn Expander.render_term(edit self, term: Term) -> Concrete {
   }
 }
 
-fn flat_union(take members: List<Concrete>) -> Concrete {
+fn flat_union(members: [Concrete]) -> Concrete {
+  claim every name: Text {
+    result.refers_to(name) == any member in members { member.refers_to(name) }
+  }
+
   var distinct = Set<Concrete>()
-  for member in members {
+  for at, member in members {
+    invariant every name: Text {
+      (any kept in distinct { kept.refers_to(name) })
+        == any done in members[..at] { done.refers_to(name) }
+    }
+
     if member is :union(inner) { distinct.extend(inner) } else { distinct.add(member) }
   }
 
@@ -127,6 +141,11 @@ fn flat_union(take members: List<Concrete>) -> Concrete {
 }
 
 fn Expander.name_of(edit self, term: Term) -> Text {
+  claim if succeeds { @names.by_term.get(term) == result }
+  claim if succeeds {
+    names_only((old @names).given(), @names.given(), :reference(result))
+  }
+
   if @names.by_term.get(term) is some(name) { return name }
   name = @speller.name(@resolver.terms, term)
   @names.assign(term, name) catch Taken(taken) {
@@ -135,4 +154,14 @@ fn Expander.name_of(edit self, term: Term) -> Text {
   }
 
   name
+}
+
+// Says that the names which were given out went from `before` to `after` by gaining those that the
+// schema refers to, and no others.
+spec fn names_only(before: [Text], after: [Text], schema: Concrete) -> Bool {
+  before.is_prefix_of(after)
+    and (every name: Text {
+      if schema.refers_to(name) { after.has(name) }
+    })
+    and every at in before.size..after.size { schema.refers_to(after[at]) }
 }

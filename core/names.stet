@@ -12,13 +12,19 @@ pub data Taken { owner: Term }
 
 pub fn Names.new() -> Names { Names { by_term: Map(), owners: Map() } }
 
+// Returns the names in the order that they were given out.
+pub spec fn Names.given(self) -> [Text] { @by_term.values() }
+
 // Names a term that has no name yet.
 pub fn Names.assign(edit self, term: Term, name: Str) fails Taken {
   require not @by_term.has(term)
 
   // A name is refused only if it's in use, and the names that were given out never change.
   claim fails == (any _, used in old @by_term { used == name })
-  claim if succeeds { @by_term.get(term) == name }
+  claim if succeeds {
+    @by_term.get(term) == name and @given() == (old self).given() + [name]
+  }
+
   claim every other: Term {
     other == term or @by_term.get(other) == (old @by_term).get(other)
   }

@@ -53,6 +53,11 @@ pub fn check(definitions: [Definition], max_steps: Int? = none) fails Problem {
 // input. A step is about one part of a schema being read, compared or written.
 pub fn expand(definitions: [Definition], roots: [Schema], max_steps: Int? = none) -> Expansion
     fails Problem {
+  claim if succeeds { result.roots.size == roots.size }
+  claim if succeeds {
+    result.defines_every_reference() and result.needs_every_definition()
+  }
+
   var expander = Expander(definitions, max_steps)
   expander.expand(roots)
 }
@@ -60,6 +65,11 @@ pub fn expand(definitions: [Definition], roots: [Schema], max_steps: Int? = none
 // Parses the definitions and the roots, and then expands them.
 pub fn expand_text(source: Str, roots: [Str], max_steps: Int? = none) -> Expansion
     fails ParseError | Problem {
+  claim if succeeds { result.roots.size == roots.size }
+  claim if succeeds {
+    result.defines_every_reference() and result.needs_every_definition()
+  }
+
   expand(parse(source), roots.map(root => parse_schema(root)), max_steps)
 }
 

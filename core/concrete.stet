@@ -58,3 +58,29 @@ pub spec fn Concrete.refers_to(self, name: Text) -> Bool {
     :reference(target) => target == name
   }
 }
+
+// Returns whether someone who needs the roots could keep just these names: they include whatever a
+// root refers to, and whatever their own definitions do.
+pub spec fn Expansion.can_do_with(self, kept: [Text]) -> Bool {
+  (every root in @roots { root.refers_only_to(kept) }) and every name, instance in @definitions {
+    if kept.has(name) { instance.body.refers_only_to(kept) }
+  }
+}
+
+pub spec fn Concrete.refers_only_to(self, names: [Text]) -> Bool {
+  every name: Text {
+    if @refers_to(name) { names.has(name) }
+  }
+}
+
+// Each reference, in a root or in a definition, names a definition.
+pub spec fn Expansion.defines_every_reference(self) -> Bool { @can_do_with(@definitions.keys()) }
+
+// Each definition is reached from a root, so none of them could be left out.
+pub spec fn Expansion.needs_every_definition(self) -> Bool {
+  every kept: List<Text> {
+    if @can_do_with(kept) {
+      every name, _ in @definitions { kept.has(name) }
+    }
+  }
+}

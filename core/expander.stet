@@ -1,5 +1,7 @@
 // Checks definitions, and then creates the concrete ones that some roots reach.
 
+part proofs/expander
+
 import ./catalog { Catalog }
 import ./circularity
 import ./concrete { Concrete, ConcreteField, Expansion, Instance }
@@ -27,22 +29,63 @@ pub fn Expander.new(definitions: [Definition], max_steps: Int?) -> Expander fail
 }
 
 pub fn Expander.expand(edit self, roots: [Schema]) -> Expansion fails Problem {
+  proved require @names.by_term.is_empty()
+
+  claim if succeeds { result.roots.size == roots.size }
+  claim if succeeds { result.defines_every_reference() }
+  claim if succeeds { result.needs_every_definition() }
+
+  // Each application that was named has a definition to itself.
+  claim if succeeds { result.definitions.size == @names.by_term.size }
+
   for index, root in roots { problems.at(:root(index), () => @check_root(root)) }
   concrete_roots = List.filled_by(roots.size, index => {
     problems.at(:root(index), () => @render(roots[index], Scope {}))
   })
 
+  prove names_only([], @names.given(), :union(concrete_roots))
+
   // Rendering a body names the applications in it, which adds them to this loop's work.
   var instances = List<(Text, Instance)>()
   while instances.size < @names.by_term.size {
+    invariant is_progress(@names.given(), concrete_roots, instances)
+
     term = copy @names.by_term.key_at(instances.size)
     template = copy @resolver.terms.application(term).name
     instance = problems.at(:definition(template), () => @instantiate(term))
-    instances.push((@names.by_term[term], instance))
+    instances.push((@names.by_term.value_at(instances.size), instance))
   }
 
+  sorted_expansion(concrete_roots, instances, proof_only(@names.given()))
+}
+
+// `names` has each instance's name, in the order that they were found.
+fn sorted_expansion(
+  take roots: List<Concrete>,
+  take instances: List<(Text, Instance)>,
+  names: ProofOnly<[Text]>,
+) -> Expansion {
+  proved require names.size == instances.size, instances.all_distinct(pair => pair.0)
+  proved require is_progress(names, roots, instances)
+
+  claim result.roots == old roots and result.definitions.size == old instances.size
+  claim result.defines_every_reference() and result.needs_every_definition()
+
+  spec found = instances
   instances.sort_with((a, b) => a.0 < b.0)
-  Expansion { roots: concrete_roots, definitions: Map.of_pairs(instances) }
+  expansion = Expansion { roots, definitions: Map.of_pairs(instances) }
+  prove every pair in found { expansion.definitions.get(pair.0) == pair.1 }
+  prove every name, instance in expansion.definitions { found.has((name, instance)) }
+  prove every name in names { expansion.definitions.keys().has(name) }
+  prove every kept: List<Text> {
+    if expansion.can_do_with(kept) {
+      every at in 0..names.size { kept.has(names[at]) }
+    }
+  } by {
+    needed_names_are_kept(names, expansion, found, kept, names.size)
+  }
+
+  expansion
 }
 
 fn Expander.check_root(edit self, root: Schema) {
@@ -52,6 +95,10 @@ fn Expander.check_root(edit self, root: Schema) {
 }
 
 fn Expander.instantiate(edit self, term: Term) -> Instance {
+  claim if succeeds {
+    names_only((old @names).given(), @names.given(), result.body)
+  }
+
   // The earlier checks imply this one, but the output doesn't have to rely on that argument.
   @checker.check_uses(edit @resolver, term)
 
@@ -154,14 +201,4 @@ fn Expander.name_of(edit self, term: Term) -> Text {
   }
 
   name
-}
-
-// Says that the names which were given out went from `before` to `after` by gaining those that the
-// schema refers to, and no others.
-spec fn names_only(before: [Text], after: [Text], schema: Concrete) -> Bool {
-  before.is_prefix_of(after)
-    and (every name: Text {
-      if schema.refers_to(name) { after.has(name) }
-    })
-    and every at in before.size..after.size { schema.refers_to(after[at]) }
 }

@@ -1,5 +1,6 @@
 import random
 import ../schemas { Concrete, Definition, Field, Problem, Schema, check, expand, parse }
+import ./helpers { clashes }
 import ./model { Model }
 import ./samples
 
@@ -13,7 +14,8 @@ test "recursion is refused exactly when following it never ends" {
   var counts = Map<Text, Int>()
   for seed in 0..3000 {
     var rng = random.new(seed)
-    plain = Model { all: samples.definitions(edit rng, false) }
+    sample = samples.new(edit rng)
+    plain = Model { all: sample.definitions }
     expected = if plain.grows() {
       "grows"
     } else if plain.is_circular() {
@@ -58,9 +60,11 @@ test "the output has one stable definition for each use that the model reaches" 
   var compared = 0
   for seed in 0..3000 {
     var rng = random.new(seed)
-    plain = Model { all: samples.definitions(edit rng, false) }
+    sample = samples.new(edit rng)
+    plain = Model { all: sample.definitions }
     if problem_with(plain.all) is not none { continue }
-    roots = List.filled_by(2, _ => samples.root(edit rng, plain.all, true))
+    roots = List.filled_by(2, _ => sample.use(edit rng))
+    if not clashes(plain, roots).is_empty() { continue }
     expansion = expand(plain.all, roots)
 
     // Each use is named by expanding it alone, from the definitions in another order.

@@ -1,4 +1,5 @@
-import ../schemas { Problem }
+import ../schemas { Definition, Parameter, Problem, Schema }
+import ./model { Model }
 
 pub fn problem_in(source: Str) -> Problem? {
   definitions = schemas.parse(source)
@@ -8,3 +9,25 @@ pub fn problem_in(source: Str) -> Problem? {
 
 // Returns the message that the definitions are refused with, or "accepted".
 pub fn verdict(source: Str) -> Text { problem_in(source)?.text() else "accepted" }
+
+// Returns the name that a use gets when it's the only definition in the output.
+pub fn name_of(all: [Definition], use: Schema) -> Text {
+  bare = all.map(definition => Definition {
+    name: definition.name,
+    parameters: definition.parameters.map(each => Parameter { ..each, requirement: none }),
+    body: :primitive(:null),
+  })
+
+  [:reference(name)] = schemas.expand(bare, [use]).roots else panic("a use becomes a reference")
+  name
+}
+
+// Returns the names that the roots need both for an application and for a definition without
+// parameters. NOTES.md has such an expansion refused.
+pub fn clashes(plain: Model, roots: [Schema]) -> List<Text> {
+  uses = plain.reached(plain.normal(:union(roots)), false) else panic("the recursion ends")
+  uses
+    .filter(use => use is not :named(_, []))
+    .map(use => name_of(plain.all, use))
+    .filter(name => uses.has(:named(name, [])))
+}

@@ -2,6 +2,7 @@
 
 import random { Rng }
 import ../schemas { Definition, Field, Literal, Parameter, Problem, Schema, check, expand }
+import ./helpers { clashes }
 import ./model { Model, anything }
 import ./samples
 
@@ -36,8 +37,8 @@ fn value_of(edit rng: Rng, plain: Model, schema: Schema, room: Int) -> Value? {
     :primitive(:null) => :null
     :primitive(:boolean) => :scalar(:boolean(rng.below(2) == 0))
     :primitive(:number) if rng.below(2) == 0 => :fraction
-    :primitive(:integer | :number) => :scalar(:integer(rng.below(3)))
-    :primitive(:string) => :scalar(:string(if rng.below(2) == 0 { "a" } else { "b" }))
+    :primitive(:integer | :number) => :scalar(:integer(rng.below(4) - 1))
+    :primitive(:string) => :scalar(:string(samples.strings[rng.below(samples.strings.size)]))
     :literal(literal) => :scalar(literal)
     :list(item) =>
       :list(if value_of(edit rng, plain, item, room - 1) is some(one) { [one] } else { [] })
@@ -48,10 +49,11 @@ fn value_of(edit rng: Rng, plain: Model, schema: Schema, room: Int) -> Value? {
 
 fn object_of(edit rng: Rng, plain: Model, fields: [Field], others: Schema, room: Int) -> Value? {
   var entries = List<(Text, Value)>()
-  for name in ["a", "b", "c"] {
+  for name in samples.field_names {
     field = fields.first_where(each => each.name == name)
       else Field { name, schema: others, is_optional: true }
-    if field.is_optional and (room == 0 or rng.below(2) == 0) { continue }
+    odds = if fields.has(field) { 2 } else { 4 }
+    if field.is_optional and (room == 0 or rng.below(odds) > 0) { continue }
     entries.push((name, try value_of(edit rng, plain, field.schema, room)))
   }
 
@@ -77,13 +79,14 @@ test "an argument is accepted when the model's rules say so, and then its values
   var accepted = 0, disproved = 0
   for seed in 0..10_000 {
     var rng = random.new(seed)
-    plain = Model { all: samples.definitions(edit rng, false) }
+    sample = samples.new(edit rng)
+    plain = Model { all: sample.definitions }
     if not is_valid(plain.all) { continue }
-    argument = samples.root(edit rng, plain.all, false)
-    requirement = samples.root(edit rng, plain.all, false)
+    argument = sample.schema(edit rng)
+    requirement = sample.schema(edit rng)
     needs = Definition {
       name: "Needs",
-      parameters: [Parameter { name: "T", requirement }],
+      parameters: [Parameter { name: "Given", requirement }],
       body: :primitive(:null),
     }
 
@@ -107,11 +110,16 @@ test "if the definitions and a root are accepted, so is every argument that they
   var checked = 0
   for seed in 0..25_000 {
     var rng = random.new(seed)
-    plain = Model { all: samples.definitions(edit rng, true) }
+    sample = samples.new(edit rng, has_requirements: true)
+    plain = Model { all: sample.definitions }
     if not is_valid(plain.all) { continue }
     for _ in 0..5 {
-      root = samples.root(edit rng, plain.all, true)
+      root = sample.use(edit rng)
       _ = expand(plain.all, [root]) catch problem {
+        if problem.fault is :name_clash(clash) and clashes(plain, [root]).has(clash.name) {
+          continue
+        }
+
         expect problem is Problem { place: :root(0), fault: :unmet_requirement(_) }
         continue
       }

@@ -110,7 +110,10 @@ pub fn Model.reached(self, start: Schema, enters_arguments: Bool) -> List<Schema
 // Applies each definition to arguments that occur nowhere else.
 fn Model.probes(self) -> List<Schema> {
   @all.map(definition => {
-    :named(definition.name, definition.parameters.map(each => :literal(:string(each.name))))
+    :named(
+      definition.name,
+      definition.parameters.map(each => :literal(:string("probe {each.name}"))),
+    )
   })
 }
 
@@ -138,7 +141,7 @@ pub fn Model.fits(
     (:primitive(:integer) | :literal(:integer(_)), :primitive(:integer | :number)) => true
     (:literal(:string(_)), :primitive(:string)) => true
     (:list(a), :list(b)) => @fits(a, b, open)
-    (:record(_) | :map(_), :record(_) | :map(_)) => ["a", "b", "other"].all(name => {
+    (:record(_) | :map(_), :record(_) | :map(_)) => names_in([ours, theirs]).all(name => {
       a = field_of(ours, name)
       b = field_of(theirs, name)
       (b.is_optional or not a.is_optional) and @fits(a.schema, b.schema, open)
@@ -154,6 +157,16 @@ fn Model.choices(self, schema: Schema) -> List<Schema> {
     :primitive(:any) => @choices(anything)
     else => [member]
   })
+}
+
+// Returns the names of the objects' fields, and one that stands for all the others.
+fn names_in(objects: [Schema]) -> List<Text> {
+  var names: List<Text> = ["other"]
+  for object in objects {
+    if object is :record(fields) { names.append(fields.map(field => field.name)) }
+  }
+
+  names
 }
 
 fn field_of(object: Schema, name: Str) -> Field {

@@ -7,6 +7,11 @@ pub fn problem_in(source: Str) -> Problem? {
   none
 }
 
+pub fn is_valid(definitions: [Definition]) -> Bool {
+  schemas.check(definitions) catch _ { return false }
+  true
+}
+
 // Returns the message that the definitions are refused with, or "accepted".
 pub fn verdict(source: Str) -> Text { problem_in(source)?.text() else "accepted" }
 

@@ -1,8 +1,8 @@
 // Tests requirements by what they mean: every value of an argument is a value of its requirement.
 
 import random { Rng }
-import ../schemas { Definition, Field, Literal, Parameter, Problem, Schema, check, expand }
-import ./helpers { clashes }
+import ../schemas { Definition, Field, Literal, Parameter, Problem, Schema, expand }
+import ./helpers { clashes, is_valid }
 import ./model { Model, anything }
 import ./samples
 
@@ -67,11 +67,6 @@ fn has_counterexample(edit rng: Rng, plain: Model, argument: Schema, requirement
   }
 
   false
-}
-
-fn is_valid(definitions: [Definition]) -> Bool {
-  check(definitions) catch _ { return false }
-  true
 }
 
 test "an argument is accepted when the model's rules say so, and then its values all fit" {

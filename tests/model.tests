@@ -16,7 +16,8 @@ pub const anything: Schema = :union([
   :record([]),
 ])
 
-pub type Model { pub all: List<Definition> }
+// Inside a definition, its parameter T is the unknown `$T`, and `bounds` has what's required of it.
+pub data Model { all: List<Definition>, bounds: Map<Schema, Schema> = Map() }
 
 pub fn Model.definition(self, name: Str) -> read Definition {
   @all.first_where(definition => definition.name == name) else panic("samples use known names")
@@ -36,18 +37,19 @@ pub fn Model.normal(self, schema: Schema, bindings: Map<Text, Schema> = Map()) -
     :union(members) => union_of(members.map(member => @normal(member, bindings)))
     :named(name, given) => {
       if bindings.get(name) is some(argument) { return argument }
-      var arguments = Map<Text, Schema>()
-      for position, parameter in @definition(name).parameters {
-        arguments[parameter.name] = if position < given.size {
-          @normal(given[position], bindings)
-        } else {
-          @normal(parameter.default else panic("samples give enough arguments"), arguments)
-        }
-      }
-
-      :named(name, arguments.values())
+      @with_defaults(name, given.map(argument => @normal(argument, bindings)))
     }
   }
+}
+
+fn Model.with_defaults(self, name: Str, given: [Schema]) -> Schema {
+  var arguments = @bindings(name, given)
+  for parameter in @definition(name).parameters[given.size..] {
+    default = parameter.default else panic("samples give enough arguments")
+    arguments[parameter.name] = @normal(default, arguments)
+  }
+
+  :named(name, arguments.values())
 }
 
 pub fn members_of(schema: Schema) -> List<Schema> {
@@ -127,36 +129,118 @@ fn Model.returns_to(self, schema: Schema, open: List<Schema>) -> Bool {
   })
 }
 
-// The rules for requirements that README.md gives, for normal schemas. A pair that's already being
-// compared is taken to fit.
-pub fn Model.fits(
-  self,
-  actual: Schema,
-  expected: Schema,
-  outer: List<(Schema, Schema)> = [],
-) -> Bool {
-  if expected == :primitive(:any) or outer.has((actual, expected)) { return true }
-  open = outer + [(actual, expected)]
-  @choices(actual).all(ours => @choices(expected).any(theirs => match (ours, theirs) {
+// The pairs that have been met in this round are taken to fit, unless they've been refuted.
+data Pairs { met: Set<(Schema, Schema)> = Set(), refuted: Set<(Schema, Schema)> = Set() }
+
+// The rules for requirements that README.md gives, for normal schemas. The comparison starts again
+// until a round refutes nothing new.
+pub fn Model.fits(self, actual: Schema, expected: Schema) -> Bool {
+  var pairs = Pairs {}
+  loop {
+    before = pairs.refuted.size
+    if not @may_fit(actual, expected, edit pairs) { return false }
+    if pairs.refuted.size == before { return true }
+    pairs.met.clear()
+  }
+}
+
+fn Model.may_fit(self, actual: Schema, expected: Schema, edit pairs: Pairs) -> Bool {
+  if pairs.refuted.has((actual, expected)) { return false }
+  if expected == :primitive(:any) or not pairs.met.add((actual, expected)) { return true }
+  fits = @choices(actual).all(ours => {
+    @choices(expected).any(theirs => @choice_may_fit(ours, theirs, edit pairs))
+      or (@bounds.get(ours) is some(bound) and @may_fit(bound, expected, edit pairs))
+  })
+
+  if not fits { pairs.refuted.add((actual, expected)) }
+  fits
+}
+
+fn Model.choice_may_fit(self, ours: Schema, theirs: Schema, edit pairs: Pairs) -> Bool {
+  match (ours, theirs) {
     (:primitive(:integer) | :literal(:integer(_)), :primitive(:integer | :number)) => true
     (:literal(:string(_)), :primitive(:string)) => true
-    (:list(a), :list(b)) => @fits(a, b, open)
+    (:list(a), :list(b)) => @may_fit(a, b, edit pairs)
     (:record(_) | :map(_), :record(_) | :map(_)) => names_in([ours, theirs]).all(name => {
       a = field_of(ours, name)
       b = field_of(theirs, name)
-      (b.is_optional or not a.is_optional) and @fits(a.schema, b.schema, open)
+      (b.is_optional or not a.is_optional) and @may_fit(a.schema, b.schema, edit pairs)
     })
     else => ours == theirs
-  }))
+  }
 }
 
 fn Model.choices(self, schema: Schema) -> List<Schema> {
   members_of(schema).flat_map(member => match member {
-    :named(_, _) => @choices(@body(member))
+    :named(_, _) if not @bounds.has(member) => @choices(@body(member))
     :primitive(:boolean) => [:literal(:boolean(true)), :literal(:boolean(false))]
     :primitive(:any) => @choices(anything)
     else => [member]
   })
+}
+
+pub fn unknown(parameter: Str) -> Schema { :named("${parameter}", []) }
+
+// Returns the first rule that the definitions break, or "fine".
+pub fn Model.verdict(self) -> Text {
+  if @grows() { return "grows" }
+  if @is_circular() { return "circular" }
+  if @all.any(definition => @inside(definition).has_circular_bound()) { return "circular bound" }
+  if @all.all(definition => @inside(definition).is_met_in(definition)) { "fine" } else { "unmet" }
+}
+
+pub fn unknowns_of(definition: Definition) -> Map<Text, Schema> {
+  Map.of(definition.parameters, parameter => (parameter.name, unknown(parameter.name)))
+}
+
+fn Model.inside(self, definition: Definition) -> Model {
+  bounds = Map.of(definition.parameters, parameter => {
+    bound = parameter.requirement else :primitive(:any)
+    (unknown(parameter.name), @normal(bound, unknowns_of(definition)))
+  })
+
+  Model { all: @all, bounds }
+}
+
+// A chain of bounds that's longer than the list of parameters has come back to one of them.
+fn Model.has_circular_bound(self) -> Bool {
+  var ends = @bounds.keys()
+  for _ in 0..@bounds.size {
+    ends = ends.flat_map(end => @choices(@bounds[end])).filter(choice => @bounds.has(choice))
+  }
+
+  not ends.is_empty()
+}
+
+fn Model.is_met_in(self, definition: Definition) -> Bool {
+  unknowns = unknowns_of(definition)
+  var written: List<Schema> = [definition.body]
+  for position, parameter in definition.parameters {
+    if parameter.requirement is some(requirement) { written.push(requirement) }
+    written.push(parameter.default else continue)
+    if not @meets(@with_defaults(definition.name, unknowns.values()[..position]), position) {
+      return false
+    }
+  }
+
+  written.all(schema => @has_only_valid_uses(@normal(schema, unknowns)))
+}
+
+pub fn Model.has_only_valid_uses(self, schema: Schema) -> Bool {
+  for use in uses_in(schema, true) {
+    :named(_, arguments) = use else panic("it's a use")
+    for position in 0..arguments.size {
+      if not @meets(use, position) { return false }
+    }
+  }
+
+  true
+}
+
+fn Model.meets(self, use: Schema, position: Int) -> Bool {
+  :named(name, arguments) = use else panic("it's a use")
+  requirement = @definition(name).parameters[position].requirement else return true
+  @fits(arguments[position], @normal(requirement, @bindings(name, arguments)))
 }
 
 // Returns the names of the objects' fields, and one that stands for all the others.

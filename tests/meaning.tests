@@ -1,64 +1,11 @@
 // Tests requirements by what they mean: every value of an argument is a value of its requirement.
 
 import random { Rng }
-import ../schemas { Definition, Field, Literal, Parameter, Problem, Schema, expand }
+import ../schemas { Definition, Parameter, Problem, Schema, expand }
 import ./helpers { clashes, is_valid }
-import ./model { Model, anything }
+import ./model { Model }
 import ./samples
-
-type Value = null | fraction | scalar(Literal) | list(List<Value>) | object(List<(Text, Value)>)
-
-fn accepts(plain: Model, schema: Schema, value: Value) -> Bool {
-  match (schema, value) {
-    (:named(_, _), _) => accepts(plain, plain.body(schema), value)
-    (:union(members), _) => members.any(member => accepts(plain, member, value))
-    (:primitive(:any), _) | (:primitive(:null), :null) | (:primitive(:number), :fraction) => true
-    (:primitive(:integer | :number), :scalar(:integer(_))) => true
-    (:primitive(:string), :scalar(:string(_))) | (:primitive(:boolean), :scalar(:boolean(_))) =>
-      true
-    (:literal(literal), :scalar(scalar)) => literal == scalar
-    (:list(item), :list(items)) => items.all(each => accepts(plain, item, each))
-    (:map(item), :object(entries)) => entries.all(entry => accepts(plain, item, entry.1))
-    (:record(fields), :object(entries)) => fields.all(field => {
-      entry = entries.first_where(each => each.0 == field.name) else return field.is_optional
-      accepts(plain, field.schema, entry.1)
-    })
-    else => false
-  }
-}
-
-// Returns a random value of the schema, or none if it gets too deep.
-fn value_of(edit rng: Rng, plain: Model, schema: Schema, room: Int) -> Value? {
-  if room == 0 { return none }
-  match schema {
-    :named(_, _) => value_of(edit rng, plain, plain.body(schema), room)
-    :union(members) => value_of(edit rng, plain, members[rng.below(members.size)], room)
-    :primitive(:any) => value_of(edit rng, plain, anything, room)
-    :primitive(:null) => :null
-    :primitive(:boolean) => :scalar(:boolean(rng.below(2) == 0))
-    :primitive(:number) if rng.below(2) == 0 => :fraction
-    :primitive(:integer | :number) => :scalar(:integer(rng.below(4) - 1))
-    :primitive(:string) => :scalar(:string(samples.strings[rng.below(samples.strings.size)]))
-    :literal(literal) => :scalar(literal)
-    :list(item) =>
-      :list(if value_of(edit rng, plain, item, room - 1) is some(one) { [one] } else { [] })
-    :map(item) => object_of(edit rng, plain, [], item, room - 1)
-    :record(fields) => object_of(edit rng, plain, fields, :primitive(:any), room - 1)
-  }
-}
-
-fn object_of(edit rng: Rng, plain: Model, fields: [Field], others: Schema, room: Int) -> Value? {
-  var entries = List<(Text, Value)>()
-  for name in samples.field_names {
-    field = fields.first_where(each => each.name == name)
-      else Field { name, schema: others, is_optional: true }
-    odds = if fields.has(field) { 2 } else { 4 }
-    if field.is_optional and (room == 0 or rng.below(odds) > 0) { continue }
-    entries.push((name, try value_of(edit rng, plain, field.schema, room)))
-  }
-
-  :object(entries)
-}
+import ./values { accepts, value_of }
 
 fn has_counterexample(edit rng: Rng, plain: Model, argument: Schema, requirement: Schema) -> Bool {
   for _ in 0..200 {

@@ -1,5 +1,5 @@
 import random
-import ../schemas { Concrete, Definition, Field, Problem, Schema, check, expand, parse }
+import ../schemas { Concrete, Definition, Field, GrowthStep, Problem, Schema, check, expand, parse }
 import ./helpers { clashes }
 import ./model { Model }
 import ./samples
@@ -36,6 +36,40 @@ test "recursion is refused exactly when following it never ends" {
   }
 
   expect counts.size == 3 and counts.all((_, count) => count >= 200)
+}
+
+// Returns whether the step's parameter is really passed to the next one's, in the way that it says.
+fn is_real(plain: Model, step: GrowthStep, next: GrowthStep) -> Bool {
+  definition = plain.definition(step.definition)
+  parameter = model.unknown(step.parameter)
+  model.uses_in(plain.normal(definition.body, model.unknowns_of(definition)), true).any(use => {
+    :named(name, arguments) = use else panic("it's a use")
+    name == next.definition
+      and model.members_of(plain.bindings(name, arguments)[next.parameter]).any(member => {
+        model.uses_in(member, true).has(parameter) and step.wraps == (member != parameter)
+      })
+  })
+}
+
+test "each step of a reported cycle is in the definitions, and leads to the next" {
+  set_time_limit(120s)
+  var long_cycles = 0
+  for seed in 0..5000 {
+    var rng = random.new(seed)
+    plain = Model { all: samples.new(edit rng).definitions }
+    problem = problem_with(plain.all) else continue
+    :endless_growth(steps) = problem.fault else continue
+    expect steps[0].wraps and problem.place == :definition(steps[0].definition)
+    for at, step in steps {
+      next = steps[(at + 1) % steps.size]
+      expect (seed, is_real(plain, step, next)) == (seed, true)
+      expect step.application.starts_with("{next.definition}<")
+    }
+
+    if steps.size > 1 { long_cycles += 1 }
+  }
+
+  expect long_cycles >= 200
 }
 
 // Puts back the use that each name stands for.

@@ -1,4 +1,8 @@
-import ../schemas { Problem, expand_text, to_json_schema }
+import random
+import ../schemas {
+  Concrete, Definition, Expansion, Problem, Schema, expand, expand_text, to_json_schema,
+}
+import ./samples
 
 // Returns definitions D0 to D{count}, in which NEXT stands for the following one.
 fn chain(count: Int, parameters: Str, body: Str) -> Text {
@@ -60,4 +64,43 @@ test "max_steps counts the members of a union that an argument brings in" {
     fault: :too_many_steps(20_000),
     ..,
   }
+}
+
+type Outcome = expanded(Expansion) | refused(Problem)
+
+fn outcome(definitions: [Definition], root: Schema, max_steps: Int?) -> Outcome {
+  :expanded(expand(definitions, [root], max_steps) catch problem { return :refused(problem) })
+}
+
+fn parts(schema: Concrete) -> Int {
+  1 + match schema {
+    :primitive(_) | :literal(_) | :reference(_) => 0
+    :list(inner) | :map(inner) => parts(inner)
+    :record(fields) => fields.sum(field => parts(field.schema))
+    :union(members) => members.sum(parts)
+  }
+}
+
+test "wherever a limit runs out it says so, and otherwise it changes nothing" {
+  set_time_limit(120s)
+  var stopped = 0, expanded = 0
+  for seed in 0..150 {
+    var rng = random.new(seed)
+    sample = samples.new(edit rng, has_requirements: seed % 2 == 0)
+    root = sample.use(edit rng)
+    var limit = 0
+    while outcome(sample.definitions, root, limit) is :refused(problem)
+        and problem.fault == :too_many_steps(limit) {
+      limit += 1 + limit / 200
+      stopped += 1
+    }
+
+    unlimited = outcome(sample.definitions, root, none)
+    expect (seed, outcome(sample.definitions, root, limit)) == (seed, unlimited)
+    :expanded(expansion) = unlimited else continue
+    expect expansion.definitions.values().sum(instance => parts(instance.body)) <= limit
+    expanded += 1
+  }
+
+  expect stopped >= 5000 and expanded >= 30
 }

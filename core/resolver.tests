@@ -49,6 +49,20 @@ test "a union's order doesn't depend on what was seen first" {
   expect results[1].1 == "User | list<1> | list<2> | null"
 }
 
+test "members that differ only inside have one order, however they're written" {
+  (first, second) = each(
+    (`list<1 | 2>`, `list<1 | 2 | 3>`),
+    (`list<1 | 2 | 3>`, `list<1 | 3>`),
+    (`{ a: 1, b: 1 }`, `{ a: 1, b: 2 }`),
+    (`{ "a?": 1 }`, `{ a?: 1 }`),
+    (`"1"`, `1`),
+    (`Pair<1, map<1>>`, `Pair<1, map<2>>`),
+  )
+
+  written = each("{first} | {second}", "{second} | {first}", "{second} | {first} | {second}")
+  expect resolved([written])[0].1 == "{first} | {second}"
+}
+
 test "a large term is described in part" {
   expect resolved(["{"list<".repeat(99)}null{">".repeat(99)}"])[0].1
     == "{"list<".repeat(60)}…{">".repeat(60)}"

@@ -50,6 +50,7 @@ test "definitions with requirements, and their roots, are accepted exactly when 
 // seldom fit, and then only by something trivial.
 fn widened(edit rng: Rng, sample: Sample, schema: Schema, mentioned: [Text]) -> Schema {
   match (rng.below(8), schema) {
+    (0, _) if rng.below(3) == 0 => model.anything
     (0, _) => sample.schema(edit rng, mentioned, 1)
     (1, _) =>
       :union([widened(edit rng, sample, schema, mentioned), sample.schema(edit rng, mentioned, 1)])

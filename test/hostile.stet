@@ -8,7 +8,7 @@ import ./support/pieces { repeated }
 const max_steps = 1_000_000
 const refused = "the work takes more than max_steps, which is 1000000"
 
-// This is several times what the slowest input takes.
+// This is over ten times what the slowest input takes.
 const max_cpu_time = 3s
 
 fn cpu_time() -> Duration {
@@ -40,10 +40,23 @@ fn passing(argument: Str, body: Str) -> Text {
   "type Q<T, U = null> = null type W<T> = {body} type Root = W<{argument}>"
 }
 
+fn in_unions(schema: Str) -> Text { "{"list<null | ".repeat(490)}{schema}{">".repeat(490)}" }
+
+// Returns definitions that compare a record with many others, of which it fits only the last.
+fn against_members(record: Str) -> Text {
+  "type N<T: {repeated(`| { aHERE: 1 }`, 400)} | \{}> = null type Root = N<{record}>"
+}
+
 fn wide_unions() {
   numbers = repeated("| HERE", 25_000)
   run("a union that's added to", passing(numbers, record_of(`Q<T | "HERE">`)))
   run("a union that's repeated", passing(numbers, "Q<{repeated("| T", 5000)}>"))
+
+  run(
+    "unions that differ only at their end",
+    "type Q<T> = null type W<T, U> = {record_of("Q<list<T> | list<U>>")}"
+      + " type Root = W<{numbers} | null, {numbers} | string>",
+  )
 
   fields = repeated("fHERE: 1,", 50_000)
   run(
@@ -73,6 +86,12 @@ fn long_texts() {
   unexpanded = "type Root = null type Unused = {record_of("N<HERE>")}"
   run("a long string in a default", "type N<T, U = {quoted}> = null {unexpanded}")
   run("a long parameter with a default", "type N<T, {long} = 1> = null {unexpanded}")
+
+  defaults = repeated("THERE: integer = 1,", 500)
+  run("a long name with many defaults", "type {long}<{defaults}> = null type Root = null")
+  run("a long string in nested unions", "type Root = {in_unions(quoted)}")
+  run("a long field in nested unions", "type Root = {in_unions("\{ {long}: 1 }")}")
+  run("a long field against each member", against_members("\{ {long}: 1 }"))
 
   links = repeated("type AHERE<T, U> = ANEXT<T, Long>", 5000)
   run(
@@ -112,7 +131,7 @@ fn many_parameters() {
   defaults = repeated("UHERE: integer = 1,", 500)
   run("defaults after many parameters", "type N<{parameters} {defaults}> = null type Root = null")
 
-  spread = "type Q<T, U> = null type D<T, U = {record_of("Q<T, HERE>")}> = null type Root = null"
+  spread = "type D<T, U = {record_of(`{ a: T, b: HERE }`)}> = null type Root = null"
   all = record_of("THERE", 10_000)
   run("many parameters in each part", "{spread} type N<{parameters}> = D<{all}>")
 }
@@ -126,14 +145,17 @@ fn repeated_searches() {
   run("a union behind each alias", "{wide} {repeated("type AHERE = Wide", 10_000)}")
   run("a union behind each requirement", "{wide} type N<{repeated("THERE: Wide,", 10_000)}> = null")
 
-  choices = repeated(`| { aHERE: 1 }`, 5000) + ` | {}`
   run(
-    "a record against each member",
-    "type N<T: {choices}> = null type Root = N<{record_of("1", 15_000)}>",
+    "many arguments behind each alias",
+    "type Either<{repeated("THERE,", 5000)}> = {repeated("| THERE", 5000)} type Root = null"
+      + " type Wide<T = Either<{repeated("1,", 5000)}>> = T {repeated("type AHERE = Wide", 5000)}",
   )
 
-  inner = record_of("1", 40_000)
-  run("nested unions", "type Root = {"list<null | ".repeat(490)}{inner}{">".repeat(490)}")
+  lists = repeated("| list<HERE>", 1000)
+  wanted = repeated("| list<HERE | null>", 1000)
+  run("each member against each member", "type N<T: {wanted}> = null type Root = N<{lists}>")
+  run("a record against each member", against_members(record_of("1", 15_000)))
+  run("nested unions", "type Root = {in_unions(record_of("1", 40_000))}")
 }
 
 // The limit would be of no use if it refused these too.

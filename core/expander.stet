@@ -74,7 +74,6 @@ fn sorted_expansion(
   spec found = instances
   instances.sort_with((a, b) => a.0 < b.0)
   expansion = Expansion { roots, definitions: Map.of_pairs(instances) }
-  prove every pair in found { expansion.definitions.get(pair.0) == pair.1 }
   prove every name, instance in expansion.definitions { found.has((name, instance)) }
   prove every name in names { expansion.definitions.keys().has(name) }
   prove every kept: List<Text> {

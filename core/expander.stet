@@ -37,6 +37,9 @@ pub fn Expander.expand(edit self, roots: [Schema]) -> Expansion fails Problem {
 
   // Each application that was named has a definition to itself.
   claim if succeeds { result.definitions.size == @names.by_term.size }
+  claim if succeeds {
+    every name in @names.given() { result.definitions.has(name) }
+  }
 
   for index, root in roots { problems.at(:root(index), () => @check_root(root)) }
   concrete_roots = List.filled_by(roots.size, index => {
@@ -69,6 +72,7 @@ fn sorted_expansion(
   proved require is_progress(names, roots, instances)
 
   claim result.roots == old roots and result.definitions.size == old instances.size
+  claim every name in names { result.definitions.has(name) }
   claim result.defines_every_reference() and result.needs_every_definition()
 
   spec found = instances

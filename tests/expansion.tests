@@ -83,6 +83,15 @@ test "a name that was written by hand is never shared with an application" {
   expect output(["Box_of_null"]) == `type Box_of_null = "written by hand"`
 }
 
+test "an argument whose name copies a hash is refused, and doesn't share that name" {
+  copied = "record_id_name_82f5afb5d0900bcd"
+  definitions = "type A = null type Box<T> = null type {copied} = null"
+  expect expand_text(definitions, [
+    `Box<{ name?: string, id: A }>`,
+    "Box<{copied}>",
+  ]) fails Problem { fault: :name_clash(_), .. }
+}
+
 test "growth is refused even if no root reaches it" {
   expect expand_text("type A = null type B<T> = list<B<list<T>>>", ["A"]) fails Problem {
     fault: :endless_growth(_),

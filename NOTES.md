@@ -16,7 +16,8 @@ SPEC.md is a short brief. These are the answers that the package gives until the
 4. Ordinary recursion is accepted. Recursion that grows forever is refused before anything is expanded, and I'm shown the cycle responsible.
 5. No parameter remains in the output.
 6. Every argument meets its requirements.
-7. The output has exactly the definitions that my roots reach, and each means what I wrote.
+7. The output has exactly the definitions that my roots reach, and each means what I wrote, in JSON Schema too.
+8. If I set `max_steps`, the time and memory that a call takes are about in proportion to that limit plus the size of my input. A limit that isn't reached changes nothing.
 
 ## Other rules
 - A name is an ASCII identifier, and can't be `any`, `null`, `boolean`, `integer`, `number`, `string`, `true`, `false`, `list` or `map`. A field's name can be any string.
@@ -28,5 +29,7 @@ SPEC.md is a short brief. These are the answers that the package gives until the
 - An alias such as `type Users = Page<User>` stays in the output, as a reference.
 - Fields and union members keep the order that they were written in, except in an argument, where they're sorted. Definitions are sorted by name.
 - A schema that has no finite value, such as `type A = { next: A }`, is accepted, and has to meet requirements by its shape.
-- If two applications' hashes ever collided, the expansion would be refused, as with a name that was written by hand.
+- If two applications' hashes ever collided, the expansion would be refused, as with a name that was written by hand. So is one in which an argument's name copies the words and hash of another application's argument.
+- A body and an argument can each be 1,000 levels deep, so a definition in the output can be about twice that.
+- If `max_steps` runs out while a fault is being described, the problem is `too_many_steps`, and not that fault.
 - A message, or an instance's `application`, shows about 60 parts of a schema, and `…` for the rest.

@@ -41,7 +41,7 @@ in Nest: recursion grows forever: Nest wraps T in Step<list<T>>; Step passes U i
 
 Parsing fails with a `ParseError`, which has a line and a column. The rest fails with the first `Problem`, which you can print, or match on its `place` and `fault` (core/problems.stet).
 
-A finite expansion can still be exponentially large. If you don't trust the input, pass `max_steps` to `check`, `expand` or `expand_text`. A million steps allow some tens of thousands of small definitions. There's no such limit by default. Nesting is always limited to 1,000 levels, for the stack's sake.
+A finite expansion can still be exponentially large. If you don't trust the input, pass `max_steps` to `check`, `expand` or `expand_text`. A step is about one part of a schema, or 64 bytes of a name or a string, each time that it's handled. A million steps allow some tens of thousands of small definitions. There's no such limit by default. Nesting is always limited to 1,000 levels, for the stack's sake.
 
 ## Notation
 | Write | For |
@@ -68,12 +68,24 @@ A finite expansion can still be exponentially large. If you don't trust the inpu
 **Recursion** is refused if a parameter comes back to itself wrapped in a list, a map, a record or an application. Trees, swapped arguments and `A<T | null>` are all finite, and accepted. Recursion also has to pass through a list, a map or a record, since `type A = A` describes nothing.
 
 ## What's proved
-- The table that names are given out from never has one name for two applications, never changes a name, and refuses one only if it's in use. That the expander writes those names is only tested.
+The proofs are about calls that return. They don't say that a valid input is accepted, or that a call never panics.
+
+- Whenever `expand` or `expand_text` succeeds, every reference in a root or a definition names a definition in the output, every definition is reached from a root, and there are as many roots as you gave. That each root and definition says what you wrote is only tested, and so is their order. These proofs stop at the `Expansion`, so its text and its JSON Schema are only tested too.
+- The table that names are given out from never has one name for two applications, never changes a name, and refuses one only if it's in use. The output has one definition for each name in that table, and no others. How names are spelled, and that each definition is filed under the right one, are only tested.
 - Schemas with the same canonical form are stored as one, and those with different forms never are. Putting a schema in that form is only tested.
 - The search for growth misses no cycle that wraps a parameter. This relies on a check, on every call, of the graph library's answer. Finding how parameters are passed on, and that a reported cycle is real, are only tested.
 
-No parameter can remain in the output, because its types have no way to hold one.
+No parameter can remain in the output: its types have no way to hold one, and a reference always names a definition.
 
-The requirements of each definition in the output are checked again, with its real arguments, on every call. That check's own rules are only tested, against a plain model and against random values.
+## What's checked on every call
+The requirements of each definition in the output are checked again, with its real arguments. That check's own rules are only tested.
 
-The rest is tested too. On thousands of random sets of definitions, a plain model has to agree on which recursion is refused, which definitions are created and what each contains, and names have to stay the same when the roots and the order of definitions change. test/large.stet runs inputs of up to 100,000 definitions, each in a second or two.
+## What's only tested
+Most of these tests run on thousands of random sets of definitions. Their names, strings and fields are chosen to be confused with each other, and their parameters often hide definitions.
+
+- **Recursion and expansion.** A plain model has to agree on which recursion is refused, on each step of a reported cycle, on which definitions are created and on what each contains.
+- **Names.** Two applications have the same name exactly when the model finds them equal, even if a definition or a string copies an argument's words. Names and definitions stay the same when other definitions and roots are added or reordered.
+- **Requirements.** The model has to agree on what's accepted and what's refused, including where a definition passes its parameters on. Without relying on the model's rules, random values of an accepted argument have to be values of its requirement, and a parameter has to be accepted exactly where the widest argument that it allows is.
+- **JSON Schema.** A small validator in tests/ has to accept just the random values that the written schemas do.
+- **`max_steps`.** test/hostile.stet runs about 30 inputs that multiply a large union, record, string or list of parameters by many uses. Under a limit of a million steps, each has to end within 3 seconds, and usually takes under 0.2. Memory was only measured by hand: the whole script peaks at 220 MB. Nothing proves that every kind of work is counted.
+- **Size.** test/large.stet runs inputs of up to 100,000 definitions, each in a second or two.

@@ -50,7 +50,8 @@ pub fn check(definitions: [Definition], max_steps: Int? = none) fails Problem {
 // Checks every definition and root, and then creates the concrete definitions that the roots reach.
 //
 // A finite expansion can still be exponentially large, so set `max_steps` if you don't trust the
-// input. A step is about one part of a schema being read, compared or written.
+// input. A step is about one part of a schema, or 64 bytes of a name or a string, being read,
+// compared or written.
 pub fn expand(definitions: [Definition], roots: [Schema], max_steps: Int? = none) -> Expansion
     fails Problem {
   claim if succeeds { result.roots.size == roots.size }

@@ -40,3 +40,62 @@ test "the wrong list of codes is refused for what it is" {
     ..,
   }
 }
+
+// Comparing each member with each other one would take five times this many steps.
+const size = 500
+const max_steps = 100 * size
+
+// Returns definitions in which `All` has the members, and `Low` has half of them.
+fn with_members(member: Str, all: Str) -> Text {
+  low = repeated("| {member}", size / 2)
+  high = repeated("| {member.replace("HERE", "1000HERE")}", size / 2)
+  named = `type CodeHERE = "HERE" type RecordHERE = { kind: HERE }`
+  """
+    {repeated(named, size / 2)} {repeated(named.replace("HERE", "1000HERE"), size / 2)}
+    type Maybe<T> = T | null
+    type Tagged<T> = \{ kind: T }
+    type Low = {low}
+    type High = {high}
+    type Flat = {low} {high}
+    type All = {all}
+    type Needs<T: All> = null
+    """
+}
+
+const members: List<Text> = [
+  `HERE`,
+  `"HERE"`,
+  `{ kind: HERE }`,
+  `CodeHERE`,
+  `RecordHERE`,
+  `Tagged<HERE>`,
+]
+
+const groupings: List<Text> = ["Flat", "Flat | null", "Low | High", "Maybe<Low | Maybe<High>>"]
+
+test "a union's own members meet it in steps that grow only with its size" {
+  set_time_limit(120s)
+  member = each(members)
+  use = each(
+    repeated("type UseHERE = Needs<{member}>", size / 2),
+    "type Use = Needs<{repeated("| {member}", size / 2)}>",
+    "type Use = Needs<Low>",
+    "type Use = Needs<Flat>",
+    "type Use<T: All> = Needs<T>",
+    "type Use<T: Low> = Needs<T>",
+    "type Use<T: Low, U: T> = Needs<U | High>",
+  )
+
+  expect expand_text("{with_members(member, each(groupings))} {use}", [], max_steps) succeeds
+}
+
+test "other codes are refused by a union of codes in steps that grow only with its size" {
+  set_time_limit(120s)
+  source = with_members(each(`HERE`, `"HERE"`, `CodeHERE`), each(groupings))
+  others = "type Other = {repeated(`| "otherHERE"`, size)}"
+  use = each("type Use = Needs<Other>", "type Use<T: Other> = Needs<T>")
+  expect expand_text("{source} {others} {use}", [], max_steps) fails Problem {
+    place: :definition("Use"),
+    fault: :unmet_requirement(_),
+  }
+}

@@ -4,6 +4,7 @@
 // back to the same goals, so a goal holds unless it's refuted. That's only sound, and only ends,
 // once circularity and growth have been ruled out.
 
+import ./choices { Unions }
 import ./problems { Mismatch }
 import ./resolver { Resolver }
 import ./syntax { Literal, Primitive }
@@ -23,9 +24,9 @@ const differs: Rule = :any_of([])
 type Status { lives: Int = 1, cause: Goal? = none }
 
 // Remembers the goals that have been decided.
-pub type Judge { statuses: Map<Goal, Status> }
+pub type Judge { statuses: Map<Goal, Status>, unions: Unions }
 
-pub fn Judge.new() -> Judge { Judge { statuses: Map() } }
+pub fn Judge.new() -> Judge { Judge { statuses: Map(), unions: Unions() } }
 
 // Returns why the goal doesn't hold, or none if it does.
 pub fn Judge.mismatch(edit self, edit resolver: Resolver, goal: Goal) -> Mismatch? {
@@ -39,7 +40,7 @@ fn Judge.decide(edit self, edit resolver: Resolver, start: Goal) {
   _ = @statuses.get_or_insert(start, Status {})
   while next < @statuses.size {
     goal = copy @statuses.key_at(next)
-    (subgoals, lives) = match rule_for(edit resolver, goal) {
+    (subgoals, lives) = match rule_for(edit resolver, edit @unions, goal) {
       :all_of(subgoals) => (subgoals.map(subgoal => subgoal.goal), 1)
       :any_of(goals) => (goals, goals.size)
       :missing_field(_) | :optional_field(_) => (List<Goal>(), 0)
@@ -72,10 +73,10 @@ fn Judge.spread_refutations(edit self, dependents: Map<Goal, List<Goal>>) {
 }
 
 // Follows the causes of a refutation. Each was refuted before its dependent, so they don't loop.
-fn Judge.explain(self, edit resolver: Resolver, start: Goal) -> Mismatch {
+fn Judge.explain(edit self, edit resolver: Resolver, start: Goal) -> Mismatch {
   var goal = start, path = ""
   loop {
-    match rule_for(edit resolver, goal) {
+    match rule_for(edit resolver, edit @unions, goal) {
       :missing_field(name) => return :missing_field(path + step_into(name))
       :optional_field(name) => return :optional_field(path + step_into(name))
       :any_of(_) => return :wrong_schema(problems.WrongSchema {
@@ -99,29 +100,31 @@ fn just(actual: Term, expected: Term, path: Str = "") -> Rule {
   :all_of([Subgoal { goal: Goal { actual, expected }, path }])
 }
 
-fn rule_for(edit resolver: Resolver, goal: Goal) -> Rule {
+fn rule_for(edit resolver: Resolver, edit unions: Unions, goal: Goal) -> Rule {
   Goal { actual, expected } = goal
-  if resolver.terms.has_member(expected, actual, edit resolver.budget) { return holds }
+  if unions.offers(edit resolver, expected, actual) { return holds }
   match (resolver.terms.node(actual), resolver.terms.node(expected)) {
     (_, :primitive(:any)) => holds
+    // What's expected is unfolded first, since it may list the actual by name.
+    (_, :application(_)) => just(actual, resolver.unfold(expected))
     (:application(_), _) => just(resolver.unfold(actual), expected)
     (:union(members), _) => each_fits(members, expected)
-    (_, :application(_)) => just(actual, resolver.unfold(expected))
     (:primitive(:boolean), :union(_)) => {
       each_fits([true, false].map(value => resolver.terms.add(:literal(:boolean(value)))), expected)
     }
     (:primitive(:any), :union(_)) => each_fits(kinds_of_value(edit resolver.terms), expected)
-    (:parameter(slot), :union(members)) => {
-      goals = members.map(member => Goal { actual, expected: member })
+    (:parameter(slot), :union(_)) => {
       known = resolver.generic_requirement(slot.definition, slot.position)
         else resolver.terms.add(:primitive(:any))
-      :any_of(goals + [Goal { actual: known, expected }])
+      :any_of([Goal { actual: known, expected }])
     }
     (:parameter(slot), _) => {
       known = resolver.generic_requirement(slot.definition, slot.position) else return differs
       just(known, expected)
     }
-    (_, :union(members)) => :any_of(members.map(member => Goal { actual, expected: member }))
+    (_, :union(_)) => {
+      :any_of(unions.shapes(edit resolver, expected).map(shape => Goal { actual, expected: shape }))
+    }
     (:primitive(:integer), :primitive(:number)) => holds
     (:literal(literal), :primitive(primitive)) if is_value_of(literal, primitive) => holds
     (:list(item), :list(expected_item)) => just(item, expected_item, "[]")

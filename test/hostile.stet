@@ -151,6 +151,9 @@ fn repeated_searches() {
       + " type Wide<T = Either<{repeated("1,", 5000)}>> = T {repeated("type AHERE = Wide", 5000)}",
   )
 
+  uses = repeated(`type AHERE = N<"HERE", 1>`, 10_000)
+  run("a union inside each of many others", "{wide} type N<K, T: K | Wide> = null {uses}")
+
   lists = repeated("| list<HERE>", 1000)
   wanted = repeated("| list<HERE | null>", 1000)
   run("each member against each member", "type N<T: {wanted}> = null type Root = N<{lists}>")

@@ -1,0 +1,48 @@
+// Looks through a union that's a requirement, so that an argument needn't be compared with each of
+// its members.
+
+import ./problems { Fault }
+import ./resolver { Resolver }
+import ./terms { Term }
+
+// `all` has the union and whatever it's a choice of: its members, the bodies of those that are
+// applications, their members, and so on. `shapes` has those of them that something else may fit,
+// which leaves out literals and parameters, as well as the unions and applications on the way.
+data Choices { all: Set<Term>, shapes: List<Term> }
+
+// Remembers the unions that have been looked through.
+pub type Unions { known: Map<Term, Choices> }
+
+pub fn Unions.new() -> Unions { Unions { known: Map() } }
+
+// Returns whether `whole` is the term, or a union that has it as a choice.
+pub fn Unions.offers(edit self, edit resolver: Resolver, whole: Term, term: Term) -> Bool {
+  if term == whole or resolver.terms.has_member(whole, term, edit resolver.budget) { return true }
+  resolver.terms.node(whole) is :union(_) and @choices(edit resolver, whole).all.has(term)
+}
+
+pub fn Unions.shapes(edit self, edit resolver: Resolver, union: Term) -> List<Term> {
+  @choices(edit resolver, union).shapes
+}
+
+fn Unions.choices(edit self, edit resolver: Resolver, union: Term) -> edit Choices
+    fails Fault | TooDeep {
+  @known.get_or_insert_by(union, () => choices_in(edit resolver, union))
+}
+
+// This only ends once growth has been ruled out.
+fn choices_in(edit resolver: Resolver, union: Term) -> Choices {
+  var choices = Choices { all: Set(), shapes: [] }, pending: List<Term> = [union]
+  while pending.pop() is some(term) {
+    resolver.budget.spend(1)
+    if not choices.all.add(term) { continue }
+    match resolver.terms.node(term) {
+      :union(members) => pending.extend(members)
+      :application(_) => pending.push(resolver.unfold(term))
+      :primitive(_) | :list(_) | :map(_) | :record(_) => choices.shapes.push(term)
+      :literal(_) | :parameter(_) => {}
+    }
+  }
+
+  choices
+}

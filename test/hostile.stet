@@ -131,6 +131,10 @@ fn many_parameters() {
   defaults = repeated("UHERE: integer = 1,", 500)
   run("defaults after many parameters", "type N<{parameters} {defaults}> = null type Root = null")
 
+  wide = "type Wide<{repeated("THERE = 1,", 100_000)}> = null type Root = null"
+  aliases = repeated("type AHERE = Wide", 100_000)
+  run("many defaults behind each alias", "{wide} {aliases}", "1 definitions")
+
   spread = "type D<T, U = {record_of(`{ a: T, b: HERE }`)}> = null type Root = null"
   all = record_of("THERE", 10_000)
   run("many parameters in each part", "{spread} type N<{parameters}> = D<{all}>")

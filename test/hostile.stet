@@ -21,13 +21,18 @@ fn outcome(source: Str) -> Text {
   "{expansion.definitions.size} definitions"
 }
 
-fn run(title: Str, source: Str, expected_end: Str = refused) {
+fn timely_outcome(title: Str, source: Str) -> Text {
   start = cpu_time()
   actual = outcome(source)
   time = cpu_time() - start
   Log.line("{title}: {time}")
-  if not actual.ends_with(expected_end) { panic("{title}: {actual.first_bytes(200)}") }
   if time > max_cpu_time { panic("{title} took {time}") }
+  actual
+}
+
+fn run(title: Str, source: Str, expected_end: Str = refused) {
+  actual = timely_outcome(title, source)
+  if not actual.ends_with(expected_end) { panic("{title}: {actual.first_bytes(200)}") }
 }
 
 // Returns a record with a field of this schema for each number, which HERE stands for.
@@ -165,6 +170,46 @@ fn repeated_searches() {
   run("nested unions", "type Root = {in_unions(record_of("1", 40_000))}")
 }
 
+// Each of these makes the short name `Big` stand for something large.
+fn large_pieces() -> List<(Text, Text)> {
+  long = "x".repeat(2_000_000)
+  [
+    ("defaults", "type Big<{repeated("THERE = 1,", 100_000)}> = null"),
+    ("a union", "type Big<T = {repeated("| HERE", 50_000)}> = T"),
+    ("a record", "type Big<T = {record_of("1", 50_000)}> = T"),
+    ("a string", "type Big<T = \"{long}\"> = T"),
+    ("a name", "type Big<T = {long}> = T type {long} = 1"),
+    ("aliases", "type Big = C0 {repeated("type CHERE = CNEXT", 30_000)} type C30000 = 1"),
+  ]
+}
+
+// Each of these completes a definition, and has `Big` in a different place.
+const places: List<Text> = [
+  "= Big",
+  "= list<Big> | HERE",
+  "<T = 1> = Q<Big, T>",
+  "<T: Big = Big> = Fits<T, Big | null>",
+  "= Fits<Big, any | HERE>",
+  "= Fits<HERE, Big | number>",
+  `= Fits<{ a: Big, b: HERE }, { a: Big }>`,
+]
+
+// These inputs are all valid, so each is either expanded or stopped.
+fn each_piece_in_each_place() {
+  pieces = large_pieces()
+  rest = "type Q<T, U> = null type Fits<T: U, U> = null type Root = {record_of("AHERE", 30_000)}"
+  for place in places {
+    uses = repeated("type AHERE {place}", 30_000)
+    for (kind, piece) in pieces {
+      title = "{kind} in `{place}`"
+      actual = timely_outcome(title, "{piece} {uses} {rest}")
+      if not (actual.ends_with(refused) or actual.ends_with(" definitions")) {
+        panic("{title}: {actual.first_bytes(200)}")
+      }
+    }
+  }
+}
+
 // The limit would be of no use if it refused these too.
 fn ordinary_definitions() {
   models = repeated(`type MHERE = { id: string, role: "a" | "b", rest: Page<MNEXT> }`, 15_000)
@@ -175,6 +220,7 @@ fn ordinary_definitions() {
 
 fn main() {
   ordinary_definitions()
+  each_piece_in_each_place()
   wide_unions()
   long_texts()
   many_parameters()

@@ -62,6 +62,8 @@ fn step_for(edit resolver: Resolver, origin: Origin, wraps: Bool) -> GrowthStep 
 }
 
 fn parts_with_parameters(terms: Terms, body: Term) -> Set<Term> {
+  // A body without parameters may be a large term that many definitions share.
+  if terms.parameters(body).is_empty() { return Set() }
   graph.reachable([body], term => {
     terms.node(term).children().filter(child => not terms.parameters(child).is_empty())
   })

@@ -8,7 +8,7 @@ import ./support/pieces { repeated }
 const max_steps = 1_000_000
 const refused = "the work takes more than max_steps, which is 1000000"
 
-// This is over ten times what the slowest input takes.
+// This is about eight times what the slowest input takes.
 const max_cpu_time = 3s
 
 fn cpu_time() -> Duration {

@@ -160,6 +160,10 @@ fn repeated_searches() {
       + " type Wide<T = Either<{repeated("1,", 5000)}>> = T {repeated("type AHERE = Wide", 5000)}",
   )
 
+  long = "x".repeat(4_000_000)
+  later = "{repeated("| AHERE", 100_000)} {repeated("type AHERE = 1", 100_000)}"
+  run("a long name in each search", "type Root = null type {long} = {later}", "1 definitions")
+
   uses = repeated(`type AHERE = N<"HERE", 1>`, 10_000)
   run("a union inside each of many others", "{wide} type N<K, T: K | Wide> = null {uses}")
 

@@ -71,9 +71,12 @@ fn search_definition(
   var open = Map.of_pairs([(start, Search { pending: [bodies[start]] })])
   while not open.is_empty() {
     definition = open.key_at(open.size - 1)
-    waits_for = problems.at(:definition(resolver.catalog.definitions[definition].name), () => {
-      open[definition].advance(resolver.terms, exposures, edit resolver.budget)
-    })
+
+    // This is done for each wait, and `problems.at` might copy the name each time.
+    edit search = open[definition]
+    waits_for = search.advance(resolver.terms, exposures, edit resolver.budget) catch fault {
+      fail Problem { place: :definition(resolver.catalog.definitions[definition].name), fault }
+    }
 
     needed = waits_for else {
       exposures[definition] = open[definition].parameters

@@ -104,3 +104,14 @@ test "wherever a limit runs out it says so, and otherwise it changes nothing" {
 
   expect stopped >= 5000 and expanded >= 30
 }
+
+// Describing `Many<T>` shows T about 60 times.
+const many = "type Many<T, U = \{ {List.filled_by(60, n => "f{n}: T").join(", ")} }> = null"
+
+test "max_steps counts a long string each time that a message shows it" {
+  source = "{many} type Needs<T: 1> = null"
+  expect expand_text(source, ["Needs<Many<\"{"x".repeat(64_000)}\">>"], 20_000) fails Problem {
+    fault: :too_many_steps(20_000),
+    ..,
+  }
+}

@@ -115,3 +115,31 @@ test "max_steps counts a long string each time that a message shows it" {
     ..,
   }
 }
+
+// Returns all that the caller is told, other than the bodies of the definitions.
+fn descriptions(source: Str, root: Str, max_steps: Int?) -> Text {
+  expansion = expand_text(source, [root], max_steps) catch problem { return "{problem}" }
+  expansion.definitions.map((_, instance) => instance.application).join("")
+}
+
+test "no description is larger than max_steps allows, whatever it's of and whatever is long" {
+  long = "x".repeat(6400)
+  argument = each("Many<\"{long}\">", "Many<{long}>", "Many<\{ {long}: 1 }>")
+  shared = "{many} type {long} = null type Hold<T> = null"
+  [taken] = expand_text(shared, ["Hold<{argument}>"]).roots else panic("there's one root")
+  (definitions, root) = each(
+    ("", "Hold<{argument}>"),
+    ("type {taken} = null", "{taken} | Hold<{argument}>"),
+    ("type Grows<T> = list<Grows<list<T> | {argument}>>", "null"),
+    ("type Needs<T: 1> = null", "Needs<{argument}>"),
+    ("type Needs<T: {argument}> = null", "Needs<1>"),
+    ("type Needs<T: Deep> = null type Deep = list<{argument}>", "Needs<1>"),
+    ("type Needs<T: 1> = null type Deep = list<{argument}>", "Needs<Deep>"),
+  )
+
+  source = "{shared} {definitions}"
+  expect descriptions(source, root, none).size > 25 * long.size
+  for max_steps in 100..20_000 by 500 {
+    expect descriptions(source, root, max_steps).size <= 64 * max_steps + long.size
+  }
+}

@@ -107,11 +107,9 @@ fn Expander.instantiate(edit self, term: Term) -> Instance {
 
   application = copy @resolver.terms.application(term)
   definitions = @resolver.catalog.definitions
-  description = @resolver.terms.describe(term)
-  @resolver.budget.spend_on(description)
   Instance {
     template: application.name,
-    application: description,
+    application: @resolver.describe(term),
     body: @render(definitions[application.definition].body, scope_of(application)),
   }
 }
@@ -199,8 +197,8 @@ fn Expander.name_of(edit self, term: Term) -> Text {
   if @names.by_term.get(term) is some(name) { return name }
   name = @speller.name(@resolver.terms, term)
   @names.assign(term, name) catch Taken(taken) {
-    first = @resolver.terms.describe(taken.owner)
-    fail Fault.name_clash(NameClash { name, first, second: @resolver.terms.describe(term) })
+    first = @resolver.describe(taken.owner)
+    fail Fault.name_clash(NameClash { name, first, second: @resolver.describe(term) })
   }
 
   name

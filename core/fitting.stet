@@ -81,8 +81,8 @@ fn Judge.explain(edit self, edit resolver: Resolver, start: Goal) -> Mismatch {
       :optional_field(name) => return :optional_field(path + step_into(name))
       :any_of(_) => return :wrong_schema(problems.WrongSchema {
         path,
-        actual: resolver.terms.describe(goal.actual),
-        expected: resolver.terms.describe(goal.expected),
+        actual: resolver.describe(goal.actual),
+        expected: resolver.describe(goal.expected),
       })
       :all_of(subgoals) => {
         cause = subgoals.first_where(subgoal => @statuses[goal].cause == subgoal.goal)

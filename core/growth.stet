@@ -50,9 +50,8 @@ pub fn check(edit resolver: Resolver, bodies: [Term]) fails Problem {
 }
 
 fn step_for(edit resolver: Resolver, origin: Origin, wraps: Bool) -> GrowthStep {
+  application = resolver.describe(origin.application)
   definition = resolver.catalog.definitions[origin.owner]
-  application = resolver.terms.describe(origin.application)
-  resolver.budget.spend_on(application)
   GrowthStep {
     definition: definition.name,
     parameter: definition.parameters[origin.position].name,

@@ -68,9 +68,9 @@ fn Checker.check_argument(
   mismatch = @judge.mismatch(edit resolver, Goal { actual, expected }) else return
   definition = resolver.catalog.definitions[resolver.terms.application(use).definition]
   fail Fault.unmet_requirement(Unmet {
-    application: resolver.terms.describe(use),
+    application: resolver.describe(use),
     parameter: definition.parameters[position].name,
-    requirement: resolver.terms.describe(expected),
+    requirement: resolver.describe(expected),
     mismatch,
   })
 }

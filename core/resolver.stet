@@ -128,6 +128,8 @@ pub fn Resolver.unfold(edit self, term: Term) -> Term {
   body
 }
 
+pub fn Resolver.describe(edit self, term: Term) -> Text { @terms.describe(term, edit @budget) }
+
 // Returns a parameter's requirement, as its own definition sees it. Call `resolve_definitions`
 // first.
 pub fn Resolver.generic_requirement(self, definition: Int, position: Int) -> Term? {

@@ -8,7 +8,7 @@ fn resolved(written: [Str]) -> List<(Term, Text)> {
   var resolver = Resolver(Catalog(definitions))
   written.map(text => {
     term = resolver.resolve(parser.parse_schema(text), Scope {})
-    (term, resolver.terms.describe(term))
+    (term, resolver.describe(term))
   })
 }
 

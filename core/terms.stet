@@ -160,13 +160,14 @@ fn Terms.is_before(self, first: Term, second: Term, edit budget: Budget) -> Bool
 const described_nodes = 60
 
 // Returns a term in the notation, for people to read. What's left out of a large one is "…".
-pub fn Terms.describe(self, term: Term) -> Text {
+// Each part is paid for as it's made, since they may all have the same long text.
+pub fn Terms.describe(self, term: Term, edit budget: Budget) -> Text {
   var room = described_nodes
-  @abridge(term, edit room).text()
+  @abridge(term, edit room, edit budget).text()
 }
 
 // allow(may-not-terminate): a term is at most max_nesting deep.
-fn Terms.abridge(self, term: Term, edit room: Int) -> Schema {
+fn Terms.abridge(self, term: Term, edit room: Int, edit budget: Budget) -> Schema {
   room -= 1
   var parts = List<Schema>()
   while @node(term).child(parts.size) is some(child) {
@@ -175,23 +176,26 @@ fn Terms.abridge(self, term: Term, edit room: Int) -> Schema {
       break
     }
 
-    parts.push(@abridge(child, edit room))
+    parts.push(@abridge(child, edit room, edit budget))
   }
 
-  match @node(term) {
+  schema: Schema = match @node(term) {
     :primitive(primitive) => :primitive(primitive)
     :literal(literal) => :literal(literal)
-    :list(_) => :list(parts[0])
-    :map(_) => :map(parts[0])
-    :record(properties) => :record(List.filled_by(parts.size, at => Field {
-      name: properties[at].name,
-      schema: parts[at],
-      is_optional: properties[at].is_optional,
+    :list(_) => :list(parts.remove(0))
+    :map(_) => :map(parts.remove(0))
+    :record(properties) => :record(properties[..parts.size].map(property => Field {
+      name: property.name,
+      schema: parts.remove(0),
+      is_optional: property.is_optional,
     }))
     :union(_) => :union(parts)
     :parameter(slot) => :named(slot.name, [])
     :application(application) => :named(application.name, parts)
   }
+
+  budget.spend_on_part(schema)
+  schema
 }
 
 pub proof fn equal_nodes_are_one_term(terms: Terms, first: Term, second: Term) {

@@ -18,6 +18,7 @@ fn cpu_time() -> Duration {
 
 fn outcome(source: Str) -> Text {
   expansion = schemas.expand_text(source, ["Root"], max_steps) catch problem { return "{problem}" }
+  _ = expansion.text()
   "{expansion.definitions.size} definitions"
 }
 
@@ -214,6 +215,12 @@ fn each_piece_in_each_place() {
   }
 }
 
+// What the limit lets through has to be quick to write out too.
+fn deep_outputs() {
+  body = "{`{ a: `.repeat(990)}{record_of("T", 500)}{" }".repeat(990)}"
+  run("a large output deep in records", passing("\"{"x".repeat(100_000)}\"", body), "2 definitions")
+}
+
 // The limit would be of no use if it refused these too.
 fn ordinary_definitions() {
   models = repeated(`type MHERE = { id: string, role: "a" | "b", rest: Page<MNEXT> }`, 15_000)
@@ -229,4 +236,5 @@ fn main() {
   long_texts()
   many_parameters()
   repeated_searches()
+  deep_outputs()
 }

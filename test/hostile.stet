@@ -19,12 +19,13 @@ fn cpu_time() -> Duration {
 fn outcome(source: Str) -> Text {
   expansion = schemas.expand_text(source, ["Root"], max_steps) catch problem { return "{problem}" }
   _ = expansion.text()
+  _ = schemas.to_json_schema(expansion).json()
   "{expansion.definitions.size} definitions"
 }
 
-fn timely_outcome(title: Str, source: Str) -> Text {
+fn in_time(title: Str, work: fn() -> Text) -> Text {
   start = cpu_time()
-  actual = outcome(source)
+  actual = work()
   time = cpu_time() - start
   Log.line("{title}: {time}")
   if time > max_cpu_time { panic("{title} took {time}") }
@@ -32,7 +33,7 @@ fn timely_outcome(title: Str, source: Str) -> Text {
 }
 
 fn run(title: Str, source: Str, expected_end: Str = refused) {
-  actual = timely_outcome(title, source)
+  actual = in_time(title, () => outcome(source))
   if not actual.ends_with(expected_end) { panic("{title}: {actual.first_bytes(200)}") }
 }
 
@@ -207,7 +208,7 @@ fn each_piece_in_each_place() {
     uses = repeated("type AHERE {place}", 30_000)
     for (kind, piece) in pieces {
       title = "{kind} in `{place}`"
-      actual = timely_outcome(title, "{piece} {uses} {rest}")
+      actual = in_time(title, () => outcome("{piece} {uses} {rest}"))
       if not (actual.ends_with(refused) or actual.ends_with(" definitions")) {
         panic("{title}: {actual.first_bytes(200)}")
       }
@@ -217,8 +218,20 @@ fn each_piece_in_each_place() {
 
 // What the limit lets through has to be quick to write out too.
 fn deep_outputs() {
-  body = "{`{ a: `.repeat(990)}{record_of("T", 500)}{" }".repeat(990)}"
-  run("a large output deep in records", passing("\"{"x".repeat(100_000)}\"", body), "2 definitions")
+  long = "\"{"x".repeat(100_000)}\""
+  for (open, close) in [(`{ a: `, " }"), ("list<", ">"), ("map<", ">")] {
+    body = "{open.repeat(990)}{record_of("T", 500)}{close.repeat(990)}"
+    run("a large output deep in `{open}`", passing(long, body), "2 definitions")
+  }
+
+  for (open, close) in [(`{ a: `, " }"), ("list<", ">"), ("map<", ">"), ("1 | Q<", ", 1>")] {
+    source = "type Root = {open.repeat(990)}{"x".repeat(20_000_000)}{close.repeat(990)}"
+    printed = in_time("a large definition deep in `{open}`", () => {
+      schemas.parse(source)[0].text() catch _ { panic("it's in the notation") }
+    })
+
+    if printed != source { panic("a definition prints as it was written") }
+  }
 }
 
 // The limit would be of no use if it refused these too.

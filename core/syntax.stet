@@ -52,21 +52,64 @@ pub Literal is Shown {
 
 pub Schema is Shown {
   fn text(self) -> Text {
-    match self {
-      :primitive(primitive) => primitive.name
-      :literal(literal) => literal.text()
-      :list(item) => "list<{item}>"
-      :map(value) => "map<{value}>"
-      :record(fields) if fields.is_empty() => `{}`
-      :record(fields) => "\{ {fields.map(field => field.text()).join(", ")} }"
-      :union(members) => members.map(member => member.text()).join(" | ")
-      :named(name, arguments) => with_brackets(name, arguments.map(argument => argument.text()))
+    var text = ""
+    @write(edit text)
+    text
+  }
+}
+
+// The parts share one text. If each had its own, every level would copy all those inside it.
+fn Schema.write(self, edit out: Text) {
+  match self {
+    :primitive(primitive) => out.add(primitive.name)
+    :literal(literal) => out.add(literal.text())
+    :list(item) => {
+      out.add("list<")
+      item.write(edit out)
+      out.add(">")
+    }
+    :map(value) => {
+      out.add("map<")
+      value.write(edit out)
+      out.add(">")
+    }
+    :record(fields) if fields.is_empty() => out.add(`{}`)
+    :record(fields) => {
+      for at, field in fields {
+        out.add(if at == 0 { `{ ` } else { ", " })
+        field.write(edit out)
+      }
+
+      out.add(" }")
+    }
+    :union(members) => write_joined(members, " | ", edit out)
+    :named(name, []) => out.add(name)
+    :named(name, arguments) => {
+      out.add("{name}<")
+      write_joined(arguments, ", ", edit out)
+      out.add(">")
     }
   }
 }
 
+fn write_joined(schemas: [Schema], separator: Str, edit out: Text) {
+  for at, schema in schemas {
+    if at > 0 { out.add(separator) }
+    schema.write(edit out)
+  }
+}
+
 pub Field is Shown {
-  fn text(self) -> Text { "{field_label(@name, @is_optional)}: {@schema}" }
+  fn text(self) -> Text {
+    var text = ""
+    @write(edit text)
+    text
+  }
+}
+
+fn Field.write(self, edit out: Text) {
+  out.add("{field_label(@name, @is_optional)}: ")
+  @schema.write(edit out)
 }
 
 pub Parameter is Shown {
@@ -80,10 +123,7 @@ pub Parameter is Shown {
 
 pub Definition is Shown {
   fn text(self) -> Text {
-    "type {with_brackets(@name, @parameters.map(parameter => parameter.text()))} = {@body}"
+    if @parameters.is_empty() { return "type {@name} = {@body}" }
+    "type {@name}<{@parameters.map(parameter => parameter.text()).join(", ")}> = {@body}"
   }
-}
-
-fn with_brackets(name: Str, items: [Text]) -> Text {
-  if items.is_empty() { name } else { "{name}<{items.join(", ")}>" }
 }

@@ -66,3 +66,14 @@ test "damaged text is refused, or prints as something that reads back" (at: u8, 
   definitions = parse(text[..cut] + junk + text[cut + 1..]) catch _ { return }
   expect parse(definitions.map(definition => "{definition}").join("\n")) == definitions
 }
+
+test "half of a surrogate pair is refused, and isn't read as some other character" {
+  half = each(`"\ud83d"`, `"\ude00"`, `"a\uD83Db"`, `"\ude00\ud83d"`)
+  expect error_in("type A = {half}") == "1:10 a string can't have half of a surrogate pair"
+  expect error_in("type A = \{ {half}: 1 }") == "1:12 a string can't have half of a surrogate pair"
+}
+
+test "a string that only resembles half of a surrogate pair is read as it's written" {
+  (written, value) = each((`"\ud83d\ude00"`, "😀"), (`"\\ud83d"`, `\ud83d`), (`"\ufffd"`, "�"))
+  expect parse_schema(written) == :literal(:string(value))
+}

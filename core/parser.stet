@@ -138,5 +138,12 @@ fn read_string(edit input: Scanner) -> Text {
   }
 
   _ = input.eat("\"")
-  json.unquote(input.text_since(start)) else fail input.error_at(start, "expected a JSON string")
+  quoted = input.text_since(start)
+
+  // Each half would be read as U+FFFD, which makes different strings equal.
+  if json.has_lone_surrogate(quoted) {
+    fail input.error_at(start, "a string can't have half of a surrogate pair")
+  }
+
+  json.unquote(quoted) else fail input.error_at(start, "expected a JSON string")
 }

@@ -8,6 +8,11 @@ SPEC.md is a short brief. These are the answers that the package gives until the
 - **Is `type Feed<T> = Page<T>` valid, if `Page` requires an id and `Feed` is only ever given things that have one?** No. `Feed` has to state the requirement too, so that a fault is reported where it was made.
 - **What if somebody defines `Page_of_User` by hand, and `Page<User>` is in the same output?** The expansion is refused. Renaming either would make a name depend on the roots.
 - **Does growth count inside an argument that's never used,** as in `type A<T> = Id<A<list<T>>>` with `type Id<T> = string`? Yes, it's refused, because checking a requirement may have to look inside that argument.
+- **Should `{ a: 1 | 2 }` meet `{ a: 1 } | { a: 2 }`, which has all its values?** No. Accepting it means trying each combination of a record's fields, which can take exponential time.
+- **Does a union of thousands of records have to be quick to check against a union of different ones?** No. Each pair is compared: 1,000 against 1,000 take a second, and 3,000 against 3,000 take 10 s and 3 GB. Looking records up by a tag such as `kind` would avoid that for most.
+- **What if an argument's name copies the words and hash of another application's argument,** as in `Page<minus_1_HASH>` beside `Page<-1>`? The expansion is refused. Giving a hash to every name that seems to end with one would accept it, but would change some names that users have.
+- **Does the output have to be readable as input?** Only up to 1,000 levels deep. A body and an argument can each be that deep, so a definition in the output can be about twice that, and `parse` refuses it. The alternative is to refuse the expansion.
+- **Should `expand_text` say whether a `ParseError` is in the source or in a root?** It doesn't. It would need a failure of another type, which callers would have to match.
 
 ## Rules that must always hold
 1. Equal applications share one definition.
@@ -17,10 +22,11 @@ SPEC.md is a short brief. These are the answers that the package gives until the
 5. No parameter remains in the output.
 6. Every argument meets its requirements.
 7. The output has exactly the definitions that my roots reach, and each means what I wrote, in JSON Schema too.
-8. If I set `max_steps`, the time and memory that a call takes are about in proportion to that limit plus the size of my input. A limit that isn't reached changes nothing.
+8. If I set `max_steps`, the time and memory that a call takes are about in proportion to that limit plus the size of my input, and so is writing out its result. A limit that isn't reached changes nothing.
 
 ## Other rules
 - A name is an ASCII identifier, and can't be `any`, `null`, `boolean`, `integer`, `number`, `string`, `true`, `false`, `list` or `map`. A field's name can be any string.
+- A string is written as in JSON, but half of a surrogate pair is refused. A comment ends only at a line feed, and a byte order mark is refused.
 - A parameter hides a definition of the same name, and can't take arguments.
 - Parameters with defaults come last. A default can use only earlier parameters, while a requirement can use any, including its own.
 - A default has to meet its requirement even if nothing relies on it. Defaults that need each other forever, as in `type A<T = A> = T`, are refused.
@@ -29,7 +35,8 @@ SPEC.md is a short brief. These are the answers that the package gives until the
 - An alias such as `type Users = Page<User>` stays in the output, as a reference.
 - Fields and union members keep the order that they were written in, except in an argument, where they're sorted. Definitions are sorted by name.
 - A schema that has no finite value, such as `type A = { next: A }`, is accepted, and has to meet requirements by its shape.
-- If two applications' hashes ever collided, the expansion would be refused, as with a name that was written by hand. So is one in which an argument's name copies the words and hash of another application's argument.
-- A body and an argument can each be 1,000 levels deep, so a definition in the output can be about twice that.
+- If two applications' hashes ever collided, the expansion would be refused, as with a name that was written by hand.
+- Filling in a default counts as nesting, so a chain of over 500 defaults may be refused as too deep, depending on the order of its definitions.
+- Each different union in a requirement takes steps for all that it includes. So 1,000 different unions that each name one union of 1,000 members take a million.
 - If `max_steps` runs out while a fault is being described, the problem is `too_many_steps`, and not that fault.
 - A message, or an instance's `application`, shows about 60 parts of a schema, and `…` for the rest.

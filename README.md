@@ -39,9 +39,11 @@ in Nest: recursion grows forever: Nest wraps T in Step<list<T>>; Step passes U i
 | `to_json_schema(expansion)` | Returns a JSON Schema 2020-12 document as a `json.Tree`. Its `.json()` is the text. |
 | `to_json_definitions(expansion, prefix)` | Returns the definitions alone, as for OpenAPI's `"#/components/schemas/"`. |
 
-Parsing fails with a `ParseError`, which has a line and a column. The rest fails with the first `Problem`, which you can print, or match on its `place` and `fault` (core/problems.stet).
+Parsing fails with a `ParseError`, which has a line and a column. From `expand_text`, those may be in the source or in a root, so parse them yourself if you need to know which. The rest fails with the first `Problem`, which you can print, or match on its `place` and `fault` (core/problems.stet).
 
 A finite expansion can still be exponentially large. If you don't trust the input, pass `max_steps` to `check`, `expand` or `expand_text`. A step is about one part of a schema, or 64 bytes of a name or a string, each time that it's handled. A million steps allow some tens of thousands of small definitions. There's no such limit by default. Nesting is always limited to 1,000 levels, for the stack's sake.
+
+A requirement that's a large union is quick to meet with its own members, however they're grouped. Any other record, list or map is compared with each such member of the union, so 300 records against 300 others take over a million steps.
 
 ## Notation
 | Write | For |
@@ -87,5 +89,5 @@ Most of these tests run on thousands of random sets of definitions. Their names,
 - **Names.** Two applications have the same name exactly when the model finds them equal, even if a definition or a string copies an argument's words. Names and definitions stay the same when other definitions and roots are added or reordered.
 - **Requirements.** The model has to agree on what's accepted and what's refused, including where a definition passes its parameters on. Without relying on the model's rules, random values of an accepted argument have to be values of its requirement, and a parameter has to be accepted exactly where the widest argument that it allows is.
 - **JSON Schema.** A small validator in tests/ has to accept just the random values that the written schemas do.
-- **`max_steps`.** test/hostile.stet runs about 30 inputs that multiply a large union, record, string or list of parameters by many uses. Under a limit of a million steps, each has to end within 3 seconds, and usually takes under 0.2. Memory was only measured by hand: the whole script peaks at 220 MB. Nothing proves that every kind of work is counted.
-- **Size.** test/large.stet runs inputs of up to 100,000 definitions, each in a second or two.
+- **`max_steps`.** test/hostile.stet runs about 80 inputs, most of which multiply a large union, record, string or list of parameters by many uses. Under a limit of a million steps, each has to be refused or written out within 3 seconds, and usually takes under 0.5. Other tests keep messages within the limit. Memory was only measured by hand: the whole script peaks at 220 MB. Nothing proves that every kind of work is counted.
+- **Size.** test/large.stet runs inputs of up to 100,000 definitions, each in a second or two. Meeting a union of 500 members with its own members has to take at most 100 steps for each.

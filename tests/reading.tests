@@ -1,6 +1,8 @@
 // Reading the texts that a user wrote, and saying where a typo is.
 
-import ../schemas { ParseError, expand_text, parse_schema }
+import random { Rng }
+import ../schemas { ParseError, expand_text, parse, parse_schema }
+import ./samples
 
 const api = "type Page<T> = \{ items: list<T> }\ntype User = \{ id: string }"
 
@@ -27,4 +29,67 @@ test "a typo in the definitions comes first, then the first in a root, and then 
     == `in root 1: expected "," or ">", on line 2, column 7`
   expect output("type A = Missing", ["A", "A>"])
     == "in root 2: expected the end, on line 1, column 2"
+}
+
+// Returns random definitions, and then some roots, as they print.
+fn random_texts(edit rng: Rng) -> List<Text> {
+  sample = samples.new(edit rng)
+  var texts: List<Text> = [sample.definitions.map(definition => "{definition}").join(" ")]
+  for _ in 0..rng.below(5) { texts.push(sample.schema(edit rng).text()) }
+  texts
+}
+
+const gaps: List<Text> = [" ", "\t", "\n", "\n\n  ", "//\n", " // é \"a | null ]\n"]
+
+// Puts random gaps around the words of a printed text. No sample has a space or a < in a string.
+fn laid_out(edit rng: Rng, printed: Str) -> List<Text> {
+  var pieces: List<Text> = [""]
+  for word in printed.replace("<", " < ").words() { pieces.push(word + gaps[rng.below(gaps.size)]) }
+
+  pieces
+}
+
+// Returns the line and the column of whatever follows this text.
+fn place_after(text: Str) -> Text {
+  var line = 1, column = 1
+  for char in text.chars {
+    if char == '\n' {
+      line += 1
+      column = 1
+    } else {
+      column += 1
+    }
+  }
+
+  "on line {line}, column {column}"
+}
+
+fn parse_message(text: Str, is_root: Bool) -> Text {
+  {
+    if is_root { _ = parse_schema(text) } else { _ = parse(text) }
+  } catch e {
+    return e.message
+  }
+
+  "accepted"
+}
+
+test "a failure leads to the first text that has a typo, and to the typo" (seed: u64) {
+  var rng = random.new(seed), texts = List<Text>(), failures = List<Text>()
+  for at, printed in random_texts(edit rng) {
+    var pieces = laid_out(edit rng, printed)
+    if rng.below(3) == 0 {
+      typo = 1 + rng.below(pieces.size)
+      pieces.insert(typo, "]")
+      which: Text = if at == 0 { "" } else { "in root {at}: " }
+      message = parse_message(pieces.join(""), at > 0)
+      failures.push("{which}{message}, {place_after(pieces[..typo].join(""))}")
+    }
+
+    texts.push(pieces.join(""))
+  }
+
+  if failures.first() is some(first) {
+    expect output(texts[0], texts[1..].map(root => root[..])) == first
+  }
 }

@@ -12,7 +12,6 @@ SPEC.md is a short brief. These are the answers that the package gives until the
 - **Does a union of thousands of records have to be quick to check against a union of different ones?** No. Each pair is compared: 1,000 against 1,000 take a second, and 3,000 against 3,000 take 10 s and 3 GB. Looking records up by a tag such as `kind` would avoid that for most.
 - **What if an argument's name copies the words and hash of another application's argument,** as in `Page<minus_1_HASH>` beside `Page<-1>`? The expansion is refused. Giving a hash to every name that seems to end with one would accept it, but would change some names that users have.
 - **Does the output have to be readable as input?** Only up to 1,000 levels deep. A body and an argument can each be that deep, so a definition in the output can be about twice that, and `parse` refuses it. The alternative is to refuse the expansion.
-- **Should `expand_text` say whether a `ParseError` is in the source or in a root?** It doesn't. It would need a failure of another type, which callers would have to match.
 
 ## Rules that must always hold
 1. Equal applications share one definition.
@@ -23,6 +22,7 @@ SPEC.md is a short brief. These are the answers that the package gives until the
 6. Every argument meets its requirements.
 7. The output has exactly the definitions that my roots reach, and each means what I wrote, in JSON Schema too.
 8. If I set `max_steps`, the time and memory that a call takes are about in proportion to that limit plus the size of my input, and so is writing out its result. A limit that isn't reached changes nothing.
+9. From a parse failure alone, I can tell which of my texts is wrong, and where in it.
 
 ## Other rules
 - A name is an ASCII identifier, and can't be `any`, `null`, `boolean`, `integer`, `number`, `string`, `true`, `false`, `list` or `map`. A field's name can be any string.

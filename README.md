@@ -39,7 +39,13 @@ in Nest: recursion grows forever: Nest wraps T in Step<list<T>>; Step passes U i
 | `to_json_schema(expansion)` | Returns a JSON Schema 2020-12 document as a `json.Tree`. Its `.json()` is the text. |
 | `to_json_definitions(expansion, prefix)` | Returns the definitions alone, as for OpenAPI's `"#/components/schemas/"`. |
 
-Parsing fails with a `ParseError`, which has a line and a column. From `expand_text`, those may be in the source or in a root, so parse them yourself if you need to know which. The rest fails with the first `Problem`, which you can print, or match on its `place` and `fault` (core/problems.stet).
+You can print each failure, or match on its parts (core/problems.stet). `expand_text` fails with the first of these that applies.
+
+| Failure | When | What it has |
+|-|-|-|
+| `ParseError` | The source can't be parsed, or the text that you gave to `parse` or `parse_schema`. | A `message`, a `line` and a `column`, and the `offset` in bytes. |
+| `RootParseError` | A root that you gave to `expand_text` can't be parsed. | The first such root's `index`, from 0, and its `error`, which is a `ParseError` within that root. It prints counting from 1, as in `in root 2: expected a schema, on line 1, column 1`. |
+| `Problem` | A definition or a root is refused. | The first problem's `place` and `fault`. |
 
 A finite expansion can still be exponentially large. If you don't trust the input, pass `max_steps` to `check`, `expand` or `expand_text`. A step is about one part of a schema, or 64 bytes of a name or a string, each time that it's handled. A million steps allow some tens of thousands of small definitions. There's no such limit by default. Nesting is always limited to 1,000 levels, for the stack's sake.
 
@@ -88,6 +94,7 @@ Most of these tests run on thousands of random sets of definitions. Their names,
 - **Recursion and expansion.** A plain model has to agree on which recursion is refused, on each step of a reported cycle, on which definitions are created and on what each contains.
 - **Names.** Two applications have the same name exactly when the model finds them equal, even if a definition or a string copies an argument's words. Names and definitions stay the same when other definitions and roots are added or reordered.
 - **Requirements.** The model has to agree on what's accepted and what's refused, including where a definition passes its parameters on. Without relying on the model's rules, random values of an accepted argument have to be values of its requirement, and a parameter has to be accepted exactly where the widest argument that it allows is.
+- **Reading text.** With typos put at random in the definitions and the roots, the failure has to give the first such text, and the typo's line and column.
 - **JSON Schema.** A small validator in tests/ has to accept just the random values that the written schemas do.
 - **`max_steps`.** test/hostile.stet runs about 80 inputs, most of which multiply a large union, record, string or list of parameters by many uses. Under a limit of a million steps, each has to be refused or written out within 3 seconds, and usually takes under 0.5. Other tests keep messages within the limit. Memory was only measured by hand: the whole script peaks at 220 MB. Nothing proves that every kind of work is counted.
 - **Size.** test/large.stet runs inputs of up to 100,000 definitions, each in a second or two. Meeting a union of 500 members with its own members has to take at most 100 steps for each.

@@ -25,6 +25,7 @@ pub type Concrete = concrete.Concrete
 pub type ConcreteField = concrete.ConcreteField
 
 pub type ParseError = scan.ParseError
+pub type RootParseError = problems.RootParseError
 pub type Problem = problems.Problem
 pub type Place = problems.Place
 pub type Fault = problems.Fault
@@ -63,15 +64,21 @@ pub fn expand(definitions: [Definition], roots: [Schema], max_steps: Int? = none
   expander.expand(roots)
 }
 
-// Parses the definitions and the roots, and then expands them.
+// Parses the definitions and the roots, and then expands them. A ParseError is in the source, and a
+// RootParseError is in the first root that can't be parsed.
 pub fn expand_text(source: Str, roots: [Str], max_steps: Int? = none) -> Expansion
-    fails ParseError | Problem {
+    fails ParseError | RootParseError | Problem {
   claim if succeeds { result.roots.size == roots.size }
   claim if succeeds {
     result.defines_every_reference() and result.needs_every_definition()
   }
 
-  expand(parse(source), roots.map(root => parse_schema(root)), max_steps)
+  definitions = parse(source)
+  parsed_roots = List.filled_by(roots.size, index => {
+    parse_schema(roots[index]) catch error { fail RootParseError { index, error } }
+  })
+
+  expand(definitions, parsed_roots, max_steps)
 }
 
 // Returns a JSON Schema document, with the definitions under `$defs`. It accepts a value that any

@@ -1,11 +1,15 @@
 // Why definitions or roots are refused.
 
+import scan { ParseError }
 import ./syntax { max_nesting }
 
 pub data Problem { place: Place, fault: Fault }
 
 // A root is known by its index in the caller's list.
 pub type Place = definition(Text) | root(Int)
+
+// The root at this index can't be parsed. The error's position is within that root.
+pub data RootParseError { index: Int, error: ParseError }
 
 pub type Fault =
   | invalid_name(Text)
@@ -60,13 +64,19 @@ pub fn at<T>(place: Place, work: fn() -> T fails Fault | TooDeep) -> T fails Pro
   }
 }
 
-pub Problem is Shown {
-  fn text(self) -> Text {
-    match @place {
-      :definition(name) => "in {name}: {@fault}"
-      :root(index) => "in root {index + 1}: {@fault}"
-    }
+fn Place.label(self) -> Text {
+  match self {
+    :definition(name) => name
+    :root(index) => "root {index + 1}"
   }
+}
+
+pub Problem is Shown {
+  fn text(self) -> Text { "in {@place.label()}: {@fault}" }
+}
+
+pub RootParseError is Shown {
+  fn text(self) -> Text { "in {Place.root(@index).label()}: {@error}" }
 }
 
 pub Fault is Shown {

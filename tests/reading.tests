@@ -1,7 +1,7 @@
 // Reading the texts that a user wrote, and saying where a typo is.
 
 import random { Rng }
-import ../schemas { ParseError, expand_text, parse, parse_schema }
+import ../schemas { ParseError, RootParseError, expand_text, parse, parse_schema }
 import ./samples
 
 const api = "type Page<T> = \{ items: list<T> }\ntype User = \{ id: string }"
@@ -15,6 +15,13 @@ test "a typo in a root says which root it's in, and where in that root" {
   expect output(api, ["User", "Page<User"])
     == `in root 2: expected "," or ">", on line 1, column 10`
   expect output(api, ["User", ""]) == "in root 2: expected a schema, on line 1, column 1"
+}
+
+test "a caller gets the root's index, the message and the place as values" {
+  expect expand_text(api, ["User", "Page<User"]) fails RootParseError {
+    index: 1,
+    error: ParseError { message: `expected "," or ">"`, offset: 9, line: 1, column: 10 },
+  }
 }
 
 test "a schema that's parsed by itself isn't called a root" {

@@ -38,6 +38,28 @@ test "a typo in the definitions comes first, then the first in a root, and then 
     == "in root 2: expected the end, on line 1, column 2"
 }
 
+test "a carriage return ends a comment, in the definitions and in a root" {
+  user = "type User = \{ id: string, // the key\r email: string,\n age: integer }"
+  expect output(user, ["User"]) == `type User = { id: string, email: string, age: integer }`
+  expect output("type A = string // or nothing\r| null\rtype B = list<A>\r", ["B"])
+    == "type A = string | null\ntype B = list<A>"
+  expect expand_text(api, ["User // or nothing\r| null"]).roots.map(root => "{root}")
+    == ["User | null"]
+}
+
+test "lines are counted by line feeds alone" {
+  expect output("type A = string // note\r\ntype B = ]", ["A"])
+    == "expected a schema, on line 2, column 10"
+  expect output("type A = string // note\rtype B = ]", ["A"])
+    == "expected a schema, on line 1, column 34"
+}
+
+test "a string can't run past the end of its line" {
+  line_end = each("\n", "\r", "\r\n")
+  expect output("type A = \"a{line_end}b\"", ["A"])
+    == "expected a JSON string, on line 1, column 10"
+}
+
 // Returns random definitions, and then some roots, as they print.
 fn random_texts(edit rng: Rng) -> List<Text> {
   sample = samples.new(edit rng)

@@ -68,14 +68,40 @@ fn random_texts(edit rng: Rng) -> List<Text> {
   texts
 }
 
-const gaps: List<Text> = [" ", "\t", "\n", "\n\n  ", "//\n", " // é \"a | null ]\n"]
+const line_ends: List<Text> = ["\n", "\r", "\r\n"]
+const comments: List<Text> = ["", "//", `// | null`, ` // é "a ] \`]
+
+// Returns a run of blanks and line ends, some of which have comments.
+fn gap(edit rng: Rng, count: Int) -> Text {
+  List
+    .filled_by(count, _ => match rng.below(4) {
+      0 => Text(" ")
+      1 => Text("\t")
+      else => comments[rng.below(comments.size)] + line_ends[rng.below(line_ends.size)]
+    })
+    .join("")
+}
 
 // Puts random gaps around the words of a printed text. No sample has a space or a < in a string.
 fn laid_out(edit rng: Rng, printed: Str) -> List<Text> {
-  var pieces: List<Text> = [""]
-  for word in printed.replace("<", " < ").words() { pieces.push(word + gaps[rng.below(gaps.size)]) }
+  var pieces: List<Text> = [gap(edit rng, rng.below(2))]
+  for word in printed.replace("<", " < ").words() {
+    pieces.push(word + gap(edit rng, 1 + rng.below(2)))
+  }
 
   pieces
+}
+
+test "a text means the same however it's laid out, and however its lines end" (seed: u64) {
+  var rng = random.new(seed)
+  for at, printed in random_texts(edit rng) {
+    text = laid_out(edit rng, printed).join("") + comments[rng.below(comments.size)]
+    if at == 0 {
+      expect parse(text) == parse(printed)
+    } else {
+      expect parse_schema(text) == parse_schema(printed)
+    }
+  }
 }
 
 // Returns the line and the column of whatever follows this text.

@@ -43,7 +43,7 @@ You can print each failure, or match on its parts (core/problems.stet). `expand_
 
 | Failure | When | What it has |
 |-|-|-|
-| `ParseError` | The source can't be parsed, or the text that you gave to `parse` or `parse_schema`. | A `message`, a `line` and a `column`, and the `offset` in bytes. |
+| `ParseError` | The source can't be parsed, or the text that you gave to `parse` or `parse_schema`. | A `message`, a `line` and a `column`, and the `offset` in bytes. Lines are counted by line feeds alone. |
 | `RootParseError` | A root that you gave to `expand_text` can't be parsed. | The first such root's `index`, from 0, and its `error`, which is a `ParseError` within that root. It prints counting from 1, as in `in root 2: expected a schema, on line 1, column 1`. |
 | `Problem` | A definition or a root is refused. | The first problem's `place` and `fault`. |
 
@@ -61,7 +61,7 @@ A requirement that's a large union is quick to meet with its own members, howeve
 | `{ id: string, "content-type"?: T }` | A record. `?` marks a field that may be absent. |
 | `A \| B` | A value of either. |
 | `Name`, `Name<A, B>` | A parameter, or a use of a definition. |
-| `// …` | A comment. |
+| `// …` | A comment, up to the next line feed or carriage return. |
 
 ## Rules
 **Equal applications** have the same arguments once defaults are filled in. The order of a record's fields doesn't count, and nor does the order, grouping or repetition of a union's members. A definition that's an argument is compared by its name.
@@ -94,7 +94,7 @@ Most of these tests run on thousands of random sets of definitions. Their names,
 - **Recursion and expansion.** A plain model has to agree on which recursion is refused, on each step of a reported cycle, on which definitions are created and on what each contains.
 - **Names.** Two applications have the same name exactly when the model finds them equal, even if a definition or a string copies an argument's words. Names and definitions stay the same when other definitions and roots are added or reordered.
 - **Requirements.** The model has to agree on what's accepted and what's refused, including where a definition passes its parameters on. Without relying on the model's rules, random values of an accepted argument have to be values of its requirement, and a parameter has to be accepted exactly where the widest argument that it allows is.
-- **Reading text.** With typos put at random in the definitions and the roots, the failure has to give the first such text, and the typo's line and column.
+- **Reading text.** A text has to parse the same with random blanks, comments and line ends. With typos put at random in the definitions and the roots, the failure has to give the first such text, and the typo's line and column.
 - **JSON Schema.** A small validator in tests/ has to accept just the random values that the written schemas do.
 - **`max_steps`.** test/hostile.stet runs about 80 inputs, most of which multiply a large union, record, string or list of parameters by many uses. Under a limit of a million steps, each has to be refused or written out within 3 seconds, and usually takes under 0.5. Other tests keep messages within the limit. Memory was only measured by hand: the whole script peaks at 220 MB. Nothing proves that every kind of work is counted.
 - **Size.** test/large.stet runs inputs of up to 100,000 definitions, each in a second or two. Meeting a union of 500 members with its own members has to take at most 100 steps for each.

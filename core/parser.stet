@@ -5,19 +5,33 @@ import scan { ParseError, Scanner }
 import ./syntax { Definition, Field, Parameter, Primitive, Schema, max_nesting, name_bytes }
 
 pub fn parse_definitions(text: Str) -> List<Definition> fails ParseError {
-  var input = new_scanner(text), definitions = List<Definition>()
-  while input.skip_to_token() is not none { definitions.push(read_definition(edit input)) }
-  definitions
+  read_text(text, (edit input) => {
+    var definitions = List<Definition>()
+    while input.skip_to_token() is not none { definitions.push(read_definition(edit input)) }
+    definitions
+  })
 }
 
 pub fn parse_schema(text: Str) -> Schema fails ParseError {
-  var input = new_scanner(text)
-  schema = read_schema(edit input)
-  input.expect_end()
-  schema
+  read_text(text, (edit input) => {
+    schema = read_schema(edit input)
+    input.expect_end()
+    schema
+  })
 }
 
-fn new_scanner(text: Str) -> Scanner { scan.new(text, scan.Comments { line: "//" }) }
+// Runs a reader on a text, and places its error in the text as it was given.
+fn read_text<T: Owned>(text: Str, reader: fn(edit Scanner) -> T fails ParseError) -> T
+    fails ParseError {
+  // A Scanner ends a comment only at a line feed. This moves no offset, and changes no string,
+  // since a string can hold neither character unescaped.
+  with_line_feeds = text.replace("\r", "\n")
+  var input = scan.new(with_line_feeds, scan.Comments { line: "//" })
+  reader(edit input) catch error {
+    position = scan.position(text, error.offset)
+    fail ParseError { ..error, line: position.line, column: position.column }
+  }
+}
 
 fn read_definition(edit input: Scanner) -> Definition {
   if not input.eat_keyword("type", name_bytes) { fail input.error(`expected "type"`) }

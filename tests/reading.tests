@@ -6,6 +6,8 @@ import ./samples
 
 const api = "type Page<T> = \{ items: list<T> }\ntype User = \{ id: string }"
 
+const byte_order_mark = "\u{feff}"
+
 // Returns the expansion's definitions, or else the failure, as they print.
 fn output(source: Str, roots: [Str]) -> Text {
   expand_text(source, roots).text() catch e { "{e}" }
@@ -58,6 +60,23 @@ test "a string can't run past the end of its line" {
   line_end = each("\n", "\r", "\r\n")
   expect output("type A = \"a{line_end}b\"", ["A"])
     == "expected a JSON string, on line 1, column 10"
+}
+
+test "a byte order mark at the start of a text is skipped, and isn't a column" {
+  expect output("{byte_order_mark}type A = string", ["{byte_order_mark}A"]) == "type A = string"
+  expect output("{byte_order_mark}type A = ]", ["A"]) == "expected a schema, on line 1, column 10"
+  expect parse(byte_order_mark).is_empty()
+}
+
+test "any other byte order mark is refused, unless it's in a string or a comment" {
+  expect output("type A = string\n{byte_order_mark}type B = A", ["A"])
+    == `expected "type", on line 2, column 1`
+  expect output(" {byte_order_mark}type A = null", ["A"]) == `expected "type", on line 1, column 2`
+  expect parse(byte_order_mark.repeat(2)) fails ParseError { offset: 3, line: 1, column: 1, .. }
+  expect output("type A = null // {byte_order_mark}", ["A"]) == "type A = null"
+
+  in_string = "type A = \"{byte_order_mark}\" | \"\""
+  expect output(in_string, ["A"]) == in_string
 }
 
 // Returns random definitions, and then some roots, as they print.

@@ -88,7 +88,7 @@ fn random_texts(edit rng: Rng) -> List<Text> {
 }
 
 const line_ends: List<Text> = ["\n", "\r", "\r\n"]
-const comments: List<Text> = ["", "//", `// | null`, ` // é "a ] \`]
+const comments: List<Text> = ["", "//", `// | null`, ` // é "a ] \`, "//{byte_order_mark}"]
 
 // Returns a run of blanks and line ends, some of which have comments.
 fn gap(edit rng: Rng, count: Int) -> Text {
@@ -101,9 +101,10 @@ fn gap(edit rng: Rng, count: Int) -> Text {
     .join("")
 }
 
-// Puts random gaps around the words of a printed text. No sample has a space or a < in a string.
+// Puts random gaps around the words of a printed text, and perhaps a byte order mark before it. No
+// sample has a space or a < in a string.
 fn laid_out(edit rng: Rng, printed: Str) -> List<Text> {
-  var pieces: List<Text> = [gap(edit rng, rng.below(2))]
+  var pieces: List<Text> = [byte_order_mark.repeat(rng.below(2)) + gap(edit rng, rng.below(2))]
   for word in printed.replace("<", " < ").words() {
     pieces.push(word + gap(edit rng, 1 + rng.below(2)))
   }
@@ -111,7 +112,7 @@ fn laid_out(edit rng: Rng, printed: Str) -> List<Text> {
   pieces
 }
 
-test "a text means the same however it's laid out, and however its lines end" (seed: u64) {
+test "a text means the same however it's laid out, and whichever editor saved it" (seed: u64) {
   var rng = random.new(seed)
   for at, printed in random_texts(edit rng) {
     text = laid_out(edit rng, printed).join("") + comments[rng.below(comments.size)]
@@ -126,11 +127,11 @@ test "a text means the same however it's laid out, and however its lines end" (s
 // Returns the line and the column of whatever follows this text.
 fn place_after(text: Str) -> Text {
   var line = 1, column = 1
-  for char in text.chars {
+  for at, char in text.char_list() {
     if char == '\n' {
       line += 1
       column = 1
-    } else {
+    } else if at > 0 or char != '\u{feff}' {
       column += 1
     }
   }
@@ -138,14 +139,14 @@ fn place_after(text: Str) -> Text {
   "on line {line}, column {column}"
 }
 
-fn parse_message(text: Str, is_root: Bool) -> Text {
-  {
-    if is_root { _ = parse_schema(text) } else { _ = parse(text) }
-  } catch e {
-    return e.message
+fn error_in(text: Str, is_root: Bool) -> ParseError {
+  if is_root {
+    _ = parse_schema(text) catch error { return error }
+  } else {
+    _ = parse(text) catch error { return error }
   }
 
-  "accepted"
+  panic("a typo is refused")
 }
 
 test "a failure leads to the first text that has a typo, and to the typo" (seed: u64) {
@@ -155,9 +156,12 @@ test "a failure leads to the first text that has a typo, and to the typo" (seed:
     if rng.below(3) == 0 {
       typo = 1 + rng.below(pieces.size)
       pieces.insert(typo, "]")
+      before = pieces[..typo].join("")
+      error = error_in(pieces.join(""), is_root: at > 0)
+      expect error.offset == before.size
+
       which: Text = if at == 0 { "" } else { "in root {at}: " }
-      message = parse_message(pieces.join(""), at > 0)
-      failures.push("{which}{message}, {place_after(pieces[..typo].join(""))}")
+      failures.push("{which}{error.message}, {place_after(before)}")
     }
 
     texts.push(pieces.join(""))

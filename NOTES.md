@@ -23,11 +23,12 @@ SPEC.md is a short brief. These are the answers that the package gives until the
 7. The output has exactly the definitions that my roots reach, and each means what I wrote, in JSON Schema too.
 8. If I set `max_steps`, the time and memory that a call takes are about in proportion to that limit plus the size of my input, and so is writing out its result. A limit that isn't reached changes nothing.
 9. From a parse failure alone, I can tell which of my texts is wrong, and where in it.
-10. A text that parses gives the same result whether its lines end in line feeds, carriage returns or both.
+10. A text that parses gives the same result whether its lines end in line feeds, carriage returns or both, and with or without a byte order mark at its start.
 
 ## Other rules
 - A name is an ASCII identifier, and can't be `any`, `null`, `boolean`, `integer`, `number`, `string`, `true`, `false`, `list` or `map`. A field's name can be any string.
-- A string is written as in JSON, but half of a surrogate pair is refused. A byte order mark is refused.
+- A string is written as in JSON, but half of a surrogate pair is refused.
+- A byte order mark at the start of a text counts in a `ParseError`'s `offset`, so that the offset is into the text that I gave.
 - A parameter hides a definition of the same name, and can't take arguments.
 - Parameters with defaults come last. A default can use only earlier parameters, while a requirement can use any, including its own.
 - A default has to meet its requirement even if nothing relies on it. Defaults that need each other forever, as in `type A<T = A> = T`, are refused.

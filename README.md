@@ -63,6 +63,8 @@ A requirement that's a large union is quick to meet with its own members, howeve
 | `Name`, `Name<A, B>` | A parameter, or a use of a definition. |
 | `// …` | A comment, up to the next line feed or carriage return. |
 
+One byte order mark (U+FEFF) at the very start of a text is skipped, and isn't counted in columns. Anywhere else it's a character in a string or a comment, and a parse error outside them.
+
 ## Rules
 **Equal applications** have the same arguments once defaults are filled in. The order of a record's fields doesn't count, and nor does the order, grouping or repetition of a union's members. A definition that's an argument is compared by its name.
 
@@ -94,7 +96,7 @@ Most of these tests run on thousands of random sets of definitions. Their names,
 - **Recursion and expansion.** A plain model has to agree on which recursion is refused, on each step of a reported cycle, on which definitions are created and on what each contains.
 - **Names.** Two applications have the same name exactly when the model finds them equal, even if a definition or a string copies an argument's words. Names and definitions stay the same when other definitions and roots are added or reordered.
 - **Requirements.** The model has to agree on what's accepted and what's refused, including where a definition passes its parameters on. Without relying on the model's rules, random values of an accepted argument have to be values of its requirement, and a parameter has to be accepted exactly where the widest argument that it allows is.
-- **Reading text.** A text has to parse the same with random blanks, comments and line ends. With typos put at random in the definitions and the roots, the failure has to give the first such text, and the typo's line and column.
+- **Reading text.** A text has to parse the same with random blanks, comments and line ends, and with a byte order mark. With typos put at random in the definitions and the roots, the failure has to give the first such text, and the typo's line and column.
 - **JSON Schema.** A small validator in tests/ has to accept just the random values that the written schemas do.
 - **`max_steps`.** test/hostile.stet runs about 80 inputs, most of which multiply a large union, record, string or list of parameters by many uses. Under a limit of a million steps, each has to be refused or written out within 3 seconds, and usually takes under 0.5. Other tests keep messages within the limit. Memory was only measured by hand: the whole script peaks at 220 MB. Nothing proves that every kind of work is counted.
 - **Size.** test/large.stet runs inputs of up to 100,000 definitions, each in a second or two. Meeting a union of 500 members with its own members has to take at most 100 steps for each.

@@ -20,16 +20,22 @@ pub fn parse_schema(text: Str) -> Schema fails ParseError {
   })
 }
 
-// Runs a reader on a text, and places its error in the text as it was given.
+const byte_order_mark = "\u{feff}"
+
+// Runs a reader on a text, and places its error in the text as it was given. A byte order mark at
+// the start counts in the error's offset, but not in its column.
 fn read_text<T: Owned>(text: Str, reader: fn(edit Scanner) -> T fails ParseError) -> T
     fails ParseError {
+  unmarked = text.trim_prefix(byte_order_mark)
+
   // A Scanner ends a comment only at a line feed. This moves no offset, and changes no string,
   // since a string can hold neither character unescaped.
-  with_line_feeds = text.replace("\r", "\n")
+  with_line_feeds = unmarked.replace("\r", "\n")
   var input = scan.new(with_line_feeds, scan.Comments { line: "//" })
   reader(edit input) catch error {
-    position = scan.position(text, error.offset)
-    fail ParseError { ..error, line: position.line, column: position.column }
+    offset = text.size - unmarked.size + error.offset
+    position = scan.position(unmarked, error.offset)
+    fail ParseError { ..error, offset, line: position.line, column: position.column }
   }
 }
 

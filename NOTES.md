@@ -1,17 +1,7 @@
 # Notes
 
 ## Open questions
-SPEC.md is a short brief. These are the answers that the package gives until the owner chooses others.
-
-- **Is `Page<UserId>` equal to `Page<string>`, given `type UserId = string`?** No. An argument that has a name is compared by that name, so that the name survives in the output.
-- **Is a fault refused if no root reaches it?** Yes. Every definition is checked, so whether a set of definitions is valid doesn't depend on the roots.
-- **Is `type Feed<T> = Page<T>` valid, if `Page` requires an id and `Feed` is only ever given things that have one?** No. `Feed` has to state the requirement too, so that a fault is reported where it was made.
-- **What if somebody defines `Page_of_User` by hand, and `Page<User>` is in the same output?** The expansion is refused. Renaming either would make a name depend on the roots.
-- **Does growth count inside an argument that's never used,** as in `type A<T> = Id<A<list<T>>>` with `type Id<T> = string`? Yes, it's refused, because checking a requirement may have to look inside that argument.
-- **Should `{ a: 1 | 2 }` meet `{ a: 1 } | { a: 2 }`, which has all its values?** No. Accepting it means trying each combination of a record's fields, which can take exponential time.
-- **Does a union of thousands of records have to be quick to check against a union of different ones?** No. Each pair is compared: 1,000 against 1,000 take a second, and 3,000 against 3,000 take 10 s and 3 GB. Looking records up by a tag such as `kind` would avoid that for most.
-- **What if an argument's name copies the words and hash of another application's argument,** as in `Page<minus_1_HASH>` beside `Page<-1>`? The expansion is refused. Giving a hash to every name that seems to end with one would accept it, but would change some names that users have.
-- **Does the output have to be readable as input?** Only up to 1,000 levels deep. A body and an argument can each be that deep, so a definition in the output can be about twice that, and `parse` refuses it. The alternative is to refuse the expansion.
+None.
 
 ## Rules that must always hold
 1. Equal applications share one definition.
@@ -26,6 +16,15 @@ SPEC.md is a short brief. These are the answers that the package gives until the
 10. A text that parses gives the same result whether its lines end in line feeds, carriage returns or both, and with or without a byte order mark at its start.
 
 ## Other rules
+- An argument that has a name is compared by that name, so that the name survives in the output. So `Page<UserId>` isn't equal to `Page<string>`, given `type UserId = string`.
+- A fault is refused even if no root reaches it. Every definition is checked, so whether a set of definitions is valid doesn't depend on the roots.
+- If `Page` requires an id, `type Feed<T> = Page<T>` is refused, even if `Feed` is only ever given things that have one. `Feed` has to state the requirement too, so that a fault is reported where it was made.
+- An expansion that has both `Page<User>` and a `Page_of_User` that was defined by hand is refused. Renaming either would make a name depend on the roots.
+- An expansion is also refused if an argument's name copies the words and hash of another application's argument, as in `Page<minus_1_HASH>` beside `Page<-1>`.
+- Growth is refused even inside an argument that's never used, as in `type A<T> = Id<A<list<T>>>` with `type Id<T> = string`, because checking a requirement may have to look inside that argument.
+- `{ a: 1 | 2 }` doesn't meet `{ a: 1 } | { a: 2 }`, though that has all its values. Trying each combination of a record's fields can take exponential time.
+- A union of thousands of records needn't be quick to check against a union of different ones. Each pair is compared: 1,000 against 1,000 take a second, and 3,000 against 3,000 take 10 s and 3 GB.
+- The output is readable as input only up to 1,000 levels deep. A body and an argument can each be that deep, so a definition in the output can be about twice that, and `parse` refuses it.
 - A name is an ASCII identifier, and can't be `any`, `null`, `boolean`, `integer`, `number`, `string`, `true`, `false`, `list` or `map`. A field's name can be any string.
 - A string is written as in JSON, but half of a surrogate pair is refused.
 - A byte order mark at the start of a text counts in a `ParseError`'s `offset`, so that the offset is into the text that I gave.

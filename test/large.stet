@@ -4,8 +4,8 @@ import json
 import schemas
 import ./support/pieces { count, repeated }
 
-fn outcome(source: Str) -> Text {
-  expansion = schemas.expand_text(source.replace("LAST", "{count}"), ["Root"]) catch problem {
+fn outcome(source: Str, roots: [Str]) -> Text {
+  expansion = schemas.expand_text(source.replace("LAST", "{count}"), roots) catch problem {
     return "{problem}"
   }
 
@@ -13,9 +13,9 @@ fn outcome(source: Str) -> Text {
   "{expansion.definitions.size} definitions"
 }
 
-fn run(title: Str, source: Str, expected_start: Str) {
+fn run(title: Str, source: Str, expected_start: Str, roots: [Str] = ["Root"]) {
   start = Clock.monotonic()
-  actual = outcome(source)
+  actual = outcome(source, roots)
   Log.line("{title}: {Clock.monotonic() - start}")
   if not actual.starts_with(expected_start) { panic("{title}: {actual.first_bytes(200)}") }
 }
@@ -50,4 +50,9 @@ fn main() {
 
   uses = repeated(`type UHERE = N<{ id: HERE }, HERE>`)
   run("uses", "type N<T: \{ id: K }, K: {members}> = T {uses} type Root = U0", "3 definitions")
+
+  commented = "\u{feff}" + repeated("type AHERE = HERE // note\r")
+  roots = List.filled_by(count, n => "\u{feff}// note\rA{n}")
+  run("many roots", commented, "50000 definitions", roots.map(root => root[..]))
+  run("a typo in the last root", commented, "in root 50001: ", roots.map(root => root[..]) + ["A<"])
 }

@@ -1,7 +1,8 @@
 # Notes
 
 ## Open questions
-None.
+- Is growth a fault in a field that's then removed or replaced, as in `type A<T> = { x: A<list<T>>, -x }`? It's refused, since such a field's uses are still checked. But an argument counts as the record that it builds, so `A<{ x: T, -x }>` doesn't wrap `T`.
+- Does a default pass a parameter on, even where I give the argument? It does: given `type F<T: {}, U: {} = T> = { ...U }`, `F<map<string>, User>` is refused.
 
 ## Rules that must always hold
 1. Equal applications share one definition.
@@ -14,6 +15,8 @@ None.
 8. If I set `max_steps`, the time and memory that a call takes are about in proportion to that limit plus the size of my input, and so is writing out its result. A limit that isn't reached changes nothing.
 9. From a parse failure alone, I can tell which of my texts is wrong, and where in it.
 10. A text that parses gives the same result whether its lines end in line feeds, carriage returns or both, and with or without a byte order mark at its start.
+11. A built record behaves exactly as the same record written out by hand: in the output, in JSON Schema, in names and in requirements.
+12. A record that can't be built is refused before anything is expanded, even if no root reaches it.
 
 ## Other rules
 - An argument that has a name is compared by that name, so that the name survives in the output. So `Page<UserId>` isn't equal to `Page<string>`, given `type UserId = string`.
@@ -34,10 +37,16 @@ None.
 - A parameter can't be its own requirement, as in `T: T`, or `T: U` with `U: T`.
 - A definition that's only an unused argument, as `Team` is in `Id<Team>` given `type Id<T> = string`, isn't in the output. Its use is still checked.
 - An alias such as `type Users = Page<User>` stays in the output, as a reference.
-- Fields and union members keep the order that they were written in, except in an argument, where they're sorted. Definitions are sorted by name.
+- Fields and union members keep the order that they were written in, except in an argument, where they're sorted. A spread copies fields in that order. Definitions are sorted by name.
 - A schema that has no finite value, such as `type A = { next: A }`, is accepted, and has to meet requirements by its shape.
 - If two applications' hashes ever collided, the expansion would be refused, as with a name that was written by hand.
 - Filling in a default counts as nesting, so a chain of over 500 defaults may be refused as too deep, depending on the order of its definitions.
 - Each different union in a requirement takes steps for all that it includes. So 1,000 different unions that each name one union of 1,000 members take a million.
 - If `max_steps` runs out while a fault is being described, the problem is `too_many_steps`, and not that fault.
 - A message, or an instance's `application`, shows about 60 parts of a schema, and `…` for the rest.
+- Two fields that are written with one name are refused even if there's a removal between them.
+- A union of one record with itself, such as `User | User`, is that record, so it can be spread.
+- A parameter counts as spread wherever its definition spreads it: in the body, in a requirement or in a default.
+- A requirement can't spread its own parameter into itself, as in `T: { ...T }` or `T: Patch<T>`. It can inside a field.
+- An argument that isn't a record, and doesn't meet its requirement either, is refused for the requirement.
+- Each spread in a chain counts as a level of nesting, in whatever order the definitions are. Aliases don't count.

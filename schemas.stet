@@ -16,6 +16,7 @@ pub type Definition = syntax.Definition
 pub type Parameter = syntax.Parameter
 pub type Schema = syntax.Schema
 pub type Field = syntax.Field
+pub type Entry = syntax.Entry
 pub type Primitive = syntax.Primitive
 pub type Literal = syntax.Literal
 

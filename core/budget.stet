@@ -28,6 +28,14 @@ pub fn Budget.spend_on_part(edit self, schema: Schema) fails Fault {
   match schema {
     :literal(:string(text)) | :named(text, _) => @spend_on(text)
     :record(fields) => for field in fields { @spend_on(field.name) }
+    :built(entries) => for entry in entries {
+      @spend(1)
+      match entry {
+        :field(field) => @spend_on(field.name)
+        :removal(name) => @spend_on(name)
+        :spread(_) | :optional_spread(_) => {}
+      }
+    }
     :primitive(_) | :literal(_) | :list(_) | :map(_) | :union(_) => {}
   }
 }

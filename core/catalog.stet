@@ -90,6 +90,19 @@ fn Catalog.check_schema(self, schema: Schema, owner: Int?, usable: Int) {
         @check_schema(field.schema, owner, usable)
       }
     }
+    :built(entries) => {
+      var names = Set<Text>()
+      for entry in entries {
+        match entry {
+          :field(field) => {
+            if not names.add(field.name) { fail Fault.duplicate_field(field.name) }
+            @check_schema(field.schema, owner, usable)
+          }
+          :spread(source) | :optional_spread(source) => @check_schema(source, owner, usable)
+          :removal(_) => {}
+        }
+      }
+    }
     :union(members) => {
       if members.is_empty() { fail Fault.empty_union }
       for member in members { @check_schema(member, owner, usable) }

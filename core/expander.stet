@@ -130,6 +130,7 @@ fn Expander.render(edit self, schema: Schema, scope: Scope) -> Concrete {
       schema: @render(field.schema, scope),
       is_optional: field.is_optional,
     }))
+    :built(_) => panic("records aren't built yet")
     :union(members) => {
       rendered = members.map(member => @render(member, scope))
 

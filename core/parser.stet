@@ -2,7 +2,7 @@
 
 import json
 import scan { ParseError, Scanner }
-import ./syntax { Definition, Field, Parameter, Primitive, Schema, max_nesting, name_bytes }
+import ./syntax { Definition, Entry, Field, Parameter, Primitive, Schema, max_nesting, name_bytes }
 
 pub fn parse_definitions(text: Str) -> List<Definition> fails ParseError {
   read_text(text, (edit input) => {
@@ -77,7 +77,7 @@ fn read_union(edit input: Scanner) -> Schema {
 }
 
 fn read_member(edit input: Scanner) -> Schema {
-  if input.eat_token(`{`) { return :record(read_fields(edit input)) }
+  if input.eat_token(`{`) { return read_record(edit input) }
   next = input.skip_to_token()
   if next is some('"') { return :literal(:string(read_string(edit input))) }
   if next is some('-' | '0'..='9') { return :literal(:integer(read_integer(edit input))) }
@@ -107,19 +107,37 @@ fn read_arguments(edit input: Scanner) -> List<Schema> {
   arguments
 }
 
-fn read_fields(edit input: Scanner) -> List<Field> {
-  if input.eat_token("}") { return [] }
-  var fields: List<Field> = [read_field(edit input)]
-  while has_another(edit input, "}") { fields.push(read_field(edit input)) }
-  fields
+// A record that has only fields is a plain one.
+fn read_record(edit input: Scanner) -> Schema {
+  if input.eat_token("}") { return :record([]) }
+  var entries: List<Entry> = [read_entry(edit input)]
+  while has_another(edit input, "}") { entries.push(read_entry(edit input)) }
+  if entries.any(entry => entry is not :field(_)) { return :built(entries) }
+
+  var fields = List<Field>()
+  for entry in take entries {
+    if take entry is :field(field) { fields.push(field) }
+  }
+
+  :record(fields)
 }
 
-fn read_field(edit input: Scanner) -> Field {
-  is_quoted = input.skip_to_token() is some('"')
-  name = if is_quoted { read_string(edit input) } else { read_name(edit input, "a field") }
+fn read_entry(edit input: Scanner) -> Entry {
+  if input.eat_token("...") {
+    if input.eat_token("?") { return :optional_spread(read_union(edit input)) }
+    return :spread(read_union(edit input))
+  }
+
+  if input.eat_token("-") { return :removal(read_field_name(edit input)) }
+  name = read_field_name(edit input)
   is_optional = input.eat_token("?")
   input.expect_token(":")
-  Field { name, is_optional, schema: read_union(edit input) }
+  :field(Field { name, is_optional, schema: read_union(edit input) })
+}
+
+fn read_field_name(edit input: Scanner) -> Text {
+  is_quoted = input.skip_to_token() is some('"')
+  if is_quoted { read_string(edit input) } else { read_name(edit input, "a field") }
 }
 
 // Reads what follows an item of a list. The last item may have a comma too.

@@ -69,6 +69,7 @@ pub fn Resolver.resolve(edit self, schema: Schema, scope: Scope) -> Term {
       term: @resolve(field.schema, scope),
       is_optional: field.is_optional,
     }))
+    :built(_) => panic("records aren't built yet")
     :union(members) => {
       resolved = members.map(member => @resolve(member, scope))
       @terms.add_union(resolved, edit @budget)

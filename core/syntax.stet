@@ -16,11 +16,23 @@ pub type Schema =
   | map(Schema)
   // An object with these fields. It may have others too.
   | record(List<Field>)
+  // The record that these entries leave, when they're applied from left to right.
+  | built(List<Entry>)
   | union(List<Schema>)
   // A parameter, or else a definition and its arguments.
   | named(Text, List<Schema>)
 
 pub data Field { name: Text, schema: Schema, is_optional: Bool = false }
+
+// A field whose name is already there replaces the earlier one, and takes its place.
+pub type Entry =
+  | field(Field)
+  // `...S` copies the fields of S, which has to lead to a record.
+  | spread(Schema)
+  // `...?S` also makes each of them optional.
+  | optional_spread(Schema)
+  // `-name` removes a field, which has to be there.
+  | removal(Text)
 
 // Every value of an argument has to be a value of its parameter's requirement.
 pub data Parameter { name: Text, requirement: Schema? = none, default: Schema? = none }
@@ -73,11 +85,19 @@ fn Schema.write(self, edit out: Text) {
       value.write(edit out)
       out.add(">")
     }
-    :record(fields) if fields.is_empty() => out.add(`{}`)
+    :record([]) | :built([]) => out.add(`{}`)
     :record(fields) => {
       for at, field in fields {
         out.add(if at == 0 { `{ ` } else { ", " })
         field.write(edit out)
+      }
+
+      out.add(" }")
+    }
+    :built(entries) => {
+      for at, entry in entries {
+        out.add(if at == 0 { `{ ` } else { ", " })
+        entry.write(edit out)
       }
 
       out.add(" }")
@@ -110,6 +130,29 @@ pub Field is Shown {
 fn Field.write(self, edit out: Text) {
   out.add("{field_label(@name, @is_optional)}: ")
   @schema.write(edit out)
+}
+
+pub Entry is Shown {
+  fn text(self) -> Text {
+    var text = ""
+    @write(edit text)
+    text
+  }
+}
+
+fn Entry.write(self, edit out: Text) {
+  match self {
+    :field(field) => field.write(edit out)
+    :spread(source) => {
+      out.add("...")
+      source.write(edit out)
+    }
+    :optional_spread(source) => {
+      out.add("...?")
+      source.write(edit out)
+    }
+    :removal(name) => out.add("-{field_label(name, false)}")
+  }
 }
 
 pub Parameter is Shown {

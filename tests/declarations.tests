@@ -7,6 +7,7 @@ expect verdict("type A = B<null> type B<T, U = T> = U") == "accepted"
 expect verdict("type A = null type A = string") == "in A: another definition has the same name"
 expect verdict("type A<T, T> = T") == "in A: two parameters are named T"
 expect verdict(`type A = { a: null, "a"?: null }`) == "in A: two fields are named a"
+expect verdict(`type A = { a: 1, ...{}, -a, a: 2 }`) == "in A: two fields are named a"
 
 test "a built-in word can't be a name" {
   word = each("any", "string", "true", "list", "map")
@@ -22,6 +23,8 @@ test "an unknown name is found wherever it is" {
     `type A<T: X> = T`,
     `type A<T = X> = T`,
     `type B<X> = X type A = X`,
+    `type A = { ...X }`,
+    `type A = { ...?{ a: X, -a } }`,
   )
 
   expect verdict(source) == "in A: X isn't defined"

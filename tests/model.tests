@@ -34,6 +34,7 @@ pub fn Model.normal(self, schema: Schema, bindings: Map<Text, Schema> = Map()) -
         .map(field => Field { ..field, schema: @normal(field.schema, bindings) })
         .sorted_by(field => field.name)
     )
+    :built(_) => panic("a sample has only plain records")
     :union(members) => union_of(members.map(member => @normal(member, bindings)))
     :named(name, given) => {
       if bindings.get(name) is some(argument) { return argument }
@@ -77,6 +78,7 @@ pub fn uses_in(schema: Schema, enters_arguments: Bool) -> List<Schema> {
     :primitive(_) | :literal(_) => []
     :list(inner) | :map(inner) => uses_in(inner, enters_arguments)
     :record(fields) => fields.flat_map(field => uses_in(field.schema, enters_arguments))
+    :built(_) => panic("a normal schema has only plain records")
     :union(members) => members.flat_map(member => uses_in(member, enters_arguments))
     :named(_, arguments) if enters_arguments => {
       [schema] + arguments.flat_map(argument => uses_in(argument, true))
@@ -90,6 +92,7 @@ fn depth_of(schema: Schema) -> Int {
     :primitive(_) | :literal(_) => 1
     :list(inner) | :map(inner) => 1 + depth_of(inner)
     :record(fields) => 1 + (fields.map(field => depth_of(field.schema)).max() else 0)
+    :built(_) => panic("a normal schema has only plain records")
     :union(parts) | :named(_, parts) => 1 + (parts.map(depth_of).max() else 0)
   }
 }

@@ -22,6 +22,7 @@ fn reworded(edit rng: Rng, schema: Schema) -> Schema {
     :map(value) => :map(reworded(edit rng, value))
     :record(fields) => :record(fields.reversed()
       .map(field => Field { ..field, schema: reworded(edit rng, field.schema) }))
+    :built(_) => panic("a sample has only plain records")
     :union(members) => {
       var again = members.map(member => reworded(edit rng, member))
       rng.shuffle(edit again)

@@ -1,4 +1,4 @@
-import ../schemas { Definition, Field, Parameter, ParseError, Schema, parse, parse_schema }
+import ../schemas { Definition, Entry, Field, Parameter, ParseError, Schema, parse, parse_schema }
 
 fn error_in(text: Str) -> Text {
   _ = parse(text) catch e { return "{e.line}:{e.column} {e.message}" }
@@ -27,6 +27,7 @@ test "a definition prints as it was written" {
     `type A = any | null | boolean | integer | number | string`,
     `type A = true | false | -9223372036854775808 | "a \"b\" \\ é\n"`,
     `type A<T: {} = map<T>, U = B<T, list<T | null>>> = U`,
+    `type A<T: { ...B }> = { -a, ...T, b?: { ...?B<{ ...{} }> }, -"any name", ...A | B }`,
     `type type = { type: type, "content-type"?: string, "": null }`,
   )
 
@@ -77,3 +78,28 @@ test "a string that only resembles half of a surrogate pair is read as it's writ
   (written, value) = each((`"\ud83d\ude00"`, "😀"), (`"\\ud83d"`, `\ud83d`), (`"\ufffd"`, "�"))
   expect parse_schema(written) == :literal(:string(value))
 }
+
+test "a record's entries are read into values, which print in the notation" {
+  entries: List<Entry> = [
+    :spread(:named("A", [])),
+    :optional_spread(:record([])),
+    :field(Field { name: "id", schema: :primitive(:string) }),
+    :removal("a-b"),
+  ]
+
+  expect parse_schema(`{...A,... ? {}, id: string, - "a-b",}`) == :built(entries)
+  expect entries.map(entry => "{entry}") == ["...A", `...?{}`, "id: string", `-"a-b"`]
+  expect Schema.built([]).text() == `{}`
+}
+
+test "any field can be removed" (name: Text) {
+  schema: Schema = :built([:removal(name)])
+  expect parse_schema("{schema}") == schema
+}
+
+expect error_in(`type A = { ... }`) == "1:16 expected a schema"
+expect error_in(`type A = { ..B }`) == "1:12 expected a field"
+expect error_in(`type A = { -1 }`) == "1:13 expected a field"
+expect error_in(`type A = { -a: 1 }`) == `1:14 expected "," or "}"`
+expect error_in(`type A = list<...B>`) == "1:15 expected a schema"
+expect error_in("type A = {`{...`.repeat(100_000)}") == "1:4010 nested more than 1000 levels deep"

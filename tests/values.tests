@@ -44,6 +44,7 @@ pub fn value_of(edit rng: Rng, plain: Model, schema: Schema, room: Int) -> Value
       :list(if value_of(edit rng, plain, item, room - 1) is some(one) { [one] } else { [] })
     :map(item) => object_of(edit rng, plain, [], item, room - 1)
     :record(fields) => object_of(edit rng, plain, fields, :primitive(:any), room - 1)
+    :built(_) => panic("a normal schema has only plain records")
   }
 }
 

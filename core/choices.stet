@@ -39,7 +39,7 @@ fn choices_in(edit resolver: Resolver, union: Term) -> Choices {
     match resolver.terms.node(term) {
       :union(members) => pending.extend(members)
       :application(_) => pending.push(resolver.unfold(term))
-      :primitive(_) | :list(_) | :map(_) | :record(_) => choices.shapes.push(term)
+      :primitive(_) | :list(_) | :map(_) | :record(_) | :built(_) => choices.shapes.push(term)
       :literal(_) | :parameter(_) => {}
     }
   }

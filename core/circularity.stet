@@ -38,7 +38,7 @@ fn Search.advance(edit self, terms: Terms, exposures: Exposures, edit budget: Bu
   while @pending.pop() is some(term) {
     if @seen.has(term) { continue }
     match terms.node(term) {
-      :primitive(_) | :literal(_) | :list(_) | :map(_) | :record(_) => {}
+      :primitive(_) | :literal(_) | :list(_) | :map(_) | :record(_) | :built(_) => {}
       :parameter(slot) => @parameters.add(slot.position)
       :union(members) => {
         budget.spend(members.size)

@@ -130,7 +130,6 @@ fn Expander.render(edit self, schema: Schema, scope: Scope) -> Concrete {
       schema: @render(field.schema, scope),
       is_optional: field.is_optional,
     }))
-    :built(_) => panic("records aren't built yet")
     :union(members) => {
       rendered = members.map(member => @render(member, scope))
 
@@ -140,8 +139,8 @@ fn Expander.render(edit self, schema: Schema, scope: Scope) -> Concrete {
       prove names_only((old @names).given(), @names.given(), :union(rendered))
       flat_union(rendered)
     }
-    :named(_, _) => {
-      term = @resolver.resolve(schema, scope)
+    :named(_, _) | :built(_) => {
+      term = @resolver.build(@resolver.resolve(schema, scope))
       @render_term(term)
     }
   }
@@ -166,7 +165,8 @@ fn Expander.render_term(edit self, term: Term) -> Concrete {
     }))
     :union(members) => :union((copy members).map(member => @render_term(member)))
     :application(_) => :reference(@name_of(term))
-    :parameter(_) => panic("a root has no parameters, so nor have the arguments that come from it")
+    :parameter(_) | :built(_) =>
+      panic("a root has no parameters, so nor have the arguments that come from it")
   }
 }
 

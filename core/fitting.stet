@@ -114,12 +114,11 @@ fn rule_for(edit resolver: Resolver, edit unions: Unions, goal: Goal) -> Rule {
     }
     (:primitive(:any), :union(_)) => each_fits(kinds_of_value(edit resolver.terms), expected)
     (:parameter(slot), :union(_)) => {
-      known = resolver.generic_requirement(slot.definition, slot.position)
-        else resolver.terms.add(:primitive(:any))
+      known = resolver.bound(slot) else resolver.terms.add(:primitive(:any))
       :any_of([Goal { actual: known, expected }])
     }
     (:parameter(slot), _) => {
-      known = resolver.generic_requirement(slot.definition, slot.position) else return differs
+      known = resolver.bound(slot) else return differs
       just(known, expected)
     }
     (_, :union(_)) => {

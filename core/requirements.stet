@@ -38,20 +38,23 @@ fn Checker.check_parameters(edit self, edit resolver: Resolver, owner: Int) {
     resolver.budget.spend(position)
     resolver.budget.spend_on(definition.name)
     arguments = copy scope.arguments[..position]
-    use = resolver.apply(Application { definition: owner, name: definition.name, arguments })
+    written = resolver.apply(Application { definition: owner, name: definition.name, arguments })
+    use = resolver.build(written)
     @check_argument(edit resolver, use, scope_of(resolver.terms.application(use)), position)
   }
 }
 
-// Checks every application in a term, innermost first.
+// Checks every application in a written term, innermost first. That includes those that are spread,
+// and those in fields that are removed or replaced.
 // allow(may-not-terminate): a term is at most max_nesting deep.
 pub fn Checker.check_uses(edit self, edit resolver: Resolver, term: Term) {
   if not @checked.add(term) { return }
   children = resolver.terms.node(term).children()
   for child in children { @check_uses(edit resolver, child) }
-  if resolver.terms.node(term) is :application(application) {
-    scope = scope_of(application)
-    for position in 0..children.size { @check_argument(edit resolver, term, scope, position) }
+  built = resolver.build(term)
+  if resolver.terms.node(term) is :application(_) {
+    scope = scope_of(resolver.terms.application(built))
+    for position in 0..children.size { @check_argument(edit resolver, built, scope, position) }
   }
 }
 

@@ -1,11 +1,14 @@
 // Turns written schemas into terms, putting arguments in place of parameters and filling in
 // defaults. It never follows an application into its definition unless it's asked to.
 
+part building
+
 import ./budget { Budget }
 import ./catalog { Catalog }
 import ./problems { Fault }
-import ./syntax { Schema, max_nesting }
-import ./terms { Application, Property, Slot, Term, Terms }
+import ./shapes { Shape }
+import ./syntax { Entry, Schema, max_nesting }
+import ./terms { Application, Property, Slot, Step, Term, Terms }
 
 pub type Resolver {
   pub readonly catalog: Catalog,
@@ -13,8 +16,12 @@ pub type Resolver {
   pub budget: Budget,
   // Applications that left out arguments. Without this, chained defaults take exponential time.
   completed: Map<Application, Term>,
-  // The body of each application that has been unfolded.
+  // The body of each application that has been unfolded, as it's written.
   unfolded: Map<Term, Term>,
+  // Each term with steps that has been built.
+  built: Map<Term, Built>,
+  // Each application that has been followed through its aliases.
+  leads: Map<Term, Lead>,
   // Each requirement, by its definition and position, with the parameters standing for themselves.
   generic_requirements: Map<(Int, Int), Term>,
   // The parameters whose defaults are being resolved, outermost first.
@@ -31,6 +38,8 @@ pub fn Resolver.new(take catalog: Catalog, max_steps: Int? = none) -> Resolver {
     budget: Budget(max_steps),
     completed: Map(),
     unfolded: Map(),
+    built: Map(),
+    leads: Map(),
     generic_requirements: Map(),
     open_defaults: [],
   }
@@ -54,7 +63,7 @@ pub fn Resolver.generic_scope(edit self, definition: Int) -> Scope {
   Scope { owner: definition, arguments }
 }
 
-// The catalog must have checked the schema.
+// The catalog must have checked the schema. Its built records are left as they're written.
 pub fn Resolver.resolve(edit self, schema: Schema, scope: Scope) -> Term {
   max_depth max_nesting
 
@@ -69,7 +78,7 @@ pub fn Resolver.resolve(edit self, schema: Schema, scope: Scope) -> Term {
       term: @resolve(field.schema, scope),
       is_optional: field.is_optional,
     }))
-    :built(_) => panic("records aren't built yet")
+    :built(entries) => @terms.add(:built(entries.map(entry => @resolve_entry(entry, scope))))
     :union(members) => {
       resolved = members.map(member => @resolve(member, scope))
       @terms.add_union(resolved, edit @budget)
@@ -86,6 +95,18 @@ pub fn Resolver.resolve(edit self, schema: Schema, scope: Scope) -> Term {
   // Whatever this becomes a part of has to list its parameters too.
   @budget.spend(@terms.parameters(term).size)
   term
+}
+
+fn Resolver.resolve_entry(edit self, entry: Entry, scope: Scope) -> Step {
+  match entry {
+    :field(field) => Step {
+      action: :field(field.name, field.is_optional),
+      term: @resolve(field.schema, scope),
+    }
+    :spread(source) => Step { action: :spread(false), term: @resolve(source, scope) }
+    :optional_spread(source) => Step { action: :spread(true), term: @resolve(source, scope) }
+    :removal(name) => Step { action: :removal(name), term: @terms.add(:primitive(:any)) }
+  }
 }
 
 // Fills in the arguments that were left out.
@@ -120,8 +141,10 @@ fn Resolver.open_default(edit self, take slot: Slot) {
   @open_defaults.push(slot)
 }
 
-// Returns an application's body, with its arguments in place.
-pub fn Resolver.unfold(edit self, term: Term) -> Term {
+// Returns an application's body, with its arguments in place and its records built.
+pub fn Resolver.unfold(edit self, term: Term) -> Term { @build(@written_body(term)) }
+
+fn Resolver.written_body(edit self, term: Term) -> Term {
   if @unfolded.get(term) is some(body) { return body }
   application = @terms.application(term)
   body = @resolve(@catalog.definitions[application.definition].body, scope_of(application))
@@ -131,10 +154,15 @@ pub fn Resolver.unfold(edit self, term: Term) -> Term {
 
 pub fn Resolver.describe(edit self, term: Term) -> Text { @terms.describe(term, edit @budget) }
 
-// Returns a parameter's requirement, as its own definition sees it. Call `resolve_definitions`
-// first.
+// Returns a parameter's requirement, as it's written in its own definition. Call
+// `resolve_definitions` first.
 pub fn Resolver.generic_requirement(self, definition: Int, position: Int) -> Term? {
   @generic_requirements.get((definition, position))
+}
+
+// Returns all that's known of a parameter inside its definition, which is its requirement, built.
+pub fn Resolver.bound(edit self, slot: Slot) -> Term? {
+  @build(try @generic_requirement(slot.definition, slot.position))
 }
 
 // Returns what an application, whose scope this is, requires of one of its arguments.
@@ -143,9 +171,9 @@ pub fn Resolver.requirement(edit self, scope: Scope, position: Int) -> Term? {
   generic = try @generic_requirement(owner, position)
 
   // Most requirements mention no parameter, and a large one would be slow to resolve for each use.
-  if @terms.parameters(generic).is_empty() { return generic }
+  if @terms.parameters(generic).is_empty() { return @build(generic) }
   definitions = @catalog.definitions
-  @resolve(try definitions[owner].parameters[position].requirement, scope)
+  @build(@resolve(try definitions[owner].parameters[position].requirement, scope))
 }
 
 // Resolves everything that's written in each definition, and returns the terms for their bodies.

@@ -58,7 +58,7 @@ fn words_for(node: Node, parts: [Text]) -> Text {
     :union(_) => parts.join("_or_")
     :application(application) if parts.is_empty() => application.name
     :application(application) => "{application.name}_of_{parts.join("_and_")}"
-    :parameter(_) => panic("only concrete terms are named")
+    :parameter(_) | :built(_) => panic("only concrete terms are named")
   }
 }
 
@@ -68,7 +68,7 @@ fn has_exact_words(terms: Terms, node: Node) -> Bool {
     :primitive(_) | :literal(:boolean(_)) | :list(_) | :map(_) => true
     :literal(:integer(value)) => value >= 0
     :literal(:string(text)) => is_plain_word(text)
-    :record(_) | :parameter(_) => false
+    :record(_) | :built(_) | :parameter(_) => false
     // An "or" joins only the words beside it, so `list_of_A_or_B` is always `list<A | B>`.
     :union(members) => members.all(member => terms.node(member).children().is_empty())
     :application(application) => is_plain_word(application.name)

@@ -3,6 +3,9 @@
 // Two schemas are equal if they differ only in the order of a record's fields, or in the order,
 // grouping or repetition of a union's members. Equal schemas are the same Term, so comparing them
 // is quick, and an argument that doubles at each step takes little room.
+//
+// A record with spreads or removals is first stored as it's written. building.stet turns it into
+// the record that it stands for.
 
 import ./budget { Budget }
 import ./problems { Fault }
@@ -17,12 +20,20 @@ pub type Node =
   | map(Term)
   // The properties are in order of their names.
   | record(List<Property>)
+  | built(List<Step>)
   // There are at least two members, all different and in the order of `is_before`. None is a union.
   | union(List<Term>)
   | parameter(Slot)
   | application(Application)
 
 pub data Property { name: Text, term: Term, is_optional: Bool }
+
+// An entry of a built record. A removal's term is `any`, which is all that's then known of a field
+// with that name.
+pub data Step { action: Action, term: Term }
+
+// The Bools say whether the field, or each that's copied, is optional.
+pub type Action = field(Text, Bool) | spread(Bool) | removal(Text)
 
 // A parameter of a definition.
 pub data Slot { definition: Int, position: Int, name: Text }
@@ -34,7 +45,7 @@ pub type Terms { entries: List<Entry>, known: Map<Node, Term> }
   claim every node, term in @known { Int(term) < @entries.size and @entries[term].node == node }
   claim every at, entry in @entries { @known.get(entry.node) is some(term) and Int(term) == at }
 
-type Entry { node: Node, label: Text, depth: Int, parameters: List<Int> }
+type Entry { node: Node, label: Text, depth: Int, parameters: List<Int>, has_steps: Bool }
 
 pub fn Terms.new() -> Terms { Terms { entries: [], known: Map() } }
 
@@ -52,6 +63,9 @@ pub fn Terms.label(self, term: Term) -> Str { @entries[term].label }
 // Returns the positions of the parameters that occur anywhere in a term.
 pub fn Terms.parameters(self, term: Term) -> [Int] { @entries[term].parameters }
 
+// Returns whether there's a built record anywhere in a term.
+pub fn Terms.has_steps(self, term: Term) -> Bool { @entries[term].has_steps }
+
 // Returns the term for a node that's already in canonical form. For a record or a union, call
 // `add_record` or `add_union`.
 pub fn Terms.add(edit self, take node: Node) -> Term fails Fault {
@@ -59,9 +73,17 @@ pub fn Terms.add(edit self, take node: Node) -> Term fails Fault {
   claim @entries.size >= old @entries.size and @entries[..old @entries.size] == old @entries
 
   if @known.get(node) is some(term) { return term }
-  depth = 1 + (node.children().map(child => @entries[child].depth).max() else 0)
+  children = node.children()
+  depth = 1 + (children.map(child => @entries[child].depth).max() else 0)
   if depth > max_nesting { fail Fault.too_deep }
-  @entries.push(Entry { node, label: label_of(node), depth, parameters: @parameters_in(node) })
+  @entries.push(Entry {
+    node,
+    label: label_of(node),
+    depth,
+    parameters: @parameters_in(node),
+    has_steps: node is :built(_) or children.any(child => @has_steps(child)),
+  })
+
   term = Term.at(@entries, @entries.size - 1)
   @known[node] = term
   term
@@ -108,6 +130,7 @@ pub fn Node.children(self) -> List<Term> {
     :primitive(_) | :literal(_) | :parameter(_) => []
     :list(inner) | :map(inner) => [inner]
     :record(properties) => properties.map(property => property.term)
+    :built(steps) => steps.map(step => step.term)
     :union(members) => members
     :application(application) => application.arguments
   }
@@ -119,6 +142,7 @@ fn Node.child(self, at: Int) -> Term? {
     :primitive(_) | :literal(_) | :parameter(_) => none
     :list(inner) | :map(inner) => if at == 0 { inner } else { none }
     :record(properties) => properties.get(at)?.term
+    :built(steps) => steps.get(at)?.term
     :union(members) => members.get(at)
     :application(application) => application.arguments.get(at)
   }
@@ -133,9 +157,18 @@ fn label_of(node: Node) -> Text {
     :record(properties) => {
       "\{{properties.map(each => syntax.field_label(each.name, each.is_optional)).join(",")}}"
     }
+    :built(steps) => "({steps.map(step => step.action.label()).join(",")})"
     :union(_) => "|"
     :parameter(slot) => "${slot.name}"
     :application(application) => application.name
+  }
+}
+
+fn Action.label(self) -> Text {
+  match self {
+    :field(name, is_optional) => syntax.field_label(name, is_optional)
+    :spread(is_optional) => if is_optional { "...?" } else { "..." }
+    :removal(name) => "-{syntax.field_label(name, false)}"
   }
 }
 
@@ -189,6 +222,7 @@ fn Terms.abridge(self, term: Term, edit room: Int, edit budget: Budget) -> Schem
       schema: parts.remove(0),
       is_optional: property.is_optional,
     }))
+    :built(steps) => :built(steps[..parts.size].map(step => step.action.entry(parts.remove(0))))
     :union(_) => :union(parts)
     :parameter(slot) => :named(slot.name, [])
     :application(application) => :named(application.name, parts)
@@ -196,6 +230,17 @@ fn Terms.abridge(self, term: Term, edit room: Int, edit budget: Budget) -> Schem
 
   budget.spend_on_part(schema)
   schema
+}
+
+fn Action.entry(self, take schema: Schema) -> syntax.Entry {
+  match self {
+    :field(name, is_optional) => :field(Field { name, schema, is_optional })
+    :spread(false) => :spread(schema)
+    :spread(true) => :optional_spread(schema)
+    // The description has been cut short here.
+    :removal(_) if schema is :named(_, _) => :spread(schema)
+    :removal(name) => :removal(name)
+  }
 }
 
 pub proof fn equal_nodes_are_one_term(terms: Terms, first: Term, second: Term) {

@@ -22,6 +22,7 @@ fn Resolver.measured(edit self, term: Term) -> Built {
   built
 }
 
+// allow(deep-input): the tests build records that are this deep, in each way.
 fn Resolver.build_anew(edit self, term: Term) -> Built {
   max_depth max_nesting
 

@@ -6,16 +6,23 @@ import ./catalog { Catalog }
 import ./circularity
 import ./concrete { Concrete, ConcreteField, Expansion, Instance }
 import ./growth
+import ./layout { Layouts, Placed }
 import ./names { Names, Taken }
 import ./problems { Fault, NameClash, Problem }
 import ./requirements { Checker }
 import ./resolver { Resolver, Scope, scope_of }
 import ./spelling { Speller }
-import ./syntax { Definition, Schema }
+import ./syntax { Definition, Schema, max_nesting }
 import ./terms { Term }
 
 // There's only an Expander for definitions that have passed every check.
-pub type Expander { resolver: Resolver, checker: Checker, speller: Speller, names: Names }
+pub type Expander {
+  resolver: Resolver,
+  checker: Checker,
+  layouts: Layouts,
+  speller: Speller,
+  names: Names,
+}
 
 pub fn Expander.new(definitions: [Definition], max_steps: Int?) -> Expander fails Problem {
   var resolver = Resolver(Catalog(definitions), max_steps), checker = Checker()
@@ -25,7 +32,7 @@ pub fn Expander.new(definitions: [Definition], max_steps: Int?) -> Expander fail
   growth.check(edit resolver, bodies)
   circularity.check(edit resolver, bodies)
   checker.check_definitions(edit resolver, bodies)
-  Expander { resolver, checker, speller: Speller(), names: Names() }
+  Expander { resolver, checker, layouts: Layouts(), speller: Speller(), names: Names() }
 }
 
 pub fn Expander.expand(edit self, roots: [Schema]) -> Expansion fails Problem {
@@ -117,6 +124,8 @@ fn Expander.instantiate(edit self, term: Term) -> Instance {
 // This follows the written schema, and not its term, to keep the author's order of fields and
 // members.
 fn Expander.render(edit self, schema: Schema, scope: Scope) -> Concrete {
+  max_depth max_nesting
+
   claim if succeeds { names_only((old @names).given(), @names.given(), result) }
 
   @resolver.budget.spend_on_part(schema)
@@ -130,6 +139,18 @@ fn Expander.render(edit self, schema: Schema, scope: Scope) -> Concrete {
       schema: @render(field.schema, scope),
       is_optional: field.is_optional,
     }))
+    :built(entries) => {
+      @resolver.budget.spend(scope.arguments.size)
+      fields = @layouts.fields(edit @resolver, entries, Frozen.of(copy scope))
+      :record(fields.map(field => ConcreteField {
+        name: field.name,
+        schema: match field.source {
+          :written(written, its_scope) => @render(written, its_scope.value)
+          :argument(term) => @render_term(term)
+        },
+        is_optional: field.is_optional,
+      }))
+    }
     :union(members) => {
       rendered = members.map(member => @render(member, scope))
 
@@ -139,7 +160,7 @@ fn Expander.render(edit self, schema: Schema, scope: Scope) -> Concrete {
       prove names_only((old @names).given(), @names.given(), :union(rendered))
       flat_union(rendered)
     }
-    :named(_, _) | :built(_) => {
+    :named(_, _) => {
       term = @resolver.build(@resolver.resolve(schema, scope))
       @render_term(term)
     }

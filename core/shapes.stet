@@ -1,4 +1,4 @@
-// A record while it's being built. It doesn't keep its fields in order.
+// A record while it's being built. The order of its fields is left to layout.stet.
 
 import ./terms { Property, Term, Terms }
 

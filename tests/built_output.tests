@@ -1,0 +1,93 @@
+// What a built record looks like in the output.
+
+import ../schemas { Problem, expand_text, to_json_schema }
+import ./helpers { resources, with_resources }
+
+test "entries apply from left to right, and a field takes the place of the one it replaces" {
+  expect with_resources(`type Public = { ...User, url: string, -secret, age: integer }`, ["Public"])
+    == `type Public = { name: string, id: string, age: integer, url: string }`
+  expect with_resources(`type R = { a: 1, b: 2, -a, ...{ a: 3 } }`, ["R"])
+    == `type R = { b: 2, a: 3 }`
+}
+
+test "a definition's fields are copied in its order, and a written argument's are sorted" {
+  expect with_resources("", ["Patch<New<User>>"]) == `
+    type Patch_of_New_of_User = { name?: string, secret?: Secret, age?: integer }
+    type Secret = { hash: string }
+    `
+  expect expand_text(resources, [`Stored<{ z: null, id: 1 }>`]).definitions
+      .map((_, instance) => "{instance.body}")
+    == [`{ id: string, z: null, created: string }`]
+}
+
+test "a built record comes out as it would if it were written by hand" {
+  shared = `
+    type Deep = { z: { y: 2 | 1, x: 1 }, a?: Secret } type Alias = Same<Deep> type Same<T> = T
+    type Pair<T, U = { y: T, x: T }> = { second: U, first: T }
+    type Twice = { z: 1, a: 1 } | { a: 1, z: 1 }
+    `
+  (built, by_hand) = each(
+    (`{ ...Alias }`, `{ z: { y: 2 | 1, x: 1 }, a?: Secret }`),
+    (`{ ...?Deep }`, `{ z?: { y: 2 | 1, x: 1 }, a?: Secret }`),
+    (`{ a: Page<User>, ...Deep, -z }`, `{ a?: Secret }`),
+    (`{ ...Pair<2 | 1> }`, `{ second: { x: 1 | 2, y: 1 | 2 }, first: 1 | 2 }`),
+    (`{ ...Same<{ ...Deep }> }`, `{ a?: Secret, z: { x: 1, y: 1 | 2 } }`),
+    (`{ ...Twice, ...Secret | Secret }`, `{ z: 1, a: 1, hash: string }`),
+    (`{ a: 1, ...{ a: 2, b: 2, -a } }`, `{ a: 1, b: 2 }`),
+    (`list<{ ...Secret } | { hash: string }>`, `list<{ hash: string }>`),
+    (`{ ...Secret, -"hash" }`, `{}`),
+  )
+
+  actual = expand_text("{resources} {shared} type A = {built}", ["A", built])
+  expected = expand_text("{resources} {shared} type A = {by_hand}", ["A", by_hand])
+  expect actual == expected
+  expect to_json_schema(actual).json() == to_json_schema(expected).json()
+}
+
+test "an application that's only spread or removed takes no name" {
+  source = `type Page_of_User = 1 type A = { ...Page<User>, -items, a: Page<User>, -a }`
+  expect with_resources(source, ["A", "Page_of_User"]) == "type A = \{}\ntype Page_of_User = 1"
+}
+
+// Returns C0 to C{count}, in which LAST stands for the one before and HERE for the number.
+fn chain(count: Int, link: Str, is_reversed: Bool) -> Text {
+  var all: List<Text> = [`type C0 = { f0: null }`]
+  for n in 1..=count {
+    all.push("type C{n} = {link.replace("LAST", "C{n - 1}").replace("HERE", "{n}")}")
+  }
+
+  if is_reversed { all.reverse() }
+  all.join(" ")
+}
+
+test "200 spreads in a row work, in either order" {
+  link = each(`{ ...LAST, fHERE: null }`, `Same<{ ...Same<Copy<LAST>> }>`, `Copy<LAST>`)
+  source = `type Same<T> = T type Copy<T: {}> = { ...T } ` + chain(200, link, each(false, true))
+  count = if link.contains("HERE") { 201 } else { 1 }
+  expect with_resources("{source} type A = \{ ...C200 }", ["A"])
+    == "type A = \{ {List.filled_by(count, n => "f{n}: null").join(", ")} }"
+}
+
+test "whether a chain is too deep depends on neither its order nor the roots" {
+  (link, longest) = each(
+    (`{ ...LAST }`, 1000),
+    (`{ ...Patch<LAST> }`, 500),
+    (`{ a: { ...LAST } }`, 500),
+    (`{ ...LAST, a: list<Page<{ ...LAST, id: "x" }>>, -a }`, 250),
+  )
+  is_reversed = each(false, true)
+  expect expand_text(resources + chain(longest, link, is_reversed), ["C{longest}"]) succeeds
+  expect expand_text(resources + chain(longest + 1, link, is_reversed), []) fails Problem {
+    fault: :too_deep,
+    ..,
+  }
+}
+
+test "aliases between spreads don't count as nesting" {
+  expect with_resources(chain(5000, "LAST", each(false, true)), [`{ ...C5000 }`]) == ""
+}
+
+test "a definition that's spread twice at each step is laid out once" {
+  expect with_resources(chain(100, `{ ...LAST, ...?LAST }`, false), ["C100"])
+    == `type C100 = { f0?: null }`
+}

@@ -3,6 +3,9 @@
 //
 // A part of a schema is exposed if it's reached without entering a list, a map or a record. Nothing
 // may expose itself.
+//
+// The same search refuses a definition that can't be spread until it has been spread. There a body
+// also exposes whatever is spread anywhere in it.
 
 import graph
 import ./budget { Budget }
@@ -17,19 +20,60 @@ type Exposures = Map<Int, Set<Int>>
 // A search of what a term exposes. It can be paused, so a long chain of aliases needs no recursion.
 type Search { pending: List<Term>, seen: Set<Term> = Set(), parameters: Set<Int> = Set() }
 
+type Circle = of_aliases | of_spreads
+
 // `bodies` has each definition's body, with its parameters standing for themselves.
 pub fn check(edit resolver: Resolver, bodies: [Term]) fails Problem {
-  var exposures = Exposures()
-  for definition in 0..bodies.size {
-    search_definition(edit resolver, bodies, definition, edit exposures)
-  }
-
+  exposures = search_all(edit resolver, bodies, :of_aliases)
   for owner, definition in resolver.catalog.definitions {
     problems.at(
       :definition(definition.name),
       () => check_requirements(edit resolver, owner, exposures),
     )
   }
+}
+
+// Call this after `check`, so that any circle that's left has a spread in it. If there's none,
+// building any record comes to an end.
+pub fn check_spreads(edit resolver: Resolver, bodies: [Term]) fails Problem {
+  _ = search_all(edit resolver, bodies, :of_spreads)
+}
+
+fn search_all(edit resolver: Resolver, bodies: [Term], circle: Circle) -> Exposures {
+  var exposures = Exposures()
+  for definition in 0..bodies.size {
+    search_definition(edit resolver, bodies, circle, definition, edit exposures)
+  }
+
+  exposures
+}
+
+fn new_search(edit resolver: Resolver, bodies: [Term], circle: Circle, definition: Int) -> Search {
+  var search = Search { pending: [bodies[definition]] }
+  if circle is :of_spreads {
+    problems.at(:definition(resolver.catalog.definitions[definition].name), () => {
+      search.pending.append(spread_in(resolver.terms, bodies[definition], edit resolver.budget))
+    })
+  }
+
+  search
+}
+
+// Returns what's spread anywhere in a term, in reverse, since a search starts from the end.
+fn spread_in(terms: Terms, body: Term, edit budget: Budget) -> List<Term> {
+  var sources = List<Term>(), seen = Set<Term>(), pending: List<Term> = [body]
+  while pending.pop() is some(term) {
+    if not terms.has_steps(term) or not seen.add(term) { continue }
+    children = terms.node(term).children()
+    budget.spend(children.size)
+    pending.extend(children.reversed())
+    :built(steps) = terms.node(term) else continue
+    for step in steps {
+      if step.action is :spread(_) { sources.push(step.term) }
+    }
+  }
+
+  sources.reversed()
 }
 
 // Runs the search to its end, or until it needs a definition that hasn't been searched, which it
@@ -64,11 +108,12 @@ fn Search.advance(edit self, terms: Terms, exposures: Exposures, edit budget: Bu
 fn search_definition(
   edit resolver: Resolver,
   bodies: [Term],
+  circle: Circle,
   start: Int,
   edit exposures: Exposures,
 ) {
   // This is a stack, in which each definition waits for the next.
-  var open = Map.of_pairs([(start, Search { pending: [bodies[start]] })])
+  var open = Map.of_pairs([(start, new_search(edit resolver, bodies, circle, start))])
   while not open.is_empty() {
     definition = open.key_at(open.size - 1)
 
@@ -86,10 +131,15 @@ fn search_definition(
 
     if open.position(needed) is some(at) {
       names = open.keys()[at..].map(each => resolver.catalog.definitions[each].name)
-      fail Problem { place: :definition(names[0]), fault: :circular_definition(names) }
+      fault: Fault = match circle {
+        :of_aliases => :circular_definition(names)
+        :of_spreads => :spread_cycle(names)
+      }
+
+      fail Problem { place: :definition(names[0]), fault }
     }
 
-    open[needed] = Search { pending: [bodies[needed]] }
+    open[needed] = new_search(edit resolver, bodies, circle, needed)
   }
 }
 

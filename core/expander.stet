@@ -28,9 +28,14 @@ pub fn Expander.new(definitions: [Definition], max_steps: Int?) -> Expander fail
   var resolver = Resolver(Catalog(definitions), max_steps), checker = Checker()
   bodies = resolver.resolve_definitions()
 
-  // Requirements are checked by unfolding definitions, which is only safe after the other two.
-  growth.check(edit resolver, bodies)
+  // Requirements are checked by unfolding definitions, which is only safe after the other checks.
+  growth.check(edit resolver, bodies, can_build: false)
   circularity.check(edit resolver, bodies)
+  if bodies.any(body => resolver.terms.has_steps(body)) {
+    circularity.check_spreads(edit resolver, bodies)
+    growth.check(edit resolver, bodies, can_build: true)
+  }
+
   checker.check_definitions(edit resolver, bodies)
   Expander { resolver, checker, layouts: Layouts(), speller: Speller(), names: Names() }
 }

@@ -2,7 +2,8 @@
 //
 // Expansion is endless exactly when some parameter is passed around a cycle and wrapped on the way,
 // since it then comes back deeper each time. A union doesn't wrap its members: `T | null` is the
-// same on the second round as on the first.
+// same on the second round as on the first. A built record counts as the record that it builds, and
+// so wraps a parameter that it spreads.
 
 import graph
 import ./budget { Budget }
@@ -14,8 +15,10 @@ import ./terms { Term, Terms }
 // An application in a definition's body, and the parameter of that definition which it passes on.
 data Origin { owner: Int, position: Int, application: Term }
 
-// `bodies` has each definition's body, with its parameters standing for themselves.
-pub fn check(edit resolver: Resolver, bodies: [Term]) fails Problem {
+// `bodies` has each definition's body, with its parameters standing for themselves. Records can't
+// be built until circles have been ruled out, so until then applications that hold one are left
+// out.
+pub fn check(edit resolver: Resolver, bodies: [Term], can_build: Bool) fails Problem {
   definitions = resolver.catalog.definitions
 
   // The parameters of all the definitions are numbered in one sequence.
@@ -28,8 +31,11 @@ pub fn check(edit resolver: Resolver, bodies: [Term]) fails Problem {
   var all_flows = List<Flow>(), origins = List<Origin>()
   for owner, body in bodies {
     problems.at(:definition(definitions[owner].name), () => {
-      for term in parts_with_parameters(resolver.terms, body) {
-        :application(application) = resolver.terms.node(term) else continue
+      for written in parts_with_parameters(resolver.terms, body) {
+        if resolver.terms.node(written) is not :application(_) { continue }
+        if resolver.terms.has_steps(written) and not can_build { continue }
+        term = resolver.build(written)
+        application = resolver.terms.application(term)
         for target, argument in application.arguments {
           to = starts[application.definition] + target
           for (position, wraps) in occurrences(resolver.terms, argument, edit resolver.budget) {

@@ -32,6 +32,8 @@ pub type Fault =
   | circular_definition(List<Text>)
   // Each of these parameters is required to be the next, and the last the first.
   | circular_requirement(List<Text>)
+  // Spreading each of these definitions needs the next, and the last needs the first.
+  | spread_cycle(List<Text>)
   | unmet_requirement(Unmet)
   | name_clash(NameClash)
   | too_deep
@@ -98,6 +100,7 @@ pub Fault is Shown {
       :circular_definition(names) =>
         "recursion has to pass through a list, a map or a record: {as_loop(names)}"
       :circular_requirement(names) => "a parameter is its own requirement: {as_loop(names)}"
+      :spread_cycle(names) => "spreads need each other forever: {as_loop(names)}"
       :unmet_requirement(unmet) => unmet.text()
       :name_clash(clash) => "{clash.first} and {clash.second} would both be named {clash.name}"
       :too_many_steps(limit) => "the work takes more than max_steps, which is {limit}"

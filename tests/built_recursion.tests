@@ -1,0 +1,58 @@
+// Recursion through built records.
+
+import ../schemas { Problem }
+import ./helpers { problem_in, verdict, with_resources }
+
+test "a spread that leads back to its own definition is refused with the cycle" {
+  (source, cycle) = each(
+    (`type A = { ...B } type B = { ...A }`, "A -> B -> A"),
+    (`type A = Stored<A>`, "A -> A"),
+    (`type A = { up?: { ...A, -up } }`, "A -> A"),
+    (`type A = { p: Page<{ ...A, id: string }> }`, "A -> A"),
+    (`type A = { a: { ...?A }, -a }`, "A -> A"),
+    (`type Start = { ...A } type A = B type B = { b: list<{ ...Patch<A> }> }`, "A -> B -> A"),
+    (`type A<T> = { a: { ...A<null> } }`, "A -> A"),
+    (`type A = Inner<A> type Inner<T: {}> = { inner: { ...T } }`, "A -> A"),
+    (`type A = { a: Hold } type Hold<T = { ...A }> = null`, "A -> A"),
+  )
+
+  expect with_resources(source) == "in A: spreads need each other forever: {cycle}"
+}
+
+expect problem_in(`type A = { ...B } type B = { ...A }`)
+  == Problem { place: :definition("A"), fault: :spread_cycle(["A", "B"]) }
+
+test "recursion through a field that names a definition or an application is accepted" {
+  expect with_resources(`type Node = { kids: list<Stored<Node>> }`, ["Node"]) == `
+    type Node = { kids: list<Stored_of_Node> }
+    type Stored_of_Node = { kids: list<Stored_of_Node>, id: string, created: string }
+    `
+  (source, expected) = each(
+    (`type A = { ...B } type B = { a?: A }`, `type A = { a?: A }`),
+    (`type A = { ...Box<A> } type Box<T> = { item?: T }`, `type A = { item?: A }`),
+    (`type A = { ...Patch<Patch<B>> } type B = { ...Patch<{ b: 1 }> }`, `type A = { b?: 1 }`),
+    (`type A = { ...B<{ a: 1 }> } type B<T: { ...A }> = { a: 1 }`, `type A = { a: 1 }`),
+  )
+
+  expect with_resources(source, ["A"]) == expected
+}
+
+test "the old faults of recursion are the same beside spreads" {
+  source = each(`type A = B type B = A | null`, `type A<T> = A<list<T>>`)
+  expect with_resources("type First = \{ ...Stored<User> } {source}") == verdict(source)
+  expect with_resources(`type B = { ...A } type A = A`) == verdict("type A = A")
+}
+
+test "an argument grows by the record that it builds" {
+  box = `type Box<T> = { item: T, size: 1 }`
+  expect verdict(box + ` type A<T> = list<A<{ ...Box<T>, -size }>>`)
+    == `in A: recursion grows forever: A wraps T in A<{ item: T }>`
+  expect verdict(box + ` type A<T> = list<A<{ ...Box<T>, -item }>>`) == "accepted"
+}
+
+test "growth is found through a spread, and in a field that's removed" {
+  expect verdict(`type A<T> = { ...B<list<T>> } type B<U> = { next: A<U> }`)
+    == "in A: recursion grows forever: A wraps T in B<list<T>>; B passes U in A<U>"
+  expect verdict(`type A<T> = { next: A<list<T>>, -next }`)
+    == "in A: recursion grows forever: A wraps T in A<list<T>>"
+}

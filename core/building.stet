@@ -41,7 +41,7 @@ fn Resolver.build_anew(edit self, term: Term) -> Built {
   }
 
   built = match node {
-    :built(steps) => @shape_from(steps).term(edit @terms)
+    :built(steps) => @shape_from(steps).term(edit @terms, edit @budget)
     :union(members) => @terms.add_union(members, edit @budget)
     else => @terms.add(node)
   }
@@ -83,18 +83,25 @@ fn Resolver.shape_from(edit self, steps: [Step]) -> Shape {
 // The step's term must have been built.
 fn Resolver.take_step(edit self, edit shape: Shape, step: Step) {
   match step.action {
-    :field(name, is_optional) => shape.put(Property { name, term: step.term, is_optional })
-    :spread(is_optional) => shape.spread(@shape_of(@follow(step.term).end), is_optional)
-    :removal(name) => shape.remove(name)
+    :field(name, is_optional) => {
+      shape.put(Property { name, term: step.term, is_optional }, edit @budget)
+    }
+    :spread(is_optional) => {
+      shape.spread(@shape_of(@follow(step.term).end), is_optional, edit @budget)
+    }
+    :removal(name) => shape.remove(name, edit @budget)
   }
 }
 
+// Returns what a spread of this term copies. The term must have been built and followed.
+// allow(may-not-terminate): a term is at most max_nesting deep.
 fn Resolver.shape_of(edit self, term: Term) -> Shape {
   var shape = Shape()
-  if @terms.node(term) is :record(properties) {
-    @budget.spend_on(@terms.label(term))
-    @budget.spend(properties.sum(each => 1 + @terms.parameters(each.term).size))
-    for property in properties { shape.put(property) }
+  match @terms.node(term) {
+    :record(properties) => for property in properties { shape.put(property, edit @budget) }
+    :built(steps) => return @shape_from(copy steps)
+    :parameter(_) => return Shape.of_parameter(term)
+    else => {}
   }
 
   shape

@@ -105,7 +105,7 @@ fn Resolver.resolve_entry(edit self, entry: Entry, scope: Scope) -> Step {
     }
     :spread(source) => Step { action: :spread(false), term: @resolve(source, scope) }
     :optional_spread(source) => Step { action: :spread(true), term: @resolve(source, scope) }
-    :removal(name) => Step { action: :removal(name), term: @terms.add(:primitive(:any)) }
+    :removal(name) => @terms.removal(name)
   }
 }
 

@@ -5,7 +5,7 @@
 // is quick, and an argument that doubles at each step takes little room.
 //
 // A record with spreads or removals is first stored as it's written. building.stet turns it into
-// the record that it stands for.
+// the record that it stands for, which is a plain one unless it spreads a parameter.
 
 import ./budget { Budget }
 import ./problems { Fault }
@@ -101,6 +101,10 @@ fn Terms.parameters_in(self, node: Node) -> List<Int> {
 pub fn Terms.add_record(edit self, take properties: List<Property>) -> Term fails Fault {
   properties.sort_with((a, b) => a.name < b.name)
   @add(:record(properties))
+}
+
+pub fn Terms.removal(edit self, name: Str) -> Step {
+  Step { action: :removal(name), term: @add(:primitive(:any)) }
 }
 
 pub fn Terms.add_union(edit self, members: [Term], edit budget: Budget) -> Term fails Fault {

@@ -56,3 +56,31 @@ test "growth is found through a spread, and in a field that's removed" {
   expect verdict(`type A<T> = { next: A<list<T>>, -next }`)
     == "in A: recursion grows forever: A wraps T in A<list<T>>"
 }
+
+test "a parameter that's spread counts as wrapped" {
+  argument = each(`{ ...T, x: string }`, `{ ...T }`, `{ x: string, ...?T }`, `{ ...T, -id }`)
+  expect verdict("type G<T: \{ id: 1 }> = \{ next: G<{argument}> }")
+    == "in G: recursion grows forever: G wraps T in G<{argument}>"
+}
+
+test "a message shows what's left of a record that spreads parameters" {
+  (argument, shown) = each(
+    (`{ ...Stored<New<T>> }`, `{ ...T, created: string, id: string }`),
+    (`{ ...T, id: 1, ...U }`, `{ ...T, id: 1, ...U }`),
+    (`{ id: 1, ...U, ...?New<T> }`, `{ id: 1, ...U, ...?{ ...T, -id } }`),
+    (`{ ...T, ...U, ...Patch<T> }`, `{ ...U, ...?T }`),
+    (`{ ...T, ...New<T> }`, `{ ...T, ...{ ...T, -id } }`),
+  )
+
+  expect with_resources("type G<T: \{ id: string }, U: \{}> = list<G<{argument}, \{}>>")
+    == "in G: recursion grows forever: G wraps T in G<{shown}, \{}>"
+}
+
+test "a parameter that's spread twice at each step is built quickly" {
+  var source = `type D0<T: {}> = { ...T }`
+  for n in 1..100 {
+    source.add(" type D{n}<T: \{}> = \{ ...D{n - 1}<T>, f{n}: 1, ...D{n - 1}<T> }")
+  }
+
+  expect verdict(source) == "accepted"
+}

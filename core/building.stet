@@ -93,9 +93,11 @@ fn Resolver.take_step(edit self, edit shape: Shape, step: Step) {
   }
 }
 
-// Returns what a spread of this term copies. The term must have been built and followed.
+// Returns what a spread of this term copies. The term must have been built and followed. If it
+// isn't a record, spreads.stet refuses it where it's written. It copies nothing here, so that a
+// definition which only builds on that one isn't blamed first.
 // allow(may-not-terminate): a term is at most max_nesting deep.
-fn Resolver.shape_of(edit self, term: Term) -> Shape {
+pub fn Resolver.shape_of(edit self, term: Term) -> Shape {
   var shape = Shape()
   match @terms.node(term) {
     :record(properties) => for property in properties { shape.put(property, edit @budget) }

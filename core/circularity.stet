@@ -11,6 +11,7 @@ import graph
 import ./budget { Budget }
 import ./problems { Fault, Problem }
 import ./resolver { Resolver }
+import ./syntax { Parameter }
 import ./terms { Term, Terms }
 
 // For each definition that has been searched, the positions of the parameters that its body
@@ -156,6 +157,11 @@ fn check_requirements(edit resolver: Resolver, owner: Int, exposures: Exposures)
     for exposed in search.parameters { edges.push((position, exposed)) }
   }
 
+  check_order(parameters, edges)
+}
+
+// Each edge leads from the position of a parameter to that of one which it's required to be.
+pub fn check_order(parameters: [Parameter], edges: [(Int, Int)]) fails Fault {
   if graph.dependency_order(List.filled_by(parameters.size, position => position), edges)
       is :cycle(positions) {
     fail Fault.circular_requirement(positions.map(position => parameters[position].name))

@@ -12,6 +12,7 @@ import ./problems { Fault, NameClash, Problem }
 import ./requirements { Checker }
 import ./resolver { Resolver, Scope, scope_of }
 import ./spelling { Speller }
+import ./spreads { Spreads }
 import ./syntax { Definition, Schema, max_nesting }
 import ./terms { Term }
 
@@ -19,25 +20,27 @@ import ./terms { Term }
 pub type Expander {
   resolver: Resolver,
   checker: Checker,
+  spreads: Spreads,
   layouts: Layouts,
   speller: Speller,
   names: Names,
 }
 
 pub fn Expander.new(definitions: [Definition], max_steps: Int?) -> Expander fails Problem {
-  var resolver = Resolver(Catalog(definitions), max_steps), checker = Checker()
-  bodies = resolver.resolve_definitions()
+  var resolver = Resolver(Catalog(definitions), max_steps), checker = Checker(), spreads = Spreads()
+  (bodies, notes) = resolver.resolve_definitions()
 
   // Requirements are checked by unfolding definitions, which is only safe after the other checks.
   growth.check(edit resolver, bodies, can_build: false)
   circularity.check(edit resolver, bodies)
-  if bodies.any(body => resolver.terms.has_steps(body)) {
+  if notes.any(each => not each.built_records.is_empty()) {
     circularity.check_spreads(edit resolver, bodies)
     growth.check(edit resolver, bodies, can_build: true)
+    spreads.check_definitions(edit resolver, edit checker, notes)
   }
 
   checker.check_definitions(edit resolver, bodies)
-  Expander { resolver, checker, layouts: Layouts(), speller: Speller(), names: Names() }
+  Expander { resolver, checker, spreads, layouts: Layouts(), speller: Speller(), names: Names() }
 }
 
 pub fn Expander.expand(edit self, roots: [Schema]) -> Expansion fails Problem {
@@ -105,7 +108,8 @@ fn sorted_expansion(
 
 fn Expander.check_root(edit self, root: Schema) {
   @resolver.catalog.check_root(root)
-  term = @resolver.resolve(root, Scope {})
+  term = @resolver.resolve(root, Scope { takes_notes: true })
+  @spreads.check_root(edit @resolver, edit @checker, @resolver.take_notes())
   @checker.check_uses(edit @resolver, term)
 }
 

@@ -34,6 +34,7 @@ pub type Fault =
   | circular_requirement(List<Text>)
   // Spreading each of these definitions needs the next, and the last needs the first.
   | spread_cycle(List<Text>)
+  | not_a_record(NotARecord)
   | unmet_requirement(Unmet)
   | name_clash(NameClash)
   | too_deep
@@ -44,6 +45,10 @@ pub data ArgumentCount { name: Text, given: Int, fewest: Int, most: Int }
 
 // A definition passes its parameter on in an application, which is shown with its defaults.
 pub data GrowthStep { definition: Text, parameter: Text, application: Text, wraps: Bool }
+
+// `schema` is spread, or is given for a parameter that is. Through any aliases and requirements it
+// leads to something else than a record, which may be the schema itself.
+pub data NotARecord { schema: Text, leads_to: Text }
 
 // The application's argument for `parameter` doesn't meet the requirement.
 pub data Unmet { application: Text, parameter: Text, requirement: Text, mismatch: Mismatch }
@@ -101,6 +106,7 @@ pub Fault is Shown {
         "recursion has to pass through a list, a map or a record: {as_loop(names)}"
       :circular_requirement(names) => "a parameter is its own requirement: {as_loop(names)}"
       :spread_cycle(names) => "spreads need each other forever: {as_loop(names)}"
+      :not_a_record(other) => other.text()
       :unmet_requirement(unmet) => unmet.text()
       :name_clash(clash) => "{clash.first} and {clash.second} would both be named {clash.name}"
       :too_many_steps(limit) => "the work takes more than max_steps, which is {limit}"
@@ -120,6 +126,13 @@ pub ArgumentCount is Shown {
 pub GrowthStep is Shown {
   fn text(self) -> Text {
     "{@definition} {if @wraps { "wraps" } else { "passes" }} {@parameter} in {@application}"
+  }
+}
+
+pub NotARecord is Shown {
+  fn text(self) -> Text {
+    if @schema == @leads_to { return "{@schema} can't be spread, since it isn't a record" }
+    "{@schema} can't be spread, since it may be {@leads_to}, which isn't a record"
   }
 }
 

@@ -3,7 +3,7 @@
 
 import ./fitting { Goal, Judge }
 import ./problems { Fault, Problem, Unmet }
-import ./resolver { Resolver, Scope, scope_of }
+import ./resolver { Argument, Resolver, Scope, scope_of }
 import ./terms { Application, Term }
 
 pub type Checker { judge: Judge, checked: Set<Term> }
@@ -32,15 +32,36 @@ fn Checker.check_parameters(edit self, edit resolver: Resolver, owner: Int) {
 
     default = parameter.default else continue
     @check_uses(edit resolver, resolver.resolve(default, scope))
-    if parameter.requirement is none { continue }
+    if parameter.requirement is not none { @check_default(edit resolver, owner, scope, position) }
+  }
+}
 
-    // A use that leaves out this argument leaves out the later ones too.
-    resolver.budget.spend(position)
-    resolver.budget.spend_on(definition.name)
-    arguments = copy scope.arguments[..position]
-    written = resolver.apply(Application { definition: owner, name: definition.name, arguments })
+// `scope` is the generic one of `owner`.
+fn Checker.check_default(
+  edit self,
+  edit resolver: Resolver,
+  owner: Int,
+  scope: Scope,
+  position: Int,
+) {
+  // A use that leaves out this argument leaves out the later ones too.
+  definition = resolver.catalog.definitions[owner]
+  resolver.budget.spend(position)
+  resolver.budget.spend_on(definition.name)
+  arguments = copy scope.arguments[..position]
+  written = resolver.apply(Application { definition: owner, name: definition.name, arguments })
+  use = resolver.build(written)
+  @check_argument(edit resolver, use, scope_of(resolver.terms.application(use)), position)
+}
+
+// Checks just this argument or default.
+pub fn Checker.check_one(edit self, edit resolver: Resolver, argument: Argument) {
+  Argument { definition, position, .. } = argument
+  if argument.use is some(written) {
     use = resolver.build(written)
     @check_argument(edit resolver, use, scope_of(resolver.terms.application(use)), position)
+  } else {
+    @check_default(edit resolver, definition, resolver.generic_scope(definition), position)
   }
 }
 

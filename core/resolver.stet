@@ -26,10 +26,18 @@ pub type Resolver {
   generic_requirements: Map<(Int, Int), Term>,
   // The parameters whose defaults are being resolved, outermost first.
   open_defaults: List<Slot>,
+  notes: Notes,
 }
 
 // The definition that a schema is written in, if any, and what its parameters stand for.
-pub data Scope { owner: Int? = none, arguments: List<Term> = [] }
+pub data Scope { owner: Int? = none, arguments: List<Term> = [], takes_notes: Bool = false }
+
+// What's written in one definition or root. A term doesn't show that, since it has other
+// definitions' defaults in it too.
+pub data Notes { built_records: List<Term> = [], arguments: List<Argument> = [] }
+
+// What's given for a parameter, in the application `use`, or else as its default.
+pub data Argument { definition: Int, position: Int, term: Term, use: Term? }
 
 pub fn Resolver.new(take catalog: Catalog, max_steps: Int? = none) -> Resolver {
   Resolver {
@@ -42,6 +50,7 @@ pub fn Resolver.new(take catalog: Catalog, max_steps: Int? = none) -> Resolver {
     leads: Map(),
     generic_requirements: Map(),
     open_defaults: [],
+    notes: Notes {},
   }
 }
 
@@ -78,7 +87,11 @@ pub fn Resolver.resolve(edit self, schema: Schema, scope: Scope) -> Term {
       term: @resolve(field.schema, scope),
       is_optional: field.is_optional,
     }))
-    :built(entries) => @terms.add(:built(entries.map(entry => @resolve_entry(entry, scope))))
+    :built(entries) => {
+      record = @terms.add(:built(entries.map(entry => @resolve_entry(entry, scope))))
+      if scope.takes_notes { @notes.built_records.push(record) }
+      record
+    }
     :union(members) => {
       resolved = members.map(member => @resolve(member, scope))
       @terms.add_union(resolved, edit @budget)
@@ -87,7 +100,9 @@ pub fn Resolver.resolve(edit self, schema: Schema, scope: Scope) -> Term {
       :parameter(position) => scope.arguments[position]
       :definition(definition) => {
         arguments = given.map(argument => @resolve(argument, scope))
-        @apply(Application { definition, name, arguments })
+        use = @apply(Application { definition, name, arguments })
+        if scope.takes_notes { @note_arguments(use, given.size) }
+        use
       }
     }
   }
@@ -96,6 +111,16 @@ pub fn Resolver.resolve(edit self, schema: Schema, scope: Scope) -> Term {
   @budget.spend(@terms.parameters(term).size)
   term
 }
+
+fn Resolver.note_arguments(edit self, use: Term, given: Int) {
+  application = @terms.application(use)
+  for position, term in application.arguments[..given] {
+    @notes.arguments.push(Argument { definition: application.definition, position, term, use })
+  }
+}
+
+// Returns what has been noted since the last call.
+pub fn Resolver.take_notes(edit self) -> Notes { replace(edit @notes, Notes {}) }
 
 fn Resolver.resolve_entry(edit self, entry: Entry, scope: Scope) -> Step {
   match entry {
@@ -176,22 +201,27 @@ pub fn Resolver.requirement(edit self, scope: Scope, position: Int) -> Term? {
   @build(@resolve(try definitions[owner].parameters[position].requirement, scope))
 }
 
-// Resolves everything that's written in each definition, and returns the terms for their bodies.
-pub fn Resolver.resolve_definitions(edit self) -> List<Term> fails problems.Problem {
+// Resolves everything that's written in each definition, and returns the terms for their bodies,
+// and the notes on each.
+pub fn Resolver.resolve_definitions(edit self) -> (List<Term>, List<Notes>) fails problems.Problem {
+  var bodies = List<Term>(), notes = List<Notes>()
   definitions = @catalog.definitions
-  List.filled_by(
-    definitions.size,
-    owner => problems.at(:definition(definitions[owner].name), () => {
-      scope = @generic_scope(owner)
-      for position, parameter in definitions[owner].parameters {
+  for owner, definition in definitions {
+    problems.at(:definition(definition.name), () => {
+      scope = Scope { ..@generic_scope(owner), takes_notes: true }
+      for position, parameter in definition.parameters {
         if parameter.requirement is some(requirement) {
           @generic_requirements[(owner, position)] = @resolve(requirement, scope)
         }
 
-        if parameter.default is some(default) { _ = @resolve(default, scope) }
+        term = @resolve(parameter.default else continue, scope)
+        @notes.arguments.push(Argument { definition: owner, position, term, use: none })
       }
 
-      @resolve(definitions[owner].body, scope)
-    }),
-  )
+      bodies.push(@resolve(definition.body, scope))
+      notes.push(@take_notes())
+    })
+  }
+
+  (bodies, notes)
 }

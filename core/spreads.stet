@@ -1,0 +1,115 @@
+// Refuses a record that can't be built, in the definition or the root where the fault is written.
+
+import ./circularity
+import ./problems { Fault, NotARecord, Problem }
+import ./requirements { Checker }
+import ./resolver { Argument, Notes, Resolver }
+import ./terms { Term }
+
+// The parameters whose arguments have to be records, by definition and position. Each is spread, or
+// is passed on to one of the others.
+pub type Spreads { parameters: Set<(Int, Int)> }
+
+pub fn Spreads.new() -> Spreads { Spreads { parameters: Set() } }
+
+// `notes` has those of each definition.
+pub fn Spreads.check_definitions(
+  edit self,
+  edit resolver: Resolver,
+  edit checker: Checker,
+  notes: [Notes],
+) fails Problem {
+  definitions = resolver.catalog.definitions
+  for owner, definition in definitions {
+    problems.at(:definition(definition.name), () => {
+      check_for_own_requirement(edit resolver, owner)
+      for record in notes[owner].built_records { @check_sources(edit resolver, record) }
+    })
+  }
+
+  var given = Map<(Int, Int), List<(Int, Argument)>>()
+  for owner, written in notes {
+    for argument in written.arguments {
+      given.get_or_insert((argument.definition, argument.position), []).push((owner, argument))
+    }
+  }
+
+  // An argument that's a parameter adds to this loop's work.
+  var next = 0
+  while next < @parameters.size {
+    parameter = copy @parameters.key_at(next)
+    next += 1
+    for (owner, argument) in given.get(parameter) else continue {
+      // `problems.at` would copy the definition's name for each argument.
+      @check_argument(edit resolver, edit checker, argument) catch failure {
+        problems.at(:definition(definitions[owner].name), () => { fail failure })
+      }
+    }
+  }
+}
+
+pub fn Spreads.check_root(edit self, edit resolver: Resolver, edit checker: Checker, notes: Notes) {
+  for record in notes.built_records { @check_sources(edit resolver, record) }
+  for argument in notes.arguments {
+    if @parameters.has((argument.definition, argument.position)) {
+      @check_argument(edit resolver, edit checker, argument)
+    }
+  }
+}
+
+fn Spreads.check_sources(edit self, edit resolver: Resolver, record: Term) {
+  :built(steps) = resolver.terms.node(record) else panic("it was noted as a built record")
+  for source in steps.filter(step => step.action is :spread(_)).map(step => step.term) {
+    if @other_than_record(edit resolver, source) is some(end) { refuse(edit resolver, source, end) }
+  }
+}
+
+fn Spreads.check_argument(
+  edit self,
+  edit resolver: Resolver,
+  edit checker: Checker,
+  argument: Argument,
+) {
+  end = @other_than_record(edit resolver, argument.term) else return
+
+  // If it doesn't even meet its requirement, that says more about what's wanted.
+  checker.check_one(edit resolver, argument)
+  refuse(edit resolver, argument.term, end)
+}
+
+// Returns what a term leads to, through aliases and requirements, unless that's a record. If the
+// term is a parameter, its arguments have to be records from now on.
+fn Spreads.other_than_record(edit self, edit resolver: Resolver, term: Term) -> Term? {
+  var end = resolver.follow(resolver.build(term)).end
+  if resolver.terms.node(end) is :parameter(slot)
+      and not @parameters.add((slot.definition, slot.position)) {
+    return none
+  }
+
+  while resolver.terms.node(end) is :parameter(slot) {
+    resolver.budget.spend(1)
+    end = resolver.follow(resolver.bound(slot) else resolver.terms.add(:primitive(:any))).end
+  }
+
+  if resolver.terms.node(end) is :record(_) | :built(_) { none } else { end }
+}
+
+fn refuse(edit resolver: Resolver, term: Term, end: Term) {
+  schema = resolver.describe(resolver.build(term))
+  fail Fault.not_a_record(NotARecord { schema, leads_to: resolver.describe(end) })
+}
+
+// A requirement such as `T: { ...T }` says nothing, and would seem to meet any other.
+fn check_for_own_requirement(edit resolver: Resolver, owner: Int) {
+  parameters = resolver.catalog.definitions[owner].parameters
+  var edges = List<(Int, Int)>()
+  for position in 0..parameters.size {
+    requirement = resolver.generic_requirement(owner, position) else continue
+    if resolver.terms.parameters(requirement).is_empty() { continue }
+    for layer in resolver.shape_of(resolver.follow(resolver.build(requirement)).end).layers {
+      edges.push((position, resolver.terms.parameters(layer.parameter)[0]))
+    }
+  }
+
+  circularity.check_order(parameters, edges)
+}

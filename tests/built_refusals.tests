@@ -1,0 +1,99 @@
+// Records that can't be built.
+
+import ../schemas { NotARecord, Problem }
+import ./helpers { problem_in, with_resources }
+
+const aliases = `type Same<T> = T type Counts = map<integer> type Outer<T: {}> = list<Stored<T>> `
+
+test "only a record can be spread" {
+  source = each(`map<string>`, `Secret | User`, `list<User>`, `any`, `"a"`)
+  reason = "{source} can't be spread, since it isn't a record"
+  expect with_resources("type A = list<\{ a: \{ ...{source} }, -a }>") == "in A: {reason}"
+  expect with_resources("", ["User", "\{ ...?{source} }"]) == "in root 2: {reason}"
+}
+
+test "a name is followed through its aliases" {
+  expect with_resources(aliases + `type A = { ...Same<Counts> }`)
+    == "in A: Same<Counts> can't be spread, since it may be map<integer>, which isn't a record"
+  expect problem_in(`type A = { ...B } type B = 1`) == Problem {
+    place: :definition("A"),
+    fault: :not_a_record(NotARecord { schema: "B", leads_to: "1" }),
+  }
+}
+
+test "a parameter can be spread only if its requirement could be" {
+  (parameters, end) = each(
+    (`T`, `any`),
+    (`T: Counts`, `map<integer>`),
+    (`T: Secret | User`, `Secret | User`),
+    (`T: U, U`, `any`),
+  )
+  expect with_resources("{aliases} type Y<{parameters}> = \{ ...T }")
+    == "in Y: T can't be spread, since it may be {end}, which isn't a record"
+}
+
+test "a requirement can lead to its record through aliases, parameters and spreads" {
+  parameters = each(`T: Same<User>`, `T: U, U: {}`, `T: { ...U }, U: {}`, `T: { next?: Patch<T> }`)
+  expect with_resources("{aliases} type Y<{parameters}> = \{ ...Same<T> }") == ""
+}
+
+test "a requirement can't spread its own parameter" {
+  (parameters, cycle) = each(
+    (`T: { ...T, id: string }`, "T -> T"),
+    (`T: Patch<T>`, "T -> T"),
+    (`T: A<T>`, "T -> T"),
+    (`T: U, U: { ...T }`, "T -> U -> T"),
+  )
+  expect with_resources("type A<{parameters}> = \{ ...T }")
+    == "in A: a parameter is its own requirement: {cycle}"
+}
+
+test "a bad argument is refused where it's written, however it's passed on" {
+  passer = each(
+    `type P<T: {}> = Outer<T>`,
+    `type P<T: {}> = { a: Patch<Same<T>>, -a }`,
+    `type P<T: {}> = { ...Same<T> }`,
+    `type P<T: {}, U: null | { ...T } = null> = null`,
+    `type P<T: {}, U = Stored<T>> = null`,
+    `type P<T: {}, U: {} = T> = { next?: P<U, T>, patch: Patch<U> }`,
+  )
+  source = "type Early = list<X> {aliases} {passer}"
+  argument = each(`map<string>`, `Secret | User`)
+  reason = "{argument} can't be spread, since it isn't a record"
+  expect with_resources("{source} type X = P<{argument}>") == "in X: {reason}"
+  expect with_resources("{source} type X = P<User>", ["P<{argument}>"]) == "in root 1: {reason}"
+}
+
+test "a map or a union can't be passed on to a spread, but a record can" {
+  expect with_resources(aliases + `type X = Outer<map<string>>`)
+    == "in X: map<string> can't be spread, since it isn't a record"
+  expect with_resources(aliases + `type X = Outer<User | Secret>`)
+    == "in X: Secret | User can't be spread, since it isn't a record"
+  expect with_resources(aliases + `type X = Outer<User>`) == ""
+  expect with_resources(aliases + `type X<T: map<any>> = Outer<T>`)
+    == "in X: T can't be spread, since it may be map<any>, which isn't a record"
+}
+
+test "a parameter that's only a field or a requirement of what's spread needn't be a record" {
+  source = `type A<T: {}, U: T> = { ...U, ...{ t: T } } type X = A<map<any>, User>`
+  expect with_resources(source) == ""
+}
+
+test "a definition that relies on a bad one isn't blamed for it" {
+  early = each(`Page<Bad>`, `{ ...Bad }`, `Stored<Bad>`)
+  bad = each(`Copy<User | { id: "a" }>`, `{ ...User | { id: "a" } }`, `Copy<1>`)
+  source = "type Early = {early} type Bad = {bad} type Copy<T: \{}> = \{ ...T }"
+  expect with_resources(source).starts_with("in Bad: ")
+}
+
+test "a bad default is refused in its own definition" {
+  parameters = each(`U: {} = map<1>`, `T: {} = map<1>, U: {} = T`)
+  expect with_resources("type Early = A type A<{parameters}> = \{ ...U }")
+    == "in A: map<1> can't be spread, since it isn't a record"
+}
+
+test "an argument that doesn't meet its requirement is refused for that" {
+  reason = `Stored<1> requires T: {}, but T may be 1, which doesn't fit {}`
+  expect with_resources(`type A = { ...Stored<1> }`) == "in A: {reason}"
+  expect with_resources(`type A<T: {} = 1> = { ...T }`) == "in A: {reason.replace("Stored", "A")}"
+}

@@ -81,7 +81,7 @@ fn Resolver.shape_from(edit self, steps: [Step]) -> Shape {
 }
 
 // The step's term must have been built.
-fn Resolver.take_step(edit self, edit shape: Shape, step: Step) {
+pub fn Resolver.take_step(edit self, edit shape: Shape, step: Step) {
   match step.action {
     :field(name, is_optional) => {
       shape.put(Property { name, term: step.term, is_optional }, edit @budget)

@@ -35,6 +35,8 @@ pub type Fault =
   // Spreading each of these definitions needs the next, and the last needs the first.
   | spread_cycle(List<Text>)
   | not_a_record(NotARecord)
+  // This field is removed, but isn't there, or isn't there for every argument that's allowed.
+  | nothing_to_remove(Text)
   | unmet_requirement(Unmet)
   | name_clash(NameClash)
   | too_deep
@@ -107,6 +109,8 @@ pub Fault is Shown {
       :circular_requirement(names) => "a parameter is its own requirement: {as_loop(names)}"
       :spread_cycle(names) => "spreads need each other forever: {as_loop(names)}"
       :not_a_record(other) => other.text()
+      :nothing_to_remove(name) =>
+        "the field {syntax.field_label(name, false)} can't be removed, since it isn't there"
       :unmet_requirement(unmet) => unmet.text()
       :name_clash(clash) => "{clash.first} and {clash.second} would both be named {clash.name}"
       :too_many_steps(limit) => "the work takes more than max_steps, which is {limit}"

@@ -1,16 +1,21 @@
 // Refuses a record that can't be built, in the definition or the root where the fault is written.
 
+import ./bounds { Bounds }
 import ./circularity
 import ./problems { Fault, NotARecord, Problem }
 import ./requirements { Checker }
 import ./resolver { Argument, Notes, Resolver }
-import ./terms { Term }
+import ./shapes { Shape }
+import ./terms { Step, Term }
 
-// The parameters whose arguments have to be records, by definition and position. Each is spread, or
-// is passed on to one of the others.
-pub type Spreads { parameters: Set<(Int, Int)> }
+pub type Spreads {
+  // The parameters whose arguments have to be records, by definition and position. Each is spread,
+  // or is passed on to one of the others.
+  parameters: Set<(Int, Int)>,
+  bounds: Bounds,
+}
 
-pub fn Spreads.new() -> Spreads { Spreads { parameters: Set() } }
+pub fn Spreads.new() -> Spreads { Spreads { parameters: Set(), bounds: Bounds() } }
 
 // `notes` has those of each definition.
 pub fn Spreads.check_definitions(
@@ -27,6 +32,47 @@ pub fn Spreads.check_definitions(
     })
   }
 
+  @check_arguments(edit resolver, edit checker, notes)
+
+  // These come last, since a field may only be missing because its source isn't a record.
+  for owner, definition in definitions {
+    problems.at(:definition(definition.name), () => {
+      for record in notes[owner].built_records { @check_removals(edit resolver, record) }
+    })
+  }
+}
+
+pub fn Spreads.check_root(edit self, edit resolver: Resolver, edit checker: Checker, notes: Notes) {
+  for record in notes.built_records { @check_sources(edit resolver, record) }
+  for argument in notes.arguments {
+    if @parameters.has((argument.definition, argument.position)) {
+      @check_argument(edit resolver, edit checker, argument)
+    }
+  }
+
+  for record in notes.built_records { @check_removals(edit resolver, record) }
+}
+
+fn steps_of(resolver: Resolver, record: Term) -> List<Step> {
+  :built(steps) = resolver.terms.node(record) else panic("it was noted as a built record")
+  steps
+}
+
+fn Spreads.check_sources(edit self, edit resolver: Resolver, record: Term) {
+  for step in steps_of(resolver, record) {
+    if step.action is :spread(_) and @other_than_record(edit resolver, step.term) is some(end) {
+      refuse(edit resolver, step.term, end)
+    }
+  }
+}
+
+fn Spreads.check_arguments(
+  edit self,
+  edit resolver: Resolver,
+  edit checker: Checker,
+  notes: [Notes],
+) {
+  definitions = resolver.catalog.definitions
   var given = Map<(Int, Int), List<(Int, Argument)>>()
   for owner, written in notes {
     for argument in written.arguments {
@@ -45,22 +91,6 @@ pub fn Spreads.check_definitions(
         problems.at(:definition(definitions[owner].name), () => { fail failure })
       }
     }
-  }
-}
-
-pub fn Spreads.check_root(edit self, edit resolver: Resolver, edit checker: Checker, notes: Notes) {
-  for record in notes.built_records { @check_sources(edit resolver, record) }
-  for argument in notes.arguments {
-    if @parameters.has((argument.definition, argument.position)) {
-      @check_argument(edit resolver, edit checker, argument)
-    }
-  }
-}
-
-fn Spreads.check_sources(edit self, edit resolver: Resolver, record: Term) {
-  :built(steps) = resolver.terms.node(record) else panic("it was noted as a built record")
-  for source in steps.filter(step => step.action is :spread(_)).map(step => step.term) {
-    if @other_than_record(edit resolver, source) is some(end) { refuse(edit resolver, source, end) }
   }
 }
 
@@ -97,6 +127,19 @@ fn Spreads.other_than_record(edit self, edit resolver: Resolver, term: Term) -> 
 fn refuse(edit resolver: Resolver, term: Term, end: Term) {
   schema = resolver.describe(resolver.build(term))
   fail Fault.not_a_record(NotARecord { schema, leads_to: resolver.describe(end) })
+}
+
+fn Spreads.check_removals(edit self, edit resolver: Resolver, record: Term) {
+  steps = steps_of(resolver, record)
+  last = steps.find_last_where(step => step.action is :removal(_)) else return
+  var shape = Shape()
+  for step in steps[..=last] {
+    if step.action is :removal(name) and not @bounds.lists(edit resolver, shape, name) {
+      fail Fault.nothing_to_remove(name)
+    }
+
+    resolver.take_step(edit shape, Step { ..step, term: resolver.build(step.term) })
+  }
 }
 
 // A requirement such as `T: { ...T }` says nothing, and would seem to meet any other.

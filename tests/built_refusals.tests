@@ -97,3 +97,60 @@ test "an argument that doesn't meet its requirement is refused for that" {
   expect with_resources(`type A = { ...Stored<1> }`) == "in A: {reason}"
   expect with_resources(`type A<T: {} = 1> = { ...T }`) == "in A: {reason.replace("Stored", "A")}"
 }
+
+fn not_there(place: Str, field: Str) -> Text {
+  "in {place}: the field {field} can't be removed, since it isn't there"
+}
+
+test "a field that isn't there can't be removed" {
+  expect with_resources(`type Z = { ...User, -secrte }`) == not_there("Z", "secrte")
+  expect with_resources("", [`Page<{ id: "a", -"a b" }>`]) == not_there("root 1", `"a b"`)
+  expect problem_in(`type A = { -a }`)
+    == Problem { place: :definition("A"), fault: :nothing_to_remove("a") }
+
+  record = each(
+    `{ -id, ...User }`,
+    `{ ...User, -id, -id }`,
+    `{ ...New<User>, -id }`,
+    `{ id: 1, ...{ -id } }`,
+    `{ a: list<{ -id }>, -a }`,
+  )
+  expect with_resources("type Early = Page<\{ ...A }> type A = {record}") == not_there("A", "id")
+}
+
+test "a parameter's field is there only if its requirement lists it without a ?" {
+  source = each(
+    `type W<T: {}> = { ...T, -id }`,
+    `type W<T: { id?: string }> = { ...T, -id }`,
+    `type W<T: Patch<User>> = { ...T, -id }`,
+    `type W<T: Patch<U>, U: User> = { ...T, -id }`,
+    `type W<T: { id: 1, ...U }, U: {}> = { ...T, -id }`,
+    `type W<T: User> = { ...New<T>, -id }`,
+    `type W<T: {}, U = { ...T, -id }> = null`,
+  )
+  expect with_resources(source) == not_there("W", "id")
+}
+
+test "a field can be removed if it's there for every argument" {
+  source = each(
+    `type W = { ...User, -age }`,
+    `type W<T: User> = { ...?T, -id }`,
+    `type W<T: U, U: User> = { ...Patch<T>, -id }`,
+    `type W<T: {}> = { id?: 1, ...T, -id }`,
+    `type W<T: User, U: {}> = { ...T, ...U, -id }`,
+    `type W<T: User> = { ...T, ...New<T>, -id }`,
+    `type W<T: {}> = { ...Stored<T>, -id }`,
+  )
+  expect with_resources(source) == ""
+}
+
+test "an argument that lacks a field which is removed from it doesn't meet its requirement" {
+  (source, use) = each(
+    (`type A = { ...New<Secret> }`, "New<Secret>"),
+    (
+      `type A = F<Secret> type F<T: { id: string }, U = { ...T, -id }> = U`,
+      "F<Secret, \{ hash: string }>",
+    ),
+  )
+  expect with_resources(source) == "in A: {use} requires T: \{ id: string }, but T.id is missing"
+}

@@ -1,0 +1,70 @@
+// Works out what's known of a field, inside a definition, when a parameter may bring it.
+
+import ./resolver { Resolver }
+import ./shapes { Shape, pay_for }
+import ./terms { Property, Term }
+
+// Remembers the shape of each parameter's requirement.
+pub type Bounds { shapes: Map<Term, Frozen<Shape>> }
+
+// A field comes from the first of `parameters`, whose requirement has it from the second, and so
+// on. With each is whether the field has been made optional on the way. `field` is what the last
+// requirement says, or what the record does if no parameter can bring the field.
+pub data Trail { parameters: Map<Term, Bool> = Map(), field: Property? = none }
+
+pub fn Bounds.new() -> Bounds { Bounds { shapes: Map() } }
+
+fn Bounds.shape(edit self, edit resolver: Resolver, parameter: Term) -> Frozen<Shape> {
+  @shapes.get_or_insert_by(parameter, () => {
+    :parameter(slot) = resolver.terms.node(parameter) else panic("a layer is of a parameter")
+    bound = resolver.bound(slot) else return Frozen.of(Shape())
+    Frozen.of(resolver.shape_of(resolver.follow(bound).end))
+  })
+}
+
+// Follows a field to where it comes from. The parameters that are `lacking` are taken not to have
+// it.
+//
+// Only the last layer that can bring the field matters. An argument can leave the field to an
+// earlier layer only if its requirement allows any value there, or none.
+pub fn Bounds.trail(
+  edit self,
+  edit resolver: Resolver,
+  start: Frozen<Shape>,
+  name: Str,
+  lacking: Set<Term> = Set(),
+) -> Trail {
+  var trail = Trail {}, shape = start, is_optional = false
+  loop {
+    pay_for(name, edit resolver.budget)
+    at = shape.layers.find_last_where(layer => {
+      pay_for(name, edit resolver.budget)
+      not layer.hidden.has(name) and not lacking.has(layer.parameter)
+    }) else break
+
+    parameter = shape.layers[at].parameter
+    is_optional = is_optional or shape.layers[at].is_optional
+    trail.parameters[parameter] = is_optional
+    shape = @shape(edit resolver, parameter)
+  }
+
+  if shape.fields.get(name) is some(field) {
+    trail.field = Property { ..field, is_optional: is_optional or field.is_optional }
+  }
+
+  trail
+}
+
+// Returns whether the parameter's requirement lists the field without `?`.
+pub fn Bounds.always_has(edit self, edit resolver: Resolver, parameter: Term, name: Str) -> Bool {
+  shape = @shape(edit resolver, parameter)
+  @trail(edit resolver, shape, name).field is some(field) and not field.is_optional
+}
+
+// Returns whether a shape has the field, optional or not, whatever its parameters stand for.
+pub fn Bounds.lists(edit self, edit resolver: Resolver, shape: Shape, name: Str) -> Bool {
+  shape.fields.has(name) or shape.layers.any(layer => {
+    pay_for(name, edit resolver.budget)
+    not layer.hidden.has(name) and @always_has(edit resolver, layer.parameter, name)
+  })
+}

@@ -68,3 +68,40 @@ pub fn Bounds.lists(edit self, edit resolver: Resolver, shape: Shape, name: Str)
     not layer.hidden.has(name) and @always_has(edit resolver, layer.parameter, name)
   })
 }
+
+// Returns the names that some shapes mention, or that the requirements behind them do, and then one
+// more, which stands for all the others.
+pub fn Bounds.names(edit self, edit resolver: Resolver, shapes: [Frozen<Shape>]) -> Set<Text> {
+  var names = Set<Text>(), seen = Set<Term>(), pending = copy shapes
+  while pending.pop() is some(shape) {
+    for name, _ in shape.fields {
+      pay_for(name, edit resolver.budget)
+      names.add(name)
+    }
+
+    for layer in shape.layers {
+      resolver.budget.spend(1)
+      for name in layer.hidden {
+        pay_for(name, edit resolver.budget)
+        names.add(name)
+      }
+
+      if seen.add(layer.parameter) { pending.push(@shape(edit resolver, layer.parameter)) }
+    }
+  }
+
+  var other = ""
+  while not names.add(other) { other.add("_") }
+  names
+}
+
+// Returns what a term leads to, through aliases and the requirements of parameters.
+pub fn widest(edit resolver: Resolver, term: Term) -> Term {
+  var end = resolver.follow(term).end
+  while resolver.terms.node(end) is :parameter(slot) {
+    resolver.budget.spend(1)
+    end = resolver.follow(resolver.bound(slot) else resolver.terms.add(:primitive(:any))).end
+  }
+
+  end
+}

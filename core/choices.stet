@@ -8,7 +8,14 @@ import ./terms { Term }
 // `all` has the union and whatever it's a choice of: its members, the bodies of those that are
 // applications, their members, and so on. `shapes` has those of them that something else may fit,
 // which leaves out literals and parameters, as well as the unions and applications on the way.
-data Choices { all: Set<Term>, shapes: List<Term> }
+// A record that spreads a parameter may also fit one of the `parameters`. Either may fit one of the
+// records that spread one, which are `built`.
+data Choices {
+  all: Set<Term> = Set(),
+  shapes: List<Term> = [],
+  parameters: List<Term> = [],
+  built: List<Term> = [],
+}
 
 // Remembers the unions that have been looked through.
 pub type Unions { known: Map<Term, Choices> }
@@ -21,8 +28,19 @@ pub fn Unions.offers(edit self, edit resolver: Resolver, whole: Term, term: Term
   resolver.terms.node(whole) is :union(_) and @choices(edit resolver, whole).all.has(term)
 }
 
-pub fn Unions.shapes(edit self, edit resolver: Resolver, union: Term) -> List<Term> {
-  @choices(edit resolver, union).shapes
+// Returns the choices that a term may fit, without being one of them.
+pub fn Unions.candidates(
+  edit self,
+  edit resolver: Resolver,
+  union: Term,
+  term: Term,
+) -> List<Term> {
+  edit choices = @choices(edit resolver, union)
+  match resolver.terms.node(term) {
+    :parameter(_) => choices.built
+    :built(_) => choices.shapes + choices.parameters + choices.built
+    else => choices.shapes
+  }
 }
 
 fn Unions.choices(edit self, edit resolver: Resolver, union: Term) -> edit Choices
@@ -32,15 +50,17 @@ fn Unions.choices(edit self, edit resolver: Resolver, union: Term) -> edit Choic
 
 // This only ends once growth has been ruled out.
 fn choices_in(edit resolver: Resolver, union: Term) -> Choices {
-  var choices = Choices { all: Set(), shapes: [] }, pending: List<Term> = [union]
+  var choices = Choices {}, pending: List<Term> = [union]
   while pending.pop() is some(term) {
     resolver.budget.spend(1)
     if not choices.all.add(term) { continue }
     match resolver.terms.node(term) {
       :union(members) => pending.extend(members)
       :application(_) => pending.push(resolver.unfold(term))
-      :primitive(_) | :list(_) | :map(_) | :record(_) | :built(_) => choices.shapes.push(term)
-      :literal(_) | :parameter(_) => {}
+      :primitive(_) | :list(_) | :map(_) | :record(_) => choices.shapes.push(term)
+      :parameter(_) => choices.parameters.push(term)
+      :built(_) => choices.built.push(term)
+      :literal(_) => {}
     }
   }
 

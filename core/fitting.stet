@@ -4,11 +4,13 @@
 // back to the same goals, so a goal holds unless it's refuted. That's only sound, and only ends,
 // once circularity and growth have been ruled out.
 
+import ./bounds { Bounds }
 import ./choices { Unions }
 import ./problems { Mismatch }
 import ./resolver { Resolver }
+import ./shapes
 import ./syntax { Literal, Primitive }
-import ./terms { Property, Term, Terms }
+import ./terms { Property, Step, Term, Terms }
 
 pub data Goal { actual: Term, expected: Term }
 
@@ -24,9 +26,11 @@ const differs: Rule = :any_of([])
 type Status { lives: Int = 1, cause: Goal? = none }
 
 // Remembers the goals that have been decided.
-pub type Judge { statuses: Map<Goal, Status>, unions: Unions }
+pub type Judge { statuses: Map<Goal, Status>, unions: Unions, bounds: Bounds }
 
-pub fn Judge.new() -> Judge { Judge { statuses: Map(), unions: Unions() } }
+pub fn Judge.new() -> Judge {
+  Judge { statuses: Map(), unions: Unions(), bounds: Bounds() }
+}
 
 // Returns why the goal doesn't hold, or none if it does.
 pub fn Judge.mismatch(edit self, edit resolver: Resolver, goal: Goal) -> Mismatch? {
@@ -40,7 +44,7 @@ fn Judge.decide(edit self, edit resolver: Resolver, start: Goal) {
   _ = @statuses.get_or_insert(start, Status {})
   while next < @statuses.size {
     goal = copy @statuses.key_at(next)
-    (subgoals, lives) = match rule_for(edit resolver, edit @unions, goal) {
+    (subgoals, lives) = match rule_for(edit resolver, edit @unions, edit @bounds, goal) {
       :all_of(subgoals) => (subgoals.map(subgoal => subgoal.goal), 1)
       :any_of(goals) => (goals, goals.size)
       :missing_field(_) | :optional_field(_) => (List<Goal>(), 0)
@@ -76,7 +80,7 @@ fn Judge.spread_refutations(edit self, dependents: Map<Goal, List<Goal>>) {
 fn Judge.explain(edit self, edit resolver: Resolver, start: Goal) -> Mismatch {
   var goal = start, path = ""
   loop {
-    match rule_for(edit resolver, edit @unions, goal) {
+    match rule_for(edit resolver, edit @unions, edit @bounds, goal) {
       :missing_field(name) => return :missing_field(path + step_into(name))
       :optional_field(name) => return :optional_field(path + step_into(name))
       :any_of(_) => return :wrong_schema(problems.WrongSchema {
@@ -100,7 +104,7 @@ fn just(actual: Term, expected: Term, path: Str = "") -> Rule {
   :all_of([Subgoal { goal: Goal { actual, expected }, path }])
 }
 
-fn rule_for(edit resolver: Resolver, edit unions: Unions, goal: Goal) -> Rule {
+fn rule_for(edit resolver: Resolver, edit unions: Unions, edit known: Bounds, goal: Goal) -> Rule {
   Goal { actual, expected } = goal
   if unions.offers(edit resolver, expected, actual) { return holds }
   match (resolver.terms.node(actual), resolver.terms.node(expected)) {
@@ -114,16 +118,19 @@ fn rule_for(edit resolver: Resolver, edit unions: Unions, goal: Goal) -> Rule {
     }
     (:primitive(:any), :union(_)) => each_fits(kinds_of_value(edit resolver.terms), expected)
     (:parameter(slot), :union(_)) => {
-      known = resolver.bound(slot) else resolver.terms.add(:primitive(:any))
-      :any_of([Goal { actual: known, expected }])
+      bound = resolver.bound(slot) else resolver.terms.add(:primitive(:any))
+      :any_of([Goal { actual: bound, expected }] + choices_for(edit resolver, edit unions, goal))
     }
-    (:parameter(slot), _) => {
-      known = resolver.bound(slot) else return differs
-      just(known, expected)
+    (:parameter(_), :built(_)) => {
+      widest = bounds.widest(edit resolver, actual)
+      if not resolver.terms.node(widest).is_record() { return just(widest, expected) }
+      spread_rule(edit resolver, edit known, goal)
     }
-    (_, :union(_)) => {
-      :any_of(unions.shapes(edit resolver, expected).map(shape => Goal { actual, expected: shape }))
-    }
+    (:parameter(slot), _) => just(resolver.bound(slot) else return differs, expected)
+    (_, :union(_)) => :any_of(choices_for(edit resolver, edit unions, goal))
+    (:built(_), :record(_) | :built(_)) => spread_rule(edit resolver, edit known, goal)
+    (:built(_), :map(value)) => just(resolver.terms.add(:primitive(:any)), value, ".*")
+    (:built(_), :parameter(_)) => parameter_rule(edit resolver, goal)
     (:primitive(:integer), :primitive(:number)) => holds
     (:literal(literal), :primitive(primitive)) if is_value_of(literal, primitive) => holds
     (:list(item), :list(expected_item)) => just(item, expected_item, "[]")
@@ -132,6 +139,11 @@ fn rule_for(edit resolver: Resolver, edit unions: Unions, goal: Goal) -> Rule {
       object_rule(object, as_object(edit resolver, expected) else return differs)
     }
   }
+}
+
+fn choices_for(edit resolver: Resolver, edit unions: Unions, goal: Goal) -> List<Goal> {
+  unions.candidates(edit resolver, goal.expected, goal.actual)
+    .map(expected => Goal { ..goal, expected })
 }
 
 fn each_fits(members: [Term], expected: Term) -> Rule {
@@ -192,4 +204,56 @@ fn object_rule(actual: Object, expected: Object) -> Rule {
   })
 
   :all_of(subgoals)
+}
+
+// Compares records, of which the actual spreads a parameter or is one, for every argument at once.
+// Where the expected may get a field from a parameter, the actual has to get it from there too.
+fn spread_rule(edit resolver: Resolver, edit known: Bounds, goal: Goal) -> Rule {
+  actual = Frozen.of(resolver.shape_of(goal.actual))
+  expected = Frozen.of(resolver.shape_of(goal.expected))
+  names = if expected.layers.is_empty() {
+    expected.fields.keys()
+  } else {
+    known.names(edit resolver, [actual, expected]).into_list()
+  }
+
+  others = resolver.terms.add(:primitive(:any))
+  var ours = Object { properties: Map(), others }, theirs = Object { properties: Map(), others }
+  for name in names {
+    // Each earlier layer is only reached if the later ones lack the field.
+    var lacking = Set<Term>(), is_replaced = false
+    for layer in reverse expected.layers {
+      shapes.pay_for(name, edit resolver.budget)
+      if layer.hidden.has(name) or lacking.has(layer.parameter) { continue }
+      trail = known.trail(edit resolver, actual, name, lacking)
+      is_optional = trail.parameters.get(layer.parameter) else return differs
+      if is_optional and not layer.is_optional { return differs }
+      is_replaced = known.always_has(edit resolver, layer.parameter, name)
+      if is_replaced { break }
+      lacking.add(layer.parameter)
+    }
+
+    if is_replaced { continue }
+    theirs.properties[name] = expected.fields.get(name) else continue
+    if known.trail(edit resolver, actual, name, lacking).field is some(field) {
+      ours.properties[name] = field
+    } else if actual.fields.has(name) {
+      // A parameter may replace it with anything.
+      ours.properties[name] = Property { name, term: others, is_optional: true }
+    }
+  }
+
+  object_rule(ours, theirs)
+}
+
+// A record fits a parameter by way of the last one that it spreads. The expected parameter can't be
+// compared field by field, since it may be a union.
+fn parameter_rule(edit resolver: Resolver, goal: Goal) -> Rule {
+  last = resolver.shape_of(goal.actual).layers.last()?.parameter
+    else panic("a record that's still built spreads a parameter")
+  copied = resolver.terms.add(:built([Step { action: :spread(false), term: last }]))
+  :all_of([
+    Subgoal { goal: Goal { actual: goal.actual, expected: copied } },
+    Subgoal { goal: Goal { actual: last, expected: goal.expected } },
+  ])
 }

@@ -110,18 +110,14 @@ fn Spreads.check_argument(
 // Returns what a term leads to, through aliases and requirements, unless that's a record. If the
 // term is a parameter, its arguments have to be records from now on.
 fn Spreads.other_than_record(edit self, edit resolver: Resolver, term: Term) -> Term? {
-  var end = resolver.follow(resolver.build(term)).end
+  end = resolver.follow(resolver.build(term)).end
   if resolver.terms.node(end) is :parameter(slot)
       and not @parameters.add((slot.definition, slot.position)) {
     return none
   }
 
-  while resolver.terms.node(end) is :parameter(slot) {
-    resolver.budget.spend(1)
-    end = resolver.follow(resolver.bound(slot) else resolver.terms.add(:primitive(:any))).end
-  }
-
-  if resolver.terms.node(end) is :record(_) | :built(_) { none } else { end }
+  widest = bounds.widest(edit resolver, end)
+  if resolver.terms.node(widest).is_record() { none } else { widest }
 }
 
 fn refuse(edit resolver: Resolver, term: Term, end: Term) {

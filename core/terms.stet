@@ -129,6 +129,8 @@ pub fn Terms.has_member(self, term: Term, member: Term, edit budget: Budget) -> 
   members.get(members.partition_point(each => @is_before(each, member, edit budget))) == member
 }
 
+pub fn Node.is_record(self) -> Bool { self is :record(_) | :built(_) }
+
 pub fn Node.children(self) -> List<Term> {
   match self {
     :primitive(_) | :literal(_) | :parameter(_) => []

@@ -1,6 +1,6 @@
 import random
-import ../schemas { Concrete, Definition, Field, GrowthStep, Problem, Schema, check, expand, parse }
-import ./helpers { clashes }
+import ../schemas { Definition, GrowthStep, Problem, Schema, check, expand, parse }
+import ./helpers { clashes, with_uses }
 import ./model { Model }
 import ./samples
 
@@ -70,23 +70,6 @@ test "each step of a reported cycle is in the definitions, and leads to the next
   }
 
   expect long_cycles >= 200
-}
-
-// Puts back the use that each name stands for.
-fn with_uses(schema: Concrete, uses: Map<Text, Schema>) -> Schema {
-  match schema {
-    :primitive(primitive) => :primitive(primitive)
-    :literal(literal) => :literal(literal)
-    :list(item) => :list(with_uses(item, uses))
-    :map(value) => :map(with_uses(value, uses))
-    :record(fields) => :record(fields.map(field => Field {
-      name: field.name,
-      schema: with_uses(field.schema, uses),
-      is_optional: field.is_optional,
-    }))
-    :union(members) => :union(members.map(member => with_uses(member, uses)))
-    :reference(name) => uses[name]
-  }
 }
 
 test "the output has one stable definition for each use that the model reaches" {

@@ -1,4 +1,4 @@
-import ../schemas { Definition, Parameter, Problem, Schema }
+import ../schemas { Concrete, Definition, Field, Parameter, Problem, Schema }
 import ./model { Model }
 
 pub fn problem_in(source: Str) -> Problem? {
@@ -50,4 +50,21 @@ pub const resources = `
 // Adds some definitions to those, and returns the expansion or the failure, as it prints.
 pub fn with_resources(source: Str, roots: [Str] = []) -> Text {
   schemas.expand_text("{resources} {source}", roots).text() catch failure { "{failure}" }
+}
+
+// Puts back the use that each name stands for.
+pub fn with_uses(schema: Concrete, uses: Map<Text, Schema>) -> Schema {
+  match schema {
+    :primitive(primitive) => :primitive(primitive)
+    :literal(literal) => :literal(literal)
+    :list(item) => :list(with_uses(item, uses))
+    :map(value) => :map(with_uses(value, uses))
+    :record(fields) => :record(fields.map(field => Field {
+      name: field.name,
+      schema: with_uses(field.schema, uses),
+      is_optional: field.is_optional,
+    }))
+    :union(members) => :union(members.map(member => with_uses(member, uses)))
+    :reference(name) => uses[name]
+  }
 }

@@ -1,7 +1,7 @@
 // A slow, plain account of expansion, which shares only its input types with the package. It
 // substitutes into trees, compares them as text, and finds endless recursion by running into it.
 
-import ../schemas { Definition, Field, Schema }
+import ../schemas { Definition, Entry, Field, Schema }
 
 // In the samples, nothing finite gets this deep or this large.
 const endless_depth = 16
@@ -34,12 +34,71 @@ pub fn Model.normal(self, schema: Schema, bindings: Map<Text, Schema> = Map()) -
         .map(field => Field { ..field, schema: @normal(field.schema, bindings) })
         .sorted_by(field => field.name)
     )
-    :built(_) => panic("a sample has only plain records")
+    :built(_) => @normal(@written_out(schema, bindings))
     :union(members) => union_of(members.map(member => @normal(member, bindings)))
     :named(name, given) => {
       if bindings.get(name) is some(argument) { return argument }
       @with_defaults(name, given.map(argument => @normal(argument, bindings)))
     }
+  }
+}
+
+pub type Unbuildable = not_a_record | nothing_to_remove
+
+// Returns a schema as it would be written by hand, in order. The bindings can't have unknowns.
+pub fn Model.written_out(self, schema: Schema, bindings: Map<Text, Schema> = Map()) -> Schema {
+  match schema {
+    :primitive(_) | :literal(_) | :named(_, _) => @normal(schema, bindings)
+    :list(item) => :list(@written_out(item, bindings))
+    :map(value) => :map(@written_out(value, bindings))
+    :record(fields) => :record(@fields_after(fields.map(field => :field(field)), bindings))
+    :built(entries) => :record(@fields_after(entries, bindings))
+    :union(members) => {
+      flat = Set.of(members.flat_map(member => members_of(@written_out(member, bindings)))).keys()
+      if flat.size == 1 { flat[0] } else { :union(flat) }
+    }
+  }
+}
+
+fn Model.fields_after(self, entries: [Entry], bindings: Map<Text, Schema>) -> List<Field> {
+  var fields = List<Field>()
+  for entry in entries {
+    added: List<Field> = match entry {
+      :field(field) => [Field { ..field, schema: @written_out(field.schema, bindings) }]
+      :spread(source) => @copied(@written_out(source, bindings))
+      :optional_spread(source) => {
+        @copied(@written_out(source, bindings)).map(field => Field { ..field, is_optional: true })
+      }
+      :removal(name) => {
+        at = fields.find_where(each => each.name == name) else fail Unbuildable.nothing_to_remove
+        _ = fields.remove(at)
+        continue
+      }
+    }
+
+    for field in added {
+      if fields.find_where(each => each.name == field.name) is some(at) {
+        fields[at] = field
+      } else {
+        fields.push(field)
+      }
+    }
+  }
+
+  fields
+}
+
+// A cycle of spreads fails with TooDeep.
+fn Model.copied(self, source: Schema) -> List<Field> {
+  max_depth 2 * endless_depth
+
+  match source {
+    :record(fields) => fields
+    :named(name, arguments) => {
+      @copied(@written_out(@definition(name).body, @bindings(name, arguments)))
+    }
+    :union(members) if @normal(source) is not :union(_) => @copied(members[0])
+    else => fail Unbuildable.not_a_record
   }
 }
 

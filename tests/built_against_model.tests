@@ -1,0 +1,104 @@
+// Compares random built records with the model's, which writes each one out by hand.
+
+import random
+import ../schemas { Definition, Schema, check, expand, parse }
+import ./built_samples
+import ./helpers { is_valid, name_of, with_uses }
+import ./model { Model }
+
+test "whatever is accepted can be built, meets its requirements, and comes out as by hand" {
+  set_time_limit(120s)
+  var compared = 0
+  for seed in 0..12_000 {
+    var rng = random.new(seed)
+    plain = Model { all: built_samples.new(edit rng, has_parameters: seed % 4 > 0) }
+    if not is_valid(plain.all) { continue }
+    root = built_samples.root(edit rng, plain.all)
+    expansion = expand(plain.all, [root]) catch problem {
+      expect (seed, problem.place) == (seed, :root(0))
+      continue
+    }
+
+    expect (seed, can_be_built(plain, root)) == (seed, true)
+    printed = plain.all.reversed().map(each => "{each}").join(" ")
+    expect expand(parse(printed), [root]) == expansion
+
+    // Each use is named with its arguments written out, and without any built record in sight.
+    reached = plain.reached(plain.normal(root), false) else panic("it was accepted")
+    bare = plain.all.map(each => Definition {
+      ..each,
+      parameters: each.parameters.map(parameter => schemas.Parameter { name: parameter.name }),
+    })
+
+    uses = Map.of(reached, use => (name_of(bare, use), use))
+    expect expansion.definitions.keys() == uses.keys().sorted()
+    expect with_uses(expansion.roots[0], uses) == plain.written_out(root)
+    for name, instance in expansion.definitions {
+      :named(template, arguments) = uses[name] else panic("it's a use")
+      by_hand =
+        plain.written_out(plain.definition(template).body, plain.bindings(template, arguments))
+      expect (seed, with_uses(instance.body, uses)) == (seed, by_hand)
+    }
+
+    compared += uses.size
+  }
+
+  expect compared >= 3000
+}
+
+// Returns the uses that are written in a schema, even those that are only spread or are removed.
+fn written_uses(schema: Schema) -> List<Schema> {
+  match schema {
+    :primitive(_) | :literal(_) => []
+    :list(inner) | :map(inner) => written_uses(inner)
+    :record(fields) => fields.flat_map(field => written_uses(field.schema))
+    :built(entries) => entries.flat_map(entry => match entry {
+      :field(field) => written_uses(field.schema)
+      :spread(source) | :optional_spread(source) => written_uses(source)
+      :removal(_) => List<Schema>()
+    })
+    :union(members) => members.flat_map(written_uses)
+    :named(_, arguments) => [schema] + arguments.flat_map(written_uses)
+  }
+}
+
+// Returns whether the model can build a schema and all that it leads to, with every requirement
+// met.
+fn can_be_built(plain: Model, schema: Schema) -> Bool {
+  {
+    whole = plain.normal(:union([schema] + written_uses(schema)))
+    uses = plain.reached(whole, true) else return false
+    plain.has_only_valid_uses(:union(uses))
+  } catch _ {
+    false
+  }
+}
+
+test "definitions without parameters are refused exactly when the model can't build them" {
+  set_time_limit(120s)
+  var counts = Map<Text, Int>()
+  for seed in 0..3000 {
+    var rng = random.new(seed)
+    plain = Model { all: built_samples.new(edit rng, has_parameters: false) }
+    verdict = {
+      check(plain.all)
+      "fine"
+    } catch problem {
+      match problem.fault {
+        // The model's comparisons wouldn't end.
+        :circular_definition(_) => continue
+        :spread_cycle(_) => "a cycle"
+        :not_a_record(_) => "not a record"
+        :nothing_to_remove(_) => "nothing to remove"
+        :unmet_requirement(_) => "unmet"
+        else => panic("{problem}")
+      }
+    }
+
+    is_fine = plain.all[..3].all(definition => can_be_built(plain, definition.body))
+    expect (seed, verdict == "fine") == (seed, is_fine)
+    counts.increment(verdict)
+  }
+
+  expect counts.size == 5 and counts.all((_, count) => count >= 100)
+}

@@ -50,3 +50,4 @@
 - A requirement can't spread its own parameter into itself, as in `T: { ...T }` or `T: Patch<T>`. It can inside a field.
 - An argument that isn't a record, and doesn't meet its requirement either, is refused for the requirement.
 - Each spread in a chain counts as a level of nesting, in whatever order the definitions are. Aliases don't count.
+- Inside a definition, where a requirement spreads a parameter, the argument has to get each of that parameter's fields from it, or from a parameter that's required to fit it. So `{ ...T, a: 1 }` doesn't meet `{ ...T }`, even given `T: { a: 1 }`. A field before that spread has to be met too, unless the parameter's own requirement lists it without `?`.

@@ -1,10 +1,29 @@
 // Compares random built records with the model's, which writes each one out by hand.
 
 import random
-import ../schemas { Definition, Schema, check, expand, parse }
+import ../schemas { Definition, Field, Parameter, Schema, check, expand, parse }
 import ./built_samples
 import ./helpers { is_valid, name_of, with_uses }
 import ./model { Model }
+
+// The model sorts an argument's members by their text, which for records isn't the package's order.
+// So the members of a union that it may have sorted can be in any order.
+fn is_same(ours: Schema, by_hand: Schema) -> Bool {
+  match (ours, by_hand) {
+    (:list(a), :list(b)) | (:map(a), :map(b)) => is_same(a, b)
+    (:record(a), :record(b)) => a.size == b.size and List.filled_by(a.size, at => at).all(at => {
+      Field { ..a[at], schema: b[at].schema } == b[at] and is_same(a[at].schema, b[at].schema)
+    })
+    (:union(a), :union(b)) if a.size == b.size => {
+      if model.union_of(b) == by_hand {
+        return b.all(theirs => a.any(each => is_same(each, theirs)))
+      }
+
+      List.filled_by(a.size, at => is_same(a[at], b[at])).all(it_is => it_is)
+    }
+    else => ours == by_hand
+  }
+}
 
 test "whatever is accepted can be built, meets its requirements, and comes out as by hand" {
   set_time_limit(120s)
@@ -27,17 +46,18 @@ test "whatever is accepted can be built, meets its requirements, and comes out a
     reached = plain.reached(plain.normal(root), false) else panic("it was accepted")
     bare = plain.all.map(each => Definition {
       ..each,
-      parameters: each.parameters.map(parameter => schemas.Parameter { name: parameter.name }),
+      parameters: each.parameters.map(parameter => Parameter { name: parameter.name }),
     })
 
     uses = Map.of(reached, use => (name_of(bare, use), use))
     expect expansion.definitions.keys() == uses.keys().sorted()
-    expect with_uses(expansion.roots[0], uses) == plain.written_out(root)
+    expect (seed, is_same(with_uses(expansion.roots[0], uses), plain.written_out(root)))
+      == (seed, true)
     for name, instance in expansion.definitions {
       :named(template, arguments) = uses[name] else panic("it's a use")
       by_hand =
         plain.written_out(plain.definition(template).body, plain.bindings(template, arguments))
-      expect (seed, with_uses(instance.body, uses)) == (seed, by_hand)
+      expect (seed, is_same(with_uses(instance.body, uses), by_hand)) == (seed, true)
     }
 
     compared += uses.size

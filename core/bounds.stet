@@ -17,7 +17,7 @@ pub fn Bounds.new() -> Bounds { Bounds { shapes: Map() } }
 fn Bounds.shape(edit self, edit resolver: Resolver, parameter: Term) -> Frozen<Shape> {
   @shapes.get_or_insert_by(parameter, () => {
     :parameter(slot) = resolver.terms.node(parameter) else panic("a layer is of a parameter")
-    bound = resolver.bound(slot) else return Frozen.of(Shape())
+    bound = resolver.bound(slot.definition, slot.position) else return Frozen.of(Shape())
     Frozen.of(resolver.shape_of(resolver.follow(bound).end))
   })
 }
@@ -100,7 +100,9 @@ pub fn widest(edit resolver: Resolver, term: Term) -> Term {
   var end = resolver.follow(term).end
   while resolver.terms.node(end) is :parameter(slot) {
     resolver.budget.spend(1)
-    end = resolver.follow(resolver.bound(slot) else resolver.terms.add(:primitive(:any))).end
+    end = resolver.follow(
+      resolver.bound(slot.definition, slot.position) else resolver.terms.add(:primitive(:any))
+    ).end
   }
 
   end

@@ -118,7 +118,8 @@ fn rule_for(edit resolver: Resolver, edit unions: Unions, edit known: Bounds, go
     }
     (:primitive(:any), :union(_)) => each_fits(kinds_of_value(edit resolver.terms), expected)
     (:parameter(slot), :union(_)) => {
-      bound = resolver.bound(slot) else resolver.terms.add(:primitive(:any))
+      bound =
+        resolver.bound(slot.definition, slot.position) else resolver.terms.add(:primitive(:any))
       :any_of([Goal { actual: bound, expected }] + choices_for(edit resolver, edit unions, goal))
     }
     (:parameter(_), :built(_)) => {
@@ -126,7 +127,8 @@ fn rule_for(edit resolver: Resolver, edit unions: Unions, edit known: Bounds, go
       if not resolver.terms.node(widest).is_record() { return just(widest, expected) }
       spread_rule(edit resolver, edit known, goal)
     }
-    (:parameter(slot), _) => just(resolver.bound(slot) else return differs, expected)
+    (:parameter(slot), _) =>
+      just(resolver.bound(slot.definition, slot.position) else return differs, expected)
     (_, :union(_)) => :any_of(choices_for(edit resolver, edit unions, goal))
     (:built(_), :record(_) | :built(_)) => spread_rule(edit resolver, edit known, goal)
     (:built(_), :map(value)) => just(resolver.terms.add(:primitive(:any)), value, ".*")

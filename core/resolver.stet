@@ -186,8 +186,8 @@ pub fn Resolver.generic_requirement(self, definition: Int, position: Int) -> Ter
 }
 
 // Returns all that's known of a parameter inside its definition, which is its requirement, built.
-pub fn Resolver.bound(edit self, slot: Slot) -> Term? {
-  @build(try @generic_requirement(slot.definition, slot.position))
+pub fn Resolver.bound(edit self, definition: Int, position: Int) -> Term? {
+  @build(try @generic_requirement(definition, position))
 }
 
 // Returns what an application, whose scope this is, requires of one of its arguments.

@@ -176,6 +176,79 @@ fn repeated_searches() {
   run("nested unions", "type Root = {in_unions(record_of("1", 40_000))}")
 }
 
+fn copied_fields() {
+  doubling = repeated(`type DNEXT = { l: { ...DHERE }, r: { ...DHERE } }`, 60)
+  run("copies that double", `type D0 = { a: null } type Root = D60 ` + doubling)
+
+  twice = repeated(`type DNEXT<T: {}> = { ...DHERE<DHERE<T>> }`, 8)
+  uses = record_of(`{ ...D8<{ a: HERE }> }`)
+  run("spreads that double", `type D0<T: {}> = { ...T } ` + "{twice} type Root = {uses}")
+}
+
+fn wide_copies() {
+  wide = "type Wide = {record_of("1", 20_000)}"
+  long = "type Wide = \{ {"x".repeat(2_000_000)}: 1 }"
+  for (kind, source) in [("many fields", wide), ("a long field", long)] {
+    run("{kind} in each spread", "{source} type Root = \{ {repeated("...Wide,", 20_000)} }")
+    run("{kind} in each record", "{source} type Root = {record_of(`{ ...Wide, z: HERE }`)}")
+    run("{kind} in each copy of one record", "{source} type Root = {record_of(`{ ...Wide }`)}")
+    run(
+      "{kind} in nested spreads",
+      "{source} type Root = {`{...`.repeat(990)}Wide{"}".repeat(990)}",
+    )
+    run(
+      "{kind} before each removal",
+      "{source} type Root = null {repeated(`type AHERE = { ...Wide, z: 1, -z }`, 20_000)}",
+    )
+    run(
+      "{kind} in each instance",
+      "{source} type W<T> = \{ ...Wide, z: T } type Root = {record_of("W<HERE>")}",
+    )
+  }
+
+  parameters = repeated("THERE = 1,", 100_000)
+  run(
+    "many arguments behind each record",
+    "type W<{parameters}> = {record_of(`{ a: 1, -a }`)} type Root = W",
+  )
+}
+
+fn spread_parameters() {
+  parameters = repeated(`THERE: {},`, 5000)
+  all = repeated("...THERE,", 5000)
+  fields = repeated("fHERE: 1,", 5000)
+  unused = "type Root = null type N<K, T: K> = null"
+  run("many fields after many parameters", "{unused} type A<{parameters}> = \{ {all} {fields} }")
+  run(
+    "many removals after many parameters",
+    "{unused} type A<{parameters}> = \{ {fields} {all} {repeated("-fHERE,", 5000)} }",
+  )
+  run(
+    "many parameters against many parameters",
+    "{unused} type A<{parameters}> = N<\{ {fields} {all} }, \{ z: 1, {fields} {all} }>",
+  )
+
+  chain = repeated("THERE: TNEXT,", 20_000) + " T20000: {record_of("1")}"
+  run("a chain of requirements behind each spread", "{unused} type A<{chain}> = \{ {all} }")
+  run(
+    "a chain of requirements behind each field",
+    "{unused} type A<{chain}> = N<{record_of("1")}, \{ ...T0 }>",
+  )
+
+  long = "x".repeat(200_000)
+  run(
+    "a long field that's hidden in each copy",
+    "{unused} type H<T: \{}> = \{ ...T, {long}: 1, -{long} } "
+      + repeated(`type AHERE<T: {}> = { ...H<T> }`, 5000),
+  )
+  run(
+    "a long name for each argument",
+    "type Root = null type S<T: \{}> = \{ ...T }"
+      + " type {long.repeat(20)} = {record_of(`S<{}>`, 100_000)}",
+    "1 definitions",
+  )
+}
+
 // Each of these makes the short name `Big` stand for something large.
 fn large_pieces() -> List<(Text, Text)> {
   long = "x".repeat(2_000_000)
@@ -185,6 +258,7 @@ fn large_pieces() -> List<(Text, Text)> {
     ("a record", "type Big<T = {record_of("1", 50_000)}> = T"),
     ("a string", "type Big<T = \"{long}\"> = T"),
     ("a name", "type Big<T = {long}> = T type {long} = 1"),
+    ("a built record", "type Big<T = \{ ...{record_of(`{ ...{} }`, 50_000)} }> = T"),
     ("aliases", "type Big = C0 {repeated("type CHERE = CNEXT", 30_000)} type C30000 = 1"),
   ]
 }
@@ -198,6 +272,8 @@ const places: List<Text> = [
   "= Fits<Big, any | HERE>",
   "= Fits<HERE, Big | number>",
   `= Fits<{ a: Big, b: HERE }, { a: Big }>`,
+  `= { ...{ a: Big, b: HERE }, -a }`,
+  `<T: {} = {}> = Fits<{ ...T, a: Big }, { ...?T, a: Big | null }>`,
 ]
 
 // These inputs are all valid, so each is either expanded or stopped.
@@ -224,7 +300,13 @@ fn deep_outputs() {
     run("a large output deep in `{open}`", passing(long, body), "2 definitions")
   }
 
-  for (open, close) in [(`{ a: `, " }"), ("list<", ">"), ("map<", ">"), ("1 | Q<", ", 1>")] {
+  for (open, close) in [
+    (`{ a: `, " }"),
+    ("list<", ">"),
+    ("map<", ">"),
+    ("1 | Q<", ", 1>"),
+    (`{ ...`, " }"),
+  ] {
     source = "type Root = {open.repeat(990)}{"x".repeat(20_000_000)}{close.repeat(990)}"
     printed = in_time("a large definition deep in `{open}`", () => {
       schemas.parse(source)[0].text() catch _ { panic("it's in the notation") }
@@ -249,5 +331,8 @@ fn main() {
   long_texts()
   many_parameters()
   repeated_searches()
+  copied_fields()
+  wide_copies()
+  spread_parameters()
   deep_outputs()
 }

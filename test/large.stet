@@ -51,6 +51,29 @@ fn main() {
   uses = repeated(`type UHERE = N<{ id: HERE }, HERE>`)
   run("uses", "type N<T: \{ id: K }, K: {members}> = T {uses} type Root = U0", "3 definitions")
 
+  forms = repeated(
+    `type MHERE = { id: string, next?: Patch<MNEXT>, new: { ...New<Base>, n: HERE } }`
+  )
+    + ` type New<T: { id: string }> = { ...T, -id } type Patch<T: {}> = { ...?T }`
+    + ` type Base = { id: string, name: string } type MLAST = {} type Root = M0`
+  run("built records", forms, "50002 definitions")
+
+  removed = "type Wide = \{{fields} z: 1} type Root = \{ ...Wide, {repeated("-fHERE,")} ...?Wide }"
+  run("removals", removed, "1 definitions")
+
+  wide = "type N<T: \{{fields}}> = 1 type Root = A<\{{fields}}> type A<T: \{{fields}}> = "
+  run("a wide requirement", wide + `N<{ ...T, z: 1 }>`, "3 definitions")
+
+  passed = repeated(`type AHERE<T: {}> = list<ANEXT<T>>`) + ` type ALAST<T: {}> = { ...T }`
+  run("a map that's passed on", passed + " type Root = A0<map<1>>", "in Root: map<1> can't be")
+
+  copies = repeated(`type AHERE = ANEXT type BHERE = { ...A0 }`) + ` type ALAST = { a: 1 }`
+  run("aliases behind spreads", copies + " type Root = B0", "2 definitions")
+
+  spreads = repeated(`type AHERE = { ...ANEXT }`) + " type Root = A0 type ALAST = "
+  run("a cycle of spreads", spreads + "A0", "in A0: spreads need each other")
+  run("a chain of spreads", spreads + `{}`, "in A0: a schema is nested more")
+
   commented = "\u{feff}" + repeated("type AHERE = HERE // note\r")
   roots = List.filled_by(count, n => "\u{feff}// note\rA{n}")
   run("many roots", commented, "50000 definitions", roots.map(root => root[..]))

@@ -2,6 +2,7 @@ import random
 import ../schemas {
   Concrete, Definition, Expansion, Problem, Schema, expand, expand_text, to_json_schema,
 }
+import ./built_samples
 import ./samples
 
 // Returns definitions D0 to D{count}, in which NEXT stands for the following one.
@@ -81,6 +82,22 @@ fn parts(schema: Concrete) -> Int {
   }
 }
 
+// Returns how many limits ran out, and whether the root was expanded in the end.
+fn try_each_limit(seed: Int, definitions: [Definition], root: Schema) -> (Int, Bool) {
+  var limit = 0, stopped = 0
+  while outcome(definitions, root, limit) is :refused(problem)
+      and problem.fault == :too_many_steps(limit) {
+    limit += 1 + limit / 200
+    stopped += 1
+  }
+
+  unlimited = outcome(definitions, root, none)
+  expect (seed, outcome(definitions, root, limit)) == (seed, unlimited)
+  :expanded(expansion) = unlimited else return (stopped, false)
+  expect expansion.definitions.values().sum(instance => parts(instance.body)) <= limit
+  (stopped, true)
+}
+
 test "wherever a limit runs out it says so, and otherwise it changes nothing" {
   set_time_limit(120s)
   var stopped = 0, expanded = 0
@@ -88,21 +105,40 @@ test "wherever a limit runs out it says so, and otherwise it changes nothing" {
     var rng = random.new(seed)
     sample = samples.new(edit rng, has_requirements: seed % 2 == 0)
     root = sample.use(edit rng)
-    var limit = 0
-    while outcome(sample.definitions, root, limit) is :refused(problem)
-        and problem.fault == :too_many_steps(limit) {
-      limit += 1 + limit / 200
-      stopped += 1
-    }
-
-    unlimited = outcome(sample.definitions, root, none)
-    expect (seed, outcome(sample.definitions, root, limit)) == (seed, unlimited)
-    :expanded(expansion) = unlimited else continue
-    expect expansion.definitions.values().sum(instance => parts(instance.body)) <= limit
-    expanded += 1
+    (stops, has_expanded) = try_each_limit(seed, sample.definitions, root)
+    stopped += stops
+    if has_expanded { expanded += 1 }
   }
 
   expect stopped >= 5000 and expanded >= 30
+}
+
+test "the same goes for built records" {
+  set_time_limit(120s)
+  var stopped = 0, expanded = 0
+  for seed in 0..40 {
+    var rng = random.new(seed)
+    definitions = built_samples.new(edit rng, has_parameters: seed % 4 == 0)
+    (stops, has_expanded) =
+      try_each_limit(seed, definitions, built_samples.root(edit rng, definitions))
+    stopped += stops
+    if has_expanded { expanded += 1 }
+  }
+
+  expect stopped >= 5000 and expanded >= 8
+}
+
+test "max_steps stops copies that double" {
+  var source = `type D0 = { a: null }`
+  for n in 0..60 {
+    source.add(" type D{n + 1} = \{ l: \{ ...D{n} }, r: \{ ...D{n} } }")
+  }
+
+  expect expand_text(source, [], 1_000_000) succeeds
+  expect expand_text(source, ["D60"], 1_000_000) fails Problem {
+    place: :definition("D60"),
+    fault: :too_many_steps(1_000_000),
+  }
 }
 
 // Describing `Many<T>` shows T about 60 times.

@@ -131,9 +131,10 @@ fn Expander.instantiate(edit self, term: Term) -> Instance {
 }
 
 // This follows the written schema, and not its term, to keep the author's order of fields and
-// members.
+// members. A body and a record that's spread into it can each be as deep as the limit.
+// allow(deep-input): a test renders a record that's this deep.
 fn Expander.render(edit self, schema: Schema, scope: Scope) -> Concrete {
-  max_depth max_nesting
+  max_depth 2 * max_nesting
 
   claim if succeeds { names_only((old @names).given(), @names.given(), result) }
 

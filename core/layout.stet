@@ -5,6 +5,7 @@
 
 import ./lineup { Lineup }
 import ./resolver { Resolver, Scope, scope_of }
+import ./shapes
 import ./syntax { Entry, Field, Schema }
 import ./terms { Term }
 
@@ -32,15 +33,12 @@ pub fn Layouts.fields(
   for entry in entries {
     match entry {
       :field(field) => lineup.put(field.name, as_written(field, scope))
-      :spread(source) | :optional_spread(source) => for field in @copied(
-        edit resolver,
-        source,
-        scope,
-      ) {
-        resolver.budget.spend(1)
-        resolver.budget.spend_on(field.name)
-        is_optional = field.is_optional or entry is :optional_spread(_)
-        lineup.put(field.name, Placed { ..field, is_optional })
+      :spread(source) | :optional_spread(source) => {
+        for field in @copied(edit resolver, source, scope) {
+          shapes.pay_for(field.name, edit resolver.budget)
+          is_optional = field.is_optional or entry is :optional_spread(_)
+          lineup.put(field.name, Placed { ..field, is_optional })
+        }
       }
       :removal(name) => lineup.remove(name)
     }

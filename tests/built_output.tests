@@ -91,3 +91,11 @@ test "a definition that's spread twice at each step is laid out once" {
   expect with_resources(chain(100, `{ ...LAST, ...?LAST }`, false), ["C100"])
     == `type C100 = { f0?: null }`
 }
+
+test "a deep argument can be spread deep in a body, just as it can be named there" {
+  (open, close) = (`{ a: `.repeat(997), " }".repeat(997))
+  source = "type Deep = {open}1{close} type W<T: \{}> = {open}\{ ...T }{close}"
+  expansion = expand_text(source, ["W<Deep>"])
+  expect expansion.text() == "type W_of_Deep = {open}{open}1{close}{close}"
+  expect to_json_schema(expansion).json().count("properties") == 2 * 997
+}

@@ -27,7 +27,7 @@
 - Growth is refused even inside an argument that's never used, as in `type A<T> = Id<A<list<T>>>` with `type Id<T> = string`, because checking a requirement may have to look inside that argument.
 - `{ a: 1 | 2 }` doesn't meet `{ a: 1 } | { a: 2 }`, though that has all its values. Trying each combination of a record's fields can take exponential time.
 - A union of thousands of records needn't be quick to check against a union of different ones. Each pair is compared: 1,000 against 1,000 take a second, and 3,000 against 3,000 take 10 s and 3 GB.
-- The output is readable as input only up to 1,000 levels deep. A body and an argument can each be that deep, so a definition in the output can be about twice that, and `parse` refuses it.
+- The output is readable as input only up to 1,000 levels deep. A body and an argument, even one that's spread, can each be that deep, so a definition in the output can be about twice that, and `parse` refuses it.
 - A name is an ASCII identifier, and can't be `any`, `null`, `boolean`, `integer`, `number`, `string`, `true`, `false`, `list` or `map`. A field's name can be any string.
 - A string is written as in JSON, but half of a surrogate pair is refused.
 - A byte order mark at the start of a text counts in a `ParseError`'s `offset`, so that the offset is into the text that I gave.
@@ -49,5 +49,5 @@
 - A parameter counts as spread wherever its definition spreads it: in the body, in a requirement or in a default.
 - A requirement can't spread its own parameter into itself, as in `T: { ...T }` or `T: Patch<T>`. It can inside a field.
 - An argument that isn't a record, and doesn't meet its requirement either, is refused for the requirement.
-- Each spread in a chain counts as a level of nesting, in whatever order the definitions are. Aliases don't count.
+- Each spread in a chain counts as a level of nesting, in whatever order the definitions are. Aliases don't count. As with any argument that gets too deep, a long chain that's passed into another may only be refused once a root reaches it.
 - Inside a definition, where a requirement spreads a parameter, the argument has to get each of that parameter's fields from it, or from a parameter that's required to fit it. So `{ ...T, a: 1 }` doesn't meet `{ ...T }`, even given `T: { a: 1 }`. A field before that spread has to be met too, unless the parameter's own requirement lists it without `?`.

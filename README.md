@@ -29,10 +29,25 @@ in root 1: Page<Error, string> requires T: { id: string }, but T.id is missing
 in Nest: recursion grows forever: Nest wraps T in Step<list<T>>; Step passes U in Nest<U>
 ```
 
+## The forms of a resource
+A record can be built from others, so the stored form of a resource, the one that creates it and the one that patches it are each defined once.
+```text
+type Stored<T: {}> = { ...T, id: string, created: string }
+type New<T: { id: string }> = { ...T, -id }
+type Patch<T: {}> = { ...?T }
+type User = { name: string, id: string, age?: integer }
+```
+The roots `Stored<User>`, `New<User>` and `Patch<New<User>>` give just these.
+```text
+type New_of_User = { name: string, age?: integer }
+type Patch_of_New_of_User = { name?: string, age?: integer }
+type Stored_of_User = { name: string, id: string, age?: integer, created: string }
+```
+
 ## Calls
 | Call | What it does |
 |-|-|
-| `parse(text)`, `parse_schema(text)` | Read definitions, or one root. You can also build `Definition` and `Schema` values yourself. |
+| `parse(text)`, `parse_schema(text)` | Read definitions, or one root. You can also build `Definition`, `Schema` and `Entry` values yourself. |
 | `check(definitions)` | Checks every definition, and expands nothing. |
 | `expand(definitions, roots)` | Checks them and the roots, and returns an `Expansion`: the concrete `roots`, and the `definitions` that they reach, by name. |
 | `expand_text(source, roots)` | Parses, and then expands. |
@@ -47,7 +62,9 @@ You can print each failure, or match on its parts (core/problems.stet). `expand_
 | `RootParseError` | A root that you gave to `expand_text` can't be parsed. | The first such root's `index`, from 0, and its `error`, which is a `ParseError` within that root. It prints counting from 1, as in `in root 2: expected a schema, on line 1, column 1`. |
 | `Problem` | A definition or a root is refused. | The first problem's `place` and `fault`. |
 
-A finite expansion can still be exponentially large. If you don't trust the input, pass `max_steps` to `check`, `expand` or `expand_text`. A step is about one part of a schema, or 64 bytes of a name or a string, each time that it's handled. A million steps allow some tens of thousands of small definitions. There's no such limit by default. Nesting is always limited to 1,000 levels, for the stack's sake.
+A finite expansion can still be exponentially large. If you don't trust the input, pass `max_steps` to `check`, `expand` or `expand_text`. A step is about one part of a schema, or 64 bytes of a name or a string, each time that it's handled. A million steps allow some tens of thousands of small definitions. There's no such limit by default. Nesting is always limited to 1,000 levels, for the stack's sake, and each spread in a chain counts as a level.
+
+Each field that a spread copies takes a few steps. A chain of 200 definitions that each add a field to the last copies 20,000. If they also pass a parameter along, each is built from the start, which takes several million steps and about a second.
 
 A requirement that's a large union is quick to meet with its own members, however they're grouped. Any other record, list or map is compared with each such member of the union, so 300 records against 300 others take over a million steps.
 
@@ -59,6 +76,8 @@ A requirement that's a large union is quick to meet with its own members, howeve
 | `"admin"`, `42`, `true` | Just that value. |
 | `list<T>`, `map<T>` | An array, or an object with any keys. |
 | `{ id: string, "content-type"?: T }` | A record. `?` marks a field that may be absent. |
+| `{ ...S }`, `{ ...?S }` | Among a record's fields, a copy of those of `S`. With `?`, each copy is optional. |
+| `{ ...S, -id, -"any name" }` | Among a record's fields, the removal of one. The record stays open. |
 | `A \| B` | A value of either. |
 | `Name`, `Name<A, B>` | A parameter, or a use of a definition. |
 | `// …` | A comment, up to the next line feed or carriage return. |
@@ -77,6 +96,18 @@ One byte order mark (U+FEFF) at the very start of a text is skipped, and isn't c
 
 **Recursion** is refused if a parameter comes back to itself wrapped in a list, a map, a record or an application. Trees, swapped arguments and `A<T | null>` are all finite, and accepted. Recursion also has to pass through a list, a map or a record, since `type A = A` describes nothing.
 
+**Built records** are those with spreads or removals, which in a `Schema` are `:built(entries)`. Their entries apply from left to right, and a field whose name is already there replaces the earlier one whole, and takes its place. The result is a plain record, with the name, the output and the requirements of the same record written out. What's only spread, removed or replaced isn't in the output, but its uses are checked.
+- What's spread has to lead to a record, through any aliases. A parameter can be spread if its requirement could be, and then its argument or default has to lead to a record too.
+- A field that's removed has to be there. A parameter's is only if its requirement lists it without `?`.
+- Inside a definition, a spread parameter may bring any other field. So given `T: {}`, `{ ...T, id: string }` meets `{ id: string }`, and `{ id: string, ...T }` doesn't.
+- Spreading a definition needs every spread in its body, so that can't lead back to it. A field can still name it, as in `type Node = { kids: list<Stored<Node>> }`. For growth, a parameter that's spread is wrapped.
+
+| Fault | Example |
+|-|-|
+| `not_a_record` | `in X: map<string> can't be spread, since it isn't a record` |
+| `nothing_to_remove` | `in Z: the field secrte can't be removed, since it isn't there` |
+| `spread_cycle` | `in A: spreads need each other forever: A -> B -> A` |
+
 ## What's proved
 The proofs are about calls that return. They don't say that a valid input is accepted, or that a call never panics.
 
@@ -84,8 +115,9 @@ The proofs are about calls that return. They don't say that a valid input is acc
 - The table that names are given out from never has one name for two applications, never changes a name, and refuses one only if it's in use. The output has one definition for each name in that table, and no others. How names are spelled, and that each definition is filed under the right one, are only tested.
 - Schemas with the same canonical form are stored as one, and those with different forms never are. Putting a schema in that form is only tested.
 - The search for growth misses no cycle that wraps a parameter. This relies on a check, on every call, of the graph library's answer. Finding how parameters are passed on, and that a reported cycle is real, are only tested.
+- The table that collects a built record's fields for the output has one for each name. A new field is ranked last, one that replaces another takes its rank, a removal leaves none with that name, and no other field changes. It gives back just the fields that it then has. That it gives them in order of rank, which fields are put in it, and all else about built records are only tested.
 
-No parameter can remain in the output: its types have no way to hold one, and a reference always names a definition.
+No parameter, spread or removal can remain in the output: its types have no way to hold one, and a reference always names a definition.
 
 ## What's checked on every call
 The requirements of each definition in the output are checked again, with its real arguments. That check's own rules are only tested.
@@ -96,7 +128,8 @@ Most of these tests run on thousands of random sets of definitions. Their names,
 - **Recursion and expansion.** A plain model has to agree on which recursion is refused, on each step of a reported cycle, on which definitions are created and on what each contains.
 - **Names.** Two applications have the same name exactly when the model finds them equal, even if a definition or a string copies an argument's words. Names and definitions stay the same when other definitions and roots are added or reordered.
 - **Requirements.** The model has to agree on what's accepted and what's refused, including where a definition passes its parameters on. Without relying on the model's rules, random values of an accepted argument have to be values of its requirement, and a parameter has to be accepted exactly where the widest argument that it allows is.
+- **Built records.** A model writes each one out by hand. What's accepted has to be something that it can build, with every requirement met, and has to come out with its names, its fields and their order. Definitions without parameters have to be refused exactly when it can't build them. Inside a definition, small records are tried with each kind of argument: a requirement may be accepted only if they all meet it, and has to be if it's a plain record. Where each refusal is reported, growth through a spread, and a built record's JSON Schema are tested by examples.
 - **Reading text.** A text has to parse the same with random blanks, comments and line ends, and with a byte order mark. With typos put at random in the definitions and the roots, the failure has to give the first such text, and the typo's line and column.
 - **JSON Schema.** A small validator in tests/ has to accept just the random values that the written schemas do.
-- **`max_steps`.** test/hostile.stet runs about 80 inputs, most of which multiply a large union, record, string or list of parameters by many uses. Under a limit of a million steps, each has to be refused or written out within 3 seconds, and usually takes under 0.5. Other tests keep messages within the limit. Memory was only measured by hand: the whole script peaks at 220 MB. Nothing proves that every kind of work is counted.
+- **`max_steps`.** test/hostile.stet runs about 120 inputs, most of which multiply a large union, record, string or list of parameters by many uses or spreads. Under a limit of a million steps, each has to be refused or written out within 3 seconds, and usually takes under 0.5. Other tests keep messages within the limit. Memory was only measured by hand: the whole script peaks at about 220 MB. Nothing proves that every kind of work is counted.
 - **Size.** test/large.stet runs inputs of up to 100,000 definitions, each in a second or two. Meeting a union of 500 members with its own members has to take at most 100 steps for each.

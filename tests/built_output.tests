@@ -20,6 +20,20 @@ test "a definition's fields are copied in its order, and a written argument's ar
     == [`{ id: string, z: null, created: string }`]
 }
 
+test "README.md's three forms of a resource" {
+  source = `
+    type Stored<T: {}> = { ...T, id: string, created: string }
+    type New<T: { id: string }> = { ...T, -id }
+    type Patch<T: {}> = { ...?T }
+    type User = { name: string, id: string, age?: integer }
+    `
+  expect expand_text(source, ["Stored<User>", "New<User>", "Patch<New<User>>"]).text() == `
+    type New_of_User = { name: string, age?: integer }
+    type Patch_of_New_of_User = { name?: string, age?: integer }
+    type Stored_of_User = { name: string, id: string, age?: integer, created: string }
+    `
+}
+
 test "a built record comes out as it would if it were written by hand" {
   shared = `
     type Deep = { z: { y: 2 | 1, x: 1 }, a?: Secret } type Alias = Same<Deep> type Same<T> = T

@@ -131,5 +131,5 @@ Most of these tests run on thousands of random sets of definitions. Their names,
 - **Built records.** A model writes each one out by hand. What's accepted has to be something that it can build, with every requirement met, and has to come out with its names, its fields and their order. Definitions without parameters have to be refused exactly when it can't build them. Inside a definition, small records are tried with each kind of argument: a requirement may be accepted only if they all meet it, and has to be if it's a plain record. Where each refusal is reported, growth through a spread, and a built record's JSON Schema are tested by examples.
 - **Reading text.** A text has to parse the same with random blanks, comments and line ends, and with a byte order mark. With typos put at random in the definitions and the roots, the failure has to give the first such text, and the typo's line and column.
 - **JSON Schema.** A small validator in tests/ has to accept just the random values that the written schemas do.
-- **`max_steps`.** test/hostile.stet runs about 120 inputs, most of which multiply a large union, record, string or list of parameters by many uses or spreads. Under a limit of a million steps, each has to be refused or written out within 3 seconds, and usually takes under 0.5. Other tests keep messages within the limit. Memory was only measured by hand: the whole script peaks at about 220 MB. Nothing proves that every kind of work is counted.
+- **`max_steps`.** test/hostile.stet runs about 130 inputs, most of which multiply a large union, record, string or list of parameters by many uses or spreads. Under a limit of a million steps, each has to be refused or written out within 3 seconds, and usually takes under 0.5. Other tests keep messages within the limit. Memory was only measured by hand: the whole script peaks at about 220 MB. Nothing proves that every kind of work is counted.
 - **Size.** test/large.stet runs inputs of up to 100,000 definitions, each in a second or two. Meeting a union of 500 members with its own members has to take at most 100 steps for each.

@@ -82,6 +82,12 @@ test "200 spreads in a row work, in either order" {
     == "type A = \{ {List.filled_by(count, n => "f{n}: null").join(", ")} }"
 }
 
+test "the last of such a chain has every field in order, well within a million steps" {
+  source = chain(200, `{ ...LAST, fHERE: null }`, each(false, true))
+  expect expand_text(source, ["C200"], 200_000).text()
+    == "type C200 = \{ {List.filled_by(201, n => "f{n}: null").join(", ")} }"
+}
+
 test "whether a chain is too deep depends on neither its order nor the roots" {
   (link, longest) = each(
     (`{ ...LAST }`, 1000),

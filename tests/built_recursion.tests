@@ -63,6 +63,9 @@ test "a parameter that's spread counts as wrapped" {
     == "in G: recursion grows forever: G wraps T in G<{argument}>"
 }
 
+expect with_resources(`type G<T: {}> = { next: G<{ ...T, x: string }> }`)
+  == `in G: recursion grows forever: G wraps T in G<{ ...T, x: string }>`
+
 test "a message shows what's left of a record that spreads parameters" {
   (argument, shown) = each(
     (`{ ...Stored<New<T>> }`, `{ ...T, created: string, id: string }`),

@@ -1,8 +1,7 @@
 # Notes
 
 ## Open questions
-- Is growth a fault in a field that's then removed or replaced, as in `type A<T> = { x: A<list<T>>, -x }`? It's refused, since such a field's uses are still checked. But an argument counts as the record that it builds, so `A<{ x: T, -x }>` doesn't wrap `T`.
-- Does a default pass a parameter on, even where I give the argument? It does: given `type F<T: {}, U: {} = T> = { ...U }`, `F<map<string>, User>` is refused.
+- Which name should `Result<Page<User>, Token>` have? Without their defaults, it and `Result<Page<User, Token>>` would both be `Result_of_Page_of_User_and_Token`, against rule 2. So an `and` goes to the innermost application that can take it: the second has that name, and the first has a hash after it.
 
 ## Rules that must always hold
 1. Equal applications share one definition.
@@ -17,14 +16,22 @@
 10. A text that parses gives the same result whether its lines end in line feeds, carriage returns or both, and with or without a byte order mark at its start.
 11. A built record behaves exactly as the same record written out by hand: in the output, in JSON Schema, in names and in requirements.
 12. A record that can't be built is refused before anything is expanded, even if no root reaches it.
+13. Writing a default out gives the same name as leaving it to be filled in.
+14. An application with nothing to leave out, at any depth, has the name that it had when names spelled out every argument.
 
 ## Other rules
 - An argument that has a name is compared by that name, so that the name survives in the output. So `Page<UserId>` isn't equal to `Page<string>`, given `type UserId = string`.
 - A fault is refused even if no root reaches it. Every definition is checked, so whether a set of definitions is valid doesn't depend on the roots.
 - If `Page` requires an id, `type Feed<T> = Page<T>` is refused, even if `Feed` is only ever given things that have one. `Feed` has to state the requirement too, so that a fault is reported where it was made.
 - An expansion that has both `Page<User>` and a `Page_of_User` that was defined by hand is refused. Renaming either would make a name depend on the roots.
+- If every argument is left out, the name is the definition's, whatever that looks like. So given `type Page_of_User<T = string>`, an expansion that has both `Page_of_User` and `Page<User>` is refused too.
+- Leaving arguments out only calls for a hash if another application has the same words. That one counts even if nothing uses it, or it wouldn't meet its requirements, so that a name depends on neither.
+- A default that would be too deep to fill in isn't equal to the argument that I give in its place, and isn't a fault.
+- Telling whether an argument that I give equals its default can take as many steps as filling that default in.
 - An expansion is also refused if an argument's name copies the words and hash of another application's argument, as in `Page<minus_1_HASH>` beside `Page<-1>`.
 - Growth is refused even inside an argument that's never used, as in `type A<T> = Id<A<list<T>>>` with `type Id<T> = string`, because checking a requirement may have to look inside that argument.
+- Growth is refused even in a field that's then removed or replaced, as in `type A<T> = { x: A<list<T>>, -x }`. But an argument counts as the record that it builds, so `A<{ x: T, -x }>` doesn't wrap `T`.
+- A default passes a parameter on even where I give the argument. So given `type F<T: {}, U: {} = T> = { ...U }`, `F<map<string>, User>` is refused.
 - `{ a: 1 | 2 }` doesn't meet `{ a: 1 } | { a: 2 }`, though that has all its values. Trying each combination of a record's fields can take exponential time.
 - A union of thousands of records needn't be quick to check against a union of different ones. Each pair is compared: 1,000 against 1,000 take a second, and 3,000 against 3,000 take 10 s and 3 GB.
 - The output is readable as input only up to 1,000 levels deep. A body and an argument, even one that's spread, can each be that deep, so a definition in the output can be about twice that, and `parse` refuses it.

@@ -57,6 +57,11 @@ test "growth is found through a spread, and in a field that's removed" {
     == "in A: recursion grows forever: A wraps T in A<list<T>>"
 }
 
+test "growth is refused in a field that's replaced" {
+  expect verdict(`type A<T> = { next: A<list<T>>, ...{ next: null } }`)
+    == "in A: recursion grows forever: A wraps T in A<list<T>>"
+}
+
 test "a parameter that's spread counts as wrapped" {
   argument = each(`{ ...T, x: string }`, `{ ...T }`, `{ x: string, ...?T }`, `{ ...T, -id }`)
   expect verdict("type G<T: \{ id: 1 }> = \{ next: G<{argument}> }")

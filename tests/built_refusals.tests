@@ -64,6 +64,11 @@ test "a bad argument is refused where it's written, however it's passed on" {
   expect with_resources("{source} type X = P<User>", ["P<{argument}>"]) == "in root 1: {reason}"
 }
 
+test "a default passes a parameter on, even where the argument is given" {
+  expect with_resources(`type F<T: {}, U: {} = T> = { ...U }`, ["F<map<string>, User>"])
+    == "in root 1: map<string> can't be spread, since it isn't a record"
+}
+
 test "a map or a union can't be passed on to a spread, but a record can" {
   expect with_resources(aliases + `type X = Outer<map<string>>`)
     == "in X: map<string> can't be spread, since it isn't a record"

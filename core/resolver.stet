@@ -1,7 +1,7 @@
 // Turns written schemas into terms, putting arguments in place of parameters and filling in
 // defaults. It never follows an application into its definition unless it's asked to.
 
-part building
+part building, defaults
 
 import ./budget { Budget }
 import ./catalog { Catalog }

@@ -1,0 +1,32 @@
+// Tells which of an application's arguments are just its defaults.
+
+part of resolver
+
+// Returns how many arguments are left once those at the end that equal their defaults are taken
+// off. The application must have been built, and mustn't contain parameters.
+pub fn Resolver.needed_arguments(edit self, use: Term) -> Int {
+  scope = scope_of(@terms.application(use))
+  var count = scope.arguments.size
+  while count > 0 and @is_default(scope, count - 1) { count -= 1 }
+  count
+}
+
+// The scope needn't have the arguments after this position.
+fn Resolver.is_default(edit self, scope: Scope, position: Int) -> Bool {
+  owner = scope.owner else panic("it's an application's scope")
+  definitions = @catalog.definitions
+  default = definitions[owner].parameters[position].default else return false
+  @unless_too_deep((edit own) => own.resolve(default, scope)) == scope.arguments[position]
+}
+
+// Resolves and builds a schema that nobody asked for, so it's no fault if that's too deep.
+fn Resolver.unless_too_deep(
+  edit self,
+  resolve: fn(edit Resolver) -> Term fails Fault | TooDeep,
+) -> Term? fails Fault {
+  @build(resolve(edit self)) catch failure {
+    if failure is Fault(fault) and fault is not :too_deep { fail fault }
+    @open_defaults.clear()
+    none
+  }
+}

@@ -11,6 +11,16 @@ pub fn Resolver.needed_arguments(edit self, use: Term) -> Int {
   count
 }
 
+// Returns the application that needs just these arguments, if there is one. There has to be at
+// least one of them. Its requirements aren't checked.
+pub fn Resolver.application_needing(edit self, written: Application) -> Term? {
+  count = written.arguments.size
+  parameters = @catalog.definitions[written.definition].parameters
+  if count < parameters.size and parameters[count].default is none { return none }
+  if @is_default(scope_of(written), count - 1) { return none }
+  @unless_too_deep((edit own) => own.apply(written))
+}
+
 // The scope needn't have the arguments after this position.
 fn Resolver.is_default(edit self, scope: Scope, position: Int) -> Bool {
   owner = scope.owner else panic("it's an application's scope")

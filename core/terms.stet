@@ -143,7 +143,7 @@ pub fn Node.children(self) -> List<Term> {
 }
 
 // Returns `children().get(at)`, without copying the others.
-fn Node.child(self, at: Int) -> Term? {
+pub fn Node.child(self, at: Int) -> Term? {
   match self {
     :primitive(_) | :literal(_) | :parameter(_) => none
     :list(inner) | :map(inner) => if at == 0 { inner } else { none }

@@ -227,7 +227,7 @@ fn Expander.name_of(edit self, term: Term) -> Text {
   }
 
   if @names.by_term.get(term) is some(name) { return name }
-  name = @speller.name(@resolver.terms, term)
+  name = @speller.name(edit @resolver, term)
   @names.assign(term, name) catch Taken(taken) {
     first = @resolver.describe(taken.owner)
     fail Fault.name_clash(NameClash { name, first, second: @resolver.describe(term) })

@@ -1,11 +1,13 @@
 // Spells the name of an application, from nothing but the application itself.
 //
-// The words are in prefix order, as in `Result_of_Page_of_User_and_Error`. Each definition takes a
-// fixed number of arguments, so they can be read in only one way. Where the words do leave
-// something out, the name ends with a hash of the whole application.
+// The words are in prefix order, as in `Result_of_Page_of_User_and_Error`. They leave out the last
+// arguments if those equal their defaults. Where they don't tell the application from every other,
+// the name ends with a hash of the whole application, with all its arguments.
 
 import codec
 import sha256 { Sha256 }
+import ./readings { Word }
+import ./resolver { Resolver }
 import ./syntax { name_bytes }
 import ./terms { Node, Term, Terms }
 
@@ -14,37 +16,68 @@ import ./terms { Node, Term, Terms }
 const max_words_size = 80
 const hash_bytes = 8
 
-// It's exact if no other term has the same words and is exact too.
-type Spelling { words: Text, is_exact: Bool, digest: [u8; 32] }
+// The words are made from the term's first `shown` children. It's exact if any other term that has
+// the same words, and is exact too, only divides them differently among its applications.
+type Spelling { words: Text, shown: Int, is_exact: Bool, digest: [u8; 32] }
 
 pub type Speller { spellings: Map<Term, Spelling> }
 
 pub fn Speller.new() -> Speller { Speller { spellings: Map() } }
 
-// The application mustn't contain parameters.
-pub fn Speller.name(edit self, terms: Terms, term: Term) -> Text {
-  application = terms.application(term)
+// The application must have been built, and mustn't contain parameters.
+pub fn Speller.name(edit self, edit resolver: Resolver, term: Term) -> Text {
+  application = resolver.terms.application(term)
   if application.arguments.is_empty() { return application.name }
-  spelling = @spell(terms, term)
-  if spelling.is_exact { return spelling.words }
+  spelling = @spell(edit resolver, term)
+  if spelling.shown == 0 { return resolver.terms.application(term).name }
+  if spelling.is_exact and @owns_words(edit resolver, term) { return spelling.words }
   "{spelling.words}_{codec.hex(spelling.digest[..hash_bytes])}"
 }
 
 // allow(may-not-terminate): a term is at most max_nesting deep.
-fn Speller.spell(edit self, terms: Terms, term: Term) -> Spelling {
+fn Speller.spell(edit self, edit resolver: Resolver, term: Term) -> Spelling {
   if @spellings.get(term) is some(known) { return known }
-  parts = terms.node(term).children().map(child => @spell(terms, child))
-  words = words_for(terms.node(term), parts.map(part => part.words))
+  children = resolver.terms.node(term).children()
+  parts = children.map(child => @spell(edit resolver, child))
+  is_use = resolver.terms.node(term) is :application(_)
+  shown = if is_use { resolver.needed_arguments(term) } else { parts.size }
+  node = resolver.terms.node(term)
+  words = words_for(node, parts[..shown].map(part => part.words))
   spelling = Spelling {
     words: words.first_bytes(max_words_size),
+    shown,
     is_exact: words.size <= max_words_size
-      and parts.all(part => part.is_exact)
-      and has_exact_words(terms, terms.node(term)),
-    digest: digest_of(terms.label(term), parts),
+      and parts[..shown].all(part => part.is_exact)
+      and has_exact_words(node, parts),
+    digest: digest_of(resolver.terms.label(term), parts),
   }
 
   @spellings[term] = spelling
   spelling
+}
+
+// The term's spelling must be exact.
+fn Speller.owns_words(self, edit resolver: Resolver, term: Term) -> Bool {
+  words = @word_list(resolver.terms, term)
+
+  // Most names have no inner application that could take another argument.
+  has_room = words[1..].any(word => {
+    word.has_of and resolver.terms.node(word.term).child(@spellings[word.term].shown) is not none
+  })
+
+  not has_room or readings.owner(edit resolver, words) == term
+}
+
+// allow(may-not-terminate): a term is at most max_nesting deep.
+fn Speller.word_list(self, terms: Terms, term: Term) -> List<Word> {
+  node = terms.node(term)
+  count = if node is :union(_) { 0 } else { @spellings[term].shown }
+  var words: List<Word> = [Word { term, has_of: count > 0 }]
+  for at in 0..count {
+    words.append(@word_list(terms, node.child(at) else panic("only its children are shown")))
+  }
+
+  words
 }
 
 fn words_for(node: Node, parts: [Text]) -> Text {
@@ -63,14 +96,14 @@ fn words_for(node: Node, parts: [Text]) -> Text {
 }
 
 // Returns whether a node's words tell it from every other node, if its children's do.
-fn has_exact_words(terms: Terms, node: Node) -> Bool {
+fn has_exact_words(node: Node, parts: [Spelling]) -> Bool {
   match node {
     :primitive(_) | :literal(:boolean(_)) | :list(_) | :map(_) => true
     :literal(:integer(value)) => value >= 0
     :literal(:string(text)) => is_plain_word(text)
     :record(_) | :built(_) | :parameter(_) => false
     // An "or" joins only the words beside it, so `list_of_A_or_B` is always `list<A | B>`.
-    :union(members) => members.all(member => terms.node(member).children().is_empty())
+    :union(_) => parts.all(member => member.shown == 0)
     :application(application) => is_plain_word(application.name)
   }
 }

@@ -10,15 +10,16 @@ const source = `
 fn name_of(written: Str) -> Text {
   definitions = parser.parse_definitions(source)
   var resolver = Resolver(Catalog(definitions)), speller = Speller()
+  _ = resolver.resolve_definitions()
   term = resolver.resolve(parser.parse_schema(written), Scope {})
-  speller.name(resolver.terms, term)
+  speller.name(edit resolver, term)
 }
 
 test "a name reads as its application does" {
   (written, name) = each(
     (`A_or_B`, "A_or_B"),
     (`Box<user_list>`, "Box_of_user_list"),
-    (`Pair<Box<A>>`, "Pair_of_Box_of_A_and_string"),
+    (`Pair<Box<A>>`, "Pair_of_Box_of_A"),
     (`Pair<list<A>, map<integer>>`, "Pair_of_list_of_A_and_map_of_integer"),
     (`Box<null | A>`, "Box_of_A_or_null"),
     (`Pair<"created", 2 | true>`, "Pair_of_literal_created_and_2_or_true"),

@@ -1,10 +1,11 @@
 // Compares random built records with the model's, which writes each one out by hand.
 
 import random
-import ../schemas { Definition, Field, Parameter, Schema, check, expand, parse }
+import ../schemas { Field, Schema, check, expand, parse }
 import ./built_samples
-import ./helpers { is_valid, name_of, with_uses }
+import ./helpers { is_valid, with_uses }
 import ./model { Model }
+import ./naming_model { possible_names }
 
 // The model sorts an argument's members by their text, which for records isn't the package's order.
 // So the members of a union that it may have sorted can be in any order.
@@ -42,14 +43,14 @@ test "whatever is accepted can be built, meets its requirements, and comes out a
     printed = plain.all.reversed().map(each => "{each}").join(" ")
     expect expand(parse(printed), [root]) == expansion
 
-    // Each use is named with its arguments written out, and without any built record in sight.
-    reached = plain.reached(plain.normal(root), false) else panic("it was accepted")
-    bare = plain.all.map(each => Definition {
-      ..each,
-      parameters: each.parameters.map(parameter => Parameter { name: parameter.name }),
-    })
+    // The model names each use with its arguments written out, and without any built record.
+    var uses = Map<Text, Schema>()
+    for use in plain.reached(plain.normal(root), false) else panic("it was accepted") {
+      [:reference(name)] = expand(plain.all, [use]).roots else panic("a use becomes a reference")
+      expect (seed, possible_names(plain, use).has(name)) == (seed, true)
+      uses[name] = use
+    }
 
-    uses = Map.of(reached, use => (name_of(bare, use), use))
     expect expansion.definitions.keys() == uses.keys().sorted()
     expect (seed, is_same(with_uses(expansion.roots[0], uses), plain.written_out(root)))
       == (seed, true)

@@ -24,8 +24,8 @@ test "the output has what the roots reach, and not an argument that's never used
     type Error = { message: string }
     type Id_of_Team = string
     type Id_of_User = string
-    type Page_of_User_and_string = { items: list<User>, next?: string }
-    type Result_of_Page_of_User_and_string_and_Error = { ok: true, value: Page_of_User_and_string } | { ok: false, error: Error }
+    type Page_of_User = { items: list<User>, next?: string }
+    type Result_of_Page_of_User = { ok: true, value: Page_of_User } | { ok: false, error: Error }
     type User = { name: string, id: Id_of_User, team?: Id_of_Team }
     `
   expect output([]) == ""
@@ -34,9 +34,9 @@ test "the output has what the roots reach, and not an argument that's never used
 test "a root can be any schema, and an instance says where it came from" {
   expansion = expand_text(source, ["list<Page<Team>>", "Error", "null"])
   expect expansion.roots
-    == [:list(:reference("Page_of_Team_and_string")), :reference("Error"), :primitive(:null)]
+    == [:list(:reference("Page_of_Team")), :reference("Error"), :primitive(:null)]
 
-  page = expansion.definitions["Page_of_Team_and_string"]
+  page = expansion.definitions["Page_of_Team"]
   expect page.template == "Page" and page.application == "Page<Team, string>"
 }
 

@@ -1,5 +1,6 @@
 import ../schemas { Concrete, Definition, Field, Parameter, Problem, Schema }
 import ./model { Model }
+import ./naming_model { shortened }
 
 pub fn problem_in(source: Str) -> Problem? {
   definitions = schemas.parse(source)
@@ -27,14 +28,15 @@ pub fn name_of(all: [Definition], use: Schema) -> Text {
   name
 }
 
-// Returns the names that the roots need both for an application and for a definition without
-// parameters. NOTES.md has such an expansion refused.
+// Returns the names that the roots need both for an application and for a definition that keeps its
+// own, since it has no arguments but its defaults. NOTES.md has such an expansion refused.
 pub fn clashes(plain: Model, roots: [Schema]) -> List<Text> {
   uses = plain.reached(plain.normal(:union(roots)), false) else panic("the recursion ends")
+  short_uses = uses.map(use => shortened(plain, use))
   uses
-    .filter(use => use is not :named(_, []))
+    .filter(use => shortened(plain, use) is not :named(_, []))
     .map(use => name_of(plain.all, use))
-    .filter(name => uses.has(:named(name, [])))
+    .filter(name => short_uses.has(:named(name, [])))
 }
 
 // The definitions that the tests of built records share.

@@ -1,4 +1,5 @@
-// Tells which of an application's arguments are just its defaults.
+// Tells which of an application's arguments are just its defaults. Call `resolve_definitions`
+// first.
 
 part of resolver
 
@@ -24,9 +25,31 @@ pub fn Resolver.application_needing(edit self, written: Application) -> Term? {
 // The scope needn't have the arguments after this position.
 fn Resolver.is_default(edit self, scope: Scope, position: Int) -> Bool {
   owner = scope.owner else panic("it's an application's scope")
+  generic = @build(@generic_defaults.get((owner, position)) else return false)
+  argument = scope.arguments[position]
+
+  // A large default would be slow to fill in for each use that gives something else.
+  if @terms.parameters(generic).is_empty() { return generic == argument }
+  if not @may_become(generic, argument) { return false }
   definitions = @catalog.definitions
-  default = definitions[owner].parameters[position].default else return false
-  @unless_too_deep((edit own) => own.resolve(default, scope)) == scope.arguments[position]
+  default = definitions[owner].parameters[position].default else panic("it has been resolved")
+  @unless_too_deep((edit own) => own.resolve(default, scope)) == argument
+}
+
+// Returns false if the outside of a built term shows that no arguments could make it the other.
+fn Resolver.may_become(edit self, generic: Term, other: Term) -> Bool {
+  match @terms.node(generic) {
+    :parameter(_) => true
+    :built(_) => @terms.node(other).is_record()
+    :union(members) => members.all(member => {
+      @budget.spend(1)
+      not @terms.parameters(member).is_empty() or @terms.has_member(other, member, edit @budget)
+    })
+    else => {
+      @budget.spend_on(@terms.label(other))
+      @terms.label(generic) == @terms.label(other)
+    }
+  }
 }
 
 // Resolves and builds a schema that nobody asked for, so it's no fault if that's too deep.

@@ -24,6 +24,8 @@ pub type Resolver {
   leads: Map<Term, Lead>,
   // Each requirement, by its definition and position, with the parameters standing for themselves.
   generic_requirements: Map<(Int, Int), Term>,
+  // Each default, in the same way.
+  generic_defaults: Map<(Int, Int), Term>,
   // The parameters whose defaults are being resolved, outermost first.
   open_defaults: List<Slot>,
   notes: Notes,
@@ -49,6 +51,7 @@ pub fn Resolver.new(take catalog: Catalog, max_steps: Int? = none) -> Resolver {
     built: Map(),
     leads: Map(),
     generic_requirements: Map(),
+    generic_defaults: Map(),
     open_defaults: [],
     notes: Notes {},
   }
@@ -215,6 +218,7 @@ pub fn Resolver.resolve_definitions(edit self) -> (List<Term>, List<Notes>) fail
         }
 
         term = @resolve(parameter.default else continue, scope)
+        @generic_defaults[(owner, position)] = term
         @notes.arguments.push(Argument { definition: owner, position, term, use: none })
       }
 

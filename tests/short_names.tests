@@ -110,3 +110,20 @@ test "a short name is never shared with a definition's own" {
   expect output("type Page_of_User<T = 1> = T", ["Page<User>", "Page_of_User"])
     == "in root 2: Page<User, string> and Page_of_User<1> would both be named Page_of_User"
 }
+
+test "a large default costs little where something plainly different is given" {
+  fields = List.filled_by(1000, n => "f{n}: {n}").join(", ")
+  members = List.filled_by(1000, n => "{n}").join(" | ")
+  default = each("\{ {fields} }", "\{ t: T, {fields} }", "\{ ...T, {fields} }", "T | {members}")
+  roots = List.filled_by(500, n => "N<\{ a: {n} }, null>")
+  source = "type N<T: \{}, U = {default}> = null"
+  expect expand_text(source, roots.map(root => root[..]), 100_000).definitions.size == 500
+}
+
+test "an argument can be given in place of a default that would be too deep" {
+  deep = "{"list<".repeat(998)}1{">".repeat(998)}"
+  source = `type Inner<T, U = list<list<T>>> = 1 type N<T, U = list<Inner<T>>> = 1`
+  expect output(source, ["N<{deep}>"]).ends_with("nested more than 1000 levels deep")
+  found = names(source, ["N<{deep}, list<1>>", "N<1>"])
+  expect found[0].starts_with("N_of_list_of_") and found[1] == "N_of_1"
+}

@@ -249,6 +249,33 @@ fn spread_parameters() {
   )
 }
 
+fn defaults_in_names() {
+  uses = "type Root = {record_of("N<HERE, list<1>>")}"
+  run("a large default that's compared", "type N<T, U = list<{record_of("T")}>> = null {uses}")
+  run(
+    "a large union that's compared",
+    "type Q<T, U> = null type N<T, U = {repeated("| Q<T, HERE>", 5000)} | null> = null {uses}",
+  )
+
+  long = "x".repeat(2_000_000)
+  run(
+    "a long field that's compared",
+    "type N<T, U = \{ {long}1: T }> = null type Q<T> = null"
+      + " type W<T> = Q<{record_of("N<HERE, T>", 50_000)}> type Root = W<\{ {long}2: 1 }>",
+  )
+
+  wide = "type Wide<T, {repeated("THERE = null,", 100_000)}> = null type Q<T, U> = null"
+  run("many defaults in each reading", "{wide} type Root = {record_of("Q<Wide<1>, HERE>")}")
+
+  // Each P could take the arguments that Q needs.
+  nested = "Q<{"P<".repeat(7)}HERE{">".repeat(7)}, 1, 1, 1, 1, 1, 1>"
+  run(
+    "many readings of each name",
+    "type P<T, {repeated("THERE = null,", 6)}> = null type Q<{repeated("THERE,", 7)}> = null"
+      + " type Root = {record_of(nested)}",
+  )
+}
+
 // Each of these makes the short name `Big` stand for something large.
 fn large_pieces() -> List<(Text, Text)> {
   long = "x".repeat(2_000_000)
@@ -334,5 +361,6 @@ fn main() {
   copied_fields()
   wide_copies()
   spread_parameters()
+  defaults_in_names()
   deep_outputs()
 }

@@ -25,6 +25,10 @@ fn main() {
   page = `type Page<T: { id: string }, C = string> = { items: list<T>, next?: C }`
   run("pages", models + page + `type Root = M0 type MLAST = { id: "x" }`, "100002 definitions")
 
+  results = repeated(`type MHERE = { id: string, a: Result<Page<MNEXT>, MNEXT> }`)
+    + ` type Result<T, E = null> = T | E type Root = M0 type MLAST = { id: "x" }`
+  run("names with two readings", results + page, "150002 definitions")
+
   aliases = repeated("type AHERE<T> = ANEXT<T>") + " type Root = A0<1> type ALAST<T> = "
   run("aliases", aliases + "T", "50002 definitions")
   run("a circle", aliases + "A0<T>", "in A0: recursion has to pass")

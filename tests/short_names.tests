@@ -127,3 +127,9 @@ test "an argument can be given in place of a default that would be too deep" {
   found = names(source, ["N<{deep}, list<1>>", "N<1>"])
   expect found[0].starts_with("N_of_list_of_") and found[1] == "N_of_1"
 }
+
+test "a deep default is left out deep in a body" {
+  (open, close) = (`{ a: `.repeat(990), " }".repeat(990))
+  source = "type N<T, U = {open}\{ ...\{ b: T } }{close}> = 1 type W<T> = {open}T{close}"
+  expect output(source, ["W<N<2>>"]) == "type N_of_2 = 1\ntype W_of_N_of_2 = {open}N_of_2{close}"
+}

@@ -18,8 +18,8 @@ fn main() {
 }
 ```
 ```text
-type Page_of_User_and_string = { items: list<User>, next?: string }
-type Tree_of_Page_of_User_and_string = { value: Page_of_User_and_string, children: list<Tree_of_Page_of_User_and_string> }
+type Page_of_User = { items: list<User>, next?: string }
+type Tree_of_Page_of_User = { value: Page_of_User, children: list<Tree_of_Page_of_User> }
 type User = { id: string, role: "admin" | "member" }
 ```
 
@@ -87,7 +87,10 @@ One byte order mark (U+FEFF) at the very start of a text is skipped, and isn't c
 ## Rules
 **Equal applications** have the same arguments once defaults are filled in. The order of a record's fields doesn't count, and nor does the order, grouping or repetition of a union's members. A definition that's an argument is compared by its name.
 
-**Names** depend only on the application. A definition without parameters keeps its name, and the others spell out every argument, as in `Page_of_User_and_string`. If the words would be ambiguous or longer than 80 characters, as with a record for an argument, they end with a hash, so `Page<{ id: string }>` is `Page_of_record_id_and_string_052e17fc510e3b04`. To get a better name, define the argument.
+**Names** depend only on the application. They spell out its arguments, as in `Page_of_User_and_integer`.
+- From the last argument back, each is left out while it equals its default, whether you wrote it or not, and at any depth. So `Page<User>` and `Page<User, string>` are both `Page_of_User`. With no argument left, the name is the definition's. Messages and an instance's `application` still show every argument.
+- If the words would be ambiguous or longer than 80 characters, as with a record for an argument, they end with a hash of the whole application, so `Page<{ id: string }>` is `Page_of_record_id_052e17fc510e3b04`. To get a better name, define the argument.
+- If leaving defaults out gives two applications the same words, each `and` goes to the innermost application that can take it. Given `type Result<T, E = Error>`, `Result_of_Page_of_User_and_integer` is `Result<Page<User, integer>>`, and `Result<Page<User>, integer>` has a hash after those words.
 
 **Requirements** are schemas, and an argument meets one if its values are all values of it. So `User` meets `{ id: string }`, and `1 | 2` meets `number`.
 - A record may have fields that it doesn't list, with any value. So `{ id: string }` doesn't meet `{ age?: integer }` or `map<string>`.
@@ -126,10 +129,10 @@ The requirements of each definition in the output are checked again, with its re
 Most of these tests run on thousands of random sets of definitions. Their names, strings and fields are chosen to be confused with each other, and their parameters often hide definitions.
 
 - **Recursion and expansion.** A plain model has to agree on which recursion is refused, on each step of a reported cycle, on which definitions are created and on what each contains.
-- **Names.** Two applications have the same name exactly when the model finds them equal, even if a definition or a string copies an argument's words. Names and definitions stay the same when other definitions and roots are added or reordered.
+- **Names.** Two applications have the same name exactly when the model finds them equal, even if a definition or a string copies an argument's words. Names and definitions stay the same when other definitions and roots are added or reordered. A model of names has to agree on what's left out, on the words and on the hash. Every small application of a few definitions with defaults is tried, and of those that have the same words, exactly one has to have no hash.
 - **Requirements.** The model has to agree on what's accepted and what's refused, including where a definition passes its parameters on. Without relying on the model's rules, random values of an accepted argument have to be values of its requirement, and a parameter has to be accepted exactly where the widest argument that it allows is.
 - **Built records.** A model writes each one out by hand. What's accepted has to be something that it can build, with every requirement met, and has to come out with its names, its fields and their order. Definitions without parameters have to be refused exactly when it can't build them. Inside a definition, small records are tried with each kind of argument: a requirement may be accepted only if they all meet it, and has to be if it's a plain record. Where each refusal is reported, growth through a spread, and a built record's JSON Schema are tested by examples.
 - **Reading text.** A text has to parse the same with random blanks, comments and line ends, and with a byte order mark. With typos put at random in the definitions and the roots, the failure has to give the first such text, and the typo's line and column.
 - **JSON Schema.** A small validator in tests/ has to accept just the random values that the written schemas do.
-- **`max_steps`.** test/hostile.stet runs about 130 inputs, most of which multiply a large union, record, string or list of parameters by many uses or spreads. Under a limit of a million steps, each has to be refused or written out within 3 seconds, and usually takes under 0.5. Other tests keep messages within the limit. Memory was only measured by hand: the whole script peaks at about 220 MB. Nothing proves that every kind of work is counted.
-- **Size.** test/large.stet runs inputs of up to 100,000 definitions, each in a second or two. Meeting a union of 500 members with its own members has to take at most 100 steps for each.
+- **`max_steps`.** test/hostile.stet runs about 135 inputs, most of which multiply a large union, record, string or list of parameters by many uses or spreads. Under a limit of a million steps, each has to be refused or written out within 3 seconds, and usually takes under 0.5. Other tests keep messages within the limit. Memory was only measured by hand: the whole script peaks at about 220 MB. Nothing proves that every kind of work is counted.
+- **Size.** test/large.stet runs inputs of up to 150,000 definitions, each in a second or two. Meeting a union of 500 members with its own members has to take at most 100 steps for each.

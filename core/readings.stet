@@ -17,7 +17,8 @@ data Open { term: Term, arguments: List<Term> = [] }
 
 // Returns the term that the words belong to. The first of them must have an "of".
 pub fn owner(edit resolver: Resolver, words: [Word]) -> Term? {
-  first_reading(edit resolver, [Open { term: words[0].term }], words[1..])
+  first = try words.first()
+  first_reading(edit resolver, [Open { term: first.term }], words[1..])
 }
 
 // Each of `open` is an argument of the one before it.

@@ -44,5 +44,5 @@ test "an application can't end with an argument that it would leave out" {
 }
 
 test "words that no application has belong to none" {
-  expect owner_of(each("Page<0>", "Pair<0,0> 1", "Page<0> 1 string", "Page<0> 1 2 3")) is none
+  expect owner_of(each("", "Page<0>", "Pair<0,0> 1", "Page<0> 1 string", "Page<0> 1 2 3")) is none
 }

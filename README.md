@@ -112,13 +112,12 @@ One byte order mark (U+FEFF) at the very start of a text is skipped, and isn't c
 | `spread_cycle` | `in A: spreads need each other forever: A -> B -> A` |
 
 ## What's proved
-The proofs are about calls that return. They don't say that a valid input is accepted, or that a call never panics.
+The proofs are about calls that return. They don't say that a valid input is accepted, or that a call ends or never panics. They stop at the `Expansion`, so its text and its JSON Schema are only tested.
 
-- Whenever `expand` or `expand_text` succeeds, every reference in a root or a definition names a definition in the output, every definition is reached from a root, and there are as many roots as you gave. That each root and definition says what you wrote is only tested, and so is their order. These proofs stop at the `Expansion`, so its text and its JSON Schema are only tested too.
-- The table that names are given out from never has one name for two applications, never changes a name, and refuses one only if it's in use. The output has one definition for each name in that table, and no others. How names are spelled, and that each definition is filed under the right one, are only tested.
-- Schemas with the same canonical form are stored as one, and those with different forms never are. Putting a schema in that form is only tested.
-- The search for growth misses no cycle that wraps a parameter. This relies on a check, on every call, of the graph library's answer. Finding how parameters are passed on, and that a reported cycle is real, are only tested.
-- The table that collects a built record's fields for the output has one for each name. A new field is ranked last, one that replaces another takes its rank, a removal leaves none with that name, and no other field changes. It gives back just the fields that it then has. That it gives them in order of rank, which fields are put in it, and all else about built records are only tested.
+- **No definition is missing or unused.** Whenever `expand` or `expand_text` succeeds, every reference names a definition in the output, every definition is reached from a root, and there are as many roots as you gave. That each root and definition says what you wrote is only tested, and so is their order.
+- **Equal applications share a definition, and different ones never share a name.** Schemas are first put in a standard form, with defaults filled in, records built, and fields and members sorted. That step is only tested. It's proved that schemas are then stored as one exactly when their forms are the same. It's also proved that a name is given to just one stored application, is refused only if it's in use, and has one definition in the output. Spelling the names, keeping them the same from one call to the next, and putting each definition under the right one are only tested.
+- **Recursion that grows is found.** Given a list of where each parameter is passed on, the search misses no cycle that wraps one. This relies on a check, on every call, of the graph library's answer. Making that list is only tested. So is that a reported cycle is real, and that expansion ends if there's none.
+- **In a built record, a field replaces an earlier one with its name, and a removal drops it.** This is proved of the table that collects the fields: a new field is given the last place, a replacement keeps the old one's place, no other field changes, and just the remaining fields come out. Which fields a spread puts in the table, and the order that they come out in, are only tested. A built record that's an argument, as in `Page<{ ...User, -password }>`, doesn't use that table, and is only tested.
 
 No parameter, spread or removal can remain in the output: its types have no way to hold one, and a reference always names a definition.
 

@@ -3,7 +3,7 @@
 
 import schemas
 import unix { Process }
-import ./support/pieces { repeated }
+import ./support/pieces { nesting_limit, repeated }
 
 const max_steps = 1_000_000
 const refused = "the work takes more than max_steps, which is 1000000"
@@ -16,19 +16,19 @@ fn cpu_time() -> Duration {
   Duration.from_ms((user + kernel) / 1000)
 }
 
-fn outcome(source: Str) -> Text {
-  expansion = schemas.expand_text(source, ["Root"], max_steps) catch problem { return "{problem}" }
+fn outcome(source: Str, root: Str = "Root", limit: Int = max_steps) -> Text {
+  expansion = schemas.expand_text(source, [root], limit) catch problem { return "{problem}" }
   _ = expansion.text()
   _ = schemas.to_json_schema(expansion).json()
   "{expansion.definitions.size} definitions"
 }
 
-fn in_time(title: Str, work: fn() -> Text) -> Text {
+fn in_time(title: Str, work: fn() -> Text, allowed: Duration = max_cpu_time) -> Text {
   start = cpu_time()
   actual = work()
   time = cpu_time() - start
   Log.line("{title}: {time}")
-  if time > max_cpu_time { panic("{title} took {time}") }
+  if time > allowed { panic("{title} took {time}") }
   actual
 }
 
@@ -276,6 +276,26 @@ fn defaults_in_names() {
   )
 }
 
+fn in_lists(schema: Str, depth: Int) -> Text { "list<".repeat(depth) + schema + ">".repeat(depth) }
+
+// Naming each use of N tries to fill in its default, which is only too deep at the last alias.
+fn aliases_before_a_deep_default(scale: Int) {
+  aliases = 35_000 * scale
+  source = """
+    {repeated("type CHERE<T> = CNEXT<T>", aliases)}
+    type C{aliases}<T> = \{ a: {in_lists("T", 6)} }
+    type N<T, U = \{ ...C0<T> }> = null
+    type W<T> = {record_of(`N<T, { a: HERE }>`, 20_000 * scale)}
+    """
+
+  title = "{aliases} aliases before a deep default"
+  root = "W<{in_lists("1", nesting_limit - 5)}>"
+  actual = in_time(title, () => outcome(source, root, scale * max_steps), max_cpu_time * scale)
+  if actual != "in W: the work takes more than max_steps, which is {scale * max_steps}" {
+    panic("{title}: {actual.first_bytes(200)}")
+  }
+}
+
 // Each of these makes the short name `Big` stand for something large.
 fn large_pieces() -> List<(Text, Text)> {
   long = "x".repeat(2_000_000)
@@ -362,5 +382,6 @@ fn main() {
   wide_copies()
   spread_parameters()
   defaults_in_names()
+  for scale in [1, 2] { aliases_before_a_deep_default(scale) }
   deep_outputs()
 }

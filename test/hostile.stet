@@ -323,18 +323,69 @@ const places: List<Text> = [
   `<T: {} = {}> = Fits<{ ...T, a: Big }, { ...?T, a: Big | null }>`,
 ]
 
-// These inputs are all valid, so each is either expanded or stopped.
+// The input has to be valid.
+fn expanded_or_stopped(title: Str, source: Str, root: Str = "Root") {
+  actual = in_time(title, () => outcome(source, root))
+  if not (actual.ends_with(refused) or actual.ends_with(" definitions")) {
+    panic("{title}: {actual.first_bytes(200)}")
+  }
+}
+
 fn each_piece_in_each_place() {
   pieces = large_pieces()
   rest = "type Q<T, U> = null type Fits<T: U, U> = null type Root = {record_of("AHERE", 30_000)}"
   for place in places {
     uses = repeated("type AHERE {place}", 30_000)
     for (kind, piece) in pieces {
-      title = "{kind} in `{place}`"
-      actual = in_time(title, () => outcome("{piece} {uses} {rest}"))
-      if not (actual.ends_with(refused) or actual.ends_with(" definitions")) {
-        panic("{title}: {actual.first_bytes(200)}")
-      }
+      expanded_or_stopped("{kind} in `{place}`", "{piece} {uses} {rest}")
+    }
+  }
+}
+
+// Each of these makes `Big<T>` stand for something large, which gets too deep if T is deep. That
+// happens either before the large part is reached, or after it.
+fn pieces_that_get_too_deep() -> List<(Text, Text)> {
+  long = "x".repeat(2_000_000)
+  defaults = repeated("THERE = 1,", 60_000)
+  fields = repeated("fHERE: 1,", 30_000)
+  end = `{ ...Deeper<T> }`
+  [
+    ("defaults", "type Big<T, {defaults}> = \{ a: {in_lists("T", 20)} }"),
+    ("defaults after it", "type Big<T, U = {end}, {defaults}> = U"),
+    ("defaults before it", "type Big<T, {defaults} U = {end}> = U"),
+    ("a union", "type Big<T, U = \{ a: {end} {repeated("| HERE", 10_000)} }> = U"),
+    ("a record after it", "type Big<T, U = \{ a: {end}, {fields} }> = U"),
+    ("a record before it", "type Big<T> = \{ {fields} z: {end} }"),
+    ("a built record", "type Big<T> = \{ ...{end}, {fields} }"),
+    ("a field", "type Big<T> = \{ {long}: {end} }"),
+    ("a name", "type Big<T> = {long}<T> type {long}<T> = {end}"),
+    (
+      "aliases",
+      "type Big<T> = C0<T> {repeated("type CHERE<T> = CNEXT<T>", 30_000)} type C30000<T> = {end}",
+    ),
+    (
+      "spreads",
+      "type Big<T> = C0<T> {repeated(`type CHERE<T> = { ...CNEXT<T> }`, 200)} type C200<T> = {end}",
+    ),
+  ]
+}
+
+// A default that's too deep is no fault, so the work on it may be done again for each use. Each
+// pair is a default, and an argument that looks enough like it to be compared.
+const compared_defaults: List<(Text, Text)> = [
+  (`{ ...Big<T> }`, `{ a: HERE }`),
+  (`list<Big<T>>`, `list<HERE>`),
+  (`T | { ...?Big<T> }`, `HERE`),
+]
+
+fn each_piece_in_each_default() {
+  pieces = pieces_that_get_too_deep()
+  deeper = "type Deeper<T> = \{ a: {in_lists("T", 20)} }"
+  root = "W<{in_lists("1", nesting_limit - 10)}>"
+  for (default, given) in compared_defaults {
+    uses = "type N<T, U = {default}> = null type W<T> = {record_of("N<T, {given}>", 15_000)}"
+    for (kind, piece) in pieces {
+      expanded_or_stopped("{kind} in the default `{default}`", "{piece} {deeper} {uses}", root)
     }
   }
 }
@@ -374,6 +425,7 @@ fn ordinary_definitions() {
 fn main() {
   ordinary_definitions()
   each_piece_in_each_place()
+  each_piece_in_each_default()
   wide_unions()
   long_texts()
   many_parameters()

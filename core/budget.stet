@@ -2,6 +2,9 @@
 //
 // Anything that can be done more than once for the same piece of the input has to be paid for, in
 // proportion to its size. An argument is such a piece, since it's handled wherever it's used.
+//
+// Work whose result is remembered has to be paid for too, before it can fail. A failure isn't
+// remembered, and a default that's too deep to fill in is tried again for each use.
 
 import ./concrete { Concrete }
 import ./problems { Fault }

@@ -27,6 +27,7 @@ fn Resolver.build_anew(edit self, term: Term) -> Built {
   max_depth max_nesting
 
   @budget.spend_on(@terms.label(term))
+  @budget.spend(@terms.node(term).children().size)
   var node = copy @terms.node(term), height = 0
   match edit node {
     :primitive(_) | :literal(_) | :parameter(_) => {}
@@ -51,7 +52,7 @@ fn Resolver.build_anew(edit self, term: Term) -> Built {
 
 fn Resolver.build_part(edit self, edit part: Term, edit height: Int) {
   built = @measured(part)
-  @budget.spend(1 + @terms.parameters(built.term).size)
+  @budget.spend(@terms.parameters(built.term).size)
   part = built.term
   height = max(height, built.height)
 }
@@ -60,6 +61,7 @@ fn Resolver.build_part(edit self, edit part: Term, edit height: Int) {
 pub fn Resolver.follow(edit self, term: Term) -> Lead {
   var route = List<(Term, Int)>(), next = term
   while @terms.node(next) is :application(_) and not @leads.has(next) {
+    @budget.spend(1)
     body = @measured(@written_body(next))
     route.push((next, body.height))
     next = body.term

@@ -175,6 +175,7 @@ pub fn Resolver.unfold(edit self, term: Term) -> Term { @build(@written_body(ter
 fn Resolver.written_body(edit self, term: Term) -> Term {
   if @unfolded.get(term) is some(body) { return body }
   application = @terms.application(term)
+  @budget.spend(application.arguments.size)
   body = @resolve(@catalog.definitions[application.definition].body, scope_of(application))
   @unfolded[term] = body
   body

@@ -1,0 +1,18 @@
+#!/bin/sh
+# Deep inputs have to give the same answers natively, in JavaScript and in Wasm, whose stack is the
+# smallest. An optimized build has other frames than a development one, so Wasm is built both ways.
+set -eu
+
+program=test/support/deep.stet
+out=$(mktemp -d)
+trap 'rm -rf "$out"' EXIT
+
+stet run "$program" > "$out/native"
+stet run --js "$program" > "$out/js"
+stet run --wasm "$program" > "$out/wasm"
+stet build "$program" --target wasm32-wasip1 -o "$out/deep.wasm"
+node --no-warnings test/support/wasi.mjs "$out/deep.wasm" > "$out/optimized"
+
+for build in js wasm optimized; do
+  diff "$out/native" "$out/$build"
+done

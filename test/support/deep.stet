@@ -1,7 +1,7 @@
 // Prints what deep inputs give, so that test/deep.sh can compare one build with another.
 
 import codec
-import schemas
+import schemas { Definition, Expansion, Field, Schema }
 import sha256
 import ./pieces { nesting_limit, repeated }
 
@@ -9,16 +9,20 @@ const too_deep = "nested more than {nesting_limit} levels deep"
 
 fn digest(text: Str) -> Text { codec.hex(sha256.sha256(text)) }
 
-fn outcome(source: Str, roots: [Str]) -> Text {
-  expansion = schemas.expand_text(source, roots) catch problem { return "{problem}" }
+fn written_out(expansion: Expansion) -> Text {
   text = expansion.text()
-  "{text.first_bytes(60)} {digest(text)} {digest(schemas.to_json_schema(expansion).json())}"
+  json = schemas.to_json_schema(expansion).json()
+  "expanded {text.first_bytes(60)} {digest("{text} {expansion.roots}")} {digest(json)}"
+}
+
+fn report(title: Str, actual: Str, expected: Str) {
+  Console.print("{title}: {actual.first_bytes(200)} {digest(actual)}")
+  if not actual.contains(expected) { panic("{title}: {actual.first_bytes(200)}") }
 }
 
 fn run(title: Str, source: Str, roots: [Str], expected: Str = "") {
-  actual = outcome(source, roots)
-  Console.print("{title}: {actual}")
-  if not actual.contains(expected) { panic("{title}: {actual}") }
+  actual = written_out(schemas.expand_text(source, roots)) catch problem { "{problem}" }
+  report(title, actual, expected)
 }
 
 fn nested(open: Str, schema: Str, close: Str, depth: Int) -> Text {
@@ -41,7 +45,153 @@ fn spreads() {
   run("200 spreads of a parameter", source, [`C200<{ a: 1 }> `], `= { a: 1 }`)
 }
 
+// A way to put a record inside something, which takes this many levels.
+data Way { open: Text, close: Text, levels: Int = 1 }
+
+const ways: List<Way> = [
+  Way { open: `{ a: `, close: " }" },
+  Way { open: "list<", close: ">" },
+  Way { open: "map<", close: ">" },
+  Way { open: `{ ...`, close: " }" },
+  Way { open: `{ ...{ b: 1 }, -b, a: `, close: " }" },
+  Way { open: "null | list<", close: ">", levels: 2 },
+  Way { open: "Id<", close: ">" },
+  Way { open: `{ ...?Id<`, close: "> }", levels: 2 },
+]
+
+const near_limit = nesting_limit - 10
+
+fn Way.around(self, record: Str, depth: Int = near_limit) -> Text {
+  nested(@open, record, @close, depth / @levels)
+}
+
+// ONE and TWO are as deep as each other, and differ only at the bottom.
+const places: List<Text> = [
+  "= ONE",
+  "= ONE | ONE | TWO",
+  "= Id<ONE | TWO>",
+  "<T = ONE> = T",
+  "<T: ONE | TWO = TWO> = T",
+  `= { ...{ a: ONE } }`,
+]
+
+fn each_way_in_each_place() {
+  for (depth, expected) in [(near_limit, "expanded"), (nesting_limit + 2, too_deep)] {
+    for way in ways {
+      (one, two) = (way.around(`{ z: 1 }`, depth), way.around(`{ z: 2 }`, depth))
+      run("{depth} of `{way.open}` in a root", "type Id<T> = T", [one], expected)
+      for place in places {
+        source = "type Id<T> = T type A {place.replace("ONE", one).replace("TWO", two)}"
+        run("{depth} of `{way.open}` in `{place}`", source, ["A"], expected)
+      }
+    }
+  }
+}
+
+// Naming `Leaf<T, { z: 1 }>` goes down a chain of spreads, and from there down a chain of defaults.
+fn leaf() -> Text {
+  """
+    type Id<T> = T
+    type Leaf<T, U = \{ ...S0<T> }> = null
+    {repeated(`type SHERE<T> = { ...SNEXT<T> }`, near_limit)}
+    type S{near_limit}<T> = \{ d: D0<T> }
+    {repeated("type DHERE<T, U = DNEXT<T>> = null", near_limit)}
+    type D{near_limit}<T> = null
+    """
+}
+
+// Each kind of deep work starts at the bottom of another: a body spreads its argument, which ends
+// in a leaf. Each root has its own leaf, so that none of that work has been done before.
+fn each_way_inside_each_other() {
+  var source = "type Copies<T> = \{ ...S0<T>, leaf: Leaf<T, \{ z: 1 }> }", roots = List<Text>()
+  var arguments: List<Text> = ["Copies"]
+  for at, way in ways {
+    source.add(" type Inner{at}<T> = \{ inner: {way.around(`{ leaf: Leaf<T, { z: 1 }> }`)} }")
+    arguments.push("Inner{at}")
+  }
+
+  // Inside an application, the two together would be too deep.
+  for at, way in ways.filter(way => not way.open.contains("Id")) {
+    source.add(" type Outer{at}<T: \{}> = {way.around(`{ ...T }`)}")
+    for argument in arguments { roots.push("Outer{at}<{argument}<{roots.size}>>") }
+  }
+
+  // A union of one leaves no trace in a term, so three deep schemas fit on top of each other.
+  var hidden: Schema = :named("T", [])
+  for _ in 0..near_limit { hidden = :union([hidden]) }
+  hiding = Definition {
+    ..schemas.parse("type Hiding<T> = 1")[0],
+    body: :record([Field { name: "a", schema: hidden }]),
+  }
+
+  for way in ways {
+    bottom = "\{ leaf: Leaf<{roots.size}, \{ z: 1 }> }"
+    roots.push("Outer0<Hiding<{way.around(bottom)}>>")
+  }
+
+  all = schemas.parse("{leaf()} {source}") + [hiding]
+  expansion = schemas.expand(all, roots.map(root => schemas.parse_schema(root)))
+  report("{roots.size} ways inside each other", written_out(expansion), "expanded")
+}
+
+// Each of these links a definition to the next, and then says what the last one is.
+const chains: List<(Text, Text, Text)> = [
+  ("= ANEXT<T>", "= T", "expanded"),
+  ("= list<ANEXT<T>>", "= T", "expanded"),
+  ("= ANEXT<T> | null", "= A0<T>", "recursion has to pass"),
+  ("= ANEXT<T>", "= list<A0<map<T>>>", "recursion grows forever"),
+  ("= ANEXT<list<T>>", "= T", too_deep),
+  (`= { ...ANEXT<T> }`, `= {}`, too_deep),
+  (`= { a: { ...ANEXT<T> } }`, `= {}`, too_deep),
+  (`= { ...ANEXT<T> }`, "= A0<T>", "spreads need each other"),
+  (`= { a: ANEXT<T> }`, `= { b: Fits<A0<1>, A0<2>>, c: T }`, "doesn't fit 2"),
+]
+
+fn long_chains() {
+  for (link, end, expected) in chains {
+    source =
+      "type Fits<T: U, U> = T | U {repeated("type AHERE<T> {link}", 5000)} type A5000<T> {end}"
+    run("a chain of `{link}` to `{end}`", source, ["A0<1>"], expected)
+  }
+
+  run(
+    "a chain of defaults",
+    repeated("type AHERE<T = ANEXT> = T", 5000) + " type A5000 = 1",
+    [],
+    too_deep,
+  )
+  parameters = repeated("THERE: TNEXT,", 5000)
+  run("a chain of requirements", "type A<{parameters} T5000: \{}> = \{ ...T0 }", [], "expanded")
+}
+
+// Nothing limits the depth of a schema that the caller builds.
+fn built_by_hand() {
+  for kind in 0..7 {
+    var body: Schema = :record([])
+    for _ in 0..20_000 {
+      body = match kind {
+        0 => :list(body)
+        1 => :map(body)
+        2 => :record([Field { name: "a", schema: body }])
+        3 => :built([:field(Field { name: "a", schema: body })])
+        4 => :built([:spread(body)])
+        5 => :union([:primitive(:null), body])
+        else => :named("A", [body])
+      }
+    }
+
+    definition = Definition { ..schemas.parse("type A<T> = 1")[0], body }
+    report("a definition of kind {kind}", "{definition}", "type A<T> = ")
+    actual = written_out(schemas.expand([definition], [])) catch problem { "{problem}" }
+    report("its expansion", actual, too_deep)
+  }
+}
+
 fn main() {
   records()
   spreads()
+  each_way_in_each_place()
+  each_way_inside_each_other()
+  long_chains()
+  built_by_hand()
 }

@@ -67,15 +67,15 @@ pub fn Checker.check_one(edit self, edit resolver: Resolver, argument: Argument)
 
 // Checks every application in a written term, innermost first. That includes those that are spread,
 // and those in fields that are removed or replaced.
-// allow(may-not-terminate): a term is at most max_nesting deep.
-pub fn Checker.check_uses(edit self, edit resolver: Resolver, term: Term) {
-  if not @checked.add(term) { return }
-  children = resolver.terms.node(term).children()
-  for child in children { @check_uses(edit resolver, child) }
-  built = resolver.build(term)
-  if resolver.terms.node(term) is :application(_) {
+pub fn Checker.check_uses(edit self, edit resolver: Resolver, whole: Term) {
+  for term in resolver.terms.innermost_first(whole, part => @checked.has(part)) {
+    @checked.add(term)
+    built = resolver.build(term)
+    if resolver.terms.node(term) is not :application(_) { continue }
     scope = scope_of(resolver.terms.application(built))
-    for position in 0..children.size { @check_argument(edit resolver, built, scope, position) }
+    for position in 0..scope.arguments.size {
+      @check_argument(edit resolver, built, scope, position)
+    }
   }
 }
 

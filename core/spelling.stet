@@ -28,22 +28,24 @@ pub fn Speller.new() -> Speller { Speller { spellings: Map() } }
 pub fn Speller.name(edit self, edit resolver: Resolver, term: Term) -> Text {
   application = resolver.terms.application(term)
   if application.arguments.is_empty() { return application.name }
-  spelling = @spell(edit resolver, term)
+  for part in resolver.terms.innermost_first(term, each => @spellings.has(each)) {
+    @spellings[part] = @spell(edit resolver, part)
+  }
+
+  spelling = @spellings[term]
   if spelling.shown == 0 { return resolver.terms.application(term).name }
   if spelling.is_exact and @owns_words(edit resolver, term) { return spelling.words }
   "{spelling.words}_{codec.hex(spelling.digest[..hash_bytes])}"
 }
 
-// allow(may-not-terminate): a term is at most max_nesting deep.
-fn Speller.spell(edit self, edit resolver: Resolver, term: Term) -> Spelling {
-  if @spellings.get(term) is some(known) { return known }
-  children = resolver.terms.node(term).children()
-  parts = children.map(child => @spell(edit resolver, child))
+// The term's children must have been spelled.
+fn Speller.spell(self, edit resolver: Resolver, term: Term) -> Spelling {
+  parts = resolver.terms.node(term).children().map(child => @spellings[child])
   is_use = resolver.terms.node(term) is :application(_)
   shown = if is_use { resolver.needed_arguments(term) } else { parts.size }
   node = resolver.terms.node(term)
   words = words_for(node, parts[..shown].map(part => part.words))
-  spelling = Spelling {
+  Spelling {
     words: words.first_bytes(max_words_size),
     shown,
     is_exact: words.size <= max_words_size
@@ -51,9 +53,6 @@ fn Speller.spell(edit self, edit resolver: Resolver, term: Term) -> Spelling {
       and has_exact_words(node, parts),
     digest: digest_of(resolver.terms.label(term), parts),
   }
-
-  @spellings[term] = spelling
-  spelling
 }
 
 // The term's spelling must be exact.
@@ -68,7 +67,7 @@ fn Speller.owns_words(self, edit resolver: Resolver, term: Term) -> Bool {
   not has_room or readings.owner(edit resolver, words) == term
 }
 
-// allow(may-not-terminate): a term is at most max_nesting deep.
+// allow(may-not-terminate): an exact spelling has at most max_words_size characters.
 fn Speller.word_list(self, terms: Terms, term: Term) -> List<Word> {
   node = terms.node(term)
   count = if node is :union(_) { 0 } else { @spellings[term].shown }

@@ -129,6 +129,23 @@ pub fn Terms.has_member(self, term: Term, member: Term, edit budget: Budget) -> 
   members.get(members.partition_point(each => @is_before(each, member, edit budget))) == member
 }
 
+// Returns a term and its parts at any depth, each once and after its own parts. One that's done is
+// left out, and isn't looked into.
+pub fn Terms.innermost_first(self, term: Term, is_done: fn(Term) -> Bool) -> List<Term> {
+  if is_done(term) { return [] }
+  var found = Set<Term>(), open: List<(Term, Int)> = [(term, 0)]
+  while open.pop() is some((whole, at)) {
+    if @node(whole).child(at) is some(child) {
+      open.push((whole, at + 1))
+      if not is_done(child) and not found.has(child) { open.push((child, 0)) }
+    } else {
+      found.add(whole)
+    }
+  }
+
+  found.into_list()
+}
+
 pub fn Node.is_record(self) -> Bool { self is :record(_) | :built(_) }
 
 pub fn Node.children(self) -> List<Term> {
@@ -180,19 +197,27 @@ fn Action.label(self) -> Text {
 
 // Orders terms by their labels and then by their children, so that names are stable. Only the
 // parameters of different definitions can tie, and those never meet in one union.
-// allow(may-not-terminate): a term is at most max_nesting deep.
 fn Terms.is_before(self, first: Term, second: Term, edit budget: Budget) -> Bool {
-  if first == second { return false }
-  budget.spend_on(@label(first))
-  if @label(first) != @label(second) { return @label(first) < @label(second) }
-  var at = 0
-  loop {
-    budget.spend(1)
-    theirs = @node(second).child(at) else return false
-    ours = @node(first).child(at) else return true
-    if ours != theirs { return @is_before(ours, theirs, edit budget) }
-    at += 1
+  var ours = first, theirs = second
+  while ours != theirs {
+    budget.spend_on(@label(ours))
+    if @label(ours) != @label(theirs) { return @label(ours) < @label(theirs) }
+    var at = 0
+    loop {
+      budget.spend(1)
+      their_child = @node(theirs).child(at) else return false
+      our_child = @node(ours).child(at) else return true
+      if our_child != their_child {
+        ours = our_child
+        theirs = their_child
+        break
+      }
+
+      at += 1
+    }
   }
+
+  false
 }
 
 // A term can be exponentially larger than the text it came from, so a description is cut short.

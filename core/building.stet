@@ -1,79 +1,114 @@
 // Turns each built record into the record that it stands for, so that it's the same term as that
 // record written out.
+//
+// Building one record may need a long chain of others. That work is kept in a list and not on the
+// stack, since it can start at the bottom of a deep schema.
 
 part of resolver
 
-// `height` is how deep the building goes, through every spread. It's kept so that a chain is too
-// deep or not, whichever of its links were built first.
+// `height` is the longest chain of built records that the building goes through. It's kept so that
+// a chain is too deep or not, whichever of its links were built first.
 data Built { term: Term, height: Int = 0 }
 
 // A term leads through any aliases to `end`, which is the body of the application `last`.
 pub data Lead { end: Term, last: Term? = none, height: Int = 0 }
 
-// Returns a term with each of its records built. It takes no steps if there are none to build.
-pub fn Resolver.build(edit self, term: Term) -> Term { @measured(term).term }
+type Task = build(Term) | follow(Term)
 
-fn Resolver.measured(edit self, term: Term) -> Built {
-  if not @terms.has_steps(term) { return Built { term } }
-  if @built.get(term) is some(known) { return known }
-  built = @build_anew(term)
-  if built.height > max_nesting { fail Fault.too_deep }
-  @built[term] = built
-  built
+// Returns a term with each of its records built. It takes no steps if there are none to build.
+pub fn Resolver.build(edit self, term: Term) -> Term {
+  if @known_build(term) is some(built) { return built.term }
+  @carry_out(:build(term))
+  @built[term].term
 }
 
-// allow(deep-input): the tests build records that are this deep, in each way.
-fn Resolver.build_anew(edit self, term: Term) -> Built {
-  max_depth max_nesting
+// Follows a term that has been built through its aliases, of which there may be any number.
+pub fn Resolver.follow(edit self, term: Term) -> Lead {
+  if @known_lead(term) is some(lead) { return lead }
+  @carry_out(:follow(term))
+  @leads[term]
+}
 
+fn Resolver.known_build(self, term: Term) -> Built? {
+  if @terms.has_steps(term) { @built.get(term) } else { Built { term } }
+}
+
+fn Resolver.known_lead(self, term: Term) -> Lead? {
+  if @terms.node(term) is :application(_) { @leads.get(term) } else { Lead { end: term } }
+}
+
+// A task is tried again once those that it needs are done, which happens at most twice.
+fn Resolver.carry_out(edit self, first: Task) {
+  // With each task is the number of built records that wait for it.
+  var pending: List<(Task, Int)> = [(first, 0)]
+  while pending.pop() is some((task, waiting)) {
+    needs = match task {
+      :build(term) => @try_build(term)
+      :follow(use) => @try_follow(use)
+    }
+
+    if needs.is_empty() { continue }
+    is_record = task is :build(term) and @terms.node(term) is :built(_)
+    depth = if is_record { waiting + 1 } else { waiting }
+    if depth > max_nesting { fail Fault.too_deep }
+    pending.push((task, waiting))
+    for needed in reverse needs { pending.push((needed, depth)) }
+  }
+}
+
+// What has been found out about a term's parts.
+data Attempt { needs: List<Task> = [], height: Int = 0 }
+
+// Builds a term, or else returns what has to be done first.
+fn Resolver.try_build(edit self, term: Term) -> List<Task> {
+  if @built.has(term) { return [] }
   @budget.spend_on(@terms.label(term))
-  @budget.spend(@terms.node(term).children().size)
-  var node = copy @terms.node(term), height = 0
+  var node = copy @terms.node(term), attempt = Attempt {}
   match edit node {
     :primitive(_) | :literal(_) | :parameter(_) => {}
-    :list(inner) | :map(inner) => @build_part(edit inner, edit height)
-    :record(properties) => for edit each in properties { @build_part(edit each.term, edit height) }
+    :list(inner) | :map(inner) => @try_part(edit inner, edit attempt)
+    :record(properties) => for edit each in properties { @try_part(edit each.term, edit attempt) }
     :built(steps) => for edit step in steps {
-      @build_part(edit step.term, edit height)
-      if step.action is :spread(_) { height = max(height, @follow(step.term).height) }
+      @try_part(edit step.term, edit attempt, is_spread: step.action is :spread(_))
     }
-    :union(members) => for edit member in members { @build_part(edit member, edit height) }
-    :application(use) => for edit each in use.arguments { @build_part(edit each, edit height) }
+    :union(members) => for edit member in members { @try_part(edit member, edit attempt) }
+    :application(use) => for edit each in use.arguments { @try_part(edit each, edit attempt) }
   }
 
+  if not attempt.needs.is_empty() { return attempt.needs }
+  height = if node is :built(_) { attempt.height + 1 } else { attempt.height }
+  if height > max_nesting { fail Fault.too_deep }
   built = match node {
     :built(steps) => @shape_from(steps).term(edit @terms, edit @budget)
     :union(members) => @terms.add_union(members, edit @budget)
     else => @terms.add(node)
   }
 
-  Built { term: built, height: height + 1 }
+  @built[term] = Built { term: built, height }
+  []
 }
 
-fn Resolver.build_part(edit self, edit part: Term, edit height: Int) {
-  built = @measured(part)
+fn Resolver.try_part(edit self, edit part: Term, edit attempt: Attempt, is_spread: Bool = false) {
+  @budget.spend(1)
+  built = @known_build(part) else return attempt.needs.push(:build(part))
   @budget.spend(@terms.parameters(built.term).size)
   part = built.term
-  height = max(height, built.height)
+  attempt.height = max(attempt.height, built.height)
+  if not is_spread { return }
+  lead = @known_lead(part) else return attempt.needs.push(:follow(part))
+  attempt.height = max(attempt.height, lead.height)
 }
 
-// Follows a term that has been built through its aliases, of which there may be any number.
-pub fn Resolver.follow(edit self, term: Term) -> Lead {
-  var route = List<(Term, Int)>(), next = term
-  while @terms.node(next) is :application(_) and not @leads.has(next) {
-    @budget.spend(1)
-    body = @measured(@written_body(next))
-    route.push((next, body.height))
-    next = body.term
-  }
-
-  var lead = @leads.get(next) else Lead { end: next }
-  for (alias, height) in reverse route {
-    lead = Lead { end: lead.end, last: lead.last else alias, height: max(lead.height, height) }
-    @leads[alias] = lead
-  }
-
-  lead
+// Finds where an application leads, or else returns what has to be done first.
+fn Resolver.try_follow(edit self, use: Term) -> List<Task> {
+  if @leads.has(use) { return [] }
+  @budget.spend(1)
+  written = @written_body(use)
+  body = @known_build(written) else return [:build(written)]
+  lead = @known_lead(body.term) else return [:follow(body.term)]
+  height = max(lead.height, body.height)
+  @leads[use] = Lead { end: lead.end, last: lead.last else use, height }
+  []
 }
 
 fn Resolver.shape_from(edit self, steps: [Step]) -> Shape {
@@ -98,7 +133,8 @@ pub fn Resolver.take_step(edit self, edit shape: Shape, step: Step) {
 // Returns what a spread of this term copies. The term must have been built and followed. If it
 // isn't a record, spreads.stet refuses it where it's written. It copies nothing here, so that a
 // definition which only builds on that one isn't blamed first.
-// allow(may-not-terminate): a term is at most max_nesting deep.
+// allow(may-not-terminate): once it's built, a record only spreads parameters, or records that
+// spread just one.
 pub fn Resolver.shape_of(edit self, term: Term) -> Shape {
   var shape = Shape()
   match @terms.node(term) {

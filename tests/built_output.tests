@@ -92,8 +92,8 @@ test "whether a chain is too deep depends on neither its order nor the roots" {
   (link, longest) = each(
     (`{ ...LAST }`, 1000),
     (`{ ...Patch<LAST> }`, 500),
-    (`{ a: { ...LAST } }`, 500),
-    (`{ ...LAST, a: list<Page<{ ...LAST, id: "x" }>>, -a }`, 250),
+    (`{ a: { ...LAST } }`, 998),
+    (`{ ...LAST, a: list<Page<{ ...LAST, id: "x" }>>, -a }`, 500),
   )
   is_reversed = each(false, true)
   expect expand_text(resources + chain(longest, link, is_reversed), ["C{longest}"]) succeeds

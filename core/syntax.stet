@@ -63,95 +63,74 @@ pub Literal is Shown {
 }
 
 pub Schema is Shown {
-  fn text(self) -> Text {
-    var text = ""
-    @write(edit text)
-    text
-  }
-}
-
-// The parts share one text. If each had its own, every level would copy all those inside it.
-fn Schema.write(self, edit out: Text) {
-  match self {
-    :primitive(primitive) => out.add(primitive.name)
-    :literal(literal) => out.add(literal.text())
-    :list(item) => {
-      out.add("list<")
-      item.write(edit out)
-      out.add(">")
-    }
-    :map(value) => {
-      out.add("map<")
-      value.write(edit out)
-      out.add(">")
-    }
-    :record([]) | :built([]) => out.add(`{}`)
-    :record(fields) => {
-      for at, field in fields {
-        out.add(if at == 0 { `{ ` } else { ", " })
-        field.write(edit out)
-      }
-
-      out.add(" }")
-    }
-    :built(entries) => {
-      for at, entry in entries {
-        out.add(if at == 0 { `{ ` } else { ", " })
-        entry.write(edit out)
-      }
-
-      out.add(" }")
-    }
-    :union(members) => write_joined(members, " | ", edit out)
-    :named(name, []) => out.add(name)
-    :named(name, arguments) => {
-      out.add("{name}<")
-      write_joined(arguments, ", ", edit out)
-      out.add(">")
-    }
-  }
-}
-
-fn write_joined(schemas: [Schema], separator: Str, edit out: Text) {
-  for at, schema in schemas {
-    if at > 0 { out.add(separator) }
-    schema.write(edit out)
-  }
+  fn text(self) -> Text { written(:schema(self)) }
 }
 
 pub Field is Shown {
-  fn text(self) -> Text {
-    var text = ""
-    @write(edit text)
-    text
-  }
-}
-
-fn Field.write(self, edit out: Text) {
-  out.add("{field_label(@name, @is_optional)}: ")
-  @schema.write(edit out)
+  fn text(self) -> Text { written(:field(self)) }
 }
 
 pub Entry is Shown {
-  fn text(self) -> Text {
-    var text = ""
-    @write(edit text)
-    text
+  fn text(self) -> Text { written(:entry(self)) }
+}
+
+type Piece = text(Str) | schema(read Schema) | field(read Field) | entry(read Entry)
+
+// A schema that the caller has built can have any depth, so this doesn't recurse. Each piece writes
+// its start, and leaves the rest of itself in `pending`, last first.
+fn written(take whole: Piece) -> Text {
+  var out = "", pending: List<Piece> = [whole]
+  while pending.pop() is some(piece) {
+    match piece {
+      :text(text) => out.add(text)
+      :schema(schema) => schema.start(edit out, edit pending)
+      :field(field) => {
+        out.add("{field_label(field.name, field.is_optional)}: ")
+        pending.push(:schema(field.schema))
+      }
+      :entry(:field(field)) => pending.push(:field(field))
+      :entry(:spread(source)) => pending.extend([:schema(source), :text("...")])
+      :entry(:optional_spread(source)) => pending.extend([:schema(source), :text("...?")])
+      :entry(:removal(name)) => out.add("-{field_label(name, false)}")
+    }
+  }
+
+  out
+}
+
+fn Schema.start(self, edit out: Text, edit pending: List<Piece>) {
+  from self
+
+  match self {
+    :primitive(primitive) => out.add(primitive.name)
+    :literal(literal) => out.add(literal.text())
+    :list(item) => pending.extend([:text(">"), :schema(item), :text("list<")])
+    :map(value) => pending.extend([:text(">"), :schema(value), :text("map<")])
+    :record([]) | :built([]) => out.add(`{}`)
+    :record(fields) => {
+      out.add(`{ `)
+      push_joined(fields.map(field => :field(field)), ", ", " }", edit pending)
+    }
+    :built(entries) => {
+      out.add(`{ `)
+      push_joined(entries.map(entry => :entry(entry)), ", ", " }", edit pending)
+    }
+    :union(members) => push_joined(members.map(member => :schema(member)), " | ", "", edit pending)
+    :named(name, []) => out.add(name)
+    :named(name, arguments) => {
+      out.add("{name}<")
+      push_joined(arguments.map(argument => :schema(argument)), ", ", ">", edit pending)
+    }
   }
 }
 
-fn Entry.write(self, edit out: Text) {
-  match self {
-    :field(field) => field.write(edit out)
-    :spread(source) => {
-      out.add("...")
-      source.write(edit out)
-    }
-    :optional_spread(source) => {
-      out.add("...?")
-      source.write(edit out)
-    }
-    :removal(name) => out.add("-{field_label(name, false)}")
+fn push_joined(take items: List<Piece>, separator: Str, end: Str, edit pending: List<Piece>) {
+  from separator, end
+
+  pending.push(:text(end))
+  while items.pop() is some(item) {
+    pending.push(item)
+    if not items.is_empty() { pending.push(:text(separator)) }
   }
 }
 

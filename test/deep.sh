@@ -11,7 +11,9 @@ stet run "$program" > "$out/native"
 stet run --js "$program" > "$out/js"
 stet run --wasm "$program" > "$out/wasm"
 stet build "$program" --target wasm32-wasip1 -o "$out/deep.wasm"
-node --no-warnings test/support/wasi.mjs "$out/deep.wasm" > "$out/optimized"
+
+# With fast API calls, node 22 itself can crash while a WASI program's memory grows.
+node --no-turbo-fast-api-calls --no-warnings test/support/wasi.mjs "$out/deep.wasm" > "$out/optimized"
 
 for build in js wasm optimized; do
   diff "$out/native" "$out/$build"

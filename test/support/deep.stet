@@ -1,7 +1,7 @@
 // Prints what deep inputs give, so that test/deep.sh can compare one build with another.
 
 import codec
-import schemas { Definition, Expansion, Field, Schema }
+import schemas { Definition, Expansion, Field, Parameter, Schema }
 import sha256
 import ./pieces { nesting_limit, repeated }
 
@@ -88,7 +88,7 @@ fn each_way_in_each_place() {
   }
 }
 
-// Naming `Leaf<T, { z: 1 }>` goes down a chain of spreads, and from there down a chain of defaults.
+// Naming `Leaf<T, { d: 1 }>` goes down a chain of spreads, and from there down a chain of defaults.
 fn leaf() -> Text {
   """
     type Id<T> = T
@@ -103,12 +103,17 @@ fn leaf() -> Text {
 // Each kind of deep work starts at the bottom of another: a body spreads its argument, which ends
 // in a leaf. Each root has its own leaf, so that none of that work has been done before.
 fn each_way_inside_each_other() {
-  var source = "type Copies<T> = \{ ...S0<T>, leaf: Leaf<T, \{ z: 1 }> }", roots = List<Text>()
-  var arguments: List<Text> = ["Copies"]
+  var source = leaf(), arguments = List<Text>(), roots = List<Text>()
   for at, way in ways {
-    source.add(" type Inner{at}<T> = \{ inner: {way.around(`{ leaf: Leaf<T, { z: 1 }> }`)} }")
-    arguments.push("Inner{at}")
+    deep = way.around(`{ leaf: Leaf<T, { d: 1 }> }`)
+    source.add(" type Inner{at}<T> = \{ inner: {deep} } type Passed{at}<T> = Holder<{deep}>")
+    source.add(" type Leaf{at}<T, U = \{ d: {way.around(`{ z: T }`)} }> = null")
+    source.add(" type Filled{at}<T> = {ways[0].around("Leaf{at}<T, \{ d: 1 }>")}")
+    arguments.extend(["Inner{at}", "Passed{at}", "Filled{at}"])
   }
+
+  source.add(` type Holder<T> = { held: T } type Copies<T> = { ...S0<list<T>>, ...Inner0<T> }`)
+  arguments.push("Copies")
 
   // Inside an application, the two together would be too deep.
   for at, way in ways.filter(way => not way.open.contains("Id")) {
@@ -116,22 +121,26 @@ fn each_way_inside_each_other() {
     for argument in arguments { roots.push("Outer{at}<{argument}<{roots.size}>>") }
   }
 
-  // A union of one leaves no trace in a term, so three deep schemas fit on top of each other.
-  var hidden: Schema = :named("T", [])
-  for _ in 0..near_limit { hidden = :union([hidden]) }
-  hiding = Definition {
-    ..schemas.parse("type Hiding<T> = 1")[0],
-    body: :record([Field { name: "a", schema: hidden }]),
+  run("{roots.size} ways inside each other", source, roots.map(root => root[..]), "expanded")
+}
+
+// A union of one adds nothing to an argument's depth, so it could put three deep schemas on top of
+// each other.
+fn unions_of_one() {
+  var held: Schema = :named("T", [])
+  for _ in 0..near_limit { held = :union([held]) }
+  holder = Definition {
+    name: "Holder",
+    parameters: [Parameter { name: "T" }],
+    body: :record([Field { name: "held", schema: held }]),
   }
 
-  for way in ways {
-    bottom = "\{ leaf: Leaf<{roots.size}, \{ z: 1 }> }"
-    roots.push("Outer0<Hiding<{way.around(bottom)}>>")
-  }
-
-  all = schemas.parse("{leaf()} {source}") + [hiding]
-  expansion = schemas.expand(all, roots.map(root => schemas.parse_schema(root)))
-  report("{roots.size} ways inside each other", written_out(expansion), "expanded")
+  outer = "type Outer<T: \{}> = {ways[0].around(`{ ...T }`)}"
+  passed = "type Passed<T> = Holder<{ways[0].around(`{ leaf: Leaf<T, { d: 1 }> }`)}>"
+  all = schemas.parse("{leaf()} {outer} {passed}") + [holder]
+  root = schemas.parse_schema("Outer<Passed<1>>")
+  actual = written_out(schemas.expand(all, [root])) catch problem { "{problem}" }
+  report("unions of one", actual, too_deep)
 }
 
 // Each of these links a definition to the next, and then says what the last one is.
@@ -180,7 +189,7 @@ fn built_by_hand() {
       }
     }
 
-    definition = Definition { ..schemas.parse("type A<T> = 1")[0], body }
+    definition = Definition { name: "A", parameters: [Parameter { name: "T" }], body }
     report("a definition of kind {kind}", "{definition}", "type A<T> = ")
     actual = written_out(schemas.expand([definition], [])) catch problem { "{problem}" }
     report("its expansion", actual, too_deep)
@@ -192,6 +201,7 @@ fn main() {
   spreads()
   each_way_in_each_place()
   each_way_inside_each_other()
+  unions_of_one()
   long_chains()
   built_by_hand()
 }

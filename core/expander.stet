@@ -16,6 +16,9 @@ import ./spreads { Spreads }
 import ./syntax { Definition, Schema, max_nesting }
 import ./terms { Term }
 
+// A body, and a record that's spread into it, can each be as deep as the limit.
+const max_output_depth = 2 * max_nesting
+
 // There's only an Expander for definitions that have passed every check.
 pub type Expander {
   resolver: Resolver,
@@ -131,22 +134,27 @@ fn Expander.instantiate(edit self, term: Term) -> Instance {
 }
 
 // This follows the written schema, and not its term, to keep the author's order of fields and
-// members. A body and a record that's spread into it can each be as deep as the limit.
-// allow(deep-input): a test renders a record that's this deep.
-fn Expander.render(edit self, schema: Schema, scope: Scope) -> Concrete {
-  max_depth 2 * max_nesting
-
+// members. `room` is how many more levels there may be, here and in `render_term` together.
+// allow(deep-input): there's only room for max_output_depth levels.
+fn Expander.render(
+  edit self,
+  schema: Schema,
+  scope: Scope,
+  room: Int = max_output_depth,
+) -> Concrete {
+  decreases room
   claim if succeeds { names_only((old @names).given(), @names.given(), result) }
 
+  if room <= 0 { fail Fault.too_deep }
   @resolver.budget.spend_on_part(schema)
   match schema {
     :primitive(primitive) => :primitive(primitive)
     :literal(literal) => :literal(literal)
-    :list(item) => :list(@render(item, scope))
-    :map(value) => :map(@render(value, scope))
+    :list(item) => :list(@render(item, scope, room - 1))
+    :map(value) => :map(@render(value, scope, room - 1))
     :record(fields) => :record(fields.map(field => ConcreteField {
       name: field.name,
-      schema: @render(field.schema, scope),
+      schema: @render(field.schema, scope, room - 1),
       is_optional: field.is_optional,
     }))
     :built(entries) => {
@@ -155,14 +163,14 @@ fn Expander.render(edit self, schema: Schema, scope: Scope) -> Concrete {
       :record(fields.map(field => ConcreteField {
         name: field.name,
         schema: match field.source {
-          :written(written, its_scope) => @render(written, its_scope.value)
-          :argument(term) => @render_term(term)
+          :written(written, its_scope) => @render(written, its_scope.value, room - 1)
+          :argument(term) => @render_term(term, room - 1)
         },
         is_optional: field.is_optional,
       }))
     }
     :union(members) => {
-      rendered = members.map(member => @render(member, scope))
+      rendered = members.map(member => @render(member, scope, room - 1))
 
       // Removing repeats reads the whole of each member, and does so again at each level of
       // nesting.
@@ -172,29 +180,31 @@ fn Expander.render(edit self, schema: Schema, scope: Scope) -> Concrete {
     }
     :named(_, _) => {
       term = @resolver.build(@resolver.resolve(schema, scope))
-      @render_term(term)
+      @render_term(term, room)
     }
   }
 }
 
 // An argument is rendered in canonical order, since equal applications may be written differently.
-// allow(may-not-terminate): a term is at most max_nesting deep.
-fn Expander.render_term(edit self, term: Term) -> Concrete {
+// allow(deep-input): there's only room for max_output_depth levels.
+fn Expander.render_term(edit self, term: Term, room: Int) -> Concrete {
+  decreases room
   claim if succeeds { names_only((old @names).given(), @names.given(), result) }
 
+  if room <= 0 { fail Fault.too_deep }
   @resolver.budget.spend(1)
   @resolver.budget.spend_on(@resolver.terms.label(term))
   match @resolver.terms.node(term) {
     :primitive(primitive) => :primitive(primitive)
     :literal(literal) => :literal(literal)
-    :list(item) => :list(@render_term(item))
-    :map(value) => :map(@render_term(value))
+    :list(item) => :list(@render_term(item, room - 1))
+    :map(value) => :map(@render_term(value, room - 1))
     :record(properties) => :record((copy properties).map(property => ConcreteField {
       name: property.name,
-      schema: @render_term(property.term),
+      schema: @render_term(property.term, room - 1),
       is_optional: property.is_optional,
     }))
-    :union(members) => :union((copy members).map(member => @render_term(member)))
+    :union(members) => :union((copy members).map(member => @render_term(member, room - 1)))
     :application(_) => :reference(@name_of(term))
     :parameter(_) | :built(_) =>
       panic("a root has no parameters, so nor have the arguments that come from it")

@@ -19,6 +19,7 @@
 12. A record that can't be built is refused before anything is expanded, even if no root reaches it.
 13. Writing a default out gives the same name as leaving it to be filled in.
 14. An application with nothing to leave out, at any depth, has the name that it had when names spelled out every argument.
+15. No depth of input ends my program. It gives the same result or refusal natively, in JavaScript and in Wasm, and I can write that out.
 
 ## Other rules
 - An argument that has a name is compared by that name, so that the name survives in the output. So `Page<UserId>` isn't equal to `Page<string>`, given `type UserId = string`.
@@ -34,7 +35,7 @@
 - A default passes a parameter on even where I give the argument. So given `type F<T: {}, U: {} = T> = { ...U }`, `F<map<string>, User>` is refused.
 - `{ a: 1 | 2 }` doesn't meet `{ a: 1 } | { a: 2 }`, though that has all its values. Trying each combination of a record's fields can take exponential time.
 - A union of thousands of records needn't be quick to check against a union of different ones. Each pair is compared: 1,000 against 1,000 take a second, and 3,000 against 3,000 take 10 s and 3 GB.
-- The output is readable as input only up to 1,000 levels deep. A body and an argument, even one that's spread, can each be that deep, so a definition in the output can be about twice that, and `parse` refuses it.
+- The output is readable as input only up to 500 levels deep. A body and an argument, even one that's spread, can each be that deep, so a definition in the output can be about twice that, and `parse` refuses it. Any deeper, and the expansion is refused.
 - A name is an ASCII identifier, and can't be `any`, `null`, `boolean`, `integer`, `number`, `string`, `true`, `false`, `list` or `map`. A field's name can be any string.
 - A string is written as in JSON, but half of a surrogate pair is refused.
 - A byte order mark at the start of a text counts in a `ParseError`'s `offset`, so that the offset is into the text that I gave.
@@ -47,7 +48,7 @@
 - Fields and union members keep the order that they were written in, except in an argument, where they're sorted. A spread copies fields in that order. Definitions are sorted by name.
 - A schema that has no finite value, such as `type A = { next: A }`, is accepted, and has to meet requirements by its shape.
 - If two applications' hashes ever collided, the expansion would be refused, as with a name that was written by hand.
-- Filling in a default counts as nesting, so a chain of over 500 defaults may be refused as too deep, depending on the order of its definitions.
+- Filling in a default counts as nesting, so a chain of over 250 defaults may be refused as too deep, depending on the order of its definitions.
 - Each different union in a requirement takes steps for all that it includes. So 1,000 different unions that each name one union of 1,000 members take a million.
 - If `max_steps` runs out while a fault is being described, the problem is `too_many_steps`, and not that fault.
 - A message, or an instance's `application`, shows about 60 parts of a schema, and `…` for the rest.
@@ -56,5 +57,5 @@
 - A parameter counts as spread wherever its definition spreads it: in the body, in a requirement or in a default.
 - A requirement can't spread its own parameter into itself, as in `T: { ...T }` or `T: Patch<T>`. It can inside a field.
 - An argument that isn't a record, and doesn't meet its requirement either, is refused for the requirement.
-- Each spread in a chain counts as a level of nesting, in whatever order the definitions are. Aliases don't count. As with any argument that gets too deep, a long chain that's passed into another may only be refused once a root reaches it.
+- Each spread in a chain counts as a level of nesting, in whatever order the definitions are. Aliases don't count, and nor do the lists, maps and applications between two spreads. As with any argument that gets too deep, a long chain that's passed into another may only be refused once a root reaches it.
 - Inside a definition, where a requirement spreads a parameter, the argument has to get each of that parameter's fields from it, or from a parameter that's required to fit it. So `{ ...T, a: 1 }` doesn't meet `{ ...T }`, even given `T: { a: 1 }`. A field before that spread has to be met too, unless the parameter's own requirement lists it without `?`.

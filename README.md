@@ -62,7 +62,9 @@ You can print each failure, or match on its parts (core/problems.stet). `expand_
 | `RootParseError` | A root that you gave to `expand_text` can't be parsed. | The first such root's `index`, from 0, and its `error`, which is a `ParseError` within that root. It prints counting from 1, as in `in root 2: expected a schema, on line 1, column 1`. |
 | `Problem` | A definition or a root is refused. | The first problem's `place` and `fault`. |
 
-A finite expansion can still be exponentially large. If you don't trust the input, pass `max_steps` to `check`, `expand` or `expand_text`. A step is about one part of a schema, or 64 bytes of a name or a string, each time that it's handled. A million steps allow some tens of thousands of small definitions. There's no such limit by default. Nesting is always limited to 1,000 levels, for the stack's sake, and each spread in a chain counts as a level.
+A finite expansion can still be exponentially large. If you don't trust the input, pass `max_steps` to `check`, `expand` or `expand_text`. A step is about one part of a schema, or 64 bytes of a name or a string, each time that it's handled. A million steps allow some tens of thousands of small definitions. There's no such limit by default.
+
+Nesting is always limited to 500 levels, and each spread in a chain counts as a level. The limit is the same natively, in JavaScript and in Wasm, and is what fits on Wasm's default stack.
 
 Each field that a spread copies takes a few steps. A chain of 200 definitions that each add a field to the last copies 20,000. If they also pass a parameter along, each is built from the start, which takes several million steps and about a second.
 
@@ -134,4 +136,5 @@ Most of these tests run on thousands of random sets of definitions. Their names,
 - **Reading text.** A text has to parse the same with random blanks, comments and line ends, and with a byte order mark. With typos put at random in the definitions and the roots, the failure has to give the first such text, and the typo's line and column.
 - **JSON Schema.** A small validator in tests/ has to accept just the random values that the written schemas do.
 - **`max_steps`.** test/hostile.stet runs about 135 inputs, most of which multiply a large union, record, string or list of parameters by many uses or spreads. Under a limit of a million steps, each has to be refused or written out within 3 seconds, and usually takes under 0.5. Other tests keep messages within the limit. Memory was only measured by hand: the whole script peaks at about 220 MB. Nothing proves that every kind of work is counted.
+- **Depth.** test/deep.sh runs each way of nesting in each place, near the limit and past it, and inside each other way. JavaScript and Wasm have to give the native answers, and write them out. The deepest cases take about five sixths of Wasm's stack, so don't call the package from deep in a recursion of your own.
 - **Size.** test/large.stet runs inputs of up to 150,000 definitions, each in a second or two. Meeting a union of 500 members with its own members has to take at most 100 steps for each.

@@ -114,6 +114,6 @@ test "arguments aren't needed from the last back, while they equal their default
 }
 
 test "a default that's too deep to fill in isn't equal, and leaves nothing open" {
-  deep = "{"list<".repeat(998)}1{">".repeat(998)}"
+  deep = "{"list<".repeat(498)}1{">".repeat(498)}"
   expect needed(["Outer<{deep}, Inner<1>>", "Outer<2>"]) == [2, 1]
 }

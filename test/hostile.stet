@@ -47,7 +47,7 @@ fn passing(argument: Str, body: Str) -> Text {
   "type Q<T, U = null> = null type W<T> = {body} type Root = W<{argument}>"
 }
 
-fn in_unions(schema: Str) -> Text { "{"list<null | ".repeat(490)}{schema}{">".repeat(490)}" }
+fn in_unions(schema: Str) -> Text { "{"list<null | ".repeat(240)}{schema}{">".repeat(240)}" }
 
 // Returns definitions that compare a record with many others, of which it fits only the last.
 fn against_members(record: Str) -> Text {
@@ -96,8 +96,8 @@ fn long_texts() {
 
   defaults = repeated("THERE: integer = 1,", 500)
   run("a long name with many defaults", "type {long}<{defaults}> = null type Root = null")
-  run("a long string in nested unions", "type Root = {in_unions(quoted)}")
-  run("a long field in nested unions", "type Root = {in_unions("\{ {long}: 1 }")}")
+  run("a long string in nested unions", "type Root = {in_unions("\"{long}{long}\"")}")
+  run("a long field in nested unions", "type Root = {in_unions("\{ {long}{long}: 1 }")}")
   run("a long field against each member", against_members("\{ {long}: 1 }"))
 
   links = repeated("type AHERE<T, U> = ANEXT<T, Long>", 5000)
@@ -180,8 +180,8 @@ fn copied_fields() {
   doubling = repeated(`type DNEXT = { l: { ...DHERE }, r: { ...DHERE } }`, 60)
   run("copies that double", `type D0 = { a: null } type Root = D60 ` + doubling)
 
-  twice = repeated(`type DNEXT<T: {}> = { ...DHERE<DHERE<T>> }`, 8)
-  uses = record_of(`{ ...D8<{ a: HERE }> }`)
+  twice = repeated(`type DNEXT<T: {}> = { ...DHERE<DHERE<T>> }`, 7)
+  uses = record_of(`{ ...D7<{ a: HERE }> }`)
   run("spreads that double", `type D0<T: {}> = { ...T } ` + "{twice} type Root = {uses}")
 }
 
@@ -194,7 +194,7 @@ fn wide_copies() {
     run("{kind} in each copy of one record", "{source} type Root = {record_of(`{ ...Wide }`)}")
     run(
       "{kind} in nested spreads",
-      "{source} type Root = {`{...`.repeat(990)}Wide{"}".repeat(990)}",
+      "{source} type Root = {`{...`.repeat(490)}Wide{"}".repeat(490)}",
     )
     run(
       "{kind} before each removal",
@@ -394,7 +394,7 @@ fn each_piece_in_each_default() {
 fn deep_outputs() {
   long = "\"{"x".repeat(100_000)}\""
   for (open, close) in [(`{ a: `, " }"), ("list<", ">"), ("map<", ">")] {
-    body = "{open.repeat(990)}{record_of("T", 500)}{close.repeat(990)}"
+    body = "{open.repeat(490)}{record_of("T", 500)}{close.repeat(490)}"
     run("a large output deep in `{open}`", passing(long, body), "2 definitions")
   }
 
@@ -405,7 +405,7 @@ fn deep_outputs() {
     ("1 | Q<", ", 1>"),
     (`{ ...`, " }"),
   ] {
-    source = "type Root = {open.repeat(990)}{"x".repeat(20_000_000)}{close.repeat(990)}"
+    source = "type Root = {open.repeat(490)}{"x".repeat(20_000_000)}{close.repeat(490)}"
     printed = in_time("a large definition deep in `{open}`", () => {
       schemas.parse(source)[0].text() catch _ { panic("it's in the notation") }
     })

@@ -90,10 +90,10 @@ test "the last of such a chain has every field in order, well within a million s
 
 test "whether a chain is too deep depends on neither its order nor the roots" {
   (link, longest) = each(
-    (`{ ...LAST }`, 1000),
-    (`{ ...Patch<LAST> }`, 500),
-    (`{ a: { ...LAST } }`, 998),
-    (`{ ...LAST, a: list<Page<{ ...LAST, id: "x" }>>, -a }`, 500),
+    (`{ ...LAST }`, 500),
+    (`{ ...Patch<LAST> }`, 250),
+    (`{ a: { ...LAST } }`, 498),
+    (`{ ...LAST, a: list<Page<{ ...LAST, id: "x" }>>, -a }`, 250),
   )
   is_reversed = each(false, true)
   expect expand_text(resources + chain(longest, link, is_reversed), ["C{longest}"]) succeeds
@@ -113,9 +113,9 @@ test "a definition that's spread twice at each step is laid out once" {
 }
 
 test "a deep argument can be spread deep in a body, just as it can be named there" {
-  (open, close) = (`{ a: `.repeat(997), " }".repeat(997))
+  (open, close) = (`{ a: `.repeat(497), " }".repeat(497))
   source = "type Deep = {open}1{close} type W<T: \{}> = {open}\{ ...T }{close}"
   expansion = expand_text(source, ["W<Deep>"])
   expect expansion.text() == "type W_of_Deep = {open}{open}1{close}{close}"
-  expect to_json_schema(expansion).json().count("properties") == 2 * 997
+  expect to_json_schema(expansion).json().count("properties") == 2 * 497
 }

@@ -60,7 +60,7 @@ test "definitions that a program builds are checked for what the notation can't 
   }
 
   var body: Schema = :primitive(:null)
-  for _ in 1..1000 { body = :list(body) }
+  for _ in 1..500 { body = :list(body) }
   check([Definition { name: "A", body }])
   expect check([Definition { name: "A", body: :list(body) }]) fails Problem { fault: :too_deep, .. }
 }

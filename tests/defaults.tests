@@ -23,5 +23,5 @@ test "defaults that double at each step are resolved quickly" {
 test "defaults that nest too deeply are refused" {
   var source = "type D0<T = null> = T"
   for n in 1..1100 { source.add(" type D{n}<T = D{n - 1}> = T") }
-  expect verdict(source) == "in D1000: a schema is nested more than 1000 levels deep"
+  expect verdict(source) == "in D500: a schema is nested more than 500 levels deep"
 }

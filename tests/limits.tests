@@ -47,11 +47,11 @@ test "an argument that's exponentially large has a short name" {
 }
 
 test "an argument can be nested as deeply as a written schema, and no more" {
-  deep_body = "{`{ a: `.repeat(998)}T{" }".repeat(998)}"
-  source = chain(998, "<T>", `NEXT<{ a: T }>`).replace("D998<T> = T", "D998<T> = {deep_body}")
+  deep_body = "{`{ a: `.repeat(498)}T{" }".repeat(498)}"
+  source = chain(498, "<T>", `NEXT<{ a: T }>`).replace("D498<T> = T", "D498<T> = {deep_body}")
   expansion = expand_text(source, ["D0<null>"])
-  expect to_json_schema(expansion).json().count("properties") == 2 * 998
-  expect expansion.text().count(`{`) == 2 * 998
+  expect to_json_schema(expansion).json().count("properties") == 2 * 498
+  expect expansion.text().count(`{`) == 2 * 498
   expect expand_text(source, ["D0<list<null>>"]) fails Problem { fault: :too_deep, .. }
 }
 

@@ -51,9 +51,8 @@ expect error_in("type A = 9223372036854775808") == "1:10 expected a 64-bit integ
 expect parse_schema("Page<User> extra") fails ParseError { column: 12, .. }
 
 test "nesting is limited to what the stack holds" {
-  expect error_in("type A = {"list<".repeat(999)}null{">".repeat(999)}") == "accepted"
-  expect error_in("type A = {"list<".repeat(100_000)}")
-    == "1:5010 nested more than 1000 levels deep"
+  expect error_in("type A = {"list<".repeat(499)}null{">".repeat(499)}") == "accepted"
+  expect error_in("type A = {"list<".repeat(100_000)}") == "1:2510 nested more than 500 levels deep"
 }
 
 test "any string can be a field's name or a literal" (name: Text, is_optional: Bool) {
@@ -102,4 +101,4 @@ expect error_in(`type A = { ..B }`) == "1:12 expected a field"
 expect error_in(`type A = { -1 }`) == "1:13 expected a field"
 expect error_in(`type A = { -a: 1 }`) == `1:14 expected "," or "}"`
 expect error_in(`type A = list<...B>`) == "1:15 expected a schema"
-expect error_in("type A = {`{...`.repeat(100_000)}") == "1:4010 nested more than 1000 levels deep"
+expect error_in("type A = {`{...`.repeat(100_000)}") == "1:2010 nested more than 500 levels deep"

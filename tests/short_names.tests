@@ -121,15 +121,15 @@ test "a large default costs little where something plainly different is given" {
 }
 
 test "an argument can be given in place of a default that would be too deep" {
-  deep = "{"list<".repeat(998)}1{">".repeat(998)}"
+  deep = "{"list<".repeat(498)}1{">".repeat(498)}"
   source = `type Inner<T, U = list<list<T>>> = 1 type N<T, U = list<Inner<T>>> = 1`
-  expect output(source, ["N<{deep}>"]).ends_with("nested more than 1000 levels deep")
+  expect output(source, ["N<{deep}>"]).ends_with("nested more than 500 levels deep")
   found = names(source, ["N<{deep}, list<1>>", "N<1>"])
   expect found[0].starts_with("N_of_list_of_") and found[1] == "N_of_1"
 }
 
 test "a deep default is left out deep in a body" {
-  (open, close) = (`{ a: `.repeat(990), " }".repeat(990))
+  (open, close) = (`{ a: `.repeat(490), " }".repeat(490))
   source = "type N<T, U = {open}\{ ...\{ b: T } }{close}> = 1 type W<T> = {open}T{close}"
   expect output(source, ["W<N<2>>"]) == "type N_of_2 = 1\ntype W_of_N_of_2 = {open}N_of_2{close}"
 }

@@ -1,7 +1,7 @@
 pub const count = 50_000
 
 // The limit that README.md gives.
-pub const nesting_limit = 1000
+pub const nesting_limit = 500
 
 // Repeats a piece of text, with HERE for its number and NEXT for the following one.
 pub fn repeated(piece: Str, times: Int = count) -> Text {

@@ -136,5 +136,5 @@ Most of these tests run on thousands of random sets of definitions. Their names,
 - **Reading text.** A text has to parse the same with random blanks, comments and line ends, and with a byte order mark. With typos put at random in the definitions and the roots, the failure has to give the first such text, and the typo's line and column.
 - **JSON Schema.** A small validator in tests/ has to accept just the random values that the written schemas do.
 - **`max_steps`.** test/hostile.stet runs about 135 inputs, most of which multiply a large union, record, string or list of parameters by many uses or spreads. Under a limit of a million steps, each has to be refused or written out within 3 seconds, and usually takes under 0.5. Other tests keep messages within the limit. Memory was only measured by hand: the whole script peaks at about 220 MB. Nothing proves that every kind of work is counted.
-- **Depth.** test/deep.sh runs each way of nesting in each place, near the limit and past it, and inside each other way. JavaScript and Wasm have to give the native answers, and write them out. The deepest cases take about five sixths of Wasm's stack, so don't call the package from deep in a recursion of your own.
+- **Depth.** test/deep.stet runs each way of nesting in each place, near the limit and past it, and inside each other way. Under test/other_builds.sh, JavaScript and Wasm have to give the native answers, and write them out. The deepest cases take about five sixths of Wasm's stack, so don't call the package from deep in a recursion of your own.
 - **Size.** test/large.stet runs inputs of up to 150,000 definitions, each in a second or two. Meeting a union of 500 members with its own members has to take at most 100 steps for each.

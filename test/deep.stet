@@ -1,9 +1,9 @@
-// Prints what deep inputs give, so that test/deep.sh can compare one build with another.
+// Prints what deep inputs give, so that test/other_builds.sh can compare one build with another.
 
 import codec
 import schemas { Definition, Expansion, Field, Parameter, Schema }
 import sha256
-import ./pieces { nesting_limit, repeated }
+import ./support/pieces { nesting_limit, repeated }
 
 const too_deep = "nested more than {nesting_limit} levels deep"
 

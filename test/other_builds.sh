@@ -3,7 +3,7 @@
 # smallest. An optimized build has other frames than a development one, so Wasm is built both ways.
 set -eu
 
-program=test/support/deep.stet
+program=test/deep.stet
 out=$(mktemp -d)
 trap 'rm -rf "$out"' EXIT
 

@@ -51,3 +51,72 @@ test "a field that's shared, optional or wider than one value rules no record ou
     fault: :unmet_requirement(_),
   }
 }
+
+// Comparing each record with each other one would take several times this many steps.
+const size = 300
+const max_steps = 200 * size
+
+// Repeats a piece of text for each number in a range, which HERE stands for.
+fn for_each(piece: Str, first: Int = 0, count: Int = size) -> Text {
+  numbered(count, n => piece.replace("HERE", "{first + n}"))
+}
+
+// Each of these has a tag that tells it from the others.
+const records: List<Text> = [
+  `{ kind: HERE }`,
+  `{ kind: "HERE", id: string }`,
+  `{ a: true, kind: HERE, version: 1 }`,
+  `{ code: "HERE", kind: HERE }`,
+  `{ kind: KindHERE }`,
+  `{ kind: Same<KindHERE> }`,
+  `{ ...{ id: string }, kind: HERE }`,
+  `Same<Tagged<HERE>>`,
+]
+
+fn with_records(record: Str) -> Text {
+  """
+    type Same<T> = T
+    type Tagged<T> = \{ kind: T }
+    {for_each("type KindHERE = HERE type RHERE = {record}")}
+    """
+}
+
+test "a union of tagged records is met in steps that grow only with its size" {
+  set_time_limit(120s)
+  half = size / 2
+  groups = "type Low = {for_each("| RHERE", 0, half)} type High = {for_each("| RHERE", half, half)}"
+  all = each(for_each("| RHERE"), "Same<Low> | High | null | string | list<1> | map<1>")
+  use = each(
+    for_each(`type UseHERE = Needs<{ ...RHERE, more: 1 }>`),
+    "type Use = Needs<{for_each(`| { ...RHERE, more: 1 }`)}>",
+    for_each(`type UseHERE<T: { ...RHERE, more: 1 }> = Needs<T>`),
+    for_each(`type UseHERE<T: {}> = Needs<{ ...T, ...RHERE }>`),
+    for_each(`type UseHERE<T: RHERE> = Needs<{ ...T, more: 1 }>`),
+  )
+
+  source = "{with_records(each(records))} {groups} type Needs<T: {all}> = null {use}"
+  expect expand_text(source, [], max_steps) succeeds
+}
+
+test "so is one whose records use a parameter" {
+  (member, argument) = each(
+    (`{ kind: HERE, body: P }`, `{ kind: HERE, body: P, more: 1 }`),
+    (`{ ...P, kind: HERE }`, `{ more: 1, ...P, kind: HERE }`),
+  )
+
+  source = """
+    type Needs<P: \{}, T: {for_each("| {member}")}> = null
+    type Use<P: \{}> = {for_each("| Needs<P, {argument}>")}
+    """
+
+  expect expand_text(source, [], max_steps) succeeds
+}
+
+test "records with other tags are refused in steps that grow only with their number" {
+  others = for_each(`| { kind: HERE, id: string }`, size)
+  use = "type Needs<T: {for_each("| RHERE")}> = null type Use = Needs<{others}>"
+  expect expand_text("{with_records(each(records))} {use}", [], max_steps) fails Problem {
+    place: :definition("Use"),
+    fault: :unmet_requirement(_),
+  }
+}

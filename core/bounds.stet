@@ -4,7 +4,7 @@ import ./resolver { Resolver }
 import ./shapes { Shape, pay_for }
 import ./terms { Property, Term }
 
-// Remembers the shape of each parameter's requirement.
+// Remembers the shape of each record, and of each parameter's requirement.
 pub type Bounds { shapes: Map<Term, Frozen<Shape>> }
 
 // A field comes from the first of `parameters`, whose requirement has it from the second, and so
@@ -14,9 +14,9 @@ pub data Trail { parameters: Map<Term, Bool> = Map(), field: Property? = none }
 
 pub fn Bounds.new() -> Bounds { Bounds { shapes: Map() } }
 
-fn Bounds.shape(edit self, edit resolver: Resolver, parameter: Term) -> Frozen<Shape> {
-  @shapes.get_or_insert_by(parameter, () => {
-    :parameter(slot) = resolver.terms.node(parameter) else panic("a layer is of a parameter")
+pub fn Bounds.shape(edit self, edit resolver: Resolver, term: Term) -> Frozen<Shape> {
+  @shapes.get_or_insert_by(term, () => {
+    :parameter(slot) = resolver.terms.node(term) else return Frozen.of(resolver.shape_of(term))
     bound = resolver.bound(slot.definition, slot.position) else return Frozen.of(Shape())
     Frozen.of(resolver.shape_of(resolver.follow(bound).end))
   })

@@ -1,20 +1,25 @@
 // Looks through a union that's a requirement, so that an argument needn't be compared with each of
 // its members.
 
+import ./bounds { Bounds }
 import ./problems { Fault }
 import ./resolver { Resolver }
+import ./tags { Tags }
 import ./terms { Term }
 
 // `all` has the union and whatever it's a choice of: its members, the bodies of those that are
-// applications, their members, and so on. `shapes` has those of them that something else may fit,
-// which leaves out literals and parameters, as well as the unions and applications on the way.
-// A record that spreads a parameter may also fit one of the `parameters`. Either may fit one of the
-// records that spread one, which are `built`.
+// applications, their members, and so on. `shapes` and `records` have those of them that something
+// else may fit, which leaves out literals and parameters, as well as the unions and applications on
+// the way. A record that spreads a parameter may also fit one of the `parameters`. Either may fit
+// one of the records that spread one, which are `built`.
 data Choices {
   all: Set<Term> = Set(),
   shapes: List<Term> = [],
+  records: List<Term> = [],
   parameters: List<Term> = [],
   built: List<Term> = [],
+  // Those of `records` and `built`. A union that's only met by its own members never needs them.
+  tags: Tags? = none,
 }
 
 // Remembers the unions that have been looked through.
@@ -32,15 +37,37 @@ pub fn Unions.offers(edit self, edit resolver: Resolver, whole: Term, term: Term
 pub fn Unions.candidates(
   edit self,
   edit resolver: Resolver,
+  edit known: Bounds,
   union: Term,
   term: Term,
 ) -> List<Term> {
   edit choices = @choices(edit resolver, union)
   match resolver.terms.node(term) {
-    :parameter(_) => choices.built
-    :built(_) => choices.shapes + choices.parameters + choices.built
-    else => choices.shapes
+    :parameter(_) if choices.built.is_empty() => []
+    :parameter(_) => choices.matching(edit resolver, edit known, term) else choices.built
+    :built(_) => {
+      records =
+        choices.matching(edit resolver, edit known, term) else (choices.records + choices.built)
+      choices.shapes + choices.parameters + records
+    }
+    :record(_) => {
+      records = choices.matching(edit resolver, edit known, term) else copy choices.records
+      choices.shapes + records
+    }
+    else => choices.shapes + choices.records
   }
+}
+
+// Returns the records that a term's tags leave, or none if it has to be compared with them all.
+fn Choices.matching(
+  edit self,
+  edit resolver: Resolver,
+  edit known: Bounds,
+  term: Term,
+) -> List<Term>? {
+  if @records.size + @built.size < 2 { return none }
+  if @tags is none { @tags = Tags(edit resolver, edit known, @records + @built) }
+  (try @tags).matching(edit resolver, edit known, term)
 }
 
 fn Unions.choices(edit self, edit resolver: Resolver, union: Term) -> edit Choices
@@ -57,7 +84,8 @@ fn choices_in(edit resolver: Resolver, union: Term) -> Choices {
     match resolver.terms.node(term) {
       :union(members) => pending.extend(members)
       :application(_) => pending.push(resolver.unfold(term))
-      :primitive(_) | :list(_) | :map(_) | :record(_) => choices.shapes.push(term)
+      :primitive(_) | :list(_) | :map(_) => choices.shapes.push(term)
+      :record(_) => choices.records.push(term)
       :parameter(_) => choices.parameters.push(term)
       :built(_) => choices.built.push(term)
       :literal(_) => {}

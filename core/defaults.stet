@@ -19,7 +19,7 @@ pub fn Resolver.application_needing(edit self, written: Application) -> Term? {
   parameters = @catalog.definitions[written.definition].parameters
   if count < parameters.size and parameters[count].default is none { return none }
   if @is_default(scope_of(written), count - 1) { return none }
-  @unless_too_deep((edit own) => own.apply(written))
+  @unless_too_deep((edit own) => own.build(own.apply(written)))
 }
 
 // The scope needn't have the arguments after this position.
@@ -33,7 +33,7 @@ fn Resolver.is_default(edit self, scope: Scope, position: Int) -> Bool {
   if not @may_become(generic, argument) { return false }
   definitions = @catalog.definitions
   default = definitions[owner].parameters[position].default else panic("it has been resolved")
-  @unless_too_deep((edit own) => own.resolve(default, scope)) == argument
+  @unless_too_deep((edit own) => own.build(own.resolve(default, scope))) == argument
 }
 
 // Returns false if the outside of a built term shows that no arguments could make it the other.
@@ -49,17 +49,5 @@ fn Resolver.may_become(edit self, generic: Term, other: Term) -> Bool {
       @budget.spend_on(@terms.label(other))
       @terms.label(generic) == @terms.label(other)
     }
-  }
-}
-
-// Resolves and builds a schema that nobody asked for, so it's no fault if that's too deep.
-fn Resolver.unless_too_deep(
-  edit self,
-  resolve: fn(edit Resolver) -> Term fails Fault | TooDeep,
-) -> Term? fails Fault {
-  @build(resolve(edit self)) catch failure {
-    if failure is Fault(fault) and fault is not :too_deep { fail fault }
-    @open_defaults.clear()
-    none
   }
 }

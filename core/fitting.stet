@@ -120,7 +120,10 @@ fn rule_for(edit resolver: Resolver, edit unions: Unions, edit known: Bounds, go
     (:parameter(slot), :union(_)) => {
       bound =
         resolver.bound(slot.definition, slot.position) else resolver.terms.add(:primitive(:any))
-      :any_of([Goal { actual: bound, expected }] + choices_for(edit resolver, edit unions, goal))
+      :any_of(
+        [Goal { actual: bound, expected }]
+          + choices_for(edit resolver, edit unions, edit known, goal)
+      )
     }
     (:parameter(_), :built(_)) => {
       widest = bounds.widest(edit resolver, actual)
@@ -129,7 +132,7 @@ fn rule_for(edit resolver: Resolver, edit unions: Unions, edit known: Bounds, go
     }
     (:parameter(slot), _) =>
       just(resolver.bound(slot.definition, slot.position) else return differs, expected)
-    (_, :union(_)) => :any_of(choices_for(edit resolver, edit unions, goal))
+    (_, :union(_)) => :any_of(choices_for(edit resolver, edit unions, edit known, goal))
     (:built(_), :record(_) | :built(_)) => spread_rule(edit resolver, edit known, goal)
     (:built(_), :map(value)) => just(resolver.terms.add(:primitive(:any)), value, ".*")
     (:built(_), :parameter(_)) => parameter_rule(edit resolver, goal)
@@ -143,8 +146,13 @@ fn rule_for(edit resolver: Resolver, edit unions: Unions, edit known: Bounds, go
   }
 }
 
-fn choices_for(edit resolver: Resolver, edit unions: Unions, goal: Goal) -> List<Goal> {
-  unions.candidates(edit resolver, goal.expected, goal.actual)
+fn choices_for(
+  edit resolver: Resolver,
+  edit unions: Unions,
+  edit known: Bounds,
+  goal: Goal,
+) -> List<Goal> {
+  unions.candidates(edit resolver, edit known, goal.expected, goal.actual)
     .map(expected => Goal { ..goal, expected })
 }
 

@@ -26,6 +26,8 @@ pub type Resolver {
   generic_requirements: Map<(Int, Int), Term>,
   // Each default, in the same way.
   generic_defaults: Map<(Int, Int), Term>,
+  // Each of those requirements, with these arguments for the parameters that it mentions.
+  requirements: Map<(Term, List<Term>), Term>,
   // The parameters whose defaults are being resolved, outermost first.
   open_defaults: List<Slot>,
   notes: Notes,
@@ -52,6 +54,7 @@ pub fn Resolver.new(take catalog: Catalog, max_steps: Int? = none) -> Resolver {
     leads: Map(),
     generic_requirements: Map(),
     generic_defaults: Map(),
+    requirements: Map(),
     open_defaults: [],
     notes: Notes {},
   }
@@ -181,6 +184,24 @@ fn Resolver.written_body(edit self, term: Term) -> Term {
   body
 }
 
+// Returns the literal that a built term is, directly or through aliases, if it's one.
+pub fn Resolver.only_value(edit self, term: Term) -> Term? {
+  end = try @unless_too_deep((edit own) => own.follow(term).end)
+  if @terms.node(end) is :literal(_) { end } else { none }
+}
+
+// Finds a term that nobody asked for, so it's no fault if that's too deep.
+fn Resolver.unless_too_deep(
+  edit self,
+  find: fn(edit Resolver) -> Term fails Fault | TooDeep,
+) -> Term? fails Fault {
+  find(edit self) catch failure {
+    if failure is Fault(fault) and fault is not :too_deep { fail fault }
+    @open_defaults.clear()
+    none
+  }
+}
+
 pub fn Resolver.describe(edit self, term: Term) -> Text { @terms.describe(term, edit @budget) }
 
 // Returns a parameter's requirement, as it's written in its own definition. Call
@@ -199,10 +220,15 @@ pub fn Resolver.requirement(edit self, scope: Scope, position: Int) -> Term? {
   owner = scope.owner else panic("it's an application's scope")
   generic = try @generic_requirement(owner, position)
 
-  // Most requirements mention no parameter, and a large one would be slow to resolve for each use.
-  if @terms.parameters(generic).is_empty() { return @build(generic) }
+  // A large requirement would be slow to resolve for each use, and most mention no parameter.
+  mentioned = @terms.parameters(generic).map(each => scope.arguments[each])
+  if mentioned.is_empty() { return @build(generic) }
+  @budget.spend(mentioned.size)
+  if @requirements.get((generic, mentioned)) is some(known) { return known }
   definitions = @catalog.definitions
-  @build(@resolve(try definitions[owner].parameters[position].requirement, scope))
+  term = @build(@resolve(try definitions[owner].parameters[position].requirement, scope))
+  @requirements[(generic, mentioned)] = term
+  term
 }
 
 // Resolves everything that's written in each definition, and returns the terms for their bodies,

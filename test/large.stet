@@ -49,6 +49,15 @@ fn main() {
   wanted = repeated(`| { kind: HERE, id: string }`, 1000)
   run("tagged records", "type N<T: {wanted}> = T type Root = N<{events}>", "2 definitions")
 
+  event = `type EHERE = { SHARED kind: "eHERE", status: STATUSES }`
+    .replace("SHARED", repeated("sHERE: string,", 30))
+    .replace("STATUSES", List.filled_by(10, n => "\"sHERE_{n}\"").join(" | "))
+  stored =
+    `type Stored<T: {}> = { ...T, id: string, created: string } type Env<T: Event> = { event: T }`
+      + " type Event = {repeated("| EHERE", 2000)} {repeated(event, 2000)}"
+  envelopes = List.filled_by(2000, n => "Env<Stored<E{n}>>")
+  run("stored events", stored, "4000 definitions", envelopes.map(root => root[..]))
+
   parameters = repeated("THERE: integer = HERE,", 1000)
   run("parameters", "type N<{parameters}> = T0 type Root = N", "2 definitions")
 

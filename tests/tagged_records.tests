@@ -120,3 +120,32 @@ test "records with other tags are refused in steps that grow only with their num
     fault: :unmet_requirement(_),
   }
 }
+
+// Returns one version of an API, in which each record names two others. The links are `first` and
+// `first + 1`, modulo the count.
+fn api(prefix: Str, count: Int, record: Str, first: fn(Int) -> Int) -> Text {
+  numbered(count, n => {
+    "type {prefix}{n} = {record}"
+      .replace("HERE", "{n}")
+      .replace("ONE", "{prefix}{first(n) % count}")
+      .replace("TWO", "{prefix}{(first(n) + 1) % count}")
+  })
+}
+
+fn compatibility(source: Str, limit: Int) -> Text {
+  compatible = "type Compatible<New: Old, Old> = New"
+  expansion = expand_text("{source} {compatible}", ["Compatible<B0, A0>"], limit) catch failure {
+    if failure is Problem(problem) and problem.fault is :unmet_requirement(_) { return "unmet" }
+    return "{failure}"
+  }
+
+  "{expansion.definitions.size} definitions"
+}
+
+test "2,000 tagged records are compared with their counterparts within a million steps" {
+  record = each(`{ kind: HERE, next: ONE | TWO }`, `{ kind: HERE, next: list<ONE> | list<TWO> }`)
+  source = "{api("A", 2000, record, n => 2 * n)} {api("B", 2000, record, n => 2 * n)}"
+  expect compatibility(source, 1_000_000) == "2001 definitions"
+  changed = source.replace(`type B7 = { kind: 7`, `type B7 = { kind: 9`)
+  expect compatibility(changed, 1_000_000) == "unmet"
+}

@@ -149,3 +149,22 @@ test "2,000 tagged records are compared with their counterparts within a million
   changed = source.replace(`type B7 = { kind: 7`, `type B7 = { kind: 9`)
   expect compatibility(changed, 1_000_000) == "unmet"
 }
+
+test "two versions take steps that grow only with their size, however they're linked" {
+  set_time_limit(120s)
+  links = each(
+    "next: ONE | TWO",
+    "next?: ONE | TWO | null",
+    `next: ONE | TWO | { other: 1 }`,
+    "next: map<ONE> | map<TWO>",
+    `next: { to: ONE } | { to: TWO }`,
+    "left: ONE, right: TWO",
+  )
+
+  tag = each("kind: HERE", `type: "HERE"`, "kind: Same<HERE>", `...{ kind: HERE }`)
+  record = "\{ {tag}, {links} }"
+  (factor, expected) = each((2, "definitions"), (7, "unmet"))
+  old_api = api("A", size + 1, record, n => 2 * n)
+  new_api = api("B", size + 1, record, n => factor * n)
+  expect compatibility("type Same<T> = T {old_api} {new_api}", max_steps).ends_with(expected)
+}

@@ -41,6 +41,7 @@
 - A byte order mark at the start of a text counts in a `ParseError`'s `offset`, so that the offset is into the text that I gave.
 - A parameter hides a definition of the same name, and can't take arguments.
 - Parameters with defaults come last. A default can use only earlier parameters, while a requirement can use any, including its own.
+- An argument that fails its requirement in several ways may be refused for any of them.
 - A default has to meet its requirement even if nothing relies on it. Defaults that need each other forever, as in `type A<T = A> = T`, are refused.
 - A parameter can't be its own requirement, as in `T: T`, or `T: U` with `U: T`.
 - A definition that's only an unused argument, as `Team` is in `Id<Team>` given `type Id<T> = string`, isn't in the output. Its use is still checked.

@@ -68,7 +68,7 @@ Nesting is always limited to 500 levels, and each spread in a chain counts as a 
 
 Each field that a spread copies takes a few steps. A chain of 200 definitions that each add a field to the last copies 20,000. If they also pass a parameter along, each is built from the start, which takes several million steps and about a second.
 
-A requirement that's a large union is quick to meet with its own members, however they're grouped. So it is if its records each have a different value for one *tag*, and the argument has that tag too. A tag is a required field that's one string, number or boolean, directly or through aliases, as in `kind: "created"`. Any other record, list or map is compared with each such member of the union, so 300 records against 300 others take over a million steps.
+A requirement that's a large union is quick to meet with its own members, however they're grouped. So it is if its records each have a different value for one *tag*, and the argument has that tag too. A tag is a required field that's one string, number or boolean, directly or through aliases, as in `kind: "created"`. Any other record, list or map is compared with each such member of the union, so 300 records against 300 others take over a million steps. Two records whose tags differ are compared no further, so checking one version of a tagged API against another takes steps in proportion to its size.
 
 ## Notation
 | Write | For |

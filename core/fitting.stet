@@ -45,7 +45,7 @@ fn Judge.decide(edit self, edit resolver: Resolver, start: Goal) {
   while next < @statuses.size {
     goal = copy @statuses.key_at(next)
     (subgoals, lives) = match rule_for(edit resolver, edit @unions, edit @bounds, goal) {
-      :all_of(subgoals) => (subgoals.map(subgoal => subgoal.goal), 1)
+      :all_of(subgoals) => (worth_deciding(edit resolver, subgoals), 1)
       :any_of(goals) => (goals, goals.size)
       :missing_field(_) | :optional_field(_) => (List<Goal>(), 0)
     }
@@ -61,6 +61,23 @@ fn Judge.decide(edit self, edit resolver: Resolver, start: Goal) {
   }
 
   @spread_refutations(dependents)
+}
+
+// All of the subgoals have to hold, so one that compares two different values settles it. Without
+// this, records whose tags differ would lead on to every pair of the records that they name.
+fn worth_deciding(edit resolver: Resolver, subgoals: [Subgoal]) -> List<Goal> {
+  goals = subgoals.map(subgoal => subgoal.goal)
+  if goals.size < 2 { return goals }
+  for goal in goals {
+    if goal.actual == goal.expected { continue }
+    expected = resolver.only_value(goal.expected) else continue
+    if resolver.only_value(goal.actual) is some(actual) and actual != expected {
+      resolver.budget.spend(goals.size)
+      return [goal]
+    }
+  }
+
+  goals
 }
 
 fn Judge.spread_refutations(edit self, dependents: Map<Goal, List<Goal>>) {

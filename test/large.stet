@@ -58,6 +58,13 @@ fn main() {
   envelopes = List.filled_by(2000, n => "Env<Stored<E{n}>>")
   run("stored events", stored, "4000 definitions", envelopes.map(root => root[..]))
 
+  versions = ["A", "B"].flat_map(api => List.filled_by(count, n => {
+    "type {api}{n} = \{ kind: {n}, next: {api}{2 * n % count} | {api}{(2 * n + 1) % count} }"
+  }))
+
+  compatible = versions.join(" ") + " type Compatible<New: Old, Old> = New"
+  run("two versions", compatible, "50001 definitions", ["Compatible<B0, A0>"])
+
   parameters = repeated("THERE: integer = HERE,", 1000)
   run("parameters", "type N<{parameters}> = T0 type Root = N", "2 definitions")
 

@@ -42,3 +42,59 @@ test "two records can each hold a trimmed copy of the other, if the copies have 
     type User = { id: string, team: Brief }
     `
 }
+
+const tools = `
+  type Same<T> = T
+  type Copy<T: {}> = { ...T }
+  type Listed<T, U = list<T>> = null
+  type Own<T: {}, Kept = Change<T, { ...?T }>> = null
+  type Far<T: {}, U = Same<T>, Last = list<{ a: 1, ...U }>> = null
+  type Undo<T: {}, Back = { ...T }> = null
+  type Log<T: {}> = { last: Undo<T>, other: Far<{}> }
+  type Logs<T: {}> = Same<Log<T>>
+  type Second<Unused: {}, T: {}> = { a: Undo<Unused>, ...T }
+  `
+
+// Each of these spreads X. With it is the default that the spread is written in, if any.
+const spreads: List<(Text, Text)> = [
+  (`{ ...X }`, ""),
+  (`Change<X, { ...?X }>`, ""),
+  (`Listed<{ ...X }>`, ""),
+  (`Change<{ ...X }>`, ""),
+  ("list<Change<X>>", "Change.Body"),
+  ("Audit<X>", "Change.Body"),
+  ("Own<X>", "Own.Kept"),
+  ("Far<X>", "Far.Last"),
+]
+
+// Spreading any of these needs X, by way of that default, if any.
+const ways: List<(Text, Text)> = [
+  ("X", ""),
+  ("Copy<X>", ""),
+  (`Second<{}, X>`, ""),
+  ("Log<X>", "Undo.Back"),
+  ("Same<Logs<X>>", "Undo.Back"),
+]
+
+// Returns a definition that needs the next, and the defaults through which it does. It also uses
+// each default in a way that's no part of the cycle.
+fn link(name: Str, next: Str) -> (Text, List<Text>) {
+  (spread, first) = each(spreads)
+  (way, second) = each(ways)
+  others = "b: Change<Apart>, c: Own<Apart>, d: Far<Apart>, e: Log<{next}>"
+  body = "\{ a: {spread.replace("X", way.replace("X", next))}, {others} }"
+  ("type {name} = {body}", [first, second].filter(default => not default.is_empty()))
+}
+
+test "a cycle names just the defaults that its spreads are in, however they're reached" {
+  set_time_limit(120s)
+  (first, in_first) = link("A", "B")
+  (second, in_second) = link("B", "A")
+  message = verdict("{first} {second} {shared} {tools} type Apart = \{}")
+  (start, rest) = message.cut(',')
+  named =
+    (rest else "").words().filter(word => word.has('.')).map(word => Text(word.trim_suffix(",")))
+  expect start == "in A: spreads need each other forever: A -> B -> A"
+  expect named.sorted() == Set.of(in_first + in_second).keys().sorted()
+  expect named.is_empty() == (rest is none)
+}

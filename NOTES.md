@@ -57,6 +57,7 @@
 - A union of one record with itself, such as `User | User`, is that record, so it can be spread.
 - A parameter counts as spread wherever its definition spreads it: in the body, in a requirement or in a default.
 - A requirement can't spread its own parameter into itself, as in `T: { ...T }` or `T: Patch<T>`. It can inside a field.
+- A cycle names every default with a spread that leads from one of its definitions to the next, even if a spread in a body does so too. A default that only passes its parameter to another isn't named.
 - An argument that isn't a record, and doesn't meet its requirement either, is refused for the requirement.
 - Each spread in a chain counts as a level of nesting, in whatever order the definitions are. Aliases don't count, and nor do the lists, maps and applications between two spreads. As with any argument that gets too deep, a long chain that's passed into another may only be refused once a root reaches it.
 - Inside a definition, where a requirement spreads a parameter, the argument has to get each of that parameter's fields from it, or from a parameter that's required to fit it. So `{ ...T, a: 1 }` doesn't meet `{ ...T }`, even given `T: { a: 1 }`. A field before that spread has to be met too, unless the parameter's own requirement lists it without `?`.

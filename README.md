@@ -44,6 +44,19 @@ type Patch_of_New_of_User = { name?: string, age?: integer }
 type Stored_of_User = { name: string, id: string, age?: integer, created: string }
 ```
 
+Two records can each hold a trimmed copy of the other, if you give the copies names. Written in place, as in `team: { ...Team, -members }`, their spreads would need each other forever.
+```text
+type Brief = { ...Team, -members }
+type Member = { ...User, -team }
+type User = { id: string, team: Brief }
+type Team = { id: string, members: list<Member> }
+```
+The root `User` gives just these.
+```text
+type Brief = { id: string }
+type User = { id: string, team: Brief }
+```
+
 ## Calls
 | Call | What it does |
 |-|-|
@@ -106,12 +119,14 @@ One byte order mark (U+FEFF) at the very start of a text is skipped, and isn't c
 - A field that's removed has to be there. A parameter's is only if its requirement lists it without `?`.
 - Inside a definition, a spread parameter may bring any other field. So given `T: {}`, `{ ...T, id: string }` meets `{ id: string }`, and `{ id: string, ...T }` doesn't.
 - Spreading a definition needs every spread in its body, so that can't lead back to it. A field can still name it, as in `type Node = { kids: list<Stored<Node>> }`. For growth, a parameter that's spread is wrapped.
+- A default's spreads count in each body that fills it in. A cycle through one is a `spread_cycle_in_defaults`, which has the definition and the parameter of each such default.
 
 | Fault | Example |
 |-|-|
 | `not_a_record` | `in X: map<string> can't be spread, since it isn't a record` |
 | `nothing_to_remove` | `in Z: the field secrte can't be removed, since it isn't there` |
 | `spread_cycle` | `in A: spreads need each other forever: A -> B -> A` |
+| `spread_cycle_in_defaults` | `in User: spreads need each other forever: User -> User, through a spread in the default of Change.Body` |
 
 ## What's proved
 The proofs are about calls that return. They don't say that a valid input is accepted, or that a call ends or never panics. They stop at the `Expansion`, so its text and its JSON Schema are only tested.

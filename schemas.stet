@@ -32,6 +32,8 @@ pub type Place = problems.Place
 pub type Fault = problems.Fault
 pub type ArgumentCount = problems.ArgumentCount
 pub type GrowthStep = problems.GrowthStep
+pub type CycleInDefaults = problems.CycleInDefaults
+pub type DefaultOf = problems.DefaultOf
 pub type NotARecord = problems.NotARecord
 pub type Unmet = problems.Unmet
 pub type Mismatch = problems.Mismatch

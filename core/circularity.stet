@@ -7,9 +7,11 @@
 // The same search refuses a definition that can't be spread until it has been spread. There a body
 // also exposes whatever is spread anywhere in it.
 
+part blame
+
 import graph
 import ./budget { Budget }
-import ./problems { Fault, Problem }
+import ./problems { CycleInDefaults, DefaultOf, Fault, Problem }
 import ./resolver { Resolver }
 import ./syntax { Parameter }
 import ./terms { Term, Terms }
@@ -68,10 +70,7 @@ fn spread_in(terms: Terms, body: Term, edit budget: Budget) -> List<Term> {
     children = terms.node(term).children()
     budget.spend(children.size)
     pending.extend(children.reversed())
-    :built(steps) = terms.node(term) else continue
-    for step in steps {
-      if step.action is :spread(_) { sources.push(step.term) }
-    }
+    sources.append(terms.node(term).sources())
   }
 
   sources.reversed()
@@ -131,13 +130,14 @@ fn search_definition(
     }
 
     if open.position(needed) is some(at) {
-      names = open.keys()[at..].map(each => resolver.catalog.definitions[each].name)
-      fault: Fault = match circle {
-        :of_aliases => :circular_definition(names)
-        :of_spreads => :spread_cycle(names)
-      }
-
-      fail Problem { place: :definition(names[0]), fault }
+      cycle = copy open.keys()[at..]
+      definitions = resolver.catalog.definitions
+      problems.at(:definition(definitions[needed].name), () => {
+        fail match circle {
+          :of_aliases => Fault.circular_definition(cycle.map(each => definitions[each].name))
+          :of_spreads => spread_cycle_fault(edit resolver, bodies, exposures, cycle)
+        }
+      })
     }
 
     open[needed] = new_search(edit resolver, bodies, circle, needed)

@@ -1,5 +1,5 @@
-// Tells which of an application's arguments are just its defaults. Call `resolve_definitions`
-// first.
+// Tells which of an application's arguments are just its defaults, and which of a body's spreads
+// come from defaults. Call `resolve_definitions` first.
 
 part of resolver
 
@@ -50,4 +50,33 @@ fn Resolver.may_become(edit self, generic: Term, other: Term) -> Bool {
       @terms.label(generic) == @terms.label(other)
     }
   }
+}
+
+// `source` is spread by the default of the parameter at this position of this definition.
+pub data SpreadInDefault { definition: Int, position: Int, source: Term }
+
+// Returns the spreads of the defaults that a definition's body fills in, and of those that they do.
+pub fn Resolver.spreads_in_defaults(edit self, owner: Int) -> List<SpreadInDefault> {
+  definitions = @catalog.definitions
+  _ = @resolve(definitions[owner].body, Scope { ..@generic_scope(owner), takes_notes: true })
+  var spreads = List<SpreadInDefault>(), uses = Set.of(@take_notes().shortened), next = 0
+  while next < uses.size {
+    (use, given) = copy uses.key_at(next)
+    next += 1
+    definition = @terms.application(use).definition
+    scope = Scope { ..scope_of(@terms.application(use)), takes_notes: true }
+    @budget.spend(scope.arguments.size)
+    for position in given..scope.arguments.size {
+      if not @terms.has_steps(scope.arguments[position]) { continue }
+      default = definitions[definition].parameters[position].default else panic("it was filled in")
+      _ = @resolve(default, scope)
+      notes = @take_notes()
+      uses.extend(notes.shortened)
+      for source in notes.built_records.flat_map(record => @terms.node(record).sources()) {
+        spreads.push(SpreadInDefault { definition, position, source })
+      }
+    }
+  }
+
+  spreads
 }

@@ -34,6 +34,8 @@ pub type Fault =
   | circular_requirement(List<Text>)
   // Spreading each of these definitions needs the next, and the last needs the first.
   | spread_cycle(List<Text>)
+  // Such a cycle, where some of the spreads are written in defaults.
+  | spread_cycle_in_defaults(CycleInDefaults)
   | not_a_record(NotARecord)
   // This field is removed, but isn't there, or isn't there for every argument that's allowed.
   | nothing_to_remove(Text)
@@ -47,6 +49,11 @@ pub data ArgumentCount { name: Text, given: Int, fewest: Int, most: Int }
 
 // A definition passes its parameter on in an application, which is shown with its defaults.
 pub data GrowthStep { definition: Text, parameter: Text, application: Text, wraps: Bool }
+
+// `definitions` is the cycle, as in a `spread_cycle`. Each of `defaults` has one of its spreads.
+pub data CycleInDefaults { definitions: List<Text>, defaults: List<DefaultOf> }
+
+pub data DefaultOf { definition: Text, parameter: Text }
 
 // `schema` is spread, or is given for a parameter that is. Through any aliases and requirements it
 // leads to something else than a record, which may be the schema itself.
@@ -108,6 +115,7 @@ pub Fault is Shown {
         "recursion has to pass through a list, a map or a record: {as_loop(names)}"
       :circular_requirement(names) => "a parameter is its own requirement: {as_loop(names)}"
       :spread_cycle(names) => "spreads need each other forever: {as_loop(names)}"
+      :spread_cycle_in_defaults(cycle) => cycle.text()
       :not_a_record(other) => other.text()
       :nothing_to_remove(name) =>
         "the field {syntax.field_label(name, false)} can't be removed, since it isn't there"
@@ -130,6 +138,13 @@ pub ArgumentCount is Shown {
 pub GrowthStep is Shown {
   fn text(self) -> Text {
     "{@definition} {if @wraps { "wraps" } else { "passes" }} {@parameter} in {@application}"
+  }
+}
+
+pub CycleInDefaults is Shown {
+  fn text(self) -> Text {
+    places = @defaults.map(each => "a spread in the default of {each.definition}.{each.parameter}")
+    "{Fault.spread_cycle(@definitions)}, through {places.join(" and ")}"
   }
 }
 

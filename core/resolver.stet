@@ -37,8 +37,13 @@ pub type Resolver {
 pub data Scope { owner: Int? = none, arguments: List<Term> = [], takes_notes: Bool = false }
 
 // What's written in one definition or root. A term doesn't show that, since it has other
-// definitions' defaults in it too.
-pub data Notes { built_records: List<Term> = [], arguments: List<Argument> = [] }
+// definitions' defaults in it too. `shortened` has each use that leaves out arguments and has a
+// built record in it, with the number of arguments that it gives.
+pub data Notes {
+  built_records: List<Term> = [],
+  arguments: List<Argument> = [],
+  shortened: List<(Term, Int)> = [],
+}
 
 // What's given for a parameter, in the application `use`, or else as its default.
 pub data Argument { definition: Int, position: Int, term: Term, use: Term? }
@@ -122,6 +127,10 @@ fn Resolver.note_arguments(edit self, use: Term, given: Int) {
   application = @terms.application(use)
   for position, term in application.arguments[..given] {
     @notes.arguments.push(Argument { definition: application.definition, position, term, use })
+  }
+
+  if given < application.arguments.size and @terms.has_steps(use) {
+    @notes.shortened.push((use, given))
   }
 }
 

@@ -148,6 +148,12 @@ pub fn Terms.innermost_first(self, term: Term, is_done: fn(Term) -> Bool) -> Lis
 
 pub fn Node.is_record(self) -> Bool { self is :record(_) | :built(_) }
 
+// Returns what a node itself spreads.
+pub fn Node.sources(self) -> List<Term> {
+  :built(steps) = self else return []
+  steps.filter_map(step => if step.action is :spread(_) { step.term } else { none })
+}
+
 pub fn Node.children(self) -> List<Term> {
   match self {
     :primitive(_) | :literal(_) | :parameter(_) => []

@@ -169,6 +169,13 @@ fn long_chains() {
     [],
     too_deep,
   )
+  run(
+    "a cycle deep in a default",
+    "type Id<T> = T type A = list<B> type B<T = \{ ...{nested("Id<", "A", ">", near_limit)} }> = null",
+    [],
+    "in the default of B.T",
+  )
+
   parameters = repeated("THERE: TNEXT,", 5000)
   run("a chain of requirements", "type A<{parameters} T5000: \{}> = \{ ...T0 }", [], "expanded")
 }

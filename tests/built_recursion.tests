@@ -13,7 +13,10 @@ test "a spread that leads back to its own definition is refused with the cycle" 
     (`type Start = { ...A } type A = B type B = { b: list<{ ...Patch<A> }> }`, "A -> B -> A"),
     (`type A<T> = { a: { ...A<null> } }`, "A -> A"),
     (`type A = Inner<A> type Inner<T: {}> = { inner: { ...T } }`, "A -> A"),
-    (`type A = { a: Hold } type Hold<T = { ...A }> = null`, "A -> A"),
+    (
+      `type A = { a: Hold } type Hold<T = { ...A }> = null`,
+      "A -> A, through a spread in the default of Hold.T",
+    ),
   )
 
   expect with_resources(source) == "in A: spreads need each other forever: {cycle}"

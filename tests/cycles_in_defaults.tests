@@ -1,7 +1,7 @@
 // Tests that a cycle of spreads names the defaults that its spreads are written in.
 
-import ../schemas { expand_text }
-import ./helpers { verdict }
+import ../schemas { CycleInDefaults, DefaultOf, Problem, expand_text }
+import ./helpers { problem_in, verdict }
 
 const shared = `
   type Change<T: {}, Body = { ...?T }> = { before: T, patch: Body }
@@ -17,6 +17,20 @@ fn with_history(history: Str) -> Text {
 test "a cycle names the default that has its spread" {
   expect with_history(each("list<Change<User>>", "Audit<User>"))
     == "{cycle}, through a spread in the default of Change.Body"
+}
+
+test "a calling program gets each such default as a value" {
+  source = `type A = { a: Change<B> } type B = { b: Hold } type Hold<T = { ...A }> = null`
+  expect problem_in("{shared} {source}") == Problem {
+    place: :definition("A"),
+    fault: :spread_cycle_in_defaults(CycleInDefaults {
+      definitions: ["A", "B"],
+      defaults: [
+        DefaultOf { definition: "Change", parameter: "Body" },
+        DefaultOf { definition: "Hold", parameter: "T" },
+      ],
+    }),
+  }
 }
 
 test "a default that isn't filled in isn't named" {
@@ -92,8 +106,7 @@ test "a cycle names just the defaults that its spreads are in, however they're r
   (second, in_second) = link("B", "A")
   message = verdict("{first} {second} {shared} {tools} type Apart = \{}")
   (start, rest) = message.cut(',')
-  named =
-    (rest else "").words().filter(word => word.has('.')).map(word => Text(word.trim_suffix(",")))
+  named = (rest else "").words().filter(word => word.has('.')).map(word => Text(word))
   expect start == "in A: spreads need each other forever: A -> B -> A"
   expect named.sorted() == Set.of(in_first + in_second).keys().sorted()
   expect named.is_empty() == (rest is none)

@@ -115,7 +115,10 @@ pub Fault is Shown {
         "recursion has to pass through a list, a map or a record: {as_loop(names)}"
       :circular_requirement(names) => "a parameter is its own requirement: {as_loop(names)}"
       :spread_cycle(names) => "spreads need each other forever: {as_loop(names)}"
-      :spread_cycle_in_defaults(cycle) => cycle.text()
+      :spread_cycle_in_defaults(cycle) => {
+        places = cycle.defaults.map(default => "a spread in {default}").join(" and ")
+        "spreads need each other forever: {as_loop(cycle.definitions)}, through {places}"
+      }
       :not_a_record(other) => other.text()
       :nothing_to_remove(name) =>
         "the field {syntax.field_label(name, false)} can't be removed, since it isn't there"
@@ -141,11 +144,8 @@ pub GrowthStep is Shown {
   }
 }
 
-pub CycleInDefaults is Shown {
-  fn text(self) -> Text {
-    places = @defaults.map(each => "a spread in the default of {each.definition}.{each.parameter}")
-    "{Fault.spread_cycle(@definitions)}, through {places.join(" and ")}"
-  }
+pub DefaultOf is Shown {
+  fn text(self) -> Text { "the default of {@definition}.{@parameter}" }
 }
 
 pub NotARecord is Shown {

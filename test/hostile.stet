@@ -276,6 +276,52 @@ fn defaults_in_names() {
   )
 }
 
+fn tags() {
+  fields = repeated("fHERE: 1,", 20_000)
+  wide = "type A = \{ {fields} z: 1 } type B = \{ {fields} z: 2 } type Fits<T: U, U> = null"
+  uses = repeated(`type UHERE = Fits<{ z: HERE }, A | B | map<HERE> | map<any>>`, 5000)
+  run("many tags in each union", "{wide} {uses} type Root = null")
+
+  arguments = repeated(`type UHERE = Fits<{ z: HERE }, A | B | map<any>>`, 5000)
+  run("many tags for each argument", "{wide} {arguments} type Root = null")
+
+  long = "x".repeat(2_000_000)
+  run(
+    "a long tag for each argument",
+    "type N<T: \{ {long}: 1 } | \{ {long}: 2 } | map<any>> = null type Root = "
+      + record_of(`N<{ z: HERE }>`),
+  )
+
+  // Looking for a tag in this field is no fault either, so it's done again for each union.
+  aliases = repeated("type CHERE<T> = CNEXT<T>", 30_000) + " type C30000<T> = {in_lists("T", 20)}"
+  run(
+    "aliases before a field that's too deep",
+    "{aliases} type A = \{ a: C0<{in_lists("1", nesting_limit - 10)}>, b: 1 } "
+      + "type Fits<T: U, U> = null type Root = null "
+      + repeated(`type UHERE = Fits<{ a: HERE, z: 1 }, A | { a: HERE }>`, 15_000),
+  )
+}
+
+fn defaults_in_cycles() {
+  links = repeated(`type AHERE = { ...ANEXT, wide: Wide }`, 5000) + " type A5000 = A0"
+  wide = "type Wide<T = \{ ...{record_of("1", 50_000)} }> = null"
+  run("a large default in each link of a cycle", "{wide} {links}")
+
+  doubling = repeated(`type DNEXT<T = { a: DHERE, b: DHERE }> = null`, 100)
+  run(
+    "defaults that double in a cycle",
+    `type D0<T = { ...Root }> = null type Root = list<D100> ` + doubling,
+    "in the default of D0.T",
+  )
+
+  long = "x".repeat(2_000_000)
+  defaults = repeated(`THERE = { ...Root },`, 5000)
+  run(
+    "a long name with many defaults in a cycle",
+    "type {long}<{defaults}> = null type Root = list<{long}>",
+  )
+}
+
 fn in_lists(schema: Str, depth: Int) -> Text { "list<".repeat(depth) + schema + ">".repeat(depth) }
 
 // Naming each use of N tries to fill in its default, which is only too deep at the last alias.
@@ -434,6 +480,8 @@ fn main() {
   wide_copies()
   spread_parameters()
   defaults_in_names()
+  tags()
+  defaults_in_cycles()
   for scale in [1, 2] { aliases_before_a_deep_default(scale) }
   deep_outputs()
 }

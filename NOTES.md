@@ -1,8 +1,7 @@
 # Notes
 
 ## Open questions
-- Which name should `Result<Page<User>, Token>` have? Without their defaults, it and `Result<Page<User, Token>>` would both be `Result_of_Page_of_User_and_Token`, against rule 2. So an `and` goes to the innermost application that can take it: the second has that name, and the first has a hash after it.
-- Should a definition whose arguments are all left out keep its name, even if that reads like an application's? It does. So given `type Page_of_User<T = string>`, an expansion that has both `Page_of_User` and `Page<User>` is refused, as it is if `Page_of_User` has no parameters.
+None.
 
 ## Rules that must always hold
 1. Equal applications share one definition.
@@ -26,6 +25,8 @@
 - A fault is refused even if no root reaches it. Every definition is checked, so whether a set of definitions is valid doesn't depend on the roots.
 - If `Page` requires an id, `type Feed<T> = Page<T>` is refused, even if `Feed` is only ever given things that have one. `Feed` has to state the requirement too, so that a fault is reported where it was made.
 - An expansion that has both `Page<User>` and a `Page_of_User` that was defined by hand is refused. Renaming either would make a name depend on the roots.
+- Where leaving defaults out gives several applications the same words, each `and` goes to the innermost application that can take it. The others have a hash after those words, which keeps rule 2.
+- A definition whose arguments are all left out keeps its own name, even if that clashes. So given `type Page_of_User<T = string>`, an expansion that has both `Page_of_User` and `Page<User>` is refused.
 - Leaving arguments out only calls for a hash if another application has the same words. That one counts even if nothing uses it, or it wouldn't meet its requirements, so that a name depends on neither.
 - A default that would be too deep to fill in isn't equal to the argument that I give in its place, and isn't a fault.
 - Telling whether an argument that I give equals its default can take as many steps as filling that default in. Telling whether another application has the same words can take as many as filling in its defaults, for each way to read them.

@@ -103,9 +103,9 @@ One byte order mark (U+FEFF) at the very start of a text is skipped, and isn't c
 **Equal applications** have the same arguments once defaults are filled in. The order of a record's fields doesn't count, and nor does the order, grouping or repetition of a union's members. A definition that's an argument is compared by its name.
 
 **Names** depend only on the application. They spell out its arguments, as in `Page_of_User_and_integer`.
-- From the last argument back, each is left out while it equals its default, whether you wrote it or not, and at any depth. So `Page<User>` and `Page<User, string>` are both `Page_of_User`. With no argument left, the name is the definition's. Messages and an instance's `application` still show every argument.
+- From the last argument back, each is left out while it equals its default, whether you wrote it or not, and at any depth. So `Page<User>` and `Page<User, string>` are both `Page_of_User`. With no argument left, the name is the definition's, even if that clashes with an application's. Messages and an instance's `application` still show every argument.
 - If the words would be ambiguous or longer than 80 characters, as with a record for an argument, they end with a hash of the whole application, so `Page<{ id: string }>` is `Page_of_record_id_052e17fc510e3b04`. To get a better name, define the argument.
-- If leaving defaults out gives two applications the same words, each `and` goes to the innermost application that can take it. Given `type Result<T, E = Error>`, `Result_of_Page_of_User_and_integer` is `Result<Page<User, integer>>`, and `Result<Page<User>, integer>` has a hash after those words.
+- If leaving defaults out gives two applications the same words, each `and` goes to the innermost application that can take it. Given `type Result<T, E = Error>`, `Result_of_Page_of_User_and_integer` is `Result<Page<User, integer>>`, and `Result<Page<User>, integer>` has a hash after those words. To give that one a plain name, define its inner argument: with `type Users = Page<User>`, `Result<Users, integer>` is `Result_of_Users_and_integer`.
 
 **Requirements** are schemas, and an argument meets one if its values are all values of it. So `User` meets `{ id: string }`, and `1 | 2` meets `number`.
 - A record may have fields that it doesn't list, with any value. So `{ id: string }` doesn't meet `{ age?: integer }` or `map<string>`.

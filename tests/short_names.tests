@@ -96,6 +96,11 @@ test "of two applications with the same words, the one whose inner application h
   expect roots.flat_map(root => names("", [root])) == expected
 }
 
+test "defining the inner argument gives the other a plain name too" {
+  expect names("type Users = Page<User>", ["Result<Users, integer>"])
+    == ["Result_of_Users_and_integer"]
+}
+
 test "words that only one application has need no hash" {
   pair = `type Pair<A, B> = null`
   expect names(pair, ["Pair<Page<User>, integer>", "Pair<Page<User>, Page<User>>"])

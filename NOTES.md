@@ -35,7 +35,7 @@ None.
 - Growth is refused even in a field that's then removed or replaced, as in `type A<T> = { x: A<list<T>>, -x }`. But an argument counts as the record that it builds, so `A<{ x: T, -x }>` doesn't wrap `T`.
 - A default passes a parameter on even where I give the argument. So given `type F<T: {}, U: {} = T> = { ...U }`, `F<map<string>, User>` is refused.
 - `{ a: 1 | 2 }` doesn't meet `{ a: 1 } | { a: 2 }`, though that has all its values. Trying each combination of a record's fields can take exponential time.
-- A union of thousands of records needn't be quick to check against different ones, unless they all have a tag. One record without it, such as `{ kind: string }`, is enough to have each pair compared: 1,000 against 1,000 take a second, and 3,000 against 3,000 take 10 s and 3 GB.
+- A union of thousands of records needn't be quick to check against different ones, unless they all have a tag. One record without it, such as `{ kind: string }`, is enough to have each pair compared: 1,000 against 1,000 take 2 s, and 3,000 against 3,000 take 30 s and 4 GB.
 - The output is readable as input only up to 500 levels deep. A body and an argument, even one that's spread, can each be that deep, so a definition in the output can be about twice that, and `parse` refuses it. Any deeper, and the expansion is refused.
 - A name is an ASCII identifier, and can't be `any`, `null`, `boolean`, `integer`, `number`, `string`, `true`, `false`, `list` or `map`. A field's name can be any string.
 - A string is written as in JSON, but half of a surrogate pair is refused.

@@ -146,10 +146,10 @@ Most of these tests run on thousands of random sets of definitions. Their names,
 
 - **Recursion and expansion.** A plain model has to agree on which recursion is refused, on each step of a reported cycle, on which definitions are created and on what each contains.
 - **Names.** Two applications have the same name exactly when the model finds them equal, even if a definition or a string copies an argument's words. Names and definitions stay the same when other definitions and roots are added or reordered. A model of names has to agree on what's left out, on the words and on the hash. Every small application of a few definitions with defaults is tried, and of those that have the same words, exactly one has to have no hash.
-- **Requirements.** The model has to agree on what's accepted and what's refused, including where a definition passes its parameters on. Without relying on the model's rules, random values of an accepted argument have to be values of its requirement, and a parameter has to be accepted exactly where the widest argument that it allows is.
-- **Built records.** A model writes each one out by hand. What's accepted has to be something that it can build, with every requirement met, and has to come out with its names, its fields and their order. Definitions without parameters have to be refused exactly when it can't build them. Inside a definition, small records are tried with each kind of argument: a requirement may be accepted only if they all meet it, and has to be if it's a plain record. Where each refusal is reported, growth through a spread, and a built record's JSON Schema are tested by examples.
+- **Requirements.** The model has to agree on what's accepted and what's refused, including where a definition passes its parameters on. Without relying on the model's rules, random values of an accepted argument have to be values of its requirement, and a parameter has to be accepted exactly where the widest argument that it allows is. Random records with tags have to meet a union just when the model says so, or inside a definition, just when they meet one of its members.
+- **Built records.** A model writes each one out by hand. What's accepted has to be something that it can build, with every requirement met, and has to come out with its names, its fields and their order. Definitions without parameters have to be refused exactly when it can't build them. Inside a definition, small records are tried with each kind of argument: a requirement may be accepted only if they all meet it, and has to be if it's a plain record. Where each refusal is reported, growth through a spread, and a built record's JSON Schema are tested by examples. So is which defaults a cycle names, on 1,600 cycles.
 - **Reading text.** A text has to parse the same with random blanks, comments and line ends, and with a byte order mark. With typos put at random in the definitions and the roots, the failure has to give the first such text, and the typo's line and column.
 - **JSON Schema.** A small validator in tests/ has to accept just the random values that the written schemas do.
-- **`max_steps`.** test/hostile.stet runs about 135 inputs, most of which multiply a large union, record, string or list of parameters by many uses or spreads. Under a limit of a million steps, each has to be refused or written out within 3 seconds, and usually takes under 0.5. Other tests keep messages within the limit. Memory was only measured by hand: the whole script peaks at about 220 MB. Nothing proves that every kind of work is counted.
+- **`max_steps`.** test/hostile.stet runs about 175 inputs, most of which multiply a large union, record, string or list of parameters by many uses or spreads, or put one in a default that turns out too deep. Under a limit of a million steps, each has to be refused or written out within 3 seconds, and usually takes under 0.5. Other tests keep messages within the limit. Memory was only measured by hand: the whole script peaks at about 270 MB. Nothing proves that every kind of work is counted.
 - **Depth.** test/deep.stet runs each way of nesting in each place, near the limit and past it, and inside each other way. Under test/other_builds.sh, JavaScript and Wasm have to give the native answers, and write them out. The deepest cases take about five sixths of Wasm's stack, so don't call the package from deep in a recursion of your own.
-- **Size.** test/large.stet runs inputs of up to 150,000 definitions, each in a second or two. Meeting a union of 500 members with its own members has to take at most 100 steps for each.
+- **Size.** test/large.stet runs inputs of up to 150,000 definitions, each in a second or two. Meeting a union of 500 members with its own members has to take at most 100 steps for each. Meeting a union of 300 tagged records, or comparing two versions of them, has to take at most 200 for each.

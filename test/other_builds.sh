@@ -3,6 +3,11 @@
 # smallest. An optimized build has other frames than a development one, so Wasm is built both ways.
 set -eu
 
+if ! command -v node > /dev/null; then
+  echo "node isn't installed" > "$SKIP_FILE"
+  exit 0
+fi
+
 program=test/deep.stet
 out=$(mktemp -d)
 trap 'rm -rf "$out"' EXIT

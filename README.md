@@ -71,7 +71,7 @@ You can print each failure, or match on its parts (core/problems.stet). `expand_
 
 | Failure | When | What it has |
 |-|-|-|
-| `ParseError` | The source can't be parsed, or the text that you gave to `parse` or `parse_schema`. | A `message`, a `line` and a `column`, and the `offset` in bytes. Lines are counted by line feeds alone. |
+| `ParseError` | The source can't be parsed, or the text that you gave to `parse` or `parse_schema`. | A `message`, a `line` and a `column`, and the `offset` in bytes. Lines are counted by line feeds alone, so a text whose lines end in bare carriage returns is all on line 1. |
 | `RootParseError` | A root that you gave to `expand_text` can't be parsed. | The first such root's `index`, from 0, and its `error`, which is a `ParseError` within that root. It prints counting from 1, as in `in root 2: expected a schema, on line 1, column 1`. |
 | `Problem` | A definition or a root is refused. | The first problem's `place` and `fault`. |
 
@@ -100,7 +100,7 @@ A requirement that's a large union is quick to meet with its own members, howeve
 One byte order mark (U+FEFF) at the very start of a text is skipped, and isn't counted in columns. Anywhere else it's a character in a string or a comment, and a parse error outside them.
 
 ## Rules
-**Equal applications** have the same arguments once defaults are filled in. The order of a record's fields doesn't count, and nor does the order, grouping or repetition of a union's members. A definition that's an argument is compared by its name.
+**Equal applications** have the same arguments once defaults are filled in. The order of a record's fields doesn't count, and nor does the order, grouping or repetition of a union's members. A definition that's an argument is compared by its name, so that the name survives in the output: given `type UserId = string`, `Box<UserId>` isn't equal to `Box<string>`.
 
 **Names** depend only on the application. They spell out its arguments, as in `Page_of_User_and_integer`.
 - From the last argument back, each is left out while it equals its default, whether you wrote it or not, and at any depth. So `Page<User>` and `Page<User, string>` are both `Page_of_User`. With no argument left, the name is the definition's, even if that clashes with an application's. Messages and an instance's `application` still show every argument.
@@ -109,17 +109,18 @@ One byte order mark (U+FEFF) at the very start of a text is skipped, and isn't c
 
 **Requirements** are schemas, and an argument meets one if its values are all values of it. So `User` meets `{ id: string }`, and `1 | 2` meets `number`.
 - A record may have fields that it doesn't list, with any value. So `{ id: string }` doesn't meet `{ age?: integer }` or `map<string>`.
-- Each member of a union has to fit one member of the requirement by itself. So `{ a: 1 | 2 }` doesn't meet `{ a: 1 } | { a: 2 }`.
-- A definition that passes its parameter on has to require enough of it.
+- Each member of a union has to fit one member of the requirement by itself. So `{ a: 1 | 2 }` doesn't meet `{ a: 1 } | { a: 2 }`, though that has all its values. Trying each combination of a record's fields could take exponential time.
+- A definition that passes its parameter on has to require enough of it, so that a fault is reported where it was made. If `Page` requires an id, `type Feed<T> = Page<T>` is refused, even if `Feed` is only ever given things that have one.
 
 **Recursion** is refused if a parameter comes back to itself wrapped in a list, a map, a record or an application. Trees, swapped arguments and `A<T | null>` are all finite, and accepted. Recursion also has to pass through a list, a map or a record, since `type A = A` describes nothing.
 
 **Built records** are those with spreads or removals, which in a `Schema` are `:built(entries)`. Their entries apply from left to right, and a field whose name is already there replaces the earlier one whole, and takes its place. The result is a plain record, with the name, the output and the requirements of the same record written out. What's only spread, removed or replaced isn't in the output, but its uses are checked.
 - What's spread has to lead to a record, through any aliases. A parameter can be spread if its requirement could be, and then its argument or default has to lead to a record too.
 - A field that's removed has to be there. A parameter's is only if its requirement lists it without `?`.
+- Removing a field doesn't forbid it, since a record may have fields that it doesn't list. The JSON Schema of `{ ...User, -password }` accepts a value with any `password`.
 - Inside a definition, a spread parameter may bring any other field. So given `T: {}`, `{ ...T, id: string }` meets `{ id: string }`, and `{ id: string, ...T }` doesn't.
 - Spreading a definition needs every spread in its body, so that can't lead back to it. A field can still name it, as in `type Node = { kids: list<Stored<Node>> }`. For growth, a parameter that's spread is wrapped.
-- A default's spreads count in each body that fills it in. A cycle through one is a `spread_cycle_in_defaults`, which has the definition and the parameter of each such default.
+- A default's spreads count in each body that fills it in. So given `type Change<T: {}, Body = { ...?T }>`, `User` can't have a field that's a `Change<User>`, though it can if the default is `Patch<T>`. A cycle through one is a `spread_cycle_in_defaults`, which has the definition and the parameter of each such default.
 
 | Fault | Example |
 |-|-|

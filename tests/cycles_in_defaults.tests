@@ -111,3 +111,15 @@ test "a cycle names just the defaults that its spreads are in, however they're r
   expect named.sorted() == Set.of(in_first + in_second).keys().sorted()
   expect named.is_empty() == (rest is none)
 }
+
+test "a cycle names a default even if a body's own spread leads the same way" {
+  source = `
+    type Change<T: {}, Body = { ...?T }> = { before: T, patch: Body }
+    type A = { a: Change<B>, ...B }
+    type B = { b: Hold }
+    type Hold<T = { ...A }> = null
+    `
+  expect verdict(source)
+    == "in A: spreads need each other forever: A -> B -> A, through a spread in the default of"
+      + " Change.Body and a spread in the default of Hold.T"
+}

@@ -115,3 +115,25 @@ test "applications that are built from confusable words all get names of their o
     + "type Two<A, B> = null type Two_of_Two<A, B> = null"
   expect expand_text(definitions, roots.map(root => root[..])).definitions.size == roots.size
 }
+
+const page_of_users = `type Page<T> = { items: list<T> } type User = { id: string }`
+
+test "an alias stays in the output, as a reference" {
+  expect expand_text("{page_of_users} type Users = Page<User>", ["Users"]).text() == `
+    type Page_of_User = { items: list<User> }
+    type User = { id: string }
+    type Users = Page_of_User
+    `
+}
+
+test "an alias that has its own application's name is refused only once a root reaches it" {
+  definitions = "{page_of_users} type Page_of_User = Page<User>"
+  expect (expand_text(definitions, ["Page_of_User"]).text() catch e { "{e}" })
+    == "in Page_of_User: Page_of_User and Page<User> would both be named Page_of_User"
+  expect expand_text(definitions, []) succeeds
+}
+
+test "a literal is one member of a union, however it's spelled" {
+  expect expand_text(`type A = 007 | 7 | -0 | 0 | "\u0061" | "a"`, ["A"]).text()
+    == `type A = 7 | 0 | "a"`
+}

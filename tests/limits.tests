@@ -1,6 +1,7 @@
 import random
 import ../schemas {
-  Concrete, Definition, Expansion, Problem, Schema, expand, expand_text, to_json_schema,
+  Concrete, Definition, Expansion, ParseError, Problem, Schema, check, expand, expand_text, parse,
+  to_json_schema,
 }
 import ./built_samples
 import ./samples
@@ -178,4 +179,24 @@ test "no description is larger than max_steps allows, whatever it's of and whate
   for max_steps in 100..20_000 by 500 {
     expect descriptions(source, root, max_steps).size <= 64 * max_steps + long.size
   }
+}
+
+test "check counts its work against max_steps" {
+  definitions = parse(`type A = { a: list<string> } type B = A`)
+  message = {
+    check(definitions, 0)
+    "accepted"
+  } catch problem {
+    "{problem}"
+  }
+
+  expect message == "in A: the work takes more than max_steps, which is 0"
+  expect check(definitions, 1000) succeeds
+}
+
+test "a definition in the output can be too deep to parse again" {
+  (open, close) = ("list<".repeat(300), ">".repeat(300))
+  text = expand_text("type W<T> = {open}T{close}", ["W<{open}1{close}>"]).text()
+  expect text.cut('=').1 == " {open}{open}1{close}{close}"
+  expect parse(text) fails ParseError { message: "nested more than 500 levels deep", .. }
 }

@@ -1,3 +1,4 @@
+import ../schemas { expand_text }
 import ./helpers { verdict }
 
 const shared = `
@@ -110,4 +111,25 @@ test "what was assumed while checking one member of a union isn't kept if it's r
 
   expect verdict(source)
     == "in Second: Strict<B> requires T: WantB, but T.a.tag may be 1, which doesn't fit 2"
+}
+
+fn output(source: Str, roots: [Str]) -> Text {
+  expand_text(source, roots).text() catch e { "{e}" }
+}
+
+test "a schema that has no finite value meets a requirement by its shape" {
+  endless = `type A = { next: A } `
+  expect output(endless + `type N<T: { next: {} }> = T`, ["N<A>"]) == `
+    type A = { next: A }
+    type N_of_A = A
+    `
+  expect output(endless + `type N<T: { next: string }> = T`, ["N<A>"])
+    == `in root 1: N<A> requires T: { next: string }, but T.next may be { next: A }, which doesn't fit string`
+}
+
+test "a record has to fit one member of a union by itself" {
+  source = `type N<T: { a: 1 } | { a: 2 }> = null`
+  expect expand_text(source, [`N<{ a: 1 } | { a: 2 }>`]) succeeds
+  expect output(source, [`N<{ a: 1 | 2 }>`])
+    == `in root 1: N<{ a: 1 | 2 }> requires T: { a: 1 } | { a: 2 }, but T may be { a: 1 | 2 }, which doesn't fit { a: 1 } | { a: 2 }`
 }

@@ -1,6 +1,6 @@
 // Names leave out the arguments that equal their defaults.
 
-import ../schemas { expand_text, to_json_schema }
+import ../schemas { Problem, expand_text, to_json_schema }
 
 const shared = `
   type Page<T: { id: string }, Cursor = string> = { items: list<T>, next?: Cursor }
@@ -137,4 +137,14 @@ test "a deep default is left out deep in a body" {
   (open, close) = (`{ a: `.repeat(490), " }".repeat(490))
   source = "type N<T, U = {open}\{ ...\{ b: T } }{close}> = 1 type W<T> = {open}T{close}"
   expect output(source, ["W<N<2>>"]) == "type N_of_2 = 1\ntype W_of_N_of_2 = {open}N_of_2{close}"
+}
+
+test "a name has a hash even if the application that has its words would be refused" {
+  source = shared.replace("Cursor =", "Cursor: string =") + ` type MyError = { m: string }`
+  expect expand_text(source, ["Result<Page<User>, MyError>"]).roots
+    == [:reference("Result_of_Page_of_User_and_MyError_ac9fc8715fb152c9")]
+  expect expand_text(source, ["Result<Page<User, MyError>>"]) fails Problem {
+    fault: :unmet_requirement(_),
+    ..,
+  }
 }

@@ -62,7 +62,7 @@ fn Trace.follow(
   if @leads_on.get(term) is some(known) { return known }
   var leads_on = false
   match terms.node(term) {
-    :primitive(_) | :literal(_) | :list(_) | :map(_) | :record(_) | :built(_) => {}
+    :primitive(_) | :literal(_) | :list(_) | :map(_) | :record(_) | :recipe(_) => {}
     :parameter(slot) => leads_on = passed.get(slot.definition)?.has(slot.position) else false
     :union(members) => for member in members {
       if @follow(terms, exposures, member, edit passed, edit budget) { leads_on = true }

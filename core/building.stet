@@ -1,4 +1,4 @@
-// Turns each built record into the record that it stands for, so that it's the same term as that
+// Turns each recipe into the record that it stands for, so that it's the same term as that
 // record written out.
 //
 // Building one record may need a long chain of others. That work is kept in a list and not on the
@@ -6,7 +6,7 @@
 
 part of resolver
 
-// `height` is the longest chain of built records that the building goes through. It's kept so that
+// `height` is the longest chain of recipes that the building goes through. It's kept so that
 // a chain is too deep or not, whichever of its links were built first.
 data Built { term: Term, height: Int = 0 }
 
@@ -15,7 +15,8 @@ pub data Lead { end: Term, last: Term? = none, height: Int = 0 }
 
 type Task = build(Term) | follow(Term)
 
-// Returns a term with each of its records built. It takes no steps if there are none to build.
+// Returns a term with each of its recipes built. If it has none, this spends nothing from the
+// budget.
 pub fn Resolver.build(edit self, term: Term) -> Term {
   if @known_build(term) is some(built) { return built.term }
   @carry_out(:build(term))
@@ -30,7 +31,7 @@ pub fn Resolver.follow(edit self, term: Term) -> Lead {
 }
 
 fn Resolver.known_build(self, term: Term) -> Built? {
-  if @terms.has_steps(term) { @built.get(term) } else { Built { term } }
+  if @terms.has_recipe(term) { @built.get(term) } else { Built { term } }
 }
 
 fn Resolver.known_lead(self, term: Term) -> Lead? {
@@ -39,7 +40,7 @@ fn Resolver.known_lead(self, term: Term) -> Lead? {
 
 // A task is tried again once those that it needs are done, which happens at most twice.
 fn Resolver.carry_out(edit self, first: Task) {
-  // With each task is the number of built records that wait for it.
+  // With each task is the number of recipes that wait for it.
   var pending: List<(Task, Int)> = [(first, 0)]
   while pending.pop() is some((task, waiting)) {
     needs = match task {
@@ -48,8 +49,8 @@ fn Resolver.carry_out(edit self, first: Task) {
     }
 
     if needs.is_empty() { continue }
-    is_record = task is :build(term) and @terms.node(term) is :built(_)
-    depth = if is_record { waiting + 1 } else { waiting }
+    is_recipe = task is :build(term) and @terms.node(term) is :recipe(_)
+    depth = if is_recipe { waiting + 1 } else { waiting }
     if depth > max_nesting { fail Fault.too_deep }
     pending.push((task, waiting))
     for needed in reverse needs { pending.push((needed, depth)) }
@@ -68,18 +69,18 @@ fn Resolver.try_build(edit self, term: Term) -> List<Task> {
     :primitive(_) | :literal(_) | :parameter(_) => {}
     :list(inner) | :map(inner) => @try_part(edit inner, edit attempt)
     :record(properties) => for edit each in properties { @try_part(edit each.term, edit attempt) }
-    :built(steps) => for edit step in steps {
-      @try_part(edit step.term, edit attempt, is_spread: step.action is :spread(_))
+    :recipe(operations) => for edit operation in operations {
+      @try_part(edit operation.term, edit attempt, is_spread: operation.action is :spread(_))
     }
     :union(members) => for edit member in members { @try_part(edit member, edit attempt) }
     :application(use) => for edit each in use.arguments { @try_part(edit each, edit attempt) }
   }
 
   if not attempt.needs.is_empty() { return attempt.needs }
-  height = if node is :built(_) { attempt.height + 1 } else { attempt.height }
+  height = if node is :recipe(_) { attempt.height + 1 } else { attempt.height }
   if height > max_nesting { fail Fault.too_deep }
   built = match node {
-    :built(steps) => @shape_from(steps).term(edit @terms, edit @budget)
+    :recipe(operations) => @shape_from(operations).term(edit @terms, edit @budget)
     :union(members) => @terms.add_union(members, edit @budget)
     else => @terms.add(node)
   }
@@ -111,20 +112,20 @@ fn Resolver.try_follow(edit self, use: Term) -> List<Task> {
   []
 }
 
-fn Resolver.shape_from(edit self, steps: [Step]) -> Shape {
+fn Resolver.shape_from(edit self, operations: [Operation]) -> Shape {
   var shape = Shape()
-  for step in steps { @take_step(edit shape, step) }
+  for operation in operations { @apply_operation(edit shape, operation) }
   shape
 }
 
-// The step's term must have been built.
-pub fn Resolver.take_step(edit self, edit shape: Shape, step: Step) {
-  match step.action {
+// The operation's term must have been built.
+pub fn Resolver.apply_operation(edit self, edit shape: Shape, operation: Operation) {
+  match operation.action {
     :field(name, is_optional) => {
-      shape.put(Property { name, term: step.term, is_optional }, edit @budget)
+      shape.put(Property { name, term: operation.term, is_optional }, edit @budget)
     }
     :spread(is_optional) => {
-      shape.spread(@shape_of(@follow(step.term).end), is_optional, edit @budget)
+      shape.spread(@shape_of(@follow(operation.term).end), is_optional, edit @budget)
     }
     :removal(name) => shape.remove(name, edit @budget)
   }
@@ -139,7 +140,7 @@ pub fn Resolver.shape_of(edit self, term: Term) -> Shape {
   var shape = Shape()
   match @terms.node(term) {
     :record(properties) => for property in properties { shape.put(property, edit @budget) }
-    :built(steps) => return @shape_from(copy steps)
+    :recipe(operations) => return @shape_from(copy operations)
     :parameter(_) => return Shape.of_parameter(term)
     else => {}
   }

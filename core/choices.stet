@@ -8,17 +8,17 @@ import ./tags { Tags }
 import ./terms { Term }
 
 // `all` has the union and whatever it's a choice of: its members, the bodies of those that are
-// applications, their members, and so on. `shapes` and `records` have those of them that something
-// else may fit, which leaves out literals and parameters, as well as the unions and applications on
-// the way. A record that spreads a parameter may also fit one of the `parameters`. Either may fit
-// one of the records that spread one, which are `built`.
+// applications, their members, and so on. `non_records` and `records` have those of them that
+// something else may fit, which leaves out literals and parameters, as well as the unions and
+// applications on the way. A record that spreads a parameter may also fit one of the `parameters`.
+// Either may fit one of the records that spread one, which are `recipes`.
 data Choices {
   all: Set<Term> = Set(),
-  shapes: List<Term> = [],
+  non_records: List<Term> = [],
   records: List<Term> = [],
   parameters: List<Term> = [],
-  built: List<Term> = [],
-  // Those of `records` and `built`. A union that's only met by its own members never needs them.
+  recipes: List<Term> = [],
+  // Those of `records` and `recipes`. A union that's only met by its own members never needs them.
   tags: Tags? = none,
 }
 
@@ -43,18 +43,18 @@ pub fn Unions.candidates(
 ) -> List<Term> {
   edit choices = @choices(edit resolver, union)
   match resolver.terms.node(term) {
-    :parameter(_) if choices.built.is_empty() => []
-    :parameter(_) => choices.matching(edit resolver, edit known, term) else choices.built
-    :built(_) => {
+    :parameter(_) if choices.recipes.is_empty() => []
+    :parameter(_) => choices.matching(edit resolver, edit known, term) else choices.recipes
+    :recipe(_) => {
       records =
-        choices.matching(edit resolver, edit known, term) else (choices.records + choices.built)
-      choices.shapes + choices.parameters + records
+        choices.matching(edit resolver, edit known, term) else (choices.records + choices.recipes)
+      choices.non_records + choices.parameters + records
     }
     :record(_) => {
       records = choices.matching(edit resolver, edit known, term) else copy choices.records
-      choices.shapes + records
+      choices.non_records + records
     }
-    else => choices.shapes + choices.records
+    else => choices.non_records + choices.records
   }
 }
 
@@ -65,8 +65,8 @@ fn Choices.matching(
   edit known: Bounds,
   term: Term,
 ) -> List<Term>? {
-  if @records.size + @built.size < 2 { return none }
-  if @tags is none { @tags = Tags(edit resolver, edit known, @records + @built) }
+  if @records.size + @recipes.size < 2 { return none }
+  if @tags is none { @tags = Tags(edit resolver, edit known, @records + @recipes) }
   (try @tags).matching(edit resolver, edit known, term)
 }
 
@@ -84,10 +84,10 @@ fn choices_in(edit resolver: Resolver, union: Term) -> Choices {
     match resolver.terms.node(term) {
       :union(members) => pending.extend(members)
       :application(_) => pending.push(resolver.unfold(term))
-      :primitive(_) | :list(_) | :map(_) => choices.shapes.push(term)
+      :primitive(_) | :list(_) | :map(_) => choices.non_records.push(term)
       :record(_) => choices.records.push(term)
       :parameter(_) => choices.parameters.push(term)
-      :built(_) => choices.built.push(term)
+      :recipe(_) => choices.recipes.push(term)
       :literal(_) => {}
     }
   }

@@ -66,7 +66,7 @@ fn new_search(edit resolver: Resolver, bodies: [Term], circle: Circle, definitio
 fn spread_in(terms: Terms, body: Term, edit budget: Budget) -> List<Term> {
   var sources = List<Term>(), seen = Set<Term>(), pending: List<Term> = [body]
   while pending.pop() is some(term) {
-    if not terms.has_steps(term) or not seen.add(term) { continue }
+    if not terms.has_recipe(term) or not seen.add(term) { continue }
     children = terms.node(term).children()
     budget.spend(children.size)
     pending.extend(children.reversed())
@@ -82,7 +82,7 @@ fn Search.advance(edit self, terms: Terms, exposures: Exposures, edit budget: Bu
   while @pending.pop() is some(term) {
     if @seen.has(term) { continue }
     match terms.node(term) {
-      :primitive(_) | :literal(_) | :list(_) | :map(_) | :record(_) | :built(_) => {}
+      :primitive(_) | :literal(_) | :list(_) | :map(_) | :record(_) | :recipe(_) => {}
       :parameter(slot) => @parameters.add(slot.position)
       :union(members) => {
         budget.spend(members.size)

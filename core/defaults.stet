@@ -40,7 +40,7 @@ fn Resolver.is_default(edit self, scope: Scope, position: Int) -> Bool {
 fn Resolver.may_become(edit self, generic: Term, other: Term) -> Bool {
   match @terms.node(generic) {
     :parameter(_) => true
-    :built(_) => @terms.node(other).is_record()
+    :recipe(_) => @terms.node(other).is_record()
     :union(members) => members.all(member => {
       @budget.spend(1)
       not @terms.parameters(member).is_empty() or @terms.has_member(other, member, edit @budget)
@@ -67,12 +67,12 @@ pub fn Resolver.spreads_in_defaults(edit self, owner: Int) -> List<SpreadInDefau
     scope = Scope { ..scope_of(@terms.application(use)), takes_notes: true }
     @budget.spend(scope.arguments.size)
     for position in given..scope.arguments.size {
-      if not @terms.has_steps(scope.arguments[position]) { continue }
+      if not @terms.has_recipe(scope.arguments[position]) { continue }
       default = definitions[definition].parameters[position].default else panic("it was filled in")
       _ = @resolve(default, scope)
       notes = @take_notes()
       uses.extend(notes.shortened)
-      for source in notes.built_records.flat_map(record => @terms.node(record).sources()) {
+      for source in notes.recipes.flat_map(record => @terms.node(record).sources()) {
         spreads.push(SpreadInDefault { definition, position, source })
       }
     }

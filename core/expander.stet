@@ -36,7 +36,7 @@ pub fn Expander.new(definitions: [Definition], max_steps: Int?) -> Expander fail
   // Requirements are checked by unfolding definitions, which is only safe after the other checks.
   growth.check(edit resolver, bodies, can_build: false)
   circularity.check(edit resolver, bodies)
-  if notes.any(each => not each.built_records.is_empty()) {
+  if notes.any(each => not each.recipes.is_empty()) {
     circularity.check_spreads(edit resolver, bodies)
     growth.check(edit resolver, bodies, can_build: true)
     spreads.check_definitions(edit resolver, edit checker, notes)
@@ -206,7 +206,7 @@ fn Expander.render_term(edit self, term: Term, room: Int) -> Concrete {
     }))
     :union(members) => :union((copy members).map(member => @render_term(member, room - 1)))
     :application(_) => :reference(@name_of(term))
-    :parameter(_) | :built(_) =>
+    :parameter(_) | :recipe(_) =>
       panic("a root has no parameters, so nor have the arguments that come from it")
   }
 }

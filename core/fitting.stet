@@ -10,7 +10,7 @@ import ./problems { Mismatch }
 import ./resolver { Resolver }
 import ./shapes
 import ./syntax { Literal, Primitive }
-import ./terms { Property, Step, Term, Terms }
+import ./terms { Property, Operation, Term, Terms }
 
 pub data Goal { actual: Term, expected: Term }
 
@@ -98,8 +98,8 @@ fn Judge.explain(edit self, edit resolver: Resolver, start: Goal) -> Mismatch {
   var goal = start, path = ""
   loop {
     match rule_for(edit resolver, edit @unions, edit @bounds, goal) {
-      :missing_field(name) => return :missing_field(path + step_into(name))
-      :optional_field(name) => return :optional_field(path + step_into(name))
+      :missing_field(name) => return :missing_field(path + path_into(name))
+      :optional_field(name) => return :optional_field(path + path_into(name))
       :any_of(_) => return :wrong_schema(problems.WrongSchema {
         path,
         actual: resolver.describe(goal.actual),
@@ -115,7 +115,7 @@ fn Judge.explain(edit self, edit resolver: Resolver, start: Goal) -> Mismatch {
   }
 }
 
-fn step_into(field: Str) -> Text { ".{syntax.field_label(field, false)}" }
+fn path_into(field: Str) -> Text { ".{syntax.field_label(field, false)}" }
 
 fn just(actual: Term, expected: Term, path: Str = "") -> Rule {
   :all_of([Subgoal { goal: Goal { actual, expected }, path }])
@@ -142,7 +142,7 @@ fn rule_for(edit resolver: Resolver, edit unions: Unions, edit known: Bounds, go
           + choices_for(edit resolver, edit unions, edit known, goal)
       )
     }
-    (:parameter(_), :built(_)) => {
+    (:parameter(_), :recipe(_)) => {
       widest = bounds.widest(edit resolver, actual)
       if not resolver.terms.node(widest).is_record() { return just(widest, expected) }
       spread_rule(edit resolver, edit known, goal)
@@ -150,9 +150,9 @@ fn rule_for(edit resolver: Resolver, edit unions: Unions, edit known: Bounds, go
     (:parameter(slot), _) =>
       just(resolver.bound(slot.definition, slot.position) else return differs, expected)
     (_, :union(_)) => :any_of(choices_for(edit resolver, edit unions, edit known, goal))
-    (:built(_), :record(_) | :built(_)) => spread_rule(edit resolver, edit known, goal)
-    (:built(_), :map(value)) => just(resolver.terms.add(:primitive(:any)), value, ".*")
-    (:built(_), :parameter(_)) => parameter_rule(edit resolver, goal)
+    (:recipe(_), :record(_) | :recipe(_)) => spread_rule(edit resolver, edit known, goal)
+    (:recipe(_), :map(value)) => just(resolver.terms.add(:primitive(:any)), value, ".*")
+    (:recipe(_), :parameter(_)) => parameter_rule(edit resolver, goal)
     (:primitive(:integer), :primitive(:number)) => holds
     (:literal(literal), :primitive(primitive)) if is_value_of(literal, primitive) => holds
     (:list(item), :list(expected_item)) => just(item, expected_item, "[]")
@@ -220,7 +220,7 @@ fn object_rule(actual: Object, expected: Object) -> Rule {
     }
 
     goal = Goal { actual: found?.term else actual.others, expected: wanted.term }
-    subgoals.push(Subgoal { goal, path: step_into(name) })
+    subgoals.push(Subgoal { goal, path: path_into(name) })
   }
 
   // The actual's other fields need no goals of their own. If it lists any, it's a record, whose
@@ -277,8 +277,8 @@ fn spread_rule(edit resolver: Resolver, edit known: Bounds, goal: Goal) -> Rule 
 // compared field by field, since it may be a union.
 fn parameter_rule(edit resolver: Resolver, goal: Goal) -> Rule {
   last = resolver.shape_of(goal.actual).layers.last()?.parameter
-    else panic("a record that's still built spreads a parameter")
-  copied = resolver.terms.add(:built([Step { action: :spread(false), term: last }]))
+    else panic("a recipe that has been built spreads a parameter")
+  copied = resolver.terms.add(:recipe([Operation { action: :spread(false), term: last }]))
   :all_of([
     Subgoal { goal: Goal { actual: goal.actual, expected: copied } },
     Subgoal { goal: Goal { actual: last, expected: goal.expected } },

@@ -33,7 +33,7 @@ pub fn check(edit resolver: Resolver, bodies: [Term], can_build: Bool) fails Pro
     problems.at(:definition(definitions[owner].name), () => {
       for written in parts_with_parameters(resolver.terms, body) {
         if resolver.terms.node(written) is not :application(_) { continue }
-        if resolver.terms.has_steps(written) and not can_build { continue }
+        if resolver.terms.has_recipe(written) and not can_build { continue }
         term = resolver.build(written)
         application = resolver.terms.application(term)
         for target, argument in application.arguments {
@@ -50,12 +50,12 @@ pub fn check(edit resolver: Resolver, bodies: [Term], can_build: Bool) fails Pro
   cycle = flows.growing_cycle(count, all_flows) else return
   problems.at(:definition(definitions[origins[cycle[0]].owner].name), () => {
     fail Fault.endless_growth(cycle.map(at => {
-      step_for(edit resolver, origins[at], all_flows[at].wraps)
+      growth_step(edit resolver, origins[at], all_flows[at].wraps)
     }))
   })
 }
 
-fn step_for(edit resolver: Resolver, origin: Origin, wraps: Bool) -> GrowthStep {
+fn growth_step(edit resolver: Resolver, origin: Origin, wraps: Bool) -> GrowthStep {
   application = resolver.describe(origin.application)
   definition = resolver.catalog.definitions[origin.owner]
   GrowthStep {

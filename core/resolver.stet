@@ -8,7 +8,7 @@ import ./catalog { Catalog }
 import ./problems { Fault }
 import ./shapes { Shape }
 import ./syntax { Entry, Schema, max_nesting }
-import ./terms { Application, Property, Slot, Step, Term, Terms }
+import ./terms { Application, Property, Slot, Operation, Term, Terms }
 
 pub type Resolver {
   pub readonly catalog: Catalog,
@@ -16,9 +16,9 @@ pub type Resolver {
   pub budget: Budget,
   // Applications that left out arguments. Without this, chained defaults take exponential time.
   completed: Map<Application, Term>,
-  // The body of each application that has been unfolded, as it's written.
-  unfolded: Map<Term, Term>,
-  // Each term with steps that has been built.
+  // The body of each application that has been looked into, with its recipes as they're written.
+  written_bodies: Map<Term, Term>,
+  // What each term with a recipe in it has been built into.
   built: Map<Term, Built>,
   // Each application that has been followed through its aliases.
   leads: Map<Term, Lead>,
@@ -38,9 +38,9 @@ pub data Scope { owner: Int? = none, arguments: List<Term> = [], takes_notes: Bo
 
 // What's written in one definition or root. A term doesn't show that, since it has other
 // definitions' defaults in it too. `shortened` has each use that leaves out arguments and has a
-// built record in it, with the number of arguments that it gives.
+// recipe in it, with the number of arguments that it gives.
 pub data Notes {
-  built_records: List<Term> = [],
+  recipes: List<Term> = [],
   arguments: List<Argument> = [],
   shortened: List<(Term, Int)> = [],
 }
@@ -54,7 +54,7 @@ pub fn Resolver.new(take catalog: Catalog, max_steps: Int? = none) -> Resolver {
     terms: Terms(),
     budget: Budget(max_steps),
     completed: Map(),
-    unfolded: Map(),
+    written_bodies: Map(),
     built: Map(),
     leads: Map(),
     generic_requirements: Map(),
@@ -83,7 +83,7 @@ pub fn Resolver.generic_scope(edit self, definition: Int) -> Scope {
   Scope { owner: definition, arguments }
 }
 
-// The catalog must have checked the schema. Its built records are left as they're written.
+// The catalog must have checked the schema. Its built records become recipes.
 pub fn Resolver.resolve(edit self, schema: Schema, scope: Scope) -> Term {
   max_depth max_nesting
 
@@ -99,8 +99,8 @@ pub fn Resolver.resolve(edit self, schema: Schema, scope: Scope) -> Term {
       is_optional: field.is_optional,
     }))
     :built(entries) => {
-      record = @terms.add(:built(entries.map(entry => @resolve_entry(entry, scope))))
-      if scope.takes_notes { @notes.built_records.push(record) }
+      record = @terms.add(:recipe(entries.map(entry => @resolve_entry(entry, scope))))
+      if scope.takes_notes { @notes.recipes.push(record) }
       record
     }
     :union(members) => {
@@ -129,7 +129,7 @@ fn Resolver.note_arguments(edit self, use: Term, given: Int) {
     @notes.arguments.push(Argument { definition: application.definition, position, term, use })
   }
 
-  if given < application.arguments.size and @terms.has_steps(use) {
+  if given < application.arguments.size and @terms.has_recipe(use) {
     @notes.shortened.push((use, given))
   }
 }
@@ -137,14 +137,14 @@ fn Resolver.note_arguments(edit self, use: Term, given: Int) {
 // Returns what has been noted since the last call.
 pub fn Resolver.take_notes(edit self) -> Notes { replace(edit @notes, Notes {}) }
 
-fn Resolver.resolve_entry(edit self, entry: Entry, scope: Scope) -> Step {
+fn Resolver.resolve_entry(edit self, entry: Entry, scope: Scope) -> Operation {
   match entry {
-    :field(field) => Step {
+    :field(field) => Operation {
       action: :field(field.name, field.is_optional),
       term: @resolve(field.schema, scope),
     }
-    :spread(source) => Step { action: :spread(false), term: @resolve(source, scope) }
-    :optional_spread(source) => Step { action: :spread(true), term: @resolve(source, scope) }
+    :spread(source) => Operation { action: :spread(false), term: @resolve(source, scope) }
+    :optional_spread(source) => Operation { action: :spread(true), term: @resolve(source, scope) }
     :removal(name) => @terms.removal(name)
   }
 }
@@ -185,11 +185,11 @@ fn Resolver.open_default(edit self, take slot: Slot) {
 pub fn Resolver.unfold(edit self, term: Term) -> Term { @build(@written_body(term)) }
 
 fn Resolver.written_body(edit self, term: Term) -> Term {
-  if @unfolded.get(term) is some(body) { return body }
+  if @written_bodies.get(term) is some(body) { return body }
   application = @terms.application(term)
   @budget.spend(application.arguments.size)
   body = @resolve(@catalog.definitions[application.definition].body, scope_of(application))
-  @unfolded[term] = body
+  @written_bodies[term] = body
   body
 }
 

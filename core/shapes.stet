@@ -4,7 +4,7 @@
 // parameters that are spread over them, each of which may replace what comes before it.
 
 import ./budget { Budget }
-import ./terms { Property, Step, Term, Terms }
+import ./terms { Property, Operation, Term, Terms }
 
 pub type Shape { pub readonly fields: Map<Text, Property>, pub readonly layers: List<Layer> }
 
@@ -49,20 +49,20 @@ pub fn pay_for(name: Str, edit budget: Budget) {
   budget.spend_on(name)
 }
 
-// Returns a plain record, unless a parameter is spread. Then it's a built record that spreads
+// Returns a plain record, unless a parameter is spread. Then it's a recipe that spreads
 // nothing else, with each field or removal just after the spreads that it hides.
 pub fn Shape.term(self, edit terms: Terms, edit budget: Budget) -> Term {
   for _, field in @fields { budget.spend(terms.parameters(field.term).size) }
   layers = @needed_layers()
   first = layers.first() else return terms.add_record(@fields.values())
 
-  var places = Map<Text, Int>(), groups = List.filled(layers.size + 1, List<Step>())
+  var places = Map<Text, Int>(), groups = List.filled(layers.size + 1, List<Operation>())
   for name in Set.of(@fields.keys()).union(first.hidden).keys().sorted() {
     place = layers.find_where(layer => not layer.hidden.has(name)) else layers.size
     places[name] = place
     groups[place].push(
       if @fields.get(name) is some(field) {
-        Step { action: :field(name, field.is_optional), term: field.term }
+        Operation { action: :field(name, field.is_optional), term: field.term }
       } else {
         terms.removal(name)
       }
@@ -74,14 +74,14 @@ pub fn Shape.term(self, edit terms: Terms, edit budget: Budget) -> Term {
     own = layer.hidden.keys().filter(name => (places.get(name) else 0) <= at).sorted()
     var term = layer.parameter
     if not own.is_empty() {
-      whole: List<Step> = [Step { action: :spread(false), term }]
-      term = terms.add(:built(whole + own.map(name => terms.removal(name))))
+      whole: List<Operation> = [Operation { action: :spread(false), term }]
+      term = terms.add(:recipe(whole + own.map(name => terms.removal(name))))
     }
 
-    groups[at].push(Step { action: :spread(layer.is_optional), term })
+    groups[at].push(Operation { action: :spread(layer.is_optional), term })
   }
 
-  terms.add(:built(groups.flat_map(group => group)))
+  terms.add(:recipe(groups.flat_map(group => group)))
 }
 
 // Leaves out a layer if later ones of its parameter bring all that it does. Otherwise a chain of

@@ -6,7 +6,7 @@ import ./problems { Fault, NotARecord, Problem }
 import ./requirements { Checker }
 import ./resolver { Argument, Notes, Resolver }
 import ./shapes { Shape }
-import ./terms { Step, Term }
+import ./terms { Operation, Term }
 
 pub type Spreads {
   // The parameters whose arguments have to be records, by definition and position. Each is spread,
@@ -28,7 +28,7 @@ pub fn Spreads.check_definitions(
   for owner, definition in definitions {
     problems.at(:definition(definition.name), () => {
       check_for_own_requirement(edit resolver, owner)
-      for record in notes[owner].built_records { @check_sources(edit resolver, record) }
+      for record in notes[owner].recipes { @check_sources(edit resolver, record) }
     })
   }
 
@@ -37,31 +37,32 @@ pub fn Spreads.check_definitions(
   // These come last, since a field may only be missing because its source isn't a record.
   for owner, definition in definitions {
     problems.at(:definition(definition.name), () => {
-      for record in notes[owner].built_records { @check_removals(edit resolver, record) }
+      for record in notes[owner].recipes { @check_removals(edit resolver, record) }
     })
   }
 }
 
 pub fn Spreads.check_root(edit self, edit resolver: Resolver, edit checker: Checker, notes: Notes) {
-  for record in notes.built_records { @check_sources(edit resolver, record) }
+  for record in notes.recipes { @check_sources(edit resolver, record) }
   for argument in notes.arguments {
     if @parameters.has((argument.definition, argument.position)) {
       @check_argument(edit resolver, edit checker, argument)
     }
   }
 
-  for record in notes.built_records { @check_removals(edit resolver, record) }
+  for record in notes.recipes { @check_removals(edit resolver, record) }
 }
 
-fn steps_of(resolver: Resolver, record: Term) -> List<Step> {
-  :built(steps) = resolver.terms.node(record) else panic("it was noted as a built record")
-  steps
+fn operations_of(resolver: Resolver, record: Term) -> List<Operation> {
+  :recipe(operations) = resolver.terms.node(record) else panic("it was noted as a recipe")
+  operations
 }
 
 fn Spreads.check_sources(edit self, edit resolver: Resolver, record: Term) {
-  for step in steps_of(resolver, record) {
-    if step.action is :spread(_) and @other_than_record(edit resolver, step.term) is some(end) {
-      refuse(edit resolver, step.term, end)
+  for operation in operations_of(resolver, record) {
+    if operation.action is :spread(_)
+        and @other_than_record(edit resolver, operation.term) is some(end) {
+      refuse(edit resolver, operation.term, end)
     }
   }
 }
@@ -126,15 +127,18 @@ fn refuse(edit resolver: Resolver, term: Term, end: Term) {
 }
 
 fn Spreads.check_removals(edit self, edit resolver: Resolver, record: Term) {
-  steps = steps_of(resolver, record)
-  last = steps.find_last_where(step => step.action is :removal(_)) else return
+  operations = operations_of(resolver, record)
+  last = operations.find_last_where(operation => operation.action is :removal(_)) else return
   var shape = Shape()
-  for step in steps[..=last] {
-    if step.action is :removal(name) and not @bounds.lists(edit resolver, shape, name) {
+  for operation in operations[..=last] {
+    if operation.action is :removal(name) and not @bounds.lists(edit resolver, shape, name) {
       fail Fault.nothing_to_remove(name)
     }
 
-    resolver.take_step(edit shape, Step { ..step, term: resolver.build(step.term) })
+    resolver.apply_operation(edit shape, Operation {
+      ..operation,
+      term: resolver.build(operation.term),
+    })
   }
 }
 

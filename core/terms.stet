@@ -2,16 +2,17 @@
 //
 // Two schemas are equal if they differ only in the order of a record's fields, or in the order,
 // grouping or repetition of a union's members. Equal schemas are the same Term, so comparing them
-// is quick, and an argument that doubles at each step takes little room.
+// is quick, and an argument that doubles in each round takes little room.
 //
-// A record with spreads or removals is first stored as it's written. building.stet turns it into
-// the record that it stands for, which is a plain one unless it spreads a parameter.
+// A record with spreads or removals, which callers know as a built record, is first stored as a
+// recipe: the operations that make it, as they're written. building.stet turns that into the record
+// that it stands for. Only a record that spreads a parameter is still a recipe once it's built.
 
 import ./budget { Budget }
 import ./problems { Fault }
 import ./syntax { Field, Literal, Primitive, Schema, max_nesting }
 
-pub type Term = index of Terms.entries
+pub type Term = index of Terms.stored
 
 pub type Node =
   | primitive(Primitive)
@@ -20,7 +21,7 @@ pub type Node =
   | map(Term)
   // The properties are in order of their names.
   | record(List<Property>)
-  | built(List<Step>)
+  | recipe(List<Operation>)
   // There are at least two members, all different and in the order of `is_before`. None is a union.
   | union(List<Term>)
   | parameter(Slot)
@@ -28,9 +29,9 @@ pub type Node =
 
 pub data Property { name: Text, term: Term, is_optional: Bool }
 
-// An entry of a built record. A removal's term is `any`, which is all that's then known of a field
+// An entry of a recipe. A removal's term is `any`, which is all that's then known of a field
 // with that name.
-pub data Step { action: Action, term: Term }
+pub data Operation { action: Action, term: Term }
 
 // The Bools say whether the field, or each that's copied, is optional.
 pub type Action = field(Text, Bool) | spread(Bool) | removal(Text)
@@ -41,15 +42,16 @@ pub data Slot { definition: Int, position: Int, name: Text }
 // There's an argument for each of the definition's parameters.
 pub data Application { definition: Int, name: Text, arguments: List<Term> }
 
-pub type Terms { entries: List<Entry>, known: Map<Node, Term> }
-  claim every node, term in @known { Int(term) < @entries.size and @entries[term].node == node }
-  claim every at, entry in @entries { @known.get(entry.node) is some(term) and Int(term) == at }
+pub type Terms { stored: List<Stored>, known: Map<Node, Term> }
+  claim every node, term in @known { Int(term) < @stored.size and @stored[term].node == node }
+  claim every at, each in @stored { @known.get(each.node) is some(term) and Int(term) == at }
 
-type Entry { node: Node, label: Text, depth: Int, parameters: List<Int>, has_steps: Bool }
+// A term's node, and what's worked out about it once.
+type Stored { node: Node, label: Text, depth: Int, parameters: List<Int>, has_recipe: Bool }
 
-pub fn Terms.new() -> Terms { Terms { entries: [], known: Map() } }
+pub fn Terms.new() -> Terms { Terms { stored: [], known: Map() } }
 
-pub fn Terms.node(self, term: Term) -> read Node { @entries[term].node }
+pub fn Terms.node(self, term: Term) -> read Node { @stored[term].node }
 
 pub fn Terms.application(self, term: Term) -> read Application {
   :application(application) = @node(term) else panic("the term is an application")
@@ -58,33 +60,33 @@ pub fn Terms.application(self, term: Term) -> read Application {
 
 // Says all about a term but its children. It doesn't depend on the order in which terms were added,
 // or on the order of the definitions.
-pub fn Terms.label(self, term: Term) -> Str { @entries[term].label }
+pub fn Terms.label(self, term: Term) -> Str { @stored[term].label }
 
 // Returns the positions of the parameters that occur anywhere in a term.
-pub fn Terms.parameters(self, term: Term) -> [Int] { @entries[term].parameters }
+pub fn Terms.parameters(self, term: Term) -> [Int] { @stored[term].parameters }
 
-// Returns whether there's a built record anywhere in a term.
-pub fn Terms.has_steps(self, term: Term) -> Bool { @entries[term].has_steps }
+// Returns whether there's a recipe anywhere in a term.
+pub fn Terms.has_recipe(self, term: Term) -> Bool { @stored[term].has_recipe }
 
 // Returns the term for a node that's already in canonical form. For a record or a union, call
 // `add_record` or `add_union`.
 pub fn Terms.add(edit self, take node: Node) -> Term fails Fault {
-  claim if succeeds { Int(result) < @entries.size and @node(result) == old node }
-  claim @entries.size >= old @entries.size and @entries[..old @entries.size] == old @entries
+  claim if succeeds { Int(result) < @stored.size and @node(result) == old node }
+  claim @stored.size >= old @stored.size and @stored[..old @stored.size] == old @stored
 
   if @known.get(node) is some(term) { return term }
   children = node.children()
-  depth = 1 + (children.map(child => @entries[child].depth).max() else 0)
+  depth = 1 + (children.map(child => @stored[child].depth).max() else 0)
   if depth > max_nesting { fail Fault.too_deep }
-  @entries.push(Entry {
+  @stored.push(Stored {
     node,
     label: label_of(node),
     depth,
     parameters: @parameters_in(node),
-    has_steps: node is :built(_) or children.any(child => @has_steps(child)),
+    has_recipe: node is :recipe(_) or children.any(child => @has_recipe(child)),
   })
 
-  term = Term.at(@entries, @entries.size - 1)
+  term = Term.at(@stored, @stored.size - 1)
   @known[node] = term
   term
 }
@@ -103,8 +105,8 @@ pub fn Terms.add_record(edit self, take properties: List<Property>) -> Term fail
   @add(:record(properties))
 }
 
-pub fn Terms.removal(edit self, name: Str) -> Step {
-  Step { action: :removal(name), term: @add(:primitive(:any)) }
+pub fn Terms.removal(edit self, name: Str) -> Operation {
+  Operation { action: :removal(name), term: @add(:primitive(:any)) }
 }
 
 pub fn Terms.add_union(edit self, members: [Term], edit budget: Budget) -> Term fails Fault {
@@ -146,12 +148,16 @@ pub fn Terms.innermost_first(self, term: Term, is_done: fn(Term) -> Bool) -> Lis
   found.into_list()
 }
 
-pub fn Node.is_record(self) -> Bool { self is :record(_) | :built(_) }
+pub fn Node.is_record(self) -> Bool { self is :record(_) | :recipe(_) }
 
 // Returns what a node itself spreads.
 pub fn Node.sources(self) -> List<Term> {
-  :built(steps) = self else return []
-  steps.filter_map(step => if step.action is :spread(_) { step.term } else { none })
+  :recipe(operations) = self else return []
+  operations.filter_map(operation => if operation.action is :spread(_) {
+    operation.term
+  } else {
+    none
+  })
 }
 
 pub fn Node.children(self) -> List<Term> {
@@ -159,7 +165,7 @@ pub fn Node.children(self) -> List<Term> {
     :primitive(_) | :literal(_) | :parameter(_) => []
     :list(inner) | :map(inner) => [inner]
     :record(properties) => properties.map(property => property.term)
-    :built(steps) => steps.map(step => step.term)
+    :recipe(operations) => operations.map(operation => operation.term)
     :union(members) => members
     :application(application) => application.arguments
   }
@@ -171,7 +177,7 @@ pub fn Node.child(self, at: Int) -> Term? {
     :primitive(_) | :literal(_) | :parameter(_) => none
     :list(inner) | :map(inner) => if at == 0 { inner } else { none }
     :record(properties) => properties.get(at)?.term
-    :built(steps) => steps.get(at)?.term
+    :recipe(operations) => operations.get(at)?.term
     :union(members) => members.get(at)
     :application(application) => application.arguments.get(at)
   }
@@ -186,7 +192,7 @@ fn label_of(node: Node) -> Text {
     :record(properties) => {
       "\{{properties.map(each => syntax.field_label(each.name, each.is_optional)).join(",")}}"
     }
-    :built(steps) => "({steps.map(step => step.action.label()).join(",")})"
+    :recipe(operations) => "({operations.map(operation => operation.action.label()).join(",")})"
     :union(_) => "|"
     :parameter(slot) => "${slot.name}"
     :application(application) => application.name
@@ -259,7 +265,8 @@ fn Terms.abridge(self, term: Term, edit room: Int, edit budget: Budget) -> Schem
       schema: parts.remove(0),
       is_optional: property.is_optional,
     }))
-    :built(steps) => :built(steps[..parts.size].map(step => step.action.entry(parts.remove(0))))
+    :recipe(operations) =>
+      :built(operations[..parts.size].map(operation => operation.action.entry(parts.remove(0))))
     :union(_) => :union(parts)
     :parameter(slot) => :named(slot.name, [])
     :application(application) => :named(application.name, parts)
@@ -281,7 +288,7 @@ fn Action.entry(self, take schema: Schema) -> syntax.Entry {
 }
 
 pub proof fn equal_nodes_are_one_term(terms: Terms, first: Term, second: Term) {
-  require Int(first) < terms.entries.size, Int(second) < terms.entries.size
+  require Int(first) < terms.stored.size, Int(second) < terms.stored.size
 
   claim (terms.node(first) == terms.node(second)) == (first == second)
 }

@@ -18,7 +18,7 @@ pub type Meaning = parameter(Int) | definition(Int)
 pub fn Catalog.new(definitions: [Definition]) -> Catalog fails Problem {
   var catalog = Catalog { definitions, positions: Map(), signatures: [] }
   for position, definition in definitions {
-    problems.at(:definition(definition.name), () => {
+    problems.in_definition(definition.name, () => {
       check_name(definition.name)
       if catalog.positions.has(definition.name) { fail Fault.duplicate_definition }
       catalog.positions[definition.name] = position
@@ -27,7 +27,7 @@ pub fn Catalog.new(definitions: [Definition]) -> Catalog fails Problem {
   }
 
   for position, definition in definitions {
-    problems.at(:definition(definition.name), () => catalog.check_definition(position))
+    problems.in_definition(definition.name, () => catalog.check_definition(position))
   }
 
   catalog

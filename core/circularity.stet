@@ -29,8 +29,8 @@ type Circle = of_aliases | of_spreads
 pub fn check(edit resolver: Resolver, bodies: [Term]) fails Problem {
   exposures = search_all(edit resolver, bodies, :of_aliases)
   for owner, definition in resolver.catalog.definitions {
-    problems.at(
-      :definition(definition.name),
+    problems.in_definition(
+      definition.name,
       () => check_requirements(edit resolver, owner, exposures),
     )
   }
@@ -54,7 +54,8 @@ fn search_all(edit resolver: Resolver, bodies: [Term], circle: Circle) -> Exposu
 fn new_search(edit resolver: Resolver, bodies: [Term], circle: Circle, definition: Int) -> Search {
   var search = Search { pending: [bodies[definition]] }
   if circle is :of_spreads {
-    problems.at(:definition(resolver.catalog.definitions[definition].name), () => {
+    definitions = resolver.catalog.definitions
+    problems.in_definition(definitions[definition].name, () => {
       search.pending.append(spread_in(resolver.terms, bodies[definition], edit resolver.budget))
     })
   }
@@ -112,16 +113,16 @@ fn search_definition(
   start: Int,
   edit exposures: Exposures,
 ) {
+  definitions = resolver.catalog.definitions
+
   // This is a stack, in which each definition waits for the next.
   var open = Map.of_pairs([(start, new_search(edit resolver, bodies, circle, start))])
   while not open.is_empty() {
     definition = open.key_at(open.size - 1)
-
-    // This is done for each wait, and `problems.at` might copy the name each time.
     edit search = open[definition]
-    waits_for = search.advance(resolver.terms, exposures, edit resolver.budget) catch fault {
-      fail Problem { place: :definition(resolver.catalog.definitions[definition].name), fault }
-    }
+    waits_for = problems.in_definition(definitions[definition].name, () => {
+      search.advance(resolver.terms, exposures, edit resolver.budget)
+    })
 
     needed = waits_for else {
       exposures[definition] = open[definition].parameters
@@ -131,8 +132,7 @@ fn search_definition(
 
     if open.position(needed) is some(at) {
       cycle = copy open.keys()[at..]
-      definitions = resolver.catalog.definitions
-      problems.at(:definition(definitions[needed].name), () => {
+      problems.in_definition(definitions[needed].name, () => {
         fail match circle {
           :of_aliases => Fault.circular_definition(cycle.map(each => definitions[each].name))
           :of_spreads => spread_cycle_fault(edit resolver, bodies, exposures, cycle)

@@ -59,9 +59,9 @@ pub fn Expander.expand(edit self, roots: [Schema]) -> Expansion fails Problem {
     every name in @names.given() { result.definitions.has(name) }
   }
 
-  for index, root in roots { problems.at(:root(index), () => @check_root(root)) }
+  for index, root in roots { problems.in_root(index, () => @check_root(root)) }
   concrete_roots = List.filled_by(roots.size, index => {
-    problems.at(:root(index), () => @render(roots[index], Scope {}))
+    problems.in_root(index, () => @render(roots[index], Scope {}))
   })
 
   prove names_only([], @names.given(), :union(concrete_roots))
@@ -73,7 +73,7 @@ pub fn Expander.expand(edit self, roots: [Schema]) -> Expansion fails Problem {
 
     term = copy @names.by_term.key_at(instances.size)
     template = copy @resolver.terms.application(term).name
-    instance = problems.at(:definition(template), () => @instantiate(term))
+    instance = problems.in_definition(template, () => @instantiate(term))
     instances.push((@names.by_term.value_at(instances.size), instance))
   }
 

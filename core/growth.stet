@@ -30,7 +30,7 @@ pub fn check(edit resolver: Resolver, bodies: [Term], can_build: Bool) fails Pro
 
   var all_flows = List<Flow>(), origins = List<Origin>()
   for owner, body in bodies {
-    problems.at(:definition(definitions[owner].name), () => {
+    problems.in_definition(definitions[owner].name, () => {
       for written in parts_with_parameters(resolver.terms, body) {
         if resolver.terms.node(written) is not :application(_) { continue }
         if resolver.terms.has_recipe(written) and not can_build { continue }
@@ -48,7 +48,7 @@ pub fn check(edit resolver: Resolver, bodies: [Term], can_build: Bool) fails Pro
   }
 
   cycle = flows.growing_cycle(count, all_flows) else return
-  problems.at(:definition(definitions[origins[cycle[0]].owner].name), () => {
+  problems.in_definition(definitions[origins[cycle[0]].owner].name, () => {
     fail Fault.endless_growth(cycle.map(at => {
       growth_step(edit resolver, origins[at], all_flows[at].wraps)
     }))

@@ -70,14 +70,20 @@ pub data WrongSchema { path: Text, actual: Text, expected: Text }
 // A definition without parameters keeps its own name, which an application may need too.
 pub data NameClash { name: Text, first: Text, second: Text }
 
-// Runs some work, and says where it was if it finds a fault.
-pub fn at<T>(place: Place, work: fn() -> T fails Fault | TooDeep) -> T fails Problem {
-  work() catch failure {
-    match failure {
-      Fault(fault) => fail Problem { place, fault }
-      TooDeep(_) => fail Problem { place, fault: :too_deep }
-    }
-  }
+// Runs some work, and says that any fault is in this definition. The name is only copied if there's
+// a fault, so it costs nothing to call this for each small piece of work, however long the name is.
+pub fn in_definition<T>(name: Str, work: fn() -> T fails Fault | TooDeep) -> T fails Problem {
+  as_fault(work) catch fault { fail Problem { place: :definition(name), fault } }
+}
+
+// Runs some work, and says that any fault is in the root at this index.
+pub fn in_root<T>(index: Int, work: fn() -> T fails Fault | TooDeep) -> T fails Problem {
+  as_fault(work) catch fault { fail Problem { place: :root(index), fault } }
+}
+
+// A recursion that reaches its `max_depth` is the same fault as anything else that's too deep.
+fn as_fault<T>(work: fn() -> T fails Fault | TooDeep) -> T fails Fault {
+  work() catch TooDeep(_) { fail Fault.too_deep }
 }
 
 fn Place.label(self) -> Text {

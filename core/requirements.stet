@@ -14,11 +14,11 @@ pub fn Checker.new() -> Checker { Checker { judge: Judge(), checked: Set() } }
 pub fn Checker.check_definitions(edit self, edit resolver: Resolver, bodies: [Term]) fails Problem {
   // Parameters come first, so that a bad default isn't blamed on a body that relies on it.
   for owner, definition in resolver.catalog.definitions {
-    problems.at(:definition(definition.name), () => @check_parameters(edit resolver, owner))
+    problems.in_definition(definition.name, () => @check_parameters(edit resolver, owner))
   }
 
   for owner, definition in resolver.catalog.definitions {
-    problems.at(:definition(definition.name), () => @check_uses(edit resolver, bodies[owner]))
+    problems.in_definition(definition.name, () => @check_uses(edit resolver, bodies[owner]))
   }
 }
 

@@ -246,7 +246,7 @@ pub fn Resolver.resolve_definitions(edit self) -> (List<Term>, List<Notes>) fail
   var bodies = List<Term>(), notes = List<Notes>()
   definitions = @catalog.definitions
   for owner, definition in definitions {
-    problems.at(:definition(definition.name), () => {
+    problems.in_definition(definition.name, () => {
       scope = Scope { ..@generic_scope(owner), takes_notes: true }
       for position, parameter in definition.parameters {
         if parameter.requirement is some(requirement) {

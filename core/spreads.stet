@@ -26,7 +26,7 @@ pub fn Spreads.check_definitions(
 ) fails Problem {
   definitions = resolver.catalog.definitions
   for owner, definition in definitions {
-    problems.at(:definition(definition.name), () => {
+    problems.in_definition(definition.name, () => {
       check_for_own_requirement(edit resolver, owner)
       for record in notes[owner].recipes { @check_sources(edit resolver, record) }
     })
@@ -36,7 +36,7 @@ pub fn Spreads.check_definitions(
 
   // These come last, since a field may only be missing because its source isn't a record.
   for owner, definition in definitions {
-    problems.at(:definition(definition.name), () => {
+    problems.in_definition(definition.name, () => {
       for record in notes[owner].recipes { @check_removals(edit resolver, record) }
     })
   }
@@ -87,10 +87,9 @@ fn Spreads.check_arguments(
     parameter = copy @parameters.key_at(next)
     next += 1
     for (owner, argument) in given.get(parameter) else continue {
-      // `problems.at` would copy the definition's name for each argument.
-      @check_argument(edit resolver, edit checker, argument) catch failure {
-        problems.at(:definition(definitions[owner].name), () => { fail failure })
-      }
+      problems.in_definition(definitions[owner].name, () => {
+        @check_argument(edit resolver, edit checker, argument)
+      })
     }
   }
 }

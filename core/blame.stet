@@ -17,7 +17,7 @@ fn spread_cycle_fault(
   exposures: Exposures,
   cycle: [Int],
 ) -> Fault {
-  var passed = Passed(), slots = Set<(Int, Int)>()
+  var passed = Passed(), slots = Set<Slot>()
   var traces =
     List.filled_by(cycle.size, at => (cycle[at], Trace { next: cycle[(at + 1) % cycle.size] }))
 
@@ -30,19 +30,17 @@ fn spread_cycle_fault(
     }
 
     for spread in resolver.spreads_in_defaults(owner) {
-      if trace.leads_on[spread.source] { slots.add((spread.definition, spread.position)) }
+      if trace.leads_on[spread.source] { slots.add(spread.slot) }
     }
   }
 
   definitions = resolver.catalog.definitions
   names = cycle.map(each => definitions[each].name)
   if slots.is_empty() { return :spread_cycle(names) }
-  defaults = slots.keys().map(((owner, position)) => {
-    resolver.budget.spend_on(definitions[owner].name)
-    DefaultOf {
-      definition: definitions[owner].name,
-      parameter: definitions[owner].parameters[position].name,
-    }
+  defaults = slots.keys().map(slot => {
+    definition = definitions[slot.definition].name
+    resolver.budget.spend_on(definition)
+    DefaultOf { definition, parameter: resolver.catalog.parameter(slot).name }
   })
 
   :spread_cycle_in_defaults(CycleInDefaults { definitions: names, defaults })
@@ -63,7 +61,7 @@ fn Trace.follow(
   var leads_on = false
   match terms.node(term) {
     :primitive(_) | :literal(_) | :list(_) | :map(_) | :record(_) | :recipe(_) => {}
-    :parameter(slot) => leads_on = passed.get(slot.definition)?.has(slot.position) else false
+    :parameter(slot, _) => leads_on = passed.get(slot.definition)?.has(slot.position) else false
     :union(members) => for member in members {
       if @follow(terms, exposures, member, edit passed, edit budget) { leads_on = true }
     }

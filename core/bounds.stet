@@ -16,8 +16,8 @@ pub fn Bounds.new() -> Bounds { Bounds { shapes: Map() } }
 
 pub fn Bounds.shape(edit self, edit resolver: Resolver, term: Term) -> Frozen<Shape> {
   @shapes.get_or_insert_by(term, () => {
-    :parameter(slot) = resolver.terms.node(term) else return Frozen.of(resolver.shape_of(term))
-    bound = resolver.bound(slot.definition, slot.position) else return Frozen.of(Shape())
+    :parameter(slot, _) = resolver.terms.node(term) else return Frozen.of(resolver.shape_of(term))
+    bound = resolver.bound(slot) else return Frozen.of(Shape())
     Frozen.of(resolver.shape_of(resolver.follow(bound).end))
   })
 }
@@ -98,11 +98,9 @@ pub fn Bounds.names(edit self, edit resolver: Resolver, shapes: [Frozen<Shape>])
 // Returns what a term leads to, through aliases and the requirements of parameters.
 pub fn widest(edit resolver: Resolver, term: Term) -> Term {
   var end = resolver.follow(term).end
-  while resolver.terms.node(end) is :parameter(slot) {
+  while resolver.terms.node(end) is :parameter(slot, _) {
     resolver.budget.spend(1)
-    end = resolver.follow(
-      resolver.bound(slot.definition, slot.position) else resolver.terms.add(:primitive(:any))
-    ).end
+    end = resolver.follow(resolver.bound(slot) else resolver.terms.add(:primitive(:any))).end
   }
 
   end

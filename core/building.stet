@@ -66,7 +66,7 @@ fn Resolver.try_build(edit self, term: Term) -> List<Task> {
   @budget.spend_on(@terms.label(term))
   var node = copy @terms.node(term), attempt = Attempt {}
   match edit node {
-    :primitive(_) | :literal(_) | :parameter(_) => {}
+    :primitive(_) | :literal(_) | :parameter(_, _) => {}
     :list(inner) | :map(inner) => @try_part(edit inner, edit attempt)
     :record(properties) => for edit each in properties { @try_part(edit each.term, edit attempt) }
     :recipe(operations) => for edit operation in operations {
@@ -141,7 +141,7 @@ pub fn Resolver.shape_of(edit self, term: Term) -> Shape {
   match @terms.node(term) {
     :record(properties) => for property in properties { shape.put(property, edit @budget) }
     :recipe(operations) => return @shape_from(copy operations)
-    :parameter(_) => return Shape.of_parameter(term)
+    :parameter(_, _) => return Shape.of_parameter(term)
     else => {}
   }
 

@@ -1,15 +1,18 @@
 // Says what each name refers to, and checks the rules that can be seen in one definition alone.
 
 import ./problems { ArgumentCount, Fault, Problem }
-import ./syntax { Definition, Primitive, Schema, max_nesting }
+import ./syntax { Definition, Parameter, Primitive, Schema, max_nesting }
 
-// A definition is known by its position in the list, and a parameter by its position in its
-// definition.
+// A definition is known by its position in the list, and a parameter by its Slot.
 pub type Catalog {
   pub readonly definitions: [Definition],
   positions: Map<Text, Int>,
   signatures: List<Signature>,
 }
+
+// The parameter at this position of this definition. It has no name in it, so it's cheap to use as
+// a key.
+pub data Slot { definition: Int, position: Int }
 
 type Signature { positions: Map<Text, Int>, fewest_arguments: Int }
 
@@ -40,6 +43,10 @@ pub fn Catalog.meaning(self, name: Str, owner: Int?) -> Meaning fails Fault {
   }
 
   :definition(@positions.get(name) else fail Fault.unknown_name(name))
+}
+
+pub fn Catalog.parameter(self, slot: Slot) -> read Parameter {
+  @definitions[slot.definition].parameters[slot.position]
 }
 
 pub fn Catalog.check_root(self, root: Schema) { @check_schema(root, none, 0) }

@@ -43,8 +43,8 @@ pub fn Unions.candidates(
 ) -> List<Term> {
   edit choices = @choices(edit resolver, union)
   match resolver.terms.node(term) {
-    :parameter(_) if choices.recipes.is_empty() => []
-    :parameter(_) => choices.matching(edit resolver, edit known, term) else choices.recipes
+    :parameter(_, _) if choices.recipes.is_empty() => []
+    :parameter(_, _) => choices.matching(edit resolver, edit known, term) else choices.recipes
     :recipe(_) => {
       records =
         choices.matching(edit resolver, edit known, term) else (choices.records + choices.recipes)
@@ -86,7 +86,7 @@ fn choices_in(edit resolver: Resolver, union: Term) -> Choices {
       :application(_) => pending.push(resolver.unfold(term))
       :primitive(_) | :list(_) | :map(_) => choices.non_records.push(term)
       :record(_) => choices.records.push(term)
-      :parameter(_) => choices.parameters.push(term)
+      :parameter(_, _) => choices.parameters.push(term)
       :recipe(_) => choices.recipes.push(term)
       :literal(_) => {}
     }

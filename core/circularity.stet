@@ -11,9 +11,9 @@ part blame
 
 import graph
 import ./budget { Budget }
+import ./catalog { Slot }
 import ./problems { CycleInDefaults, DefaultOf, Fault, Problem }
 import ./resolver { Resolver }
-import ./syntax { Parameter }
 import ./terms { Term, Terms }
 
 // For each definition that has been searched, the positions of the parameters that its body
@@ -29,10 +29,11 @@ type Circle = of_aliases | of_spreads
 pub fn check(edit resolver: Resolver, bodies: [Term]) fails Problem {
   exposures = search_all(edit resolver, bodies, :of_aliases)
   for owner, definition in resolver.catalog.definitions {
-    problems.in_definition(
-      definition.name,
-      () => check_requirements(edit resolver, owner, exposures),
-    )
+    problems.in_definition(definition.name, () => {
+      check_requirements(edit resolver, owner, (edit own, requirement) => {
+        exposed_parameters(edit own, requirement, exposures)
+      })
+    })
   }
 }
 
@@ -84,7 +85,7 @@ fn Search.advance(edit self, terms: Terms, exposures: Exposures, edit budget: Bu
     if @seen.has(term) { continue }
     match terms.node(term) {
       :primitive(_) | :literal(_) | :list(_) | :map(_) | :record(_) | :recipe(_) => {}
-      :parameter(slot) => @parameters.add(slot.position)
+      :parameter(slot, _) => @parameters.add(slot.position)
       :union(members) => {
         budget.spend(members.size)
         @pending.extend(members)
@@ -144,26 +145,31 @@ fn search_definition(
   }
 }
 
-fn check_requirements(edit resolver: Resolver, owner: Int, exposures: Exposures) {
-  parameters = resolver.catalog.definitions[owner].parameters
-  var edges = List<(Int, Int)>()
-  for position in 0..parameters.size {
-    requirement = resolver.generic_requirement(owner, position) else continue
-    var search = Search { pending: [requirement] }
-    if search.advance(resolver.terms, exposures, edit resolver.budget) is not none {
-      panic("every body has been searched")
-    }
-
-    for exposed in search.parameters { edges.push((position, exposed)) }
+// Returns the positions of the parameters that a term exposes.
+fn exposed_parameters(edit resolver: Resolver, term: Term, exposures: Exposures) -> List<Int> {
+  var search = Search { pending: [term] }
+  if search.advance(resolver.terms, exposures, edit resolver.budget) is not none {
+    panic("every body has been searched")
   }
 
-  check_order(parameters, edges)
+  search.parameters.into_list()
 }
 
-// Each edge leads from the position of a parameter to that of one which it's required to be.
-pub fn check_order(parameters: [Parameter], edges: [(Int, Int)]) fails Fault {
-  if graph.dependency_order(List.filled_by(parameters.size, position => position), edges)
-      is :cycle(positions) {
-    fail Fault.circular_requirement(positions.map(position => parameters[position].name))
-  }
+// Refuses a definition if one of its parameters is its own requirement, perhaps by way of others.
+// `leads_to` returns the positions of the parameters that a requirement stands for.
+pub fn check_requirements(
+  edit resolver: Resolver,
+  owner: Int,
+  leads_to: fn(edit Resolver, Term) -> List<Int> fails Fault | TooDeep,
+) fails Fault | TooDeep {
+  positions = List.filled_by(resolver.catalog.definitions[owner].parameters.size, at => at)
+  edges = positions.flat_map(from => {
+    requirement =
+      resolver.generic_requirement(Slot { definition: owner, position: from }) else return []
+    leads_to(edit resolver, requirement).map(to => (from, to))
+  })
+
+  :cycle(cycle) = graph.dependency_order(positions, edges) else return
+  parameters = resolver.catalog.definitions[owner].parameters
+  fail Fault.circular_requirement(cycle.map(position => parameters[position].name))
 }

@@ -25,7 +25,7 @@ pub fn Resolver.application_needing(edit self, written: Application) -> Term? {
 // The scope needn't have the arguments after this position.
 fn Resolver.is_default(edit self, scope: Scope, position: Int) -> Bool {
   owner = scope.owner else panic("it's an application's scope")
-  generic = @build(@generic_defaults.get((owner, position)) else return false)
+  generic = @build(@generic_defaults.get(Slot { definition: owner, position }) else return false)
   argument = scope.arguments[position]
 
   // A large default would be slow to fill in for each use that gives something else.
@@ -39,7 +39,7 @@ fn Resolver.is_default(edit self, scope: Scope, position: Int) -> Bool {
 // Returns false if the outside of a built term shows that no arguments could make it the other.
 fn Resolver.may_become(edit self, generic: Term, other: Term) -> Bool {
   match @terms.node(generic) {
-    :parameter(_) => true
+    :parameter(_, _) => true
     :recipe(_) => @terms.node(other).is_record()
     :union(members) => members.all(member => {
       @budget.spend(1)
@@ -52,8 +52,8 @@ fn Resolver.may_become(edit self, generic: Term, other: Term) -> Bool {
   }
 }
 
-// `source` is spread by the default of the parameter at this position of this definition.
-pub data SpreadInDefault { definition: Int, position: Int, source: Term }
+// `source` is spread by this parameter's default.
+pub data SpreadInDefault { slot: Slot, source: Term }
 
 // Returns the spreads of the defaults that a definition's body fills in, and of those that they do.
 pub fn Resolver.spreads_in_defaults(edit self, owner: Int) -> List<SpreadInDefault> {
@@ -73,7 +73,7 @@ pub fn Resolver.spreads_in_defaults(edit self, owner: Int) -> List<SpreadInDefau
       notes = @take_notes()
       uses.extend(notes.shortened)
       for source in notes.recipes.flat_map(record => @terms.node(record).sources()) {
-        spreads.push(SpreadInDefault { definition, position, source })
+        spreads.push(SpreadInDefault { slot: Slot { definition, position }, source })
       }
     }
   }

@@ -206,7 +206,7 @@ fn Expander.render_term(edit self, term: Term, room: Int) -> Concrete {
     }))
     :union(members) => :union((copy members).map(member => @render_term(member, room - 1)))
     :application(_) => :reference(@name_of(term))
-    :parameter(_) | :recipe(_) =>
+    :parameter(_, _) | :recipe(_) =>
       panic("a root has no parameters, so nor have the arguments that come from it")
   }
 }

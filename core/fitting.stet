@@ -134,25 +134,23 @@ fn rule_for(edit resolver: Resolver, edit unions: Unions, edit known: Bounds, go
       each_fits([true, false].map(value => resolver.terms.add(:literal(:boolean(value)))), expected)
     }
     (:primitive(:any), :union(_)) => each_fits(kinds_of_value(edit resolver.terms), expected)
-    (:parameter(slot), :union(_)) => {
-      bound =
-        resolver.bound(slot.definition, slot.position) else resolver.terms.add(:primitive(:any))
+    (:parameter(slot, _), :union(_)) => {
+      bound = resolver.bound(slot) else resolver.terms.add(:primitive(:any))
       :any_of(
         [Goal { actual: bound, expected }]
           + choices_for(edit resolver, edit unions, edit known, goal)
       )
     }
-    (:parameter(_), :recipe(_)) => {
+    (:parameter(_, _), :recipe(_)) => {
       widest = bounds.widest(edit resolver, actual)
       if not resolver.terms.node(widest).is_record() { return just(widest, expected) }
       spread_rule(edit resolver, edit known, goal)
     }
-    (:parameter(slot), _) =>
-      just(resolver.bound(slot.definition, slot.position) else return differs, expected)
+    (:parameter(slot, _), _) => just(resolver.bound(slot) else return differs, expected)
     (_, :union(_)) => :any_of(choices_for(edit resolver, edit unions, edit known, goal))
     (:recipe(_), :record(_) | :recipe(_)) => spread_rule(edit resolver, edit known, goal)
     (:recipe(_), :map(value)) => just(resolver.terms.add(:primitive(:any)), value, ".*")
-    (:recipe(_), :parameter(_)) => parameter_rule(edit resolver, goal)
+    (:recipe(_), :parameter(_, _)) => parameter_rule(edit resolver, goal)
     (:primitive(:integer), :primitive(:number)) => holds
     (:literal(literal), :primitive(primitive)) if is_value_of(literal, primitive) => holds
     (:list(item), :list(expected_item)) => just(item, expected_item, "[]")

@@ -7,13 +7,14 @@
 
 import graph
 import ./budget { Budget }
+import ./catalog { Slot }
 import ./flows { Flow }
 import ./problems { Fault, GrowthStep, Problem }
 import ./resolver { Resolver }
 import ./terms { Term, Terms }
 
 // An application in a definition's body, and the parameter of that definition which it passes on.
-data Origin { owner: Int, position: Int, application: Term }
+data Origin { slot: Slot, application: Term }
 
 // `bodies` has each definition's body, with its parameters standing for themselves. Records can't
 // be built until circles have been ruled out, so until then applications that hold one are left
@@ -40,7 +41,7 @@ pub fn check(edit resolver: Resolver, bodies: [Term], can_build: Bool) fails Pro
           to = starts[application.definition] + target
           for (position, wraps) in occurrences(resolver.terms, argument, edit resolver.budget) {
             all_flows.push(Flow { from: starts[owner] + position, to, wraps })
-            origins.push(Origin { owner, position, application: term })
+            origins.push(Origin { slot: Slot { definition: owner, position }, application: term })
           }
         }
       }
@@ -48,7 +49,7 @@ pub fn check(edit resolver: Resolver, bodies: [Term], can_build: Bool) fails Pro
   }
 
   cycle = flows.growing_cycle(count, all_flows) else return
-  problems.in_definition(definitions[origins[cycle[0]].owner].name, () => {
+  problems.in_definition(definitions[origins[cycle[0]].slot.definition].name, () => {
     fail Fault.endless_growth(cycle.map(at => {
       growth_step(edit resolver, origins[at], all_flows[at].wraps)
     }))
@@ -57,10 +58,9 @@ pub fn check(edit resolver: Resolver, bodies: [Term], can_build: Bool) fails Pro
 
 fn growth_step(edit resolver: Resolver, origin: Origin, wraps: Bool) -> GrowthStep {
   application = resolver.describe(origin.application)
-  definition = resolver.catalog.definitions[origin.owner]
   GrowthStep {
-    definition: definition.name,
-    parameter: definition.parameters[origin.position].name,
+    definition: resolver.catalog.definitions[origin.slot.definition].name,
+    parameter: resolver.catalog.parameter(origin.slot).name,
     application,
     wraps,
   }
@@ -78,7 +78,7 @@ fn parts_with_parameters(terms: Terms, body: Term) -> Set<Term> {
 fn occurrences(terms: Terms, argument: Term, edit budget: Budget) -> List<(Int, Bool)> {
   if terms.parameters(argument).is_empty() { return [] }
   terms.members(argument, edit budget).flat_map(member => {
-    wraps = terms.node(member) is not :parameter(_)
+    wraps = terms.node(member) is not :parameter(_, _)
     terms.parameters(member).map(position => (position, wraps))
   })
 }

@@ -1,6 +1,7 @@
 // Checks that the arguments of each application meet their requirements. Inside a definition, all
 // that's known about a parameter is its own requirement.
 
+import ./catalog { Slot }
 import ./fitting { Goal, Judge }
 import ./problems { Fault, Problem, Unmet }
 import ./resolver { Argument, Resolver, Scope, scope_of }
@@ -26,24 +27,21 @@ fn Checker.check_parameters(edit self, edit resolver: Resolver, owner: Int) {
   definition = resolver.catalog.definitions[owner]
   scope = resolver.generic_scope(owner)
   for position, parameter in definition.parameters {
-    if resolver.generic_requirement(owner, position) is some(requirement) {
+    slot = Slot { definition: owner, position }
+    if resolver.generic_requirement(slot) is some(requirement) {
       @check_uses(edit resolver, requirement)
     }
 
     default = parameter.default else continue
     @check_uses(edit resolver, resolver.resolve(default, scope))
-    if parameter.requirement is not none { @check_default(edit resolver, owner, scope, position) }
+    if parameter.requirement is not none { @check_default(edit resolver, slot, scope) }
   }
 }
 
-// `scope` is the generic one of `owner`.
-fn Checker.check_default(
-  edit self,
-  edit resolver: Resolver,
-  owner: Int,
-  scope: Scope,
-  position: Int,
-) {
+// `scope` is the generic one of the parameter's definition.
+fn Checker.check_default(edit self, edit resolver: Resolver, slot: Slot, scope: Scope) {
+  Slot { definition: owner, position } = slot
+
   // A use that leaves out this argument leaves out the later ones too.
   definition = resolver.catalog.definitions[owner]
   resolver.budget.spend(position)
@@ -56,12 +54,12 @@ fn Checker.check_default(
 
 // Checks just this argument or default.
 pub fn Checker.check_one(edit self, edit resolver: Resolver, argument: Argument) {
-  Argument { definition, position, .. } = argument
+  slot = argument.slot
   if argument.use is some(written) {
     use = resolver.build(written)
-    @check_argument(edit resolver, use, scope_of(resolver.terms.application(use)), position)
+    @check_argument(edit resolver, use, scope_of(resolver.terms.application(use)), slot.position)
   } else {
-    @check_default(edit resolver, definition, resolver.generic_scope(definition), position)
+    @check_default(edit resolver, slot, resolver.generic_scope(slot.definition))
   }
 }
 

@@ -4,11 +4,11 @@
 part building, defaults
 
 import ./budget { Budget }
-import ./catalog { Catalog }
+import ./catalog { Catalog, Slot }
 import ./problems { Fault }
 import ./shapes { Shape }
 import ./syntax { Entry, Schema, max_nesting }
-import ./terms { Application, Property, Slot, Operation, Term, Terms }
+import ./terms { Application, Property, Operation, Term, Terms }
 
 pub type Resolver {
   pub readonly catalog: Catalog,
@@ -22,10 +22,10 @@ pub type Resolver {
   built: Map<Term, Built>,
   // Each application that has been followed through its aliases.
   leads: Map<Term, Lead>,
-  // Each requirement, by its definition and position, with the parameters standing for themselves.
-  generic_requirements: Map<(Int, Int), Term>,
+  // Each requirement, with the parameters standing for themselves.
+  generic_requirements: Map<Slot, Term>,
   // Each default, in the same way.
-  generic_defaults: Map<(Int, Int), Term>,
+  generic_defaults: Map<Slot, Term>,
   // Each of those requirements, with these arguments for the parameters that it mentions.
   requirements: Map<(Term, List<Term>), Term>,
   // The parameters whose defaults are being resolved, outermost first.
@@ -46,7 +46,7 @@ pub data Notes {
 }
 
 // What's given for a parameter, in the application `use`, or else as its default.
-pub data Argument { definition: Int, position: Int, term: Term, use: Term? }
+pub data Argument { slot: Slot, term: Term, use: Term? }
 
 pub fn Resolver.new(take catalog: Catalog, max_steps: Int? = none) -> Resolver {
   Resolver {
@@ -69,15 +69,12 @@ pub fn scope_of(application: Application) -> Scope {
   Scope { owner: application.definition, arguments: application.arguments }
 }
 
-fn Resolver.slot(self, definition: Int, position: Int) -> Slot {
-  Slot { definition, position, name: @catalog.definitions[definition].parameters[position].name }
-}
-
 // Returns the scope in which each of a definition's parameters stands for itself.
 pub fn Resolver.generic_scope(edit self, definition: Int) -> Scope {
   var arguments = List<Term>()
   for position in 0..@catalog.definitions[definition].parameters.size {
-    arguments.push(@terms.add(:parameter(@slot(definition, position))))
+    slot = Slot { definition, position }
+    arguments.push(@terms.add(:parameter(slot, @catalog.parameter(slot).name)))
   }
 
   Scope { owner: definition, arguments }
@@ -126,7 +123,8 @@ pub fn Resolver.resolve(edit self, schema: Schema, scope: Scope) -> Term {
 fn Resolver.note_arguments(edit self, use: Term, given: Int) {
   application = @terms.application(use)
   for position, term in application.arguments[..given] {
-    @notes.arguments.push(Argument { definition: application.definition, position, term, use })
+    slot = Slot { definition: application.definition, position }
+    @notes.arguments.push(Argument { slot, term, use })
   }
 
   if given < application.arguments.size and @terms.has_recipe(use) {
@@ -158,7 +156,7 @@ pub fn Resolver.apply(edit self, written: Application) -> Term {
   var scope = scope_of(written)
   for position in written.arguments.size..parameters.size {
     default = parameters[position].default else panic("the catalog counts each use's arguments")
-    @open_default(@slot(written.definition, position))
+    @open_default(Slot { definition: written.definition, position })
     scope.arguments.push(@resolve(default, scope))
     _ = @open_defaults.pop()
   }
@@ -170,11 +168,11 @@ pub fn Resolver.apply(edit self, written: Application) -> Term {
 
 // Which defaults a default needs doesn't depend on the arguments, so one that's needed again while
 // it's open would be needed forever.
-fn Resolver.open_default(edit self, take slot: Slot) {
-  @budget.spend_on(slot.name)
+fn Resolver.open_default(edit self, slot: Slot) {
+  @budget.spend_on(@catalog.parameter(slot).name)
   if @open_defaults.find(slot) is some(start) {
     fail Fault.default_cycle(@open_defaults[start..].map(open => {
-      "{@catalog.definitions[open.definition].name}.{open.name}"
+      "{@catalog.definitions[open.definition].name}.{@catalog.parameter(open).name}"
     }))
   }
 
@@ -215,19 +213,15 @@ pub fn Resolver.describe(edit self, term: Term) -> Text { @terms.describe(term, 
 
 // Returns a parameter's requirement, as it's written in its own definition. Call
 // `resolve_definitions` first.
-pub fn Resolver.generic_requirement(self, definition: Int, position: Int) -> Term? {
-  @generic_requirements.get((definition, position))
-}
+pub fn Resolver.generic_requirement(self, slot: Slot) -> Term? { @generic_requirements.get(slot) }
 
 // Returns all that's known of a parameter inside its definition, which is its requirement, built.
-pub fn Resolver.bound(edit self, definition: Int, position: Int) -> Term? {
-  @build(try @generic_requirement(definition, position))
-}
+pub fn Resolver.bound(edit self, slot: Slot) -> Term? { @build(try @generic_requirement(slot)) }
 
 // Returns what an application, whose scope this is, requires of one of its arguments.
 pub fn Resolver.requirement(edit self, scope: Scope, position: Int) -> Term? {
   owner = scope.owner else panic("it's an application's scope")
-  generic = try @generic_requirement(owner, position)
+  generic = try @generic_requirement(Slot { definition: owner, position })
 
   // A large requirement would be slow to resolve for each use, and most mention no parameter.
   mentioned = @terms.parameters(generic).map(each => scope.arguments[each])
@@ -249,13 +243,14 @@ pub fn Resolver.resolve_definitions(edit self) -> (List<Term>, List<Notes>) fail
     problems.in_definition(definition.name, () => {
       scope = Scope { ..@generic_scope(owner), takes_notes: true }
       for position, parameter in definition.parameters {
+        slot = Slot { definition: owner, position }
         if parameter.requirement is some(requirement) {
-          @generic_requirements[(owner, position)] = @resolve(requirement, scope)
+          @generic_requirements[slot] = @resolve(requirement, scope)
         }
 
         term = @resolve(parameter.default else continue, scope)
-        @generic_defaults[(owner, position)] = term
-        @notes.arguments.push(Argument { definition: owner, position, term, use: none })
+        @generic_defaults[slot] = term
+        @notes.arguments.push(Argument { slot, term, use: none })
       }
 
       bodies.push(@resolve(definition.body, scope))

@@ -90,7 +90,7 @@ fn words_for(node: Node, parts: [Text]) -> Text {
     :union(_) => parts.join("_or_")
     :application(application) if parts.is_empty() => application.name
     :application(application) => "{application.name}_of_{parts.join("_and_")}"
-    :parameter(_) | :recipe(_) => panic("only concrete terms are named")
+    :parameter(_, _) | :recipe(_) => panic("only concrete terms are named")
   }
 }
 
@@ -100,7 +100,7 @@ fn has_exact_words(node: Node, parts: [Spelling]) -> Bool {
     :primitive(_) | :literal(:boolean(_)) | :list(_) | :map(_) => true
     :literal(:integer(value)) => value >= 0
     :literal(:string(text)) => is_plain_word(text)
-    :record(_) | :recipe(_) | :parameter(_) => false
+    :record(_) | :recipe(_) | :parameter(_, _) => false
     // An "or" joins only the words beside it, so `list_of_A_or_B` is always `list<A | B>`.
     :union(_) => parts.all(member => member.shown == 0)
     :application(application) => is_plain_word(application.name)

@@ -1,6 +1,7 @@
 // Refuses a record that can't be built, in the definition or the root where the fault is written.
 
 import ./bounds { Bounds }
+import ./catalog { Slot }
 import ./circularity
 import ./problems { Fault, NotARecord, Problem }
 import ./requirements { Checker }
@@ -9,9 +10,9 @@ import ./shapes { Shape }
 import ./terms { Operation, Term }
 
 pub type Spreads {
-  // The parameters whose arguments have to be records, by definition and position. Each is spread,
+  // The parameters whose arguments have to be records. Each is spread,
   // or is passed on to one of the others.
-  parameters: Set<(Int, Int)>,
+  parameters: Set<Slot>,
   bounds: Bounds,
 }
 
@@ -27,7 +28,8 @@ pub fn Spreads.check_definitions(
   definitions = resolver.catalog.definitions
   for owner, definition in definitions {
     problems.in_definition(definition.name, () => {
-      check_for_own_requirement(edit resolver, owner)
+      // A requirement such as `T: { ...T }` says nothing, and would seem to meet any other.
+      circularity.check_requirements(edit resolver, owner, spread_parameters)
       for record in notes[owner].recipes { @check_sources(edit resolver, record) }
     })
   }
@@ -45,9 +47,7 @@ pub fn Spreads.check_definitions(
 pub fn Spreads.check_root(edit self, edit resolver: Resolver, edit checker: Checker, notes: Notes) {
   for record in notes.recipes { @check_sources(edit resolver, record) }
   for argument in notes.arguments {
-    if @parameters.has((argument.definition, argument.position)) {
-      @check_argument(edit resolver, edit checker, argument)
-    }
+    if @parameters.has(argument.slot) { @check_argument(edit resolver, edit checker, argument) }
   }
 
   for record in notes.recipes { @check_removals(edit resolver, record) }
@@ -74,10 +74,10 @@ fn Spreads.check_arguments(
   notes: [Notes],
 ) {
   definitions = resolver.catalog.definitions
-  var given = Map<(Int, Int), List<(Int, Argument)>>()
+  var given = Map<Slot, List<(Int, Argument)>>()
   for owner, written in notes {
     for argument in written.arguments {
-      given.get_or_insert((argument.definition, argument.position), []).push((owner, argument))
+      given.get_or_insert(argument.slot, []).push((owner, argument))
     }
   }
 
@@ -111,10 +111,7 @@ fn Spreads.check_argument(
 // term is a parameter, its arguments have to be records from now on.
 fn Spreads.other_than_record(edit self, edit resolver: Resolver, term: Term) -> Term? {
   end = resolver.follow(resolver.build(term)).end
-  if resolver.terms.node(end) is :parameter(slot)
-      and not @parameters.add((slot.definition, slot.position)) {
-    return none
-  }
+  if resolver.terms.node(end) is :parameter(slot, _) and not @parameters.add(slot) { return none }
 
   widest = bounds.widest(edit resolver, end)
   if resolver.terms.node(widest).is_record() { none } else { widest }
@@ -141,17 +138,9 @@ fn Spreads.check_removals(edit self, edit resolver: Resolver, record: Term) {
   }
 }
 
-// A requirement such as `T: { ...T }` says nothing, and would seem to meet any other.
-fn check_for_own_requirement(edit resolver: Resolver, owner: Int) {
-  parameters = resolver.catalog.definitions[owner].parameters
-  var edges = List<(Int, Int)>()
-  for position in 0..parameters.size {
-    requirement = resolver.generic_requirement(owner, position) else continue
-    if resolver.terms.parameters(requirement).is_empty() { continue }
-    for layer in resolver.shape_of(resolver.follow(resolver.build(requirement)).end).layers {
-      edges.push((position, resolver.terms.parameters(layer.parameter)[0]))
-    }
-  }
-
-  circularity.check_order(parameters, edges)
+// Returns the positions of the parameters that are spread into the record that a term leads to.
+fn spread_parameters(edit resolver: Resolver, term: Term) -> List<Int> {
+  if resolver.terms.parameters(term).is_empty() { return [] }
+  shape = resolver.shape_of(resolver.follow(resolver.build(term)).end)
+  shape.layers.map(layer => resolver.terms.parameters(layer.parameter)[0])
 }

@@ -9,6 +9,7 @@
 // that it stands for. Only a record that spreads a parameter is still a recipe once it's built.
 
 import ./budget { Budget }
+import ./catalog { Slot }
 import ./problems { Fault }
 import ./syntax { Field, Literal, Primitive, Schema, max_nesting }
 
@@ -24,7 +25,8 @@ pub type Node =
   | recipe(List<Operation>)
   // There are at least two members, all different and in the order of `is_before`. None is a union.
   | union(List<Term>)
-  | parameter(Slot)
+  // The text is the parameter's name.
+  | parameter(Slot, Text)
   | application(Application)
 
 pub data Property { name: Text, term: Term, is_optional: Bool }
@@ -35,9 +37,6 @@ pub data Operation { action: Action, term: Term }
 
 // The Bools say whether the field, or each that's copied, is optional.
 pub type Action = field(Text, Bool) | spread(Bool) | removal(Text)
-
-// A parameter of a definition.
-pub data Slot { definition: Int, position: Int, name: Text }
 
 // There's an argument for each of the definition's parameters.
 pub data Application { definition: Int, name: Text, arguments: List<Term> }
@@ -92,7 +91,7 @@ pub fn Terms.add(edit self, take node: Node) -> Term fails Fault {
 }
 
 fn Terms.parameters_in(self, node: Node) -> List<Int> {
-  if node is :parameter(slot) { return [slot.position] }
+  if node is :parameter(slot, _) { return [slot.position] }
   var positions = List<Int>()
   for child in node.children() { positions.extend(@parameters(child)) }
   positions.sort()
@@ -162,7 +161,7 @@ pub fn Node.sources(self) -> List<Term> {
 
 pub fn Node.children(self) -> List<Term> {
   match self {
-    :primitive(_) | :literal(_) | :parameter(_) => []
+    :primitive(_) | :literal(_) | :parameter(_, _) => []
     :list(inner) | :map(inner) => [inner]
     :record(properties) => properties.map(property => property.term)
     :recipe(operations) => operations.map(operation => operation.term)
@@ -174,7 +173,7 @@ pub fn Node.children(self) -> List<Term> {
 // Returns `children().get(at)`, without copying the others.
 pub fn Node.child(self, at: Int) -> Term? {
   match self {
-    :primitive(_) | :literal(_) | :parameter(_) => none
+    :primitive(_) | :literal(_) | :parameter(_, _) => none
     :list(inner) | :map(inner) => if at == 0 { inner } else { none }
     :record(properties) => properties.get(at)?.term
     :recipe(operations) => operations.get(at)?.term
@@ -194,7 +193,7 @@ fn label_of(node: Node) -> Text {
     }
     :recipe(operations) => "({operations.map(operation => operation.action.label()).join(",")})"
     :union(_) => "|"
-    :parameter(slot) => "${slot.name}"
+    :parameter(_, name) => "${name}"
     :application(application) => application.name
   }
 }
@@ -268,7 +267,7 @@ fn Terms.abridge(self, term: Term, edit room: Int, edit budget: Budget) -> Schem
     :recipe(operations) =>
       :built(operations[..parts.size].map(operation => operation.action.entry(parts.remove(0))))
     :union(_) => :union(parts)
-    :parameter(slot) => :named(slot.name, [])
+    :parameter(_, name) => :named(name, [])
     :application(application) => :named(application.name, parts)
   }
 

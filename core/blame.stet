@@ -29,7 +29,7 @@ fn spread_cycle_fault(
       _ = trace.follow(resolver.terms, exposures, start, edit passed, edit resolver.budget)
     }
 
-    for spread in resolver.spreads_in_defaults(owner) {
+    for spread in spreads_in_defaults(edit resolver, owner) {
       if trace.leads_on[spread.source] { slots.add(spread.slot) }
     }
   }
@@ -44,6 +44,37 @@ fn spread_cycle_fault(
   })
 
   :spread_cycle_in_defaults(CycleInDefaults { definitions: names, defaults })
+}
+
+// `source` is spread by this parameter's default.
+data SpreadInDefault { slot: Slot, source: Term }
+
+// Returns the spreads of the defaults that a definition's body fills in, and of those that they do.
+//
+// The body and each default are resolved again, just for their notes. The notes that were kept mix
+// a definition's body with its parameters, and don't have a default with a use's arguments in it.
+fn spreads_in_defaults(edit resolver: Resolver, owner: Int) -> List<SpreadInDefault> {
+  definitions = resolver.catalog.definitions
+  (_, in_body) = resolver.resolve_with_notes(definitions[owner].body, resolver.generic_scope(owner))
+  var spreads = List<SpreadInDefault>(), uses = Set.of(in_body.shortened), next = 0
+  while next < uses.size {
+    (use, given) = copy uses.key_at(next)
+    next += 1
+    definition = resolver.terms.application(use).definition
+    scope = scope_of(resolver.terms.application(use))
+    resolver.budget.spend(scope.arguments.size)
+    for position in given..scope.arguments.size {
+      if not resolver.terms.has_recipe(scope.arguments[position]) { continue }
+      default = definitions[definition].parameters[position].default else panic("it was filled in")
+      (_, in_default) = resolver.resolve_with_notes(default, scope)
+      uses.extend(in_default.shortened)
+      for source in in_default.recipes.flat_map(recipe => resolver.terms.node(recipe).sources()) {
+        spreads.push(SpreadInDefault { slot: Slot { definition, position }, source })
+      }
+    }
+  }
+
+  spreads
 }
 
 // Returns whether a term leads on, and adds the parameters that it does so through to `passed`.

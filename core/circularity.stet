@@ -13,7 +13,7 @@ import graph
 import ./budget { Budget }
 import ./catalog { Slot }
 import ./problems { CycleInDefaults, DefaultOf, Fault, Problem }
-import ./resolver { Resolver }
+import ./resolver { Resolver, scope_of }
 import ./terms { Term, Terms }
 
 // For each definition that has been searched, the positions of the parameters that its body

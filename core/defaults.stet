@@ -1,5 +1,5 @@
-// Tells which of an application's arguments are just its defaults, and which of a body's spreads
-// come from defaults. Call `resolve_definitions` first.
+// Tells which of an application's arguments are just its defaults. Call `resolve_definitions`
+// first.
 
 part of resolver
 
@@ -19,7 +19,7 @@ pub fn Resolver.application_needing(edit self, written: Application) -> Term? {
   parameters = @catalog.definitions[written.definition].parameters
   if count < parameters.size and parameters[count].default is none { return none }
   if @is_default(scope_of(written), count - 1) { return none }
-  @unless_too_deep((edit own) => own.build(own.apply(written)))
+  problems.unless_too_deep(() => @build(@apply(written)))
 }
 
 // The scope needn't have the arguments after this position.
@@ -33,7 +33,7 @@ fn Resolver.is_default(edit self, scope: Scope, position: Int) -> Bool {
   if not @may_become(generic, argument) { return false }
   definitions = @catalog.definitions
   default = definitions[owner].parameters[position].default else panic("it has been resolved")
-  @unless_too_deep((edit own) => own.build(own.resolve(default, scope))) == argument
+  problems.unless_too_deep(() => @build(@resolve(default, scope))) == argument
 }
 
 // Returns false if the outside of a built term shows that no arguments could make it the other.
@@ -50,33 +50,4 @@ fn Resolver.may_become(edit self, generic: Term, other: Term) -> Bool {
       @terms.label(generic) == @terms.label(other)
     }
   }
-}
-
-// `source` is spread by this parameter's default.
-pub data SpreadInDefault { slot: Slot, source: Term }
-
-// Returns the spreads of the defaults that a definition's body fills in, and of those that they do.
-pub fn Resolver.spreads_in_defaults(edit self, owner: Int) -> List<SpreadInDefault> {
-  definitions = @catalog.definitions
-  _ = @resolve(definitions[owner].body, Scope { ..@generic_scope(owner), takes_notes: true })
-  var spreads = List<SpreadInDefault>(), uses = Set.of(@take_notes().shortened), next = 0
-  while next < uses.size {
-    (use, given) = copy uses.key_at(next)
-    next += 1
-    definition = @terms.application(use).definition
-    scope = Scope { ..scope_of(@terms.application(use)), takes_notes: true }
-    @budget.spend(scope.arguments.size)
-    for position in given..scope.arguments.size {
-      if not @terms.has_recipe(scope.arguments[position]) { continue }
-      default = definitions[definition].parameters[position].default else panic("it was filled in")
-      _ = @resolve(default, scope)
-      notes = @take_notes()
-      uses.extend(notes.shortened)
-      for source in notes.recipes.flat_map(record => @terms.node(record).sources()) {
-        spreads.push(SpreadInDefault { slot: Slot { definition, position }, source })
-      }
-    }
-  }
-
-  spreads
 }

@@ -111,8 +111,8 @@ fn sorted_expansion(
 
 fn Expander.check_root(edit self, root: Schema) {
   @resolver.catalog.check_root(root)
-  term = @resolver.resolve(root, Scope { takes_notes: true })
-  @spreads.check_root(edit @resolver, edit @checker, @resolver.take_notes())
+  (term, notes) = @resolver.resolve_with_notes(root, Scope {})
+  @spreads.check_root(edit @resolver, edit @checker, notes)
   @checker.check_uses(edit @resolver, term)
 }
 

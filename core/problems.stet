@@ -81,6 +81,12 @@ pub fn in_root<T>(index: Int, work: fn() -> T fails Fault | TooDeep) -> T fails 
   as_fault(work) catch fault { fail Problem { place: :root(index), fault } }
 }
 
+// Looks for something that the caller never asked for, such as a default to compare an argument
+// with. It's no fault if that's too deep, and then the result is none.
+pub fn unless_too_deep<T>(find: fn() -> T fails Fault | TooDeep) -> T? fails Fault {
+  as_fault(find) catch :too_deep { none }
+}
+
 // A recursion that reaches its `max_depth` is the same fault as anything else that's too deep.
 fn as_fault<T>(work: fn() -> T fails Fault | TooDeep) -> T fails Fault {
   work() catch TooDeep(_) { fail Fault.too_deep }

@@ -5,6 +5,7 @@
 // the second: each argument goes to the innermost application that can take it, so long as the rest
 // can still be read. A name has at most 80 characters, which keeps this search small.
 
+import ./problems
 import ./resolver { Resolver }
 import ./terms { Application, Term }
 
@@ -50,10 +51,10 @@ fn given(open: [Open], argument: Term) -> List<Open> {
 
 // Returns the term that's spelled with just these arguments, if there is one.
 fn closed(edit resolver: Resolver, open: Open) -> Term? {
-  // Adding a term only fails if it's too deep, as a default that's left out can make it.
+  // Even a list or a map can be too deep, through a default that its words leave out.
   match resolver.terms.node(open.term) {
-    :list(_) => resolver.terms.add(:list(open.arguments[0])) catch :too_deep { none }
-    :map(_) => resolver.terms.add(:map(open.arguments[0])) catch :too_deep { none }
+    :list(_) => problems.unless_too_deep(() => resolver.terms.add(:list(open.arguments[0])))
+    :map(_) => problems.unless_too_deep(() => resolver.terms.add(:map(open.arguments[0])))
     :application(use) => resolver.application_needing(Application {
       definition: use.definition,
       name: use.name,

@@ -3,8 +3,9 @@
 
 import ./catalog { Slot }
 import ./fitting { Goal, Judge }
+import ./notes { Argument }
 import ./problems { Fault, Problem, Unmet }
-import ./resolver { Argument, Resolver, Scope, scope_of }
+import ./resolver { Resolver, Scope, scope_of }
 import ./terms { Application, Term }
 
 pub type Checker { judge: Judge, checked: Set<Term> }

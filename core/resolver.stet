@@ -5,6 +5,7 @@ part building, defaults
 
 import ./budget { Budget }
 import ./catalog { Catalog, Slot }
+import ./notes { Argument, Notes }
 import ./problems { Fault }
 import ./shapes { Shape }
 import ./syntax { Entry, Schema, max_nesting }
@@ -28,25 +29,25 @@ pub type Resolver {
   generic_defaults: Map<Slot, Term>,
   // Each of those requirements, with these arguments for the parameters that it mentions.
   requirements: Map<(Term, List<Term>), Term>,
-  // The parameters whose defaults are being resolved, outermost first.
-  open_defaults: List<Slot>,
-  notes: Notes,
 }
 
 // The definition that a schema is written in, if any, and what its parameters stand for.
-pub data Scope { owner: Int? = none, arguments: List<Term> = [], takes_notes: Bool = false }
+pub data Scope { owner: Int? = none, arguments: List<Term> = [] }
 
-// What's written in one definition or root. A term doesn't show that, since it has other
-// definitions' defaults in it too. `shortened` has each use that leaves out arguments and has a
-// recipe in it, with the number of arguments that it gives.
-pub data Notes {
-  recipes: List<Term> = [],
-  arguments: List<Argument> = [],
-  shortened: List<(Term, Int)> = [],
+// One walk through a schema, and through the defaults that it fills in. A walk that fails is
+// dropped, so it leaves no default open for the next.
+type Walk {
+  // The parameters whose defaults are being resolved, outermost first.
+  open_defaults: List<Slot> = [],
+  // This is none if the caller doesn't want them.
+  notes: Notes? = none,
 }
 
-// What's given for a parameter, in the application `use`, or else as its default.
-pub data Argument { slot: Slot, term: Term, use: Term? }
+// Returns the notes to add to, unless the walk is in a default, which is written somewhere else.
+fn Walk.own_notes(edit self) -> edit Notes? {
+  if not @open_defaults.is_empty() { return none }
+  @notes
+}
 
 pub fn Resolver.new(take catalog: Catalog, max_steps: Int? = none) -> Resolver {
   Resolver {
@@ -60,8 +61,6 @@ pub fn Resolver.new(take catalog: Catalog, max_steps: Int? = none) -> Resolver {
     generic_requirements: Map(),
     generic_defaults: Map(),
     requirements: Map(),
-    open_defaults: [],
-    notes: Notes {},
   }
 }
 
@@ -82,34 +81,52 @@ pub fn Resolver.generic_scope(edit self, definition: Int) -> Scope {
 
 // The catalog must have checked the schema. Its built records become recipes.
 pub fn Resolver.resolve(edit self, schema: Schema, scope: Scope) -> Term {
+  var walk = Walk {}
+  @term_for(schema, scope, edit walk)
+}
+
+// Does what `resolve` does, and also returns the notes on the schema.
+pub fn Resolver.resolve_with_notes(edit self, schema: Schema, scope: Scope) -> (Term, Notes) {
+  var walk = Walk { notes: Notes {} }
+  term = @term_for(schema, scope, edit walk)
+  (term, walk.notes else panic("a walk keeps its notes"))
+}
+
+// Fills in the arguments that were left out.
+pub fn Resolver.apply(edit self, written: Application) -> Term {
+  var walk = Walk {}
+  @complete(written, edit walk)
+}
+
+fn Resolver.term_for(edit self, schema: Schema, scope: Scope, edit walk: Walk) -> Term {
   max_depth max_nesting
 
   @budget.spend_on_part(schema)
   term = match schema {
     :primitive(primitive) => @terms.add(:primitive(primitive))
     :literal(literal) => @terms.add(:literal(literal))
-    :list(item) => @terms.add(:list(@resolve(item, scope)))
-    :map(value) => @terms.add(:map(@resolve(value, scope)))
+    :list(item) => @terms.add(:list(@term_for(item, scope, edit walk)))
+    :map(value) => @terms.add(:map(@term_for(value, scope, edit walk)))
     :record(fields) => @terms.add_record(fields.map(field => Property {
       name: field.name,
-      term: @resolve(field.schema, scope),
+      term: @term_for(field.schema, scope, edit walk),
       is_optional: field.is_optional,
     }))
     :built(entries) => {
-      record = @terms.add(:recipe(entries.map(entry => @resolve_entry(entry, scope))))
-      if scope.takes_notes { @notes.recipes.push(record) }
-      record
+      recipe = @terms.add(:recipe(entries.map(entry => @operation_for(entry, scope, edit walk))))
+      if edit walk.own_notes() is some(notes) { notes.recipes.push(recipe) }
+      recipe
     }
     :union(members) => {
-      resolved = members.map(member => @resolve(member, scope))
+      resolved = members.map(member => @term_for(member, scope, edit walk))
       @terms.add_union(resolved, edit @budget)
     }
     :named(name, given) => match @catalog.meaning(name, scope.owner) {
       :parameter(position) => scope.arguments[position]
       :definition(definition) => {
-        arguments = given.map(argument => @resolve(argument, scope))
-        use = @apply(Application { definition, name, arguments })
-        if scope.takes_notes { @note_arguments(use, given.size) }
+        arguments = given.map(argument => @term_for(argument, scope, edit walk))
+        use = @complete(Application { definition, name, arguments }, edit walk)
+        if edit walk.own_notes() is some(notes) { notes.add_use(@terms, use, given.size) }
         use
       }
     }
@@ -120,35 +137,25 @@ pub fn Resolver.resolve(edit self, schema: Schema, scope: Scope) -> Term {
   term
 }
 
-fn Resolver.note_arguments(edit self, use: Term, given: Int) {
-  application = @terms.application(use)
-  for position, term in application.arguments[..given] {
-    slot = Slot { definition: application.definition, position }
-    @notes.arguments.push(Argument { slot, term, use })
-  }
-
-  if given < application.arguments.size and @terms.has_recipe(use) {
-    @notes.shortened.push((use, given))
-  }
-}
-
-// Returns what has been noted since the last call.
-pub fn Resolver.take_notes(edit self) -> Notes { replace(edit @notes, Notes {}) }
-
-fn Resolver.resolve_entry(edit self, entry: Entry, scope: Scope) -> Operation {
+fn Resolver.operation_for(edit self, entry: Entry, scope: Scope, edit walk: Walk) -> Operation {
   match entry {
     :field(field) => Operation {
       action: :field(field.name, field.is_optional),
-      term: @resolve(field.schema, scope),
+      term: @term_for(field.schema, scope, edit walk),
     }
-    :spread(source) => Operation { action: :spread(false), term: @resolve(source, scope) }
-    :optional_spread(source) => Operation { action: :spread(true), term: @resolve(source, scope) }
+    :spread(source) => Operation {
+      action: :spread(false),
+      term: @term_for(source, scope, edit walk),
+    }
+    :optional_spread(source) => Operation {
+      action: :spread(true),
+      term: @term_for(source, scope, edit walk),
+    }
     :removal(name) => @terms.removal(name)
   }
 }
 
-// Fills in the arguments that were left out.
-pub fn Resolver.apply(edit self, written: Application) -> Term {
+fn Resolver.complete(edit self, written: Application, edit walk: Walk) -> Term {
   parameters = @catalog.definitions[written.definition].parameters
   if written.arguments.size == parameters.size { return @terms.add(:application(written)) }
   if @completed.get(written) is some(term) { return term }
@@ -156,9 +163,9 @@ pub fn Resolver.apply(edit self, written: Application) -> Term {
   var scope = scope_of(written)
   for position in written.arguments.size..parameters.size {
     default = parameters[position].default else panic("the catalog counts each use's arguments")
-    @open_default(Slot { definition: written.definition, position })
-    scope.arguments.push(@resolve(default, scope))
-    _ = @open_defaults.pop()
+    @open_default(Slot { definition: written.definition, position }, edit walk)
+    scope.arguments.push(@term_for(default, scope, edit walk))
+    _ = walk.open_defaults.pop()
   }
 
   term = @terms.add(:application(Application { ..written, arguments: scope.arguments }))
@@ -168,15 +175,15 @@ pub fn Resolver.apply(edit self, written: Application) -> Term {
 
 // Which defaults a default needs doesn't depend on the arguments, so one that's needed again while
 // it's open would be needed forever.
-fn Resolver.open_default(edit self, slot: Slot) {
+fn Resolver.open_default(edit self, slot: Slot, edit walk: Walk) {
   @budget.spend_on(@catalog.parameter(slot).name)
-  if @open_defaults.find(slot) is some(start) {
-    fail Fault.default_cycle(@open_defaults[start..].map(open => {
+  if walk.open_defaults.find(slot) is some(start) {
+    fail Fault.default_cycle(walk.open_defaults[start..].map(open => {
       "{@catalog.definitions[open.definition].name}.{@catalog.parameter(open).name}"
     }))
   }
 
-  @open_defaults.push(slot)
+  walk.open_defaults.push(slot)
 }
 
 // Returns an application's body, with its arguments in place and its records built.
@@ -193,20 +200,8 @@ fn Resolver.written_body(edit self, term: Term) -> Term {
 
 // Returns the literal that a built term is, directly or through aliases, if it's one.
 pub fn Resolver.only_value(edit self, term: Term) -> Term? {
-  end = try @unless_too_deep((edit own) => own.follow(term).end)
+  end = try problems.unless_too_deep(() => @follow(term).end)
   if @terms.node(end) is :literal(_) { end } else { none }
-}
-
-// Finds a term that nobody asked for, so it's no fault if that's too deep.
-fn Resolver.unless_too_deep(
-  edit self,
-  find: fn(edit Resolver) -> Term fails Fault | TooDeep,
-) -> Term? fails Fault {
-  find(edit self) catch failure {
-    if failure is Fault(fault) and fault is not :too_deep { fail fault }
-    @open_defaults.clear()
-    none
-  }
 }
 
 pub fn Resolver.describe(edit self, term: Term) -> Text { @terms.describe(term, edit @budget) }
@@ -241,20 +236,26 @@ pub fn Resolver.resolve_definitions(edit self) -> (List<Term>, List<Notes>) fail
   definitions = @catalog.definitions
   for owner, definition in definitions {
     problems.in_definition(definition.name, () => {
-      scope = Scope { ..@generic_scope(owner), takes_notes: true }
+      scope = @generic_scope(owner)
+      var all = Notes {}
       for position, parameter in definition.parameters {
         slot = Slot { definition: owner, position }
         if parameter.requirement is some(requirement) {
-          @generic_requirements[slot] = @resolve(requirement, scope)
+          (term, written) = @resolve_with_notes(requirement, scope)
+          @generic_requirements[slot] = term
+          all.append(written)
         }
 
-        term = @resolve(parameter.default else continue, scope)
+        (term, written) = @resolve_with_notes(parameter.default else continue, scope)
         @generic_defaults[slot] = term
-        @notes.arguments.push(Argument { slot, term, use: none })
+        all.append(written)
+        all.arguments.push(Argument { slot, term, use: none })
       }
 
-      bodies.push(@resolve(definition.body, scope))
-      notes.push(@take_notes())
+      (body, written) = @resolve_with_notes(definition.body, scope)
+      bodies.push(body)
+      all.append(written)
+      notes.push(all)
     })
   }
 

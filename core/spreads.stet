@@ -3,9 +3,10 @@
 import ./bounds { Bounds }
 import ./catalog { Slot }
 import ./circularity
+import ./notes { Argument, Notes }
 import ./problems { Fault, NotARecord, Problem }
 import ./requirements { Checker }
-import ./resolver { Argument, Notes, Resolver }
+import ./resolver { Resolver }
 import ./shapes { Shape }
 import ./terms { Operation, Term }
 

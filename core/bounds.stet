@@ -1,25 +1,37 @@
 // Works out what's known of a field, inside a definition, when a parameter may bring it.
 
+import ./catalog { Slot }
+import ./generics { Generics }
 import ./resolver { Resolver }
 import ./shapes { Shape, pay_for }
 import ./terms { Property, Term }
 
 // Remembers the shape of each record, and of each parameter's requirement.
-pub type Bounds { shapes: Map<Term, Frozen<Shape>> }
+pub type Bounds { generics: Frozen<Generics>, shapes: Map<Term, Frozen<Shape>> }
 
 // A field comes from the first of `parameters`, whose requirement has it from the second, and so
 // on. With each is whether the field has been made optional on the way. `field` is what the last
 // requirement says, or what the record does if no parameter can bring the field.
 pub data Trail { parameters: Map<Term, Bool> = Map(), field: Property? = none }
 
-pub fn Bounds.new() -> Bounds { Bounds { shapes: Map() } }
+pub fn Bounds.new(take generics: Frozen<Generics>) -> Bounds { Bounds { generics, shapes: Map() } }
+
+// Returns all that's known of a parameter inside its definition, which is its requirement, built.
+pub fn Bounds.of(self, edit resolver: Resolver, slot: Slot) -> Term? {
+  resolver.build(try @generics.requirement(slot))
+}
 
 pub fn Bounds.shape(edit self, edit resolver: Resolver, term: Term) -> Frozen<Shape> {
-  @shapes.get_or_insert_by(term, () => {
-    :parameter(slot, _) = resolver.terms.node(term) else return Frozen.of(resolver.shape_of(term))
-    bound = resolver.bound(slot) else return Frozen.of(Shape())
-    Frozen.of(resolver.shape_of(resolver.follow(bound).end))
-  })
+  if @shapes.get(term) is some(known) { return known }
+  shape = Frozen.of(@new_shape(edit resolver, term))
+  @shapes[term] = shape
+  shape
+}
+
+fn Bounds.new_shape(self, edit resolver: Resolver, term: Term) -> Shape {
+  :parameter(slot, _) = resolver.terms.node(term) else return resolver.shape_of(term)
+  bound = @of(edit resolver, slot) else return Shape()
+  resolver.shape_of(resolver.follow(bound).end)
 }
 
 // Follows a field to where it comes from. The parameters that are `lacking` are taken not to have
@@ -96,11 +108,11 @@ pub fn Bounds.names(edit self, edit resolver: Resolver, shapes: [Frozen<Shape>])
 }
 
 // Returns what a term leads to, through aliases and the requirements of parameters.
-pub fn widest(edit resolver: Resolver, term: Term) -> Term {
+pub fn Bounds.widest(self, edit resolver: Resolver, term: Term) -> Term {
   var end = resolver.follow(term).end
   while resolver.terms.node(end) is :parameter(slot, _) {
     resolver.budget.spend(1)
-    end = resolver.follow(resolver.bound(slot) else resolver.terms.add(:primitive(:any))).end
+    end = resolver.follow(@of(edit resolver, slot) else resolver.terms.add(:primitive(:any))).end
   }
 
   end

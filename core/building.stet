@@ -30,6 +30,18 @@ pub fn Resolver.follow(edit self, term: Term) -> Lead {
   @leads[term]
 }
 
+// Returns an application's body, with its arguments in place and its records built.
+pub fn Resolver.unfold(edit self, term: Term) -> Term { @build(@written_body(term)) }
+
+fn Resolver.written_body(edit self, term: Term) -> Term {
+  if @written_bodies.get(term) is some(body) { return body }
+  application = @terms.application(term)
+  @budget.spend(application.arguments.size)
+  body = @resolve(@catalog.definitions[application.definition].body, scope_of(application))
+  @written_bodies[term] = body
+  body
+}
+
 fn Resolver.known_build(self, term: Term) -> Built? {
   if @terms.has_recipe(term) { @built.get(term) } else { Built { term } }
 }

@@ -12,6 +12,7 @@ part blame
 import graph
 import ./budget { Budget }
 import ./catalog { Slot }
+import ./generics { Generics }
 import ./problems { CycleInDefaults, DefaultOf, Fault, Problem }
 import ./resolver { Resolver, scope_of }
 import ./terms { Term, Terms }
@@ -25,12 +26,11 @@ type Search { pending: List<Term>, seen: Set<Term> = Set(), parameters: Set<Int>
 
 type Circle = of_aliases | of_spreads
 
-// `bodies` has each definition's body, with its parameters standing for themselves.
-pub fn check(edit resolver: Resolver, bodies: [Term]) fails Problem {
-  exposures = search_all(edit resolver, bodies, :of_aliases)
+pub fn check(edit resolver: Resolver, generics: Generics) fails Problem {
+  exposures = search_all(edit resolver, generics.bodies, :of_aliases)
   for owner, definition in resolver.catalog.definitions {
     problems.in_definition(definition.name, () => {
-      check_requirements(edit resolver, owner, (edit own, requirement) => {
+      check_requirements(edit resolver, generics, owner, (edit own, requirement) => {
         exposed_parameters(edit own, requirement, exposures)
       })
     })
@@ -39,8 +39,8 @@ pub fn check(edit resolver: Resolver, bodies: [Term]) fails Problem {
 
 // Call this after `check`, so that any circle that's left has a spread in it. If there's none,
 // building any record comes to an end.
-pub fn check_spreads(edit resolver: Resolver, bodies: [Term]) fails Problem {
-  _ = search_all(edit resolver, bodies, :of_spreads)
+pub fn check_spreads(edit resolver: Resolver, generics: Generics) fails Problem {
+  _ = search_all(edit resolver, generics.bodies, :of_spreads)
 }
 
 fn search_all(edit resolver: Resolver, bodies: [Term], circle: Circle) -> Exposures {
@@ -159,13 +159,13 @@ fn exposed_parameters(edit resolver: Resolver, term: Term, exposures: Exposures)
 // `leads_to` returns the positions of the parameters that a requirement stands for.
 pub fn check_requirements(
   edit resolver: Resolver,
+  generics: Generics,
   owner: Int,
   leads_to: fn(edit Resolver, Term) -> List<Int> fails Fault | TooDeep,
 ) fails Fault | TooDeep {
   positions = List.filled_by(resolver.catalog.definitions[owner].parameters.size, at => at)
   edges = positions.flat_map(from => {
-    requirement =
-      resolver.generic_requirement(Slot { definition: owner, position: from }) else return []
+    requirement = generics.requirement(Slot { definition: owner, position: from }) else return []
     leads_to(edit resolver, requirement).map(to => (from, to))
   })
 

@@ -5,6 +5,7 @@ part proofs/expander
 import ./catalog { Catalog }
 import ./circularity
 import ./concrete { Concrete, ConcreteField, Expansion, Instance }
+import ./generics { Generics }
 import ./growth
 import ./layout { Layouts, Placed }
 import ./names { Names, Taken }
@@ -30,20 +31,28 @@ pub type Expander {
 }
 
 pub fn Expander.new(definitions: [Definition], max_steps: Int?) -> Expander fails Problem {
-  var resolver = Resolver(Catalog(definitions), max_steps), checker = Checker(), spreads = Spreads()
-  (bodies, notes) = resolver.resolve_definitions()
+  var resolver = Resolver(Catalog(definitions), max_steps)
+  generics = Frozen.of(Generics(edit resolver))
+  var checker = Checker(generics), spreads = Spreads(generics)
 
   // Requirements are checked by unfolding definitions, which is only safe after the other checks.
-  growth.check(edit resolver, bodies, can_build: false)
-  circularity.check(edit resolver, bodies)
-  if notes.any(each => not each.recipes.is_empty()) {
-    circularity.check_spreads(edit resolver, bodies)
-    growth.check(edit resolver, bodies, can_build: true)
-    spreads.check_definitions(edit resolver, edit checker, notes)
+  growth.check(edit resolver, generics.value, can_build: false)
+  circularity.check(edit resolver, generics.value)
+  if generics.notes.any(each => not each.recipes.is_empty()) {
+    circularity.check_spreads(edit resolver, generics.value)
+    growth.check(edit resolver, generics.value, can_build: true)
+    spreads.check_definitions(edit resolver, edit checker)
   }
 
-  checker.check_definitions(edit resolver, bodies)
-  Expander { resolver, checker, spreads, layouts: Layouts(), speller: Speller(), names: Names() }
+  checker.check_definitions(edit resolver)
+  Expander {
+    resolver,
+    checker,
+    spreads,
+    layouts: Layouts(),
+    speller: Speller(generics),
+    names: Names(),
+  }
 }
 
 pub fn Expander.expand(edit self, roots: [Schema]) -> Expansion fails Problem {

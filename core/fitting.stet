@@ -6,11 +6,12 @@
 
 import ./bounds { Bounds }
 import ./choices { Unions }
+import ./generics { Generics }
 import ./problems { Mismatch }
 import ./resolver { Resolver }
 import ./shapes
 import ./syntax { Literal, Primitive }
-import ./terms { Property, Operation, Term, Terms }
+import ./terms { Operation, Property, Term, Terms }
 
 pub data Goal { actual: Term, expected: Term }
 
@@ -28,8 +29,8 @@ type Status { lives: Int = 1, cause: Goal? = none }
 // Remembers the goals that have been decided.
 pub type Judge { statuses: Map<Goal, Status>, unions: Unions, bounds: Bounds }
 
-pub fn Judge.new() -> Judge {
-  Judge { statuses: Map(), unions: Unions(), bounds: Bounds() }
+pub fn Judge.new(take generics: Frozen<Generics>) -> Judge {
+  Judge { statuses: Map(), unions: Unions(), bounds: Bounds(generics) }
 }
 
 // Returns why the goal doesn't hold, or none if it does.
@@ -135,18 +136,18 @@ fn rule_for(edit resolver: Resolver, edit unions: Unions, edit known: Bounds, go
     }
     (:primitive(:any), :union(_)) => each_fits(kinds_of_value(edit resolver.terms), expected)
     (:parameter(slot, _), :union(_)) => {
-      bound = resolver.bound(slot) else resolver.terms.add(:primitive(:any))
+      bound = known.of(edit resolver, slot) else resolver.terms.add(:primitive(:any))
       :any_of(
         [Goal { actual: bound, expected }]
           + choices_for(edit resolver, edit unions, edit known, goal)
       )
     }
     (:parameter(_, _), :recipe(_)) => {
-      widest = bounds.widest(edit resolver, actual)
+      widest = known.widest(edit resolver, actual)
       if not resolver.terms.node(widest).is_record() { return just(widest, expected) }
       spread_rule(edit resolver, edit known, goal)
     }
-    (:parameter(slot, _), _) => just(resolver.bound(slot) else return differs, expected)
+    (:parameter(slot, _), _) => just(known.of(edit resolver, slot) else return differs, expected)
     (_, :union(_)) => :any_of(choices_for(edit resolver, edit unions, edit known, goal))
     (:recipe(_), :record(_) | :recipe(_)) => spread_rule(edit resolver, edit known, goal)
     (:recipe(_), :map(value)) => just(resolver.terms.add(:primitive(:any)), value, ".*")

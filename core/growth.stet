@@ -9,6 +9,7 @@ import graph
 import ./budget { Budget }
 import ./catalog { Slot }
 import ./flows { Flow }
+import ./generics { Generics }
 import ./problems { Fault, GrowthStep, Problem }
 import ./resolver { Resolver }
 import ./terms { Term, Terms }
@@ -16,10 +17,10 @@ import ./terms { Term, Terms }
 // An application in a definition's body, and the parameter of that definition which it passes on.
 data Origin { slot: Slot, application: Term }
 
-// `bodies` has each definition's body, with its parameters standing for themselves. Records can't
+// Records can't
 // be built until circles have been ruled out, so until then applications that hold one are left
 // out.
-pub fn check(edit resolver: Resolver, bodies: [Term], can_build: Bool) fails Problem {
+pub fn check(edit resolver: Resolver, generics: Generics, can_build: Bool) fails Problem {
   definitions = resolver.catalog.definitions
 
   // The parameters of all the definitions are numbered in one sequence.
@@ -30,7 +31,7 @@ pub fn check(edit resolver: Resolver, bodies: [Term], can_build: Bool) fails Pro
   }
 
   var all_flows = List<Flow>(), origins = List<Origin>()
-  for owner, body in bodies {
+  for owner, body in generics.bodies {
     problems.in_definition(definitions[owner].name, () => {
       for written in parts_with_parameters(resolver.terms, body) {
         if resolver.terms.node(written) is not :application(_) { continue }

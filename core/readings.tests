@@ -11,13 +11,13 @@ const source = `
 fn owner_of(written: Str) -> Text? {
   definitions = parser.parse_definitions(source)
   var resolver = Resolver(Catalog(definitions))
-  _ = resolver.resolve_definitions()
+  generics = Generics(edit resolver)
   words = written.words().map(word => Word {
     term: resolver.resolve(parser.parse_schema(word), Scope {}),
     has_of: word.has('<'),
   })
 
-  resolver.describe(try owner(edit resolver, words))
+  resolver.describe(try owner(edit resolver, generics, words))
 }
 
 test "an argument goes to the innermost application that can take it" {

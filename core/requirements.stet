@@ -3,24 +3,35 @@
 
 import ./catalog { Slot }
 import ./fitting { Goal, Judge }
+import ./generics { Generics }
 import ./notes { Argument }
 import ./problems { Fault, Problem, Unmet }
 import ./resolver { Resolver, Scope, scope_of }
 import ./terms { Application, Term }
 
-pub type Checker { judge: Judge, checked: Set<Term> }
+pub type Checker {
+  generics: Frozen<Generics>,
+  judge: Judge,
+  checked: Set<Term>,
+  // Each generic requirement, with these arguments for the parameters that it mentions.
+  requirements: Map<(Term, List<Term>), Term>,
+}
 
-pub fn Checker.new() -> Checker { Checker { judge: Judge(), checked: Set() } }
+pub fn Checker.new(generics: Frozen<Generics>) -> Checker {
+  Checker { generics, judge: Judge(generics), checked: Set(), requirements: Map() }
+}
 
-// `bodies` has each definition's body, with its parameters standing for themselves.
-pub fn Checker.check_definitions(edit self, edit resolver: Resolver, bodies: [Term]) fails Problem {
+pub fn Checker.check_definitions(edit self, edit resolver: Resolver) fails Problem {
   // Parameters come first, so that a bad default isn't blamed on a body that relies on it.
   for owner, definition in resolver.catalog.definitions {
     problems.in_definition(definition.name, () => @check_parameters(edit resolver, owner))
   }
 
   for owner, definition in resolver.catalog.definitions {
-    problems.in_definition(definition.name, () => @check_uses(edit resolver, bodies[owner]))
+    problems.in_definition(
+      definition.name,
+      () => @check_uses(edit resolver, @generics.bodies[owner]),
+    )
   }
 }
 
@@ -29,9 +40,7 @@ fn Checker.check_parameters(edit self, edit resolver: Resolver, owner: Int) {
   scope = resolver.generic_scope(owner)
   for position, parameter in definition.parameters {
     slot = Slot { definition: owner, position }
-    if resolver.generic_requirement(slot) is some(requirement) {
-      @check_uses(edit resolver, requirement)
-    }
+    if @generics.requirement(slot) is some(requirement) { @check_uses(edit resolver, requirement) }
 
     default = parameter.default else continue
     @check_uses(edit resolver, resolver.resolve(default, scope))
@@ -86,7 +95,7 @@ fn Checker.check_argument(
   scope: Scope,
   position: Int,
 ) {
-  expected = resolver.requirement(scope, position) else return
+  expected = @requirement(edit resolver, scope, position) else return
   actual = scope.arguments[position]
   mismatch = @judge.mismatch(edit resolver, Goal { actual, expected }) else return
   definition = resolver.catalog.definitions[resolver.terms.application(use).definition]
@@ -96,4 +105,21 @@ fn Checker.check_argument(
     requirement: resolver.describe(expected),
     mismatch,
   })
+}
+
+// Returns what an application, whose scope this is, requires of one of its arguments.
+fn Checker.requirement(edit self, edit resolver: Resolver, scope: Scope, position: Int) -> Term? {
+  owner = scope.owner else panic("it's an application's scope")
+  generic = try @generics.requirement(Slot { definition: owner, position })
+
+  // A large requirement would be slow to resolve for each use, and most mention no parameter.
+  mentioned = resolver.terms.parameters(generic).map(each => scope.arguments[each])
+  if mentioned.is_empty() { return resolver.build(generic) }
+  resolver.budget.spend(mentioned.size)
+  if @requirements.get((generic, mentioned)) is some(known) { return known }
+  definitions = resolver.catalog.definitions
+  written = try definitions[owner].parameters[position].requirement
+  term = resolver.build(resolver.resolve(written, scope))
+  @requirements[(generic, mentioned)] = term
+  term
 }

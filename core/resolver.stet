@@ -1,15 +1,16 @@
 // Turns written schemas into terms, putting arguments in place of parameters and filling in
-// defaults. It never follows an application into its definition unless it's asked to.
+// defaults. That never follows an application into its definition. The part in building.stet does,
+// to build records and to see through aliases.
 
-part building, defaults
+part building
 
 import ./budget { Budget }
 import ./catalog { Catalog, Slot }
-import ./notes { Argument, Notes }
+import ./notes { Notes }
 import ./problems { Fault }
 import ./shapes { Shape }
 import ./syntax { Entry, Schema, max_nesting }
-import ./terms { Application, Property, Operation, Term, Terms }
+import ./terms { Application, Operation, Property, Term, Terms }
 
 pub type Resolver {
   pub readonly catalog: Catalog,
@@ -23,12 +24,6 @@ pub type Resolver {
   built: Map<Term, Built>,
   // Each application that has been followed through its aliases.
   leads: Map<Term, Lead>,
-  // Each requirement, with the parameters standing for themselves.
-  generic_requirements: Map<Slot, Term>,
-  // Each default, in the same way.
-  generic_defaults: Map<Slot, Term>,
-  // Each of those requirements, with these arguments for the parameters that it mentions.
-  requirements: Map<(Term, List<Term>), Term>,
 }
 
 // The definition that a schema is written in, if any, and what its parameters stand for.
@@ -58,9 +53,6 @@ pub fn Resolver.new(take catalog: Catalog, max_steps: Int? = none) -> Resolver {
     written_bodies: Map(),
     built: Map(),
     leads: Map(),
-    generic_requirements: Map(),
-    generic_defaults: Map(),
-    requirements: Map(),
   }
 }
 
@@ -186,18 +178,6 @@ fn Resolver.open_default(edit self, slot: Slot, edit walk: Walk) {
   walk.open_defaults.push(slot)
 }
 
-// Returns an application's body, with its arguments in place and its records built.
-pub fn Resolver.unfold(edit self, term: Term) -> Term { @build(@written_body(term)) }
-
-fn Resolver.written_body(edit self, term: Term) -> Term {
-  if @written_bodies.get(term) is some(body) { return body }
-  application = @terms.application(term)
-  @budget.spend(application.arguments.size)
-  body = @resolve(@catalog.definitions[application.definition].body, scope_of(application))
-  @written_bodies[term] = body
-  body
-}
-
 // Returns the literal that a built term is, directly or through aliases, if it's one.
 pub fn Resolver.only_value(edit self, term: Term) -> Term? {
   end = try problems.unless_too_deep(() => @follow(term).end)
@@ -205,59 +185,3 @@ pub fn Resolver.only_value(edit self, term: Term) -> Term? {
 }
 
 pub fn Resolver.describe(edit self, term: Term) -> Text { @terms.describe(term, edit @budget) }
-
-// Returns a parameter's requirement, as it's written in its own definition. Call
-// `resolve_definitions` first.
-pub fn Resolver.generic_requirement(self, slot: Slot) -> Term? { @generic_requirements.get(slot) }
-
-// Returns all that's known of a parameter inside its definition, which is its requirement, built.
-pub fn Resolver.bound(edit self, slot: Slot) -> Term? { @build(try @generic_requirement(slot)) }
-
-// Returns what an application, whose scope this is, requires of one of its arguments.
-pub fn Resolver.requirement(edit self, scope: Scope, position: Int) -> Term? {
-  owner = scope.owner else panic("it's an application's scope")
-  generic = try @generic_requirement(Slot { definition: owner, position })
-
-  // A large requirement would be slow to resolve for each use, and most mention no parameter.
-  mentioned = @terms.parameters(generic).map(each => scope.arguments[each])
-  if mentioned.is_empty() { return @build(generic) }
-  @budget.spend(mentioned.size)
-  if @requirements.get((generic, mentioned)) is some(known) { return known }
-  definitions = @catalog.definitions
-  term = @build(@resolve(try definitions[owner].parameters[position].requirement, scope))
-  @requirements[(generic, mentioned)] = term
-  term
-}
-
-// Resolves everything that's written in each definition, and returns the terms for their bodies,
-// and the notes on each.
-pub fn Resolver.resolve_definitions(edit self) -> (List<Term>, List<Notes>) fails problems.Problem {
-  var bodies = List<Term>(), notes = List<Notes>()
-  definitions = @catalog.definitions
-  for owner, definition in definitions {
-    problems.in_definition(definition.name, () => {
-      scope = @generic_scope(owner)
-      var all = Notes {}
-      for position, parameter in definition.parameters {
-        slot = Slot { definition: owner, position }
-        if parameter.requirement is some(requirement) {
-          (term, written) = @resolve_with_notes(requirement, scope)
-          @generic_requirements[slot] = term
-          all.append(written)
-        }
-
-        (term, written) = @resolve_with_notes(parameter.default else continue, scope)
-        @generic_defaults[slot] = term
-        all.append(written)
-        all.arguments.push(Argument { slot, term, use: none })
-      }
-
-      (body, written) = @resolve_with_notes(definition.body, scope)
-      bodies.push(body)
-      all.append(written)
-      notes.push(all)
-    })
-  }
-
-  (bodies, notes)
-}

@@ -67,53 +67,3 @@ test "a large term is described in part" {
   expect resolved(["{"list<".repeat(99)}null{">".repeat(99)}"])[0].1
     == "{"list<".repeat(60)}…{">".repeat(60)}"
 }
-
-const with_defaults = `
-  type User = { id: string }
-  type Token = string
-  type Feed<T, Cursor = string, Size = integer> = null
-  type Echo<A = 1, B = list<A>> = null
-  type Change<T: {}, Body = { ...?T }> = null
-  type Maybe<T, U = T | null> = null
-  type Inner<T, U = list<list<T>>> = null
-  type Outer<T, U = Inner<T>> = null
-  `
-
-// Returns how many arguments each of the applications needs.
-fn needed(written: [Text]) -> List<Int> {
-  definitions = parser.parse_definitions(with_defaults)
-  var resolver = Resolver(Catalog(definitions))
-  _ = resolver.resolve_definitions()
-  written.map(text => {
-    use = resolver.build(resolver.resolve(parser.parse_schema(text), Scope {}))
-    resolver.needed_arguments(use)
-  })
-}
-
-test "arguments aren't needed from the last back, while they equal their defaults" {
-  (written, count) = each(
-    (`User`, 0),
-    (`Feed<User>`, 1),
-    (`Feed<string, string, integer>`, 1),
-    (`Feed<User, Token>`, 2),
-    (`Feed<User, string, 10>`, 3),
-    (`Echo<1, list<1>>`, 0),
-    (`Echo<2, list<2>>`, 1),
-    (`Echo<2, list<1>>`, 2),
-    (`Change<User, { id?: string }>`, 1),
-    (`Change<User, { ...?{ ...User } }>`, 1),
-    (`Change<User, { id: string }>`, 2),
-    (`Maybe<1 | 2, null | 2 | 1>`, 1),
-    (`Maybe<null, null>`, 1),
-    (`Maybe<1, null>`, 2),
-    (`Outer<1, Inner<1, list<list<1>>>>`, 1),
-    (`Outer<1, Inner<1, 1>>`, 2),
-  )
-
-  expect needed([written]) == [count]
-}
-
-test "a default that's too deep to fill in isn't equal, and leaves nothing open" {
-  deep = "{"list<".repeat(498)}1{">".repeat(498)}"
-  expect needed(["Outer<{deep}, Inner<1>>", "Outer<2>"]) == [2, 1]
-}

@@ -4,7 +4,7 @@
 // parameters that are spread over them, each of which may replace what comes before it.
 
 import ./budget { Budget }
-import ./terms { Property, Operation, Term, Terms }
+import ./terms { Operation, Property, Term, Terms }
 
 pub type Shape { pub readonly fields: Map<Text, Property>, pub readonly layers: List<Layer> }
 

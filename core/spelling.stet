@@ -6,6 +6,8 @@
 
 import codec
 import sha256 { Sha256 }
+import ./defaults
+import ./generics { Generics }
 import ./readings { Word }
 import ./resolver { Resolver }
 import ./syntax { name_bytes }
@@ -20,9 +22,11 @@ const hash_bytes = 8
 // the same words, and is exact too, only divides them differently among its applications.
 type Spelling { words: Text, shown: Int, is_exact: Bool, digest: [u8; 32] }
 
-pub type Speller { spellings: Map<Term, Spelling> }
+pub type Speller { generics: Frozen<Generics>, spellings: Map<Term, Spelling> }
 
-pub fn Speller.new() -> Speller { Speller { spellings: Map() } }
+pub fn Speller.new(take generics: Frozen<Generics>) -> Speller {
+  Speller { generics, spellings: Map() }
+}
 
 // The application must have been built, and mustn't contain parameters.
 pub fn Speller.name(edit self, edit resolver: Resolver, term: Term) -> Text {
@@ -42,7 +46,12 @@ pub fn Speller.name(edit self, edit resolver: Resolver, term: Term) -> Text {
 fn Speller.spell(self, edit resolver: Resolver, term: Term) -> Spelling {
   parts = resolver.terms.node(term).children().map(child => @spellings[child])
   is_use = resolver.terms.node(term) is :application(_)
-  shown = if is_use { resolver.needed_arguments(term) } else { parts.size }
+  shown = if is_use {
+    defaults.needed_arguments(edit resolver, @generics.value, term)
+  } else {
+    parts.size
+  }
+
   node = resolver.terms.node(term)
   words = words_for(node, parts[..shown].map(part => part.words))
   Spelling {
@@ -64,7 +73,7 @@ fn Speller.owns_words(self, edit resolver: Resolver, term: Term) -> Bool {
     word.has_of and resolver.terms.node(word.term).child(@spellings[word.term].shown) is not none
   })
 
-  not has_room or readings.owner(edit resolver, words) == term
+  not has_room or readings.owner(edit resolver, @generics.value, words) == term
 }
 
 // allow(may-not-terminate): an exact spelling has at most max_words_size characters.

@@ -9,8 +9,8 @@ const source = `
 
 fn name_of(written: Str) -> Text {
   definitions = parser.parse_definitions(source)
-  var resolver = Resolver(Catalog(definitions)), speller = Speller()
-  _ = resolver.resolve_definitions()
+  var resolver = Resolver(Catalog(definitions))
+  var speller = Speller(Frozen.of(Generics(edit resolver)))
   term = resolver.resolve(parser.parse_schema(written), Scope {})
   speller.name(edit resolver, term)
 }

@@ -3,6 +3,7 @@
 import ./bounds { Bounds }
 import ./catalog { Slot }
 import ./circularity
+import ./generics { Generics }
 import ./notes { Argument, Notes }
 import ./problems { Fault, NotARecord, Problem }
 import ./requirements { Checker }
@@ -11,36 +12,35 @@ import ./shapes { Shape }
 import ./terms { Operation, Term }
 
 pub type Spreads {
-  // The parameters whose arguments have to be records. Each is spread,
-  // or is passed on to one of the others.
+  generics: Frozen<Generics>,
+  // The parameters whose arguments have to be records. Each is spread, or is passed on to one of
+  // the others.
   parameters: Set<Slot>,
   bounds: Bounds,
 }
 
-pub fn Spreads.new() -> Spreads { Spreads { parameters: Set(), bounds: Bounds() } }
+pub fn Spreads.new(generics: Frozen<Generics>) -> Spreads {
+  Spreads { generics, parameters: Set(), bounds: Bounds(generics) }
+}
 
-// `notes` has those of each definition.
-pub fn Spreads.check_definitions(
-  edit self,
-  edit resolver: Resolver,
-  edit checker: Checker,
-  notes: [Notes],
-) fails Problem {
+pub fn Spreads.check_definitions(edit self, edit resolver: Resolver, edit checker: Checker)
+    fails Problem {
+  generics = @generics
   definitions = resolver.catalog.definitions
   for owner, definition in definitions {
     problems.in_definition(definition.name, () => {
       // A requirement such as `T: { ...T }` says nothing, and would seem to meet any other.
-      circularity.check_requirements(edit resolver, owner, spread_parameters)
-      for record in notes[owner].recipes { @check_sources(edit resolver, record) }
+      circularity.check_requirements(edit resolver, generics.value, owner, spread_parameters)
+      for record in generics.notes[owner].recipes { @check_sources(edit resolver, record) }
     })
   }
 
-  @check_arguments(edit resolver, edit checker, notes)
+  @check_arguments(edit resolver, edit checker)
 
   // These come last, since a field may only be missing because its source isn't a record.
   for owner, definition in definitions {
     problems.in_definition(definition.name, () => {
-      for record in notes[owner].recipes { @check_removals(edit resolver, record) }
+      for record in generics.notes[owner].recipes { @check_removals(edit resolver, record) }
     })
   }
 }
@@ -68,15 +68,10 @@ fn Spreads.check_sources(edit self, edit resolver: Resolver, record: Term) {
   }
 }
 
-fn Spreads.check_arguments(
-  edit self,
-  edit resolver: Resolver,
-  edit checker: Checker,
-  notes: [Notes],
-) {
+fn Spreads.check_arguments(edit self, edit resolver: Resolver, edit checker: Checker) {
   definitions = resolver.catalog.definitions
   var given = Map<Slot, List<(Int, Argument)>>()
-  for owner, written in notes {
+  for owner, written in @generics.notes {
     for argument in written.arguments {
       given.get_or_insert(argument.slot, []).push((owner, argument))
     }
@@ -114,7 +109,7 @@ fn Spreads.other_than_record(edit self, edit resolver: Resolver, term: Term) -> 
   end = resolver.follow(resolver.build(term)).end
   if resolver.terms.node(end) is :parameter(slot, _) and not @parameters.add(slot) { return none }
 
-  widest = bounds.widest(edit resolver, end)
+  widest = @bounds.widest(edit resolver, end)
   if resolver.terms.node(widest).is_record() { none } else { widest }
 }
 

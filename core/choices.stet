@@ -67,7 +67,7 @@ fn Choices.matching(
 ) -> List<Term>? {
   if @records.size + @recipes.size < 2 { return none }
   if @tags is none { @tags = Tags(edit resolver, edit known, @records + @recipes) }
-  (try @tags).matching(edit resolver, edit known, term)
+  (try @tags).possible_fits(edit resolver, edit known, term)
 }
 
 fn Unions.choices(edit self, edit resolver: Resolver, union: Term) -> edit Choices

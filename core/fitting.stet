@@ -11,6 +11,7 @@ import ./problems { Mismatch }
 import ./resolver { Resolver }
 import ./shapes
 import ./syntax { Literal, Primitive }
+import ./tags
 import ./terms { Operation, Property, Term, Terms }
 
 pub data Goal { actual: Term, expected: Term }
@@ -46,7 +47,7 @@ fn Judge.decide(edit self, edit resolver: Resolver, start: Goal) {
   while next < @statuses.size {
     goal = copy @statuses.key_at(next)
     (subgoals, lives) = match rule_for(edit resolver, edit @unions, edit @bounds, goal) {
-      :all_of(subgoals) => (worth_deciding(edit resolver, subgoals), 1)
+      :all_of(subgoals) => (narrowed_by_tags(edit resolver, subgoals), 1)
       :any_of(goals) => (goals, goals.size)
       :missing_field(_) | :optional_field(_) => (List<Goal>(), 0)
     }
@@ -64,15 +65,14 @@ fn Judge.decide(edit self, edit resolver: Resolver, start: Goal) {
   @spread_refutations(dependents)
 }
 
-// All of the subgoals have to hold, so one that compares two different values settles it. Without
-// this, records whose tags differ would lead on to every pair of the records that they name.
-fn worth_deciding(edit resolver: Resolver, subgoals: [Subgoal]) -> List<Goal> {
+// All of the subgoals have to hold, so one whose tags conflict settles it, and is the only one to
+// decide. Without this, records whose tags differ would lead on to every pair of the records that
+// they name.
+fn narrowed_by_tags(edit resolver: Resolver, subgoals: [Subgoal]) -> List<Goal> {
   goals = subgoals.map(subgoal => subgoal.goal)
   if goals.size < 2 { return goals }
   for goal in goals {
-    if goal.actual == goal.expected { continue }
-    expected = resolver.only_value(goal.expected) else continue
-    if resolver.only_value(goal.actual) is some(actual) and actual != expected {
+    if tags.conflict(edit resolver, goal.actual, goal.expected) {
       resolver.budget.spend(goals.size)
       return [goal]
     }

@@ -178,10 +178,4 @@ fn Resolver.open_default(edit self, slot: Slot, edit walk: Walk) {
   walk.open_defaults.push(slot)
 }
 
-// Returns the literal that a built term is, directly or through aliases, if it's one.
-pub fn Resolver.only_value(edit self, term: Term) -> Term? {
-  end = try problems.unless_too_deep(() => @follow(term).end)
-  if @terms.node(end) is :literal(_) { end } else { none }
-}
-
 pub fn Resolver.describe(edit self, term: Term) -> Text { @terms.describe(term, edit @budget) }

@@ -1,78 +1,64 @@
 // Looks through a union that's a requirement, so that an argument needn't be compared with each of
 // its members.
 
-import ./bounds { Bounds }
-import ./problems { Fault }
-import ./resolver { Resolver }
-import ./tags { Tags }
-import ./terms { Term }
+part of rules
 
-// `all` has the union and whatever it's a choice of: its members, the bodies of those that are
-// applications, their members, and so on. `non_records` and `records` have those of them that
-// something else may fit, which leaves out literals and parameters, as well as the unions and
-// applications on the way. A record that spreads a parameter may also fit one of the `parameters`.
-// Either may fit one of the records that spread one, which are `recipes`.
+// What a union is a choice of: its members, the bodies of those that are applications, their
+// members, and so on.
 data Choices {
+  // This has the unions and the applications on the way too.
   all: Set<Term> = Set(),
+  // The rest are the choices that a different term may fit, which a literal isn't.
+  // These are primitives, lists and maps.
   non_records: List<Term> = [],
   records: List<Term> = [],
+  // Only a record that spreads a parameter may fit one of these.
   parameters: List<Term> = [],
+  // These spread a parameter, so only a parameter or another such record may fit one.
   recipes: List<Term> = [],
-  // Those of `records` and `recipes`. A union that's only met by its own members never needs them.
-  tags: Tags? = none,
 }
 
-// Remembers the unions that have been looked through.
-pub type Unions { known: Map<Term, Choices> }
-
-pub fn Unions.new() -> Unions { Unions { known: Map() } }
-
 // Returns whether `whole` is the term, or a union that has it as a choice.
-pub fn Unions.offers(edit self, edit resolver: Resolver, whole: Term, term: Term) -> Bool {
+fn Rules.offers(edit self, edit resolver: Resolver, whole: Term, term: Term) -> Bool {
   if term == whole or resolver.terms.has_member(whole, term, edit resolver.budget) { return true }
   resolver.terms.node(whole) is :union(_) and @choices(edit resolver, whole).all.has(term)
 }
 
-// Returns the choices that a term may fit, without being one of them.
-pub fn Unions.candidates(
-  edit self,
-  edit resolver: Resolver,
-  edit known: Bounds,
-  union: Term,
-  term: Term,
-) -> List<Term> {
-  edit choices = @choices(edit resolver, union)
-  match resolver.terms.node(term) {
+// What's expected is a union that doesn't offer the actual. Returns a goal for each of its choices
+// that the actual may fit.
+fn Rules.candidates(edit self, edit resolver: Resolver, goal: Goal) -> List<Goal> {
+  choices = @choices(edit resolver, goal.expected)
+  members: List<Term> = match resolver.terms.node(goal.actual) {
     :parameter(_, _) if choices.recipes.is_empty() => []
-    :parameter(_, _) => choices.matching(edit resolver, edit known, term) else choices.recipes
+    :parameter(_, _) => @records_by_tag(edit resolver, goal) else choices.recipes
     :recipe(_) => {
-      records =
-        choices.matching(edit resolver, edit known, term) else (choices.records + choices.recipes)
+      records = @records_by_tag(edit resolver, goal) else (choices.records + choices.recipes)
       choices.non_records + choices.parameters + records
     }
     :record(_) => {
-      records = choices.matching(edit resolver, edit known, term) else copy choices.records
+      records = @records_by_tag(edit resolver, goal) else copy choices.records
       choices.non_records + records
     }
     else => choices.non_records + choices.records
   }
+
+  members.map(expected => Goal { ..goal, expected })
 }
 
-// Returns the records that a term's tags leave, or none if it has to be compared with them all.
-fn Choices.matching(
-  edit self,
-  edit resolver: Resolver,
-  edit known: Bounds,
-  term: Term,
-) -> List<Term>? {
-  if @records.size + @recipes.size < 2 { return none }
-  if @tags is none { @tags = Tags(edit resolver, edit known, @records + @recipes) }
-  (try @tags).possible_fits(edit resolver, edit known, term)
+// Returns the expected union's records that the actual's tags leave, or none if it has to be
+// compared with them all.
+fn Rules.records_by_tag(edit self, edit resolver: Resolver, goal: Goal) -> List<Term>? {
+  choices = @choices(edit resolver, goal.expected)
+  if choices.records.size + choices.recipes.size < 2 { return none }
+  tags = @tags.get_or_insert_by(goal.expected, () => {
+    Tags(edit resolver, edit @bounds, choices.records + choices.recipes)
+  })
+
+  tags.possible_fits(edit resolver, edit @bounds, goal.actual)
 }
 
-fn Unions.choices(edit self, edit resolver: Resolver, union: Term) -> edit Choices
-    fails Fault | TooDeep {
-  @known.get_or_insert_by(union, () => choices_in(edit resolver, union))
+fn Rules.choices(edit self, edit resolver: Resolver, union: Term) -> Frozen<Choices> {
+  @unions.get_or_insert_by(union, () => Frozen.of(choices_in(edit resolver, union)))
 }
 
 // This only ends once growth has been ruled out.

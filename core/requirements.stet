@@ -2,11 +2,12 @@
 // that's known about a parameter is its own requirement.
 
 import ./catalog { Slot }
-import ./fitting { Goal, Judge }
+import ./fitting { Judge }
 import ./generics { Generics }
 import ./notes { Argument }
 import ./problems { Fault, Problem, Unmet }
 import ./resolver { Resolver, Scope, scope_of }
+import ./rules { Goal }
 import ./terms { Application, Term }
 
 pub type Checker {

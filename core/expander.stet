@@ -35,15 +35,23 @@ pub fn Expander.new(definitions: [Definition], max_steps: Int?) -> Expander fail
   generics = Frozen.of(Generics(edit resolver))
   var checker = Checker(generics), spreads = Spreads(generics)
 
-  // Requirements are checked by unfolding definitions, which is only safe after the other checks.
-  growth.check(edit resolver, generics.value, can_build: false)
+  // The order of these checks decides which fault is reported, and each makes the next ones safe.
+  // Growth is first, so that `type A<T> = A<list<T>>`, which is a circle too, is refused as growth.
+  growth.check_without_recipes(edit resolver, generics.value)
+
+  // After this, following aliases comes to an end, and any circle that's left has a spread in it.
   circularity.check(edit resolver, generics.value)
   if generics.notes.any(each => not each.recipes.is_empty()) {
+    // After this, building a recipe comes to an end, which the rest of the search for growth needs.
     circularity.check_spreads(edit resolver, generics.value)
-    growth.check(edit resolver, generics.value, can_build: true)
+    growth.check_with_recipes(edit resolver, generics.value)
+
+    // This may compare an argument with its requirement, so it has to come after growth. It comes
+    // before the requirements, since a record that can't be built would only seem to lack fields.
     spreads.check_definitions(edit resolver, edit checker)
   }
 
+  // Comparing schemas unfolds definitions, which only ends if none of them grows.
   checker.check_definitions(edit resolver)
   Expander {
     resolver,

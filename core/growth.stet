@@ -17,10 +17,20 @@ import ./terms { Term, Terms }
 // An application in a definition's body, and the parameter of that definition which it passes on.
 data Origin { slot: Slot, application: Term }
 
-// Records can't
-// be built until circles have been ruled out, so until then applications that hold one are left
-// out.
-pub fn check(edit resolver: Resolver, generics: Generics, can_build: Bool) fails Problem {
+// Leaves out the applications that have a recipe in them, since those can't be built until circles
+// have been ruled out. That's the whole check for definitions that have no recipes.
+pub fn check_without_recipes(edit resolver: Resolver, generics: Generics) fails Problem {
+  check_uses(edit resolver, generics, (terms, use) => not terms.has_recipe(use))
+}
+
+// Circles of spreads must have been ruled out. A cycle may pass through applications both with
+// recipes and without, so this looks at them all.
+pub fn check_with_recipes(edit resolver: Resolver, generics: Generics) fails Problem {
+  check_uses(edit resolver, generics, (_, _) => true)
+}
+
+fn check_uses(edit resolver: Resolver, generics: Generics, is_included: fn(Terms, Term) -> Bool)
+    fails Problem {
   definitions = resolver.catalog.definitions
 
   // The parameters of all the definitions are numbered in one sequence.
@@ -35,7 +45,7 @@ pub fn check(edit resolver: Resolver, generics: Generics, can_build: Bool) fails
     problems.in_definition(definitions[owner].name, () => {
       for written in parts_with_parameters(resolver.terms, body) {
         if resolver.terms.node(written) is not :application(_) { continue }
-        if resolver.terms.has_recipe(written) and not can_build { continue }
+        if not is_included(resolver.terms, written) { continue }
         term = resolver.build(written)
         application = resolver.terms.application(term)
         for target, argument in application.arguments {

@@ -48,13 +48,14 @@ fn Rules.candidates(edit self, edit resolver: Resolver, goal: Goal) -> List<Goal
 // Returns the expected union's records that the actual's tags leave, or none if it has to be
 // compared with them all.
 fn Rules.records_by_tag(edit self, edit resolver: Resolver, goal: Goal) -> List<Term>? {
-  choices = @choices(edit resolver, goal.expected)
+  Goal { actual, expected: union } = goal
+  choices = @choices(edit resolver, union)
   if choices.records.size + choices.recipes.size < 2 { return none }
-  tags = @tags.get_or_insert_by(goal.expected, () => {
-    Tags(edit resolver, edit @bounds, choices.records + choices.recipes)
-  })
+  if not @tags.has(union) {
+    @tags[union] = Tags(edit resolver, edit @bounds, choices.records + choices.recipes)
+  }
 
-  tags.possible_fits(edit resolver, edit @bounds, goal.actual)
+  @tags[union].possible_fits(edit resolver, edit @bounds, actual)
 }
 
 fn Rules.choices(edit self, edit resolver: Resolver, union: Term) -> Frozen<Choices> {

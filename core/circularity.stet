@@ -169,6 +169,8 @@ pub fn check_requirements(
     leads_to(edit resolver, requirement).map(to => (from, to))
   })
 
+  // Few requirements lead to a parameter, and even an empty graph takes time to sort.
+  if edges.is_empty() { return }
   :cycle(cycle) = graph.dependency_order(positions, edges) else return
   parameters = resolver.catalog.definitions[owner].parameters
   fail Fault.circular_requirement(cycle.map(position => parameters[position].name))

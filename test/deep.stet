@@ -3,7 +3,7 @@
 import codec
 import schemas { Definition, Expansion, Field, Parameter, Schema }
 import sha256
-import ./support/pieces { nesting_limit, repeated }
+import ../tests/support/pieces { nesting_limit, repeated }
 
 const too_deep = "nested more than {nesting_limit} levels deep"
 

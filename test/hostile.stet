@@ -3,7 +3,7 @@
 
 import schemas
 import unix { Process }
-import ./support/pieces { nesting_limit, repeated }
+import ../tests/support/pieces { nesting_limit, repeated }
 
 const max_steps = 1_000_000
 const refused = "the work takes more than max_steps, which is 1000000"

@@ -2,7 +2,7 @@
 
 import json
 import schemas
-import ./support/pieces { count, repeated }
+import ../tests/support/pieces { count, repeated }
 
 fn outcome(source: Str, roots: [Str]) -> Text {
   expansion = schemas.expand_text(source.replace("LAST", "{count}"), roots) catch problem {

@@ -1,8 +1,8 @@
 import random
 import ../schemas { Definition, GrowthStep, Problem, Schema, check, expand, parse }
-import ./helpers { clashes, with_uses }
-import ./model { Model }
-import ./samples
+import ./generators/samples
+import ./models/model { Model }
+import ./support/naming { clashes, with_uses }
 
 fn problem_with(definitions: [Definition]) -> Problem? {
   check(definitions) catch problem { return problem }

@@ -2,10 +2,11 @@
 
 import random
 import ../schemas { Field, Schema, check, expand, parse }
-import ./built_samples
-import ./helpers { is_valid, with_uses }
-import ./model { Model }
-import ./naming_model { possible_names }
+import ./generators/built_samples
+import ./models/model { Model }
+import ./models/naming_model { possible_names }
+import ./support/naming { with_uses }
+import ./support/results { is_valid }
 
 // The model sorts an argument's members by their text, which for records isn't the package's order.
 // So the members of a union that it may have sorted can be in any order.

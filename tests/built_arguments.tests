@@ -1,7 +1,7 @@
 // A built record as an argument or as a requirement.
 
 import ../schemas { expand_text }
-import ./helpers { resources, with_resources }
+import ./support/resources { resources, with_resources }
 
 test "a built argument equals the same record written out, and gets its name" {
   expect with_resources("", [

@@ -1,7 +1,7 @@
 // What a built record looks like in the output.
 
 import ../schemas { Problem, expand_text, to_json_schema }
-import ./helpers { resources, with_resources }
+import ./support/resources { resources, with_resources }
 
 test "entries apply from left to right, and a field takes the place of the one it replaces" {
   expect with_resources(`type Public = { ...User, url: string, -secret, age: integer }`, ["Public"])

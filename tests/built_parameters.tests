@@ -1,7 +1,7 @@
 // Inside a definition, a record that spreads a parameter has to meet a requirement whatever the
 // argument is.
 
-import ./helpers { with_resources }
+import ./support/resources { with_resources }
 
 test "a spread parameter may replace an earlier field" {
   expect with_resources(`type Good<T: {}> = Page<{ ...T, id: string }>`) == ""

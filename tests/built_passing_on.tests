@@ -3,7 +3,7 @@
 
 import random { Rng }
 import ../schemas { Definition, Entry, Field, Parameter, Schema, check }
-import ./model { Model }
+import ./models/model { Model }
 
 const kinds: List<Schema> = [
   :literal(:integer(1)),

@@ -1,7 +1,8 @@
 // Recursion through built records.
 
 import ../schemas { Problem }
-import ./helpers { problem_in, verdict, with_resources }
+import ./support/resources { with_resources }
+import ./support/results { problem_in, verdict }
 
 test "a spread that leads back to its own definition is refused with the cycle" {
   (source, cycle) = each(

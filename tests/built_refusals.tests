@@ -1,7 +1,8 @@
 // Records that can't be built.
 
 import ../schemas { NotARecord, Problem }
-import ./helpers { problem_in, with_resources }
+import ./support/resources { with_resources }
+import ./support/results { problem_in }
 
 const aliases = `type Same<T> = T type Counts = map<integer> type Outer<T: {}> = list<Stored<T>> `
 

@@ -1,4 +1,4 @@
-import ./helpers { verdict }
+import ./support/results { verdict }
 
 const circular = "recursion has to pass through a list, a map or a record"
 

@@ -1,7 +1,7 @@
 // Tests that a cycle of spreads names the defaults that its spreads are written in.
 
 import ../schemas { CycleInDefaults, DefaultOf, Problem, expand_text }
-import ./helpers { problem_in, verdict }
+import ./support/results { problem_in, verdict }
 
 const shared = `
   type Change<T: {}, Body = { ...?T }> = { before: T, patch: Body }

@@ -1,5 +1,5 @@
 import ../schemas { Definition, Problem, Schema, check }
-import ./helpers { verdict }
+import ./support/results { verdict }
 
 expect verdict("") == "accepted"
 expect verdict("type A = B<null> type B<T, U = T> = U") == "accepted"

@@ -1,4 +1,4 @@
-import ./helpers { verdict }
+import ./support/results { verdict }
 
 test "a default may use its own definition, if it gives the argument" {
   expect verdict("type Node<T = Node<null>> = list<T>") == "accepted"

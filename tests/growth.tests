@@ -1,5 +1,5 @@
 import ../schemas { GrowthStep, Problem }
-import ./helpers { problem_in, verdict }
+import ./support/results { problem_in, verdict }
 
 test "ordinary recursion is accepted" {
   source = each(

@@ -1,11 +1,12 @@
 import json { Tree }
 import random
 import ../schemas { expand, expand_text, to_json_definitions, to_json_schema }
-import ./helpers { clashes, is_valid }
-import ./model { Model }
-import ./samples
-import ./validator { validates }
-import ./values { Value, accepts, damaged, value_of }
+import ./generators/samples
+import ./models/model { Model }
+import ./models/validator { validates }
+import ./models/values { Value, accepts, damaged, value_of }
+import ./support/naming { clashes }
+import ./support/results { is_valid }
 
 test "each kind of schema is written as JSON Schema" {
   (body, expected) = each(

@@ -3,8 +3,8 @@ import ../schemas {
   Concrete, Definition, Expansion, ParseError, Problem, Schema, check, expand, expand_text, parse,
   to_json_schema,
 }
-import ./built_samples
-import ./samples
+import ./generators/built_samples
+import ./generators/samples
 
 // Returns definitions D0 to D{count}, in which NEXT stands for the following one.
 fn chain(count: Int, parameters: Str, body: Str) -> Text {

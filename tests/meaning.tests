@@ -2,10 +2,11 @@
 
 import random { Rng }
 import ../schemas { Definition, Parameter, Problem, Schema, expand }
-import ./helpers { clashes, is_valid }
-import ./model { Model }
-import ./samples
-import ./values { accepts, value_of }
+import ./generators/samples
+import ./models/model { Model }
+import ./models/values { accepts, value_of }
+import ./support/naming { clashes }
+import ./support/results { is_valid }
 
 fn has_counterexample(edit rng: Rng, plain: Model, argument: Schema, requirement: Schema) -> Bool {
   for _ in 0..200 {

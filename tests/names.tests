@@ -2,9 +2,10 @@
 
 import random { Rng }
 import ../schemas { Definition, Field, Parameter, Schema, expand }
-import ./helpers { clashes, is_valid, name_of }
-import ./model { Model }
-import ./samples
+import ./generators/samples
+import ./models/model { Model }
+import ./support/naming { clashes, name_of }
+import ./support/results { is_valid }
 
 const holder = Definition {
   name: "Hold",

@@ -2,10 +2,11 @@
 
 import random
 import ../schemas { Definition, Parameter, Schema, expand, parse }
-import ./helpers { is_valid, name_of }
-import ./model { Model }
-import ./naming_model { possible_names, shortened, words_of }
-import ./samples
+import ./generators/samples
+import ./models/model { Model }
+import ./models/naming_model { possible_names, shortened, words_of }
+import ./support/naming { name_of }
+import ./support/results { is_valid }
 
 fn without_default(parameter: Parameter) -> Parameter { Parameter { ..parameter, default: none } }
 

@@ -2,9 +2,10 @@
 
 import random { Rng }
 import ../schemas { Definition, Field, Parameter, Problem, Schema, check, expand }
-import ./helpers { clashes, is_valid }
-import ./model { Model }
-import ./samples { Sample }
+import ./generators/samples { Sample }
+import ./models/model { Model }
+import ./support/naming { clashes }
+import ./support/results { is_valid }
 
 fn verdict_on(definitions: [Definition]) -> Text {
   check(definitions) catch problem {

@@ -2,7 +2,7 @@
 
 import random { Rng }
 import ../schemas { ParseError, RootParseError, expand_text, parse, parse_schema }
-import ./samples
+import ./generators/samples
 
 const api = "type Page<T> = \{ items: list<T> }\ntype User = \{ id: string }"
 

@@ -1,5 +1,5 @@
 import ../schemas { expand_text }
-import ./helpers { verdict }
+import ./support/results { verdict }
 
 const shared = `
   type Id = string

@@ -1,7 +1,7 @@
 // Makes small random definitions that build records from each other.
 
 import random { Rng }
-import ../schemas { Definition, Entry, Field, Parameter, Schema, parse, parse_schema }
+import ../../schemas { Definition, Entry, Field, Parameter, Schema, parse, parse_schema }
 
 // Every sample can use these.
 const tools = `

@@ -1,9 +1,9 @@
 // JSON values, and what it means for one to be a value of a schema.
 
 import random { Rng }
-import ../schemas { Field, Literal, Schema }
+import ../../schemas { Field, Literal, Schema }
 import ./model { Model, anything }
-import ./samples
+import ../generators/samples
 
 pub type Value = null | fraction | scalar(Literal) | list(List<Value>) | object(List<(Text, Value)>)
 

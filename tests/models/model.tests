@@ -1,7 +1,7 @@
 // A slow, plain account of expansion, which shares only its input types with the package. It
 // substitutes into trees, compares them as text, and finds endless recursion by running into it.
 
-import ../schemas { Definition, Entry, Field, Schema }
+import ../../schemas { Definition, Entry, Field, Schema }
 
 // In the samples, nothing finite gets this deep or this large.
 const endless_depth = 16

@@ -1,20 +1,8 @@
-import ../schemas { Concrete, Definition, Field, Parameter, Problem, Schema }
-import ./model { Model }
-import ./naming_model { shortened }
+// Relates the package's names to the model's uses. Unlike a model, this calls the package.
 
-pub fn problem_in(source: Str) -> Problem? {
-  definitions = schemas.parse(source)
-  schemas.check(definitions) catch problem { return problem }
-  none
-}
-
-pub fn is_valid(definitions: [Definition]) -> Bool {
-  schemas.check(definitions) catch _ { return false }
-  true
-}
-
-// Returns the message that the definitions are refused with, or "accepted".
-pub fn verdict(source: Str) -> Text { problem_in(source)?.text() else "accepted" }
+import ../../schemas { Concrete, Definition, Field, Parameter, Schema }
+import ../models/model { Model }
+import ../models/naming_model { shortened }
 
 // Returns the name that a use gets when it's the only definition in the output.
 pub fn name_of(all: [Definition], use: Schema) -> Text {
@@ -37,21 +25,6 @@ pub fn clashes(plain: Model, roots: [Schema]) -> List<Text> {
     .filter(use => shortened(plain, use) is not :named(_, []))
     .map(use => name_of(plain.all, use))
     .filter(name => short_uses.has(:named(name, [])))
-}
-
-// The definitions that the tests of built records share.
-pub const resources = `
-  type Stored<T: {}> = { ...T, id: string, created: string }
-  type New<T: { id: string }> = { ...T, -id }
-  type Patch<T: {}> = { ...?T }
-  type Page<T: { id: string }> = { items: list<T> }
-  type Secret = { hash: string }
-  type User = { name: string, id: string, secret: Secret, age?: integer }
-  `
-
-// Adds some definitions to those, and returns the expansion or the failure, as it prints.
-pub fn with_resources(source: Str, roots: [Str] = []) -> Text {
-  schemas.expand_text("{resources} {source}", roots).text() catch failure { "{failure}" }
 }
 
 // Puts back the use that each name stands for.

@@ -1,7 +1,7 @@
 // Makes small random definitions. A sample has few names, so recursion and coincidences are common.
 
 import random { Rng }
-import ../schemas { Definition, Field, Parameter, Schema }
+import ../../schemas { Definition, Field, Parameter, Schema }
 
 // These are chosen to be mistaken for each other, for other kinds of schema, for the words that
 // join a generated name, or for JSON Schema's keywords.

@@ -2,7 +2,7 @@
 
 import codec
 import sha256 { Sha256 }
-import ../schemas { Field, Schema }
+import ../../schemas { Field, Schema }
 import ./model { Model }
 
 // Takes the defaults off each application that a name shows, which is any outside a record.

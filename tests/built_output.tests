@@ -1,6 +1,7 @@
 // What a built record looks like in the output.
 
 import ../schemas { Problem, expand_text, to_json_schema }
+import ./support/pieces { chain }
 import ./support/resources { resources, with_resources }
 
 test "entries apply from left to right, and a field takes the place of the one it replaces" {
@@ -63,53 +64,46 @@ test "an application that's only spread or removed takes no name" {
   expect with_resources(source, ["A", "Page_of_User"]) == "type A = \{}\ntype Page_of_User = 1"
 }
 
-// Returns C0 to C{count}, in which LAST stands for the one before and HERE for the number.
-fn chain(count: Int, link: Str, is_reversed: Bool) -> Text {
-  var all: List<Text> = [`type C0 = { f0: null }`]
-  for n in 1..=count {
-    all.push("type C{n} = {link.replace("LAST", "C{n - 1}").replace("HERE", "{n}")}")
-  }
-
-  if is_reversed { all.reverse() }
-  all.join(" ")
-}
+// Each link of a chain in these tests defines CNEXT from CHERE.
+const first = `type C0 = { f0: null }`
 
 test "200 spreads in a row work, in either order" {
-  link = each(`{ ...LAST, fHERE: null }`, `Same<{ ...Same<Copy<LAST>> }>`, `Copy<LAST>`)
-  source = `type Same<T> = T type Copy<T: {}> = { ...T } ` + chain(200, link, each(false, true))
-  count = if link.contains("HERE") { 201 } else { 1 }
+  link = each(`{ ...CHERE, fNEXT: null }`, `Same<{ ...Same<Copy<CHERE>> }>`, `Copy<CHERE>`)
+  source = `type Same<T> = T type Copy<T: {}> = { ...T } `
+    + chain(first, "type CNEXT = {link}", 200, each(false, true))
+  count = if link.contains("NEXT") { 201 } else { 1 }
   expect with_resources("{source} type A = \{ ...C200 }", ["A"])
     == "type A = \{ {List.filled_by(count, n => "f{n}: null").join(", ")} }"
 }
 
 test "the last of such a chain has every field in order, well within a million steps" {
-  source = chain(200, `{ ...LAST, fHERE: null }`, each(false, true))
+  source = chain(first, `type CNEXT = { ...CHERE, fNEXT: null }`, 200, each(false, true))
   expect expand_text(source, ["C200"], 200_000).text()
     == "type C200 = \{ {List.filled_by(201, n => "f{n}: null").join(", ")} }"
 }
 
 test "whether a chain is too deep depends on neither its order nor the roots" {
   (link, longest) = each(
-    (`{ ...LAST }`, 500),
-    (`{ ...Patch<LAST> }`, 250),
-    (`{ a: { ...LAST } }`, 498),
-    (`{ ...LAST, a: list<Page<{ ...LAST, id: "x" }>>, -a }`, 250),
+    (`{ ...CHERE }`, 500),
+    (`{ ...Patch<CHERE> }`, 250),
+    (`{ a: { ...CHERE } }`, 498),
+    (`{ ...CHERE, a: list<Page<{ ...CHERE, id: "x" }>>, -a }`, 250),
   )
   is_reversed = each(false, true)
-  expect expand_text(resources + chain(longest, link, is_reversed), ["C{longest}"]) succeeds
-  expect expand_text(resources + chain(longest + 1, link, is_reversed), []) fails Problem {
-    fault: :too_deep,
-    ..,
-  }
+  at_limit = chain(first, "type CNEXT = {link}", longest, is_reversed)
+  too_long = chain(first, "type CNEXT = {link}", longest + 1, is_reversed)
+  expect expand_text(resources + at_limit, ["C{longest}"]) succeeds
+  expect expand_text(resources + too_long, []) fails Problem { fault: :too_deep, .. }
 }
 
 test "aliases between spreads don't count as nesting" {
-  expect with_resources(chain(5000, "LAST", each(false, true)), [`{ ...C5000 }`]) == ""
+  aliases = chain(first, "type CNEXT = CHERE", 5000, each(false, true))
+  expect with_resources(aliases, [`{ ...C5000 }`]) == ""
 }
 
 test "a definition that's spread twice at each step is laid out once" {
-  expect with_resources(chain(100, `{ ...LAST, ...?LAST }`, false), ["C100"])
-    == `type C100 = { f0?: null }`
+  source = chain(first, `type CNEXT = { ...CHERE, ...?CHERE }`, 100)
+  expect with_resources(source, ["C100"]) == `type C100 = { f0?: null }`
 }
 
 test "a deep argument can be spread deep in a body, just as it can be named there" {

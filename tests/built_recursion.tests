@@ -1,6 +1,7 @@
 // Recursion through built records.
 
 import ../schemas { Problem }
+import ./support/pieces { chain }
 import ./support/resources { with_resources }
 import ./support/results { problem_in, verdict }
 
@@ -89,10 +90,7 @@ test "a message shows what's left of a record that spreads parameters" {
 }
 
 test "a parameter that's spread twice at each step is built quickly" {
-  var source = `type D0<T: {}> = { ...T }`
-  for n in 1..100 {
-    source.add(" type D{n}<T: \{}> = \{ ...D{n - 1}<T>, f{n}: 1, ...D{n - 1}<T> }")
-  }
-
+  link = `type DNEXT<T: {}> = { ...DHERE<T>, fNEXT: 1, ...DHERE<T> }`
+  source = chain(`type D0<T: {}> = { ...T }`, link, 99)
   expect verdict(source) == "accepted"
 }

@@ -1,3 +1,4 @@
+import ./support/pieces { chain }
 import ./support/results { verdict }
 
 test "a default may use its own definition, if it gives the argument" {
@@ -12,16 +13,11 @@ test "a default that needs itself is refused, even if nothing uses it" {
 }
 
 test "defaults that double at each step are resolved quickly" {
-  var source = "type D0<T = null> = T"
-  for n in 1..100 {
-    source.add(" type D{n}<T = \{ a: D{n - 1}, b: D{n - 1} }> = T")
-  }
-
+  source = chain("type D0<T = null> = T", `type DNEXT<T = { a: DHERE, b: DHERE }> = T`, 99)
   expect verdict(source) == "accepted"
 }
 
 test "defaults that nest too deeply are refused" {
-  var source = "type D0<T = null> = T"
-  for n in 1..1100 { source.add(" type D{n}<T = D{n - 1}> = T") }
+  source = chain("type D0<T = null> = T", "type DNEXT<T = DHERE> = T", 1099)
   expect verdict(source) == "in D500: a schema is nested more than 500 levels deep"
 }

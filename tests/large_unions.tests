@@ -1,11 +1,7 @@
 // Tests that a requirement stays cheap to check when it's a large union.
 
 import ../schemas { Problem, expand_text }
-
-// Repeats a piece of text, with HERE for its number.
-fn repeated(piece: Str, times: Int) -> Text {
-  List.filled_by(times, n => piece.replace("HERE", "{n}")).join(" ")
-}
+import ./support/pieces { repeated }
 
 test "a parameter can be passed on when its requirement is a long list of codes" {
   source = """

@@ -5,27 +5,23 @@ import ../schemas {
 }
 import ./generators/built_samples
 import ./generators/samples
-
-// Returns definitions D0 to D{count}, in which NEXT stands for the following one.
-fn chain(count: Int, parameters: Str, body: Str) -> Text {
-  var source = "type D{count}<T> = T"
-  for n in 0..count {
-    source.add(" type D{n}" + "{parameters} = {body}".replace("NEXT", "D{n + 1}"))
-  }
-
-  source
-}
+import ./support/pieces { chain, repeated }
 
 test "max_steps stops each kind of exponential work" {
   source = each(
     // The number of definitions doubles.
-    chain(60, "<T>", `{ a: NEXT<list<T>>, b: NEXT<map<T>> }`),
+    chain("type D60<T> = T", `type DHERE<T> = { a: DNEXT<list<T>>, b: DNEXT<map<T>> }`, 60),
     // The size of an argument doubles.
-    chain(60, "<T>", `NEXT<{ a: T, b: T }>`),
+    chain("type D60<T> = T", `type DHERE<T> = DNEXT<{ a: T, b: T }>`, 60),
     // The number of defaults doubles.
-    chain(60, `<T, U = { a: NEXT<list<T>>, b: NEXT<map<T>> }>`, "null"),
+    chain(
+      "type D60<T> = T",
+      `type DHERE<T, U = { a: DNEXT<list<T>>, b: DNEXT<map<T>> }> = null`,
+      60,
+    ),
     // The number of comparisons doubles.
-    chain(60, "<T>", `NEXT<list<T>> | NEXT<map<T>>`) + " type N<T: string> = T type U = N<D0<1>>",
+    chain("type D60<T> = T", `type DHERE<T> = DNEXT<list<T>> | DNEXT<map<T>>`, 60)
+      + " type N<T: string> = T type U = N<D0<1>>",
   )
 
   expect expand_text(source, ["D0<null>"], 20_000) fails Problem {
@@ -35,13 +31,13 @@ test "max_steps stops each kind of exponential work" {
 }
 
 test "there's no limit on steps unless one is given" {
-  source = chain(10, "<T>", `{ a: NEXT<list<T>>, b: NEXT<map<T>> }`)
+  source = chain("type D10<T> = T", `type DHERE<T> = { a: DNEXT<list<T>>, b: DNEXT<map<T>> }`, 10)
   expect expand_text(source, ["D0<null>"]).definitions.size == 2047
   expect expand_text(source, ["D0<null>"], 2047) fails Problem { fault: :too_many_steps(_), .. }
 }
 
 test "an argument that's exponentially large has a short name" {
-  source = chain(60, "<T>", `NEXT<{ a: T, b: T }>`).replace("type D60<T> = T", "type D60<T> = null")
+  source = chain("type D60<T> = null", `type DHERE<T> = DNEXT<{ a: T, b: T }>`, 60)
   definitions = expand_text(source, ["D0<null>"]).definitions
   expect definitions.size == 61
   expect definitions.all((name, instance) => name.size <= 97 and instance.application.size < 1000)
@@ -49,7 +45,7 @@ test "an argument that's exponentially large has a short name" {
 
 test "an argument can be nested as deeply as a written schema, and no more" {
   deep_body = "{`{ a: `.repeat(498)}T{" }".repeat(498)}"
-  source = chain(498, "<T>", `NEXT<{ a: T }>`).replace("D498<T> = T", "D498<T> = {deep_body}")
+  source = chain("type D498<T> = {deep_body}", `type DHERE<T> = DNEXT<{ a: T }>`, 498)
   expansion = expand_text(source, ["D0<null>"])
   expect to_json_schema(expansion).json().count("properties") == 2 * 498
   expect expansion.text().count(`{`) == 2 * 498
@@ -57,8 +53,8 @@ test "an argument can be nested as deeply as a written schema, and no more" {
 }
 
 test "max_steps counts the members of a union that an argument brings in" {
-  numbers = List.filled_by(1000, n => "{n}").join(" | ")
-  fields = List.filled_by(100, n => "f{n}: Q<T | \"{n}\">").join(", ")
+  numbers = repeated("| HERE", 1000)
+  fields = repeated(`fHERE: Q<T | "HERE">,`, 100)
   source = "type Q<T> = null type W<T> = \{ {fields} }"
   expect expand_text(source, ["W<0 | 1>"], 20_000) succeeds
   expect expand_text(source, ["Q<{numbers}>"], 20_000) succeeds
@@ -130,11 +126,7 @@ test "the same goes for built records" {
 }
 
 test "max_steps stops copies that double" {
-  var source = `type D0 = { a: null }`
-  for n in 0..60 {
-    source.add(" type D{n + 1} = \{ l: \{ ...D{n} }, r: \{ ...D{n} } }")
-  }
-
+  source = chain(`type D0 = { a: null }`, `type DNEXT = { l: { ...DHERE }, r: { ...DHERE } }`, 60)
   expect expand_text(source, [], 1_000_000) succeeds
   expect expand_text(source, ["D60"], 1_000_000) fails Problem {
     place: :definition("D60"),
@@ -143,7 +135,7 @@ test "max_steps stops copies that double" {
 }
 
 // Describing `Many<T>` shows T about 60 times.
-const many = "type Many<T, U = \{ {List.filled_by(60, n => "f{n}: T").join(", ")} }> = null"
+const many = "type Many<T, U = \{ {repeated("fHERE: T,", 60)} }> = null"
 
 test "max_steps counts a long string each time that a message shows it" {
   source = "{many} type Needs<T: 1> = null"

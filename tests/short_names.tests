@@ -1,6 +1,7 @@
 // Names leave out the arguments that equal their defaults.
 
 import ../schemas { Problem, expand_text, to_json_schema }
+import ./support/pieces { repeated }
 
 const shared = `
   type Page<T: { id: string }, Cursor = string> = { items: list<T>, next?: Cursor }
@@ -117,9 +118,9 @@ test "a short name is never shared with a definition's own" {
 }
 
 test "a large default costs little where something plainly different is given" {
-  fields = List.filled_by(1000, n => "f{n}: {n}").join(", ")
-  members = List.filled_by(1000, n => "{n}").join(" | ")
-  default = each("\{ {fields} }", "\{ t: T, {fields} }", "\{ ...T, {fields} }", "T | {members}")
+  fields = repeated("fHERE: HERE,", 1000)
+  members = repeated("| HERE", 1000)
+  default = each("\{ {fields} }", "\{ t: T, {fields} }", "\{ ...T, {fields} }", "T {members}")
   roots = List.filled_by(500, n => "N<\{ a: {n} }, null>")
   source = "type N<T: \{}, U = {default}> = null"
   expect expand_text(source, roots.map(root => root[..]), 100_000).definitions.size == 500

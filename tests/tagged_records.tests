@@ -1,20 +1,18 @@
 // Tests that records with tags are compared in steps that grow only with the input's size.
 
 import ../schemas { Problem, expand_text }
-
-fn numbered(count: Int, piece: fn(Int) -> Text) -> Text { List.filled_by(count, piece).join(" ") }
+import ./support/pieces { repeated }
 
 fn events(count: Int) -> Text {
-  shared = numbered(30, n => "s{n}: string,")
+  shared = repeated("sHERE: string,", 30)
+  statuses = repeated(`| "sEVENT_HERE"`, 10).replace("EVENT", "HERE")
   """
     type Stored<T: \{}> = \{ ...T, id: string, created: string }
     type Env<T: Event> = \{ event: T }
-    type Event = {numbered(count, n => "| E{n}")}
-    {numbered(count, n => "type E{n} = \{ {shared} kind: \"e{n}\", status: {statuses(n)} }")}
+    type Event = {repeated("| EHERE", count)}
+    {repeated("type EHERE = \{ {shared} kind: \"eHERE\", status: {statuses} }", count)}
     """
 }
-
-fn statuses(event: Int) -> Text { numbered(10, n => "| \"s{event}_{n}\"") }
 
 test "the stored form of each of 300 events meets their union within a million steps" {
   roots = List.filled_by(300, n => "Env<Stored<E{n}>>")
@@ -56,11 +54,6 @@ test "a field that's shared, optional or wider than one value rules no record ou
 const size = 300
 const max_steps = 200 * size
 
-// Repeats a piece of text for each number in a range, which HERE stands for.
-fn for_each(piece: Str, first: Int = 0, count: Int = size) -> Text {
-  numbered(count, n => piece.replace("HERE", "{first + n}"))
-}
-
 // Each of these has a tag that tells it from the others.
 const records: List<Text> = [
   `{ kind: HERE }`,
@@ -77,21 +70,22 @@ fn with_records(record: Str) -> Text {
   """
     type Same<T> = T
     type Tagged<T> = \{ kind: T }
-    {for_each("type KindHERE = HERE type RHERE = {record}")}
+    {repeated("type KindHERE = HERE type RHERE = {record}", size)}
     """
 }
 
 test "a union of tagged records is met in steps that grow only with its size" {
   set_time_limit(120s)
   half = size / 2
-  groups = "type Low = {for_each("| RHERE", 0, half)} type High = {for_each("| RHERE", half, half)}"
-  all = each(for_each("| RHERE"), "Same<Low> | High | null | string | list<1> | map<1>")
+  groups =
+    "type Low = {repeated("| RHERE", half)} type High = {repeated("| RHERE", half, first: half)}"
+  all = each(repeated("| RHERE", size), "Same<Low> | High | null | string | list<1> | map<1>")
   use = each(
-    for_each(`type UseHERE = Needs<{ ...RHERE, more: 1 }>`),
-    "type Use = Needs<{for_each(`| { ...RHERE, more: 1 }`)}>",
-    for_each(`type UseHERE<T: { ...RHERE, more: 1 }> = Needs<T>`),
-    for_each(`type UseHERE<T: {}> = Needs<{ ...T, ...RHERE }>`),
-    for_each(`type UseHERE<T: RHERE> = Needs<{ ...T, more: 1 }>`),
+    repeated(`type UseHERE = Needs<{ ...RHERE, more: 1 }>`, size),
+    "type Use = Needs<{repeated(`| { ...RHERE, more: 1 }`, size)}>",
+    repeated(`type UseHERE<T: { ...RHERE, more: 1 }> = Needs<T>`, size),
+    repeated(`type UseHERE<T: {}> = Needs<{ ...T, ...RHERE }>`, size),
+    repeated(`type UseHERE<T: RHERE> = Needs<{ ...T, more: 1 }>`, size),
   )
 
   source = "{with_records(each(records))} {groups} type Needs<T: {all}> = null {use}"
@@ -105,16 +99,16 @@ test "so is one whose records use a parameter" {
   )
 
   source = """
-    type Needs<P: \{}, T: {for_each("| {member}")}> = null
-    type Use<P: \{}> = {for_each("| Needs<P, {argument}>")}
+    type Needs<P: \{}, T: {repeated("| {member}", size)}> = null
+    type Use<P: \{}> = {repeated("| Needs<P, {argument}>", size)}
     """
 
   expect expand_text(source, [], max_steps) succeeds
 }
 
 test "records with other tags are refused in steps that grow only with their number" {
-  others = for_each(`| { kind: HERE, id: string }`, size)
-  use = "type Needs<T: {for_each("| RHERE")}> = null type Use = Needs<{others}>"
+  others = repeated(`| { kind: HERE, id: string }`, size, first: size)
+  use = "type Needs<T: {repeated("| RHERE", size)}> = null type Use = Needs<{others}>"
   expect expand_text("{with_records(each(records))} {use}", [], max_steps) fails Problem {
     place: :definition("Use"),
     fault: :unmet_requirement(_),
@@ -124,12 +118,14 @@ test "records with other tags are refused in steps that grow only with their num
 // Returns one version of an API, in which each record names two others. The links are `first` and
 // `first + 1`, modulo the count.
 fn api(prefix: Str, count: Int, record: Str, first: fn(Int) -> Int) -> Text {
-  numbered(count, n => {
+  definitions = List.filled_by(count, n => {
     "type {prefix}{n} = {record}"
       .replace("HERE", "{n}")
       .replace("ONE", "{prefix}{first(n) % count}")
       .replace("TWO", "{prefix}{(first(n) + 1) % count}")
   })
+
+  definitions.join(" ")
 }
 
 fn compatibility(source: Str, limit: Int) -> Text {

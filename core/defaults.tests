@@ -1,3 +1,4 @@
+import ../tests/support/pieces { nested, nesting_limit }
 import ./catalog { Catalog }
 import ./parser
 
@@ -47,6 +48,6 @@ test "arguments aren't needed from the last back, while they equal their default
 }
 
 test "a default that's too deep to fill in isn't equal, and leaves nothing open" {
-  deep = "{"list<".repeat(498)}1{">".repeat(498)}"
+  deep = nested("list<_>", "1", nesting_limit - 2)
   expect needed(["Outer<{deep}, Inner<1>>", "Outer<2>"]) == [2, 1]
 }

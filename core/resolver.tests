@@ -1,3 +1,4 @@
+import ../tests/support/pieces { nested }
 import ./parser
 
 const source = `type User = null type Pair<A, B = list<A>> = A type Wrap<T, P = Pair<T | null>> = P`
@@ -64,6 +65,5 @@ test "members that differ only inside have one order, however they're written" {
 }
 
 test "a large term is described in part" {
-  expect resolved(["{"list<".repeat(99)}null{">".repeat(99)}"])[0].1
-    == "{"list<".repeat(60)}…{">".repeat(60)}"
+  expect resolved([nested("list<_>", "null", 99)])[0].1 == nested("list<_>", "…", 60)
 }

@@ -1,3 +1,4 @@
+import ../tests/support/pieces { nested }
 import ./catalog { Catalog }
 import ./parser
 import ./resolver { Resolver, Scope }
@@ -33,8 +34,7 @@ test "a name ends with a hash if its words leave something out" {
   expect name_of(`Box<{ name?: string, id: A }>`) == "Box_of_record_id_name_82f5afb5d0900bcd"
   expect name_of(`Box<{ "a?": A }>`) == "Box_of_record_a__00f6b9dae882514c"
   expect name_of(`Box<"é-x">`) == "Box_of_literal___x_f2153285589cb30d"
-  expect name_of("{"Box<".repeat(12)}A{">".repeat(12)}")
-    == "{"Box_of_".repeat(11)}Box_add19cb3cffcad9d"
+  expect name_of(nested("Box<_>", "A", 12)) == "{"Box_of_".repeat(11)}Box_add19cb3cffcad9d"
 }
 
 test "applications that have the same words get different names" {

@@ -3,9 +3,7 @@
 import codec
 import schemas { Definition, Expansion, Field, Parameter, Schema }
 import sha256
-import ../tests/support/pieces { nesting_limit, repeated }
-
-const too_deep = "nested more than {nesting_limit} levels deep"
+import ../tests/support/pieces { near_limit, nested, nesting_limit, repeated, too_deep }
 
 fn digest(text: Str) -> Text { codec.hex(sha256.sha256(text)) }
 
@@ -25,13 +23,9 @@ fn run(title: Str, source: Str, roots: [Str], expected: Str = "") {
   report(title, actual, expected)
 }
 
-fn nested(open: Str, schema: Str, close: Str, depth: Int) -> Text {
-  open.repeat(depth) + schema + close.repeat(depth)
-}
-
 fn records() {
-  for (depth, expected) in [(700, ""), (nesting_limit - 10, "type A = "), (5000, too_deep)] {
-    run("{depth} records", "type A = {nested(`{a:`, "1", "}", depth)}", ["A"], expected)
+  for (depth, expected) in [(700, ""), (near_limit, "type A = "), (5000, too_deep)] {
+    run("{depth} records", "type A = {nested(`{a:_}`, "1", depth)}", ["A"], expected)
   }
 }
 
@@ -46,23 +40,21 @@ fn spreads() {
 }
 
 // A way to put a record inside something, which takes this many levels.
-data Way { open: Text, close: Text, levels: Int = 1 }
+data Way { wrapper: Text, levels: Int = 1 }
 
 const ways: List<Way> = [
-  Way { open: `{ a: `, close: " }" },
-  Way { open: "list<", close: ">" },
-  Way { open: "map<", close: ">" },
-  Way { open: `{ ...`, close: " }" },
-  Way { open: `{ ...{ b: 1 }, -b, a: `, close: " }" },
-  Way { open: "null | list<", close: ">", levels: 2 },
-  Way { open: "Id<", close: ">" },
-  Way { open: `{ ...?Id<`, close: "> }", levels: 2 },
+  Way { wrapper: `{ a: _ }` },
+  Way { wrapper: "list<_>" },
+  Way { wrapper: "map<_>" },
+  Way { wrapper: `{ ..._ }` },
+  Way { wrapper: `{ ...{ b: 1 }, -b, a: _ }` },
+  Way { wrapper: "null | list<_>", levels: 2 },
+  Way { wrapper: "Id<_>" },
+  Way { wrapper: `{ ...?Id<_> }`, levels: 2 },
 ]
 
-const near_limit = nesting_limit - 10
-
 fn Way.around(self, record: Str, depth: Int = near_limit) -> Text {
-  nested(@open, record, @close, depth / @levels)
+  nested(@wrapper, record, depth / @levels)
 }
 
 // ONE and TWO are as deep as each other, and differ only at the bottom.
@@ -79,10 +71,10 @@ fn each_way_in_each_place() {
   for (depth, expected) in [(near_limit, "expanded"), (nesting_limit + 2, too_deep)] {
     for way in ways {
       (one, two) = (way.around(`{ z: 1 }`, depth), way.around(`{ z: 2 }`, depth))
-      run("{depth} of `{way.open}` in a root", "type Id<T> = T", [one], expected)
+      run("{depth} of `{way.wrapper}` in a root", "type Id<T> = T", [one], expected)
       for place in places {
         source = "type Id<T> = T type A {place.replace("ONE", one).replace("TWO", two)}"
-        run("{depth} of `{way.open}` in `{place}`", source, ["A"], expected)
+        run("{depth} of `{way.wrapper}` in `{place}`", source, ["A"], expected)
       }
     }
   }
@@ -116,7 +108,7 @@ fn each_way_inside_each_other() {
   arguments.push("Copies")
 
   // Inside an application, the two together would be too deep.
-  for at, way in ways.filter(way => not way.open.contains("Id")) {
+  for at, way in ways.filter(way => not way.wrapper.contains("Id")) {
     source.add(" type Outer{at}<T: \{}> = {way.around(`{ ...T }`)}")
     for argument in arguments { roots.push("Outer{at}<{argument}<{roots.size}>>") }
   }
@@ -171,7 +163,7 @@ fn long_chains() {
   )
   run(
     "a cycle deep in a default",
-    "type Id<T> = T type A = list<B> type B<T = \{ ...{nested("Id<", "A", ">", near_limit)} }> = null",
+    "type Id<T> = T type A = list<B> type B<T = \{ ...{nested("Id<_>", "A", near_limit)} }> = null",
     [],
     "in the default of B.T",
   )

@@ -3,13 +3,17 @@
 
 import schemas
 import unix { Process }
-import ../tests/support/pieces { nesting_limit, repeated }
+import ../tests/support/pieces { near_limit, nested, nesting_limit, repeated }
 
 const max_steps = 1_000_000
 const refused = "the work takes more than max_steps, which is 1000000"
 
 // This is about eight times what the slowest input takes.
 const max_cpu_time = 3s
+
+// Each of these takes two levels.
+const in_union = "list<null | _>"
+const union_depth = nesting_limit / 2 - 10
 
 fn cpu_time() -> Duration {
   :ok(user, kernel, _) = Process.resource_usage() else panic("the process has a usage")
@@ -46,8 +50,6 @@ fn record_of(schema: Str, fields: Int = 5000) -> Text {
 fn passing(argument: Str, body: Str) -> Text {
   "type Q<T, U = null> = null type W<T> = {body} type Root = W<{argument}>"
 }
-
-fn in_unions(schema: Str) -> Text { "{"list<null | ".repeat(240)}{schema}{">".repeat(240)}" }
 
 // Returns definitions that compare a record with many others, of which it fits only the last.
 fn against_members(record: Str) -> Text {
@@ -96,8 +98,14 @@ fn long_texts() {
 
   defaults = repeated("THERE: integer = 1,", 500)
   run("a long name with many defaults", "type {long}<{defaults}> = null type Root = null")
-  run("a long string in nested unions", "type Root = {in_unions("\"{long}{long}\"")}")
-  run("a long field in nested unions", "type Root = {in_unions("\{ {long}{long}: 1 }")}")
+  run(
+    "a long string in nested unions",
+    "type Root = {nested(in_union, "\"{long}{long}\"", union_depth)}",
+  )
+  run(
+    "a long field in nested unions",
+    "type Root = {nested(in_union, "\{ {long}{long}: 1 }", union_depth)}",
+  )
   run("a long field against each member", against_members("\{ {long}: 1 }"))
 
   links = repeated("type AHERE<T, U> = ANEXT<T, Long>", 5000)
@@ -173,7 +181,7 @@ fn repeated_searches() {
   wanted = repeated("| list<HERE | null>", 1000)
   run("each member against each member", "type N<T: {wanted}> = null type Root = N<{lists}>")
   run("a record against each member", against_members(record_of("1", 15_000)))
-  run("nested unions", "type Root = {in_unions(record_of("1", 40_000))}")
+  run("nested unions", "type Root = {nested(in_union, record_of("1", 40_000), union_depth)}")
 }
 
 fn copied_fields() {
@@ -192,10 +200,7 @@ fn wide_copies() {
     run("{kind} in each spread", "{source} type Root = \{ {repeated("...Wide,", 20_000)} }")
     run("{kind} in each record", "{source} type Root = {record_of(`{ ...Wide, z: HERE }`)}")
     run("{kind} in each copy of one record", "{source} type Root = {record_of(`{ ...Wide }`)}")
-    run(
-      "{kind} in nested spreads",
-      "{source} type Root = {`{...`.repeat(490)}Wide{"}".repeat(490)}",
-    )
+    run("{kind} in nested spreads", "{source} type Root = {nested(`{..._}`, "Wide", near_limit)}")
     run(
       "{kind} before each removal",
       "{source} type Root = null {repeated(`type AHERE = { ...Wide, z: 1, -z }`, 20_000)}",
@@ -268,11 +273,11 @@ fn defaults_in_names() {
   run("many defaults in each reading", "{wide} type Root = {record_of("Q<Wide<1>, HERE>")}")
 
   // Each P could take the arguments that Q needs.
-  nested = "Q<{"P<".repeat(7)}HERE{">".repeat(7)}, 1, 1, 1, 1, 1, 1>"
+  use = "Q<{nested("P<_>", "HERE", 7)}, 1, 1, 1, 1, 1, 1>"
   run(
     "many readings of each name",
     "type P<T, {repeated("THERE = null,", 6)}> = null type Q<{repeated("THERE,", 7)}> = null"
-      + " type Root = {record_of(nested)}",
+      + " type Root = {record_of(use)}",
   )
 }
 
@@ -293,10 +298,11 @@ fn tags() {
   )
 
   // Looking for a tag in this field is no fault either, so it's done again for each union.
-  aliases = repeated("type CHERE<T> = CNEXT<T>", 30_000) + " type C30000<T> = {in_lists("T", 20)}"
+  aliases =
+    repeated("type CHERE<T> = CNEXT<T>", 30_000) + " type C30000<T> = {nested("list<_>", "T", 20)}"
   run(
     "aliases before a field that's too deep",
-    "{aliases} type A = \{ a: C0<{in_lists("1", nesting_limit - 10)}>, b: 1 } "
+    "{aliases} type A = \{ a: C0<{nested("list<_>", "1", near_limit)}>, b: 1 } "
       + "type Fits<T: U, U> = null type Root = null "
       + repeated(`type UHERE = Fits<{ a: HERE, z: 1 }, A | { a: HERE }>`, 15_000),
   )
@@ -322,20 +328,18 @@ fn defaults_in_cycles() {
   )
 }
 
-fn in_lists(schema: Str, depth: Int) -> Text { "list<".repeat(depth) + schema + ">".repeat(depth) }
-
 // Naming each use of N tries to fill in its default, which is only too deep at the last alias.
 fn aliases_before_a_deep_default(scale: Int) {
   aliases = 35_000 * scale
   source = """
     {repeated("type CHERE<T> = CNEXT<T>", aliases)}
-    type C{aliases}<T> = \{ a: {in_lists("T", 6)} }
+    type C{aliases}<T> = \{ a: {nested("list<_>", "T", 6)} }
     type N<T, U = \{ ...C0<T> }> = null
     type W<T> = {record_of(`N<T, { a: HERE }>`, 20_000 * scale)}
     """
 
   title = "{aliases} aliases before a deep default"
-  root = "W<{in_lists("1", nesting_limit - 5)}>"
+  root = "W<{nested("list<_>", "1", nesting_limit - 5)}>"
   actual = in_time(title, () => outcome(source, root, scale * max_steps), max_cpu_time * scale)
   if actual != "in W: the work takes more than max_steps, which is {scale * max_steps}" {
     panic("{title}: {actual.first_bytes(200)}")
@@ -396,7 +400,7 @@ fn pieces_that_get_too_deep() -> List<(Text, Text)> {
   fields = repeated("fHERE: 1,", 30_000)
   end = `{ ...Deeper<T> }`
   [
-    ("defaults", "type Big<T, {defaults}> = \{ a: {in_lists("T", 20)} }"),
+    ("defaults", "type Big<T, {defaults}> = \{ a: {nested("list<_>", "T", 20)} }"),
     ("defaults after it", "type Big<T, U = {end}, {defaults}> = U"),
     ("defaults before it", "type Big<T, {defaults} U = {end}> = U"),
     ("a union", "type Big<T, U = \{ a: {end} {repeated("| HERE", 10_000)} }> = U"),
@@ -426,8 +430,8 @@ const compared_defaults: List<(Text, Text)> = [
 
 fn each_piece_in_each_default() {
   pieces = pieces_that_get_too_deep()
-  deeper = "type Deeper<T> = \{ a: {in_lists("T", 20)} }"
-  root = "W<{in_lists("1", nesting_limit - 10)}>"
+  deeper = "type Deeper<T> = \{ a: {nested("list<_>", "T", 20)} }"
+  root = "W<{nested("list<_>", "1", near_limit)}>"
   for (default, given) in compared_defaults {
     uses = "type N<T, U = {default}> = null type W<T> = {record_of("N<T, {given}>", 15_000)}"
     for (kind, piece) in pieces {
@@ -439,20 +443,14 @@ fn each_piece_in_each_default() {
 // What the limit lets through has to be quick to write out too.
 fn deep_outputs() {
   long = "\"{"x".repeat(100_000)}\""
-  for (open, close) in [(`{ a: `, " }"), ("list<", ">"), ("map<", ">")] {
-    body = "{open.repeat(490)}{record_of("T", 500)}{close.repeat(490)}"
-    run("a large output deep in `{open}`", passing(long, body), "2 definitions")
+  for wrapper in [`{ a: _ }`, "list<_>", "map<_>"] {
+    body = nested(wrapper, record_of("T", 500), near_limit)
+    run("a large output deep in `{wrapper}`", passing(long, body), "2 definitions")
   }
 
-  for (open, close) in [
-    (`{ a: `, " }"),
-    ("list<", ">"),
-    ("map<", ">"),
-    ("1 | Q<", ", 1>"),
-    (`{ ...`, " }"),
-  ] {
-    source = "type Root = {open.repeat(490)}{"x".repeat(20_000_000)}{close.repeat(490)}"
-    printed = in_time("a large definition deep in `{open}`", () => {
+  for wrapper in [`{ a: _ }`, "list<_>", "map<_>", "1 | Q<_, 1>", `{ ..._ }`] {
+    source = "type Root = {nested(wrapper, "x".repeat(20_000_000), near_limit)}"
+    printed = in_time("a large definition deep in `{wrapper}`", () => {
       schemas.parse(source)[0].text() catch _ { panic("it's in the notation") }
     })
 

@@ -1,7 +1,7 @@
 // What a built record looks like in the output.
 
 import ../schemas { Problem, expand_text, to_json_schema }
-import ./support/pieces { chain }
+import ./support/pieces { chain, nested, nesting_limit }
 import ./support/resources { resources, with_resources }
 
 test "entries apply from left to right, and a field takes the place of the one it replaces" {
@@ -84,10 +84,10 @@ test "the last of such a chain has every field in order, well within a million s
 
 test "whether a chain is too deep depends on neither its order nor the roots" {
   (link, longest) = each(
-    (`{ ...CHERE }`, 500),
-    (`{ ...Patch<CHERE> }`, 250),
-    (`{ a: { ...CHERE } }`, 498),
-    (`{ ...CHERE, a: list<Page<{ ...CHERE, id: "x" }>>, -a }`, 250),
+    (`{ ...CHERE }`, nesting_limit),
+    (`{ ...Patch<CHERE> }`, nesting_limit / 2),
+    (`{ a: { ...CHERE } }`, nesting_limit - 2),
+    (`{ ...CHERE, a: list<Page<{ ...CHERE, id: "x" }>>, -a }`, nesting_limit / 2),
   )
   is_reversed = each(false, true)
   at_limit = chain(first, "type CNEXT = {link}", longest, is_reversed)
@@ -107,9 +107,10 @@ test "a definition that's spread twice at each step is laid out once" {
 }
 
 test "a deep argument can be spread deep in a body, just as it can be named there" {
-  (open, close) = (`{ a: `.repeat(497), " }".repeat(497))
-  source = "type Deep = {open}1{close} type W<T: \{}> = {open}\{ ...T }{close}"
+  depth = nesting_limit - 3
+  deep = nested(`{ a: _ }`, "1", depth)
+  source = "type Deep = {deep} type W<T: \{}> = {nested(`{ a: _ }`, `{ ...T }`, depth)}"
   expansion = expand_text(source, ["W<Deep>"])
-  expect expansion.text() == "type W_of_Deep = {open}{open}1{close}{close}"
-  expect to_json_schema(expansion).json().count("properties") == 2 * 497
+  expect expansion.text() == "type W_of_Deep = {nested(`{ a: _ }`, deep, depth)}"
+  expect to_json_schema(expansion).json().count("properties") == 2 * depth
 }

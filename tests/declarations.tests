@@ -1,4 +1,5 @@
 import ../schemas { Definition, Problem, Schema, check }
+import ./support/pieces { nesting_limit }
 import ./support/results { verdict }
 
 expect verdict("") == "accepted"
@@ -60,7 +61,7 @@ test "definitions that a program builds are checked for what the notation can't 
   }
 
   var body: Schema = :primitive(:null)
-  for _ in 1..500 { body = :list(body) }
+  for _ in 1..nesting_limit { body = :list(body) }
   check([Definition { name: "A", body }])
   expect check([Definition { name: "A", body: :list(body) }]) fails Problem { fault: :too_deep, .. }
 }

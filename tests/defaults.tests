@@ -1,4 +1,4 @@
-import ./support/pieces { chain }
+import ./support/pieces { chain, nesting_limit, too_deep }
 import ./support/results { verdict }
 
 test "a default may use its own definition, if it gives the argument" {
@@ -19,5 +19,5 @@ test "defaults that double at each step are resolved quickly" {
 
 test "defaults that nest too deeply are refused" {
   source = chain("type D0<T = null> = T", "type DNEXT<T = DHERE> = T", 1099)
-  expect verdict(source) == "in D500: a schema is nested more than 500 levels deep"
+  expect verdict(source) == "in D{nesting_limit}: a schema is {too_deep}"
 }

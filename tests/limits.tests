@@ -1,11 +1,11 @@
 import random
 import ../schemas {
-  Concrete, Definition, Expansion, ParseError, Problem, Schema, check, expand, expand_text, parse,
+  Concrete, Definition, Expansion, Problem, Schema, check, expand, expand_text, parse,
   to_json_schema,
 }
 import ./generators/built_samples
 import ./generators/samples
-import ./support/pieces { chain, repeated }
+import ./support/pieces { chain, nested, nesting_limit, repeated, too_deep }
 
 test "max_steps stops each kind of exponential work" {
   source = each(
@@ -44,11 +44,12 @@ test "an argument that's exponentially large has a short name" {
 }
 
 test "an argument can be nested as deeply as a written schema, and no more" {
-  deep_body = "{`{ a: `.repeat(498)}T{" }".repeat(498)}"
-  source = chain("type D498<T> = {deep_body}", `type DHERE<T> = DNEXT<{ a: T }>`, 498)
+  depth = nesting_limit - 2
+  deep_body = nested(`{ a: _ }`, "T", depth)
+  source = chain("type D{depth}<T> = {deep_body}", `type DHERE<T> = DNEXT<{ a: T }>`, depth)
   expansion = expand_text(source, ["D0<null>"])
-  expect to_json_schema(expansion).json().count("properties") == 2 * 498
-  expect expansion.text().count(`{`) == 2 * 498
+  expect to_json_schema(expansion).json().count("properties") == 2 * depth
+  expect expansion.text().count(`{`) == 2 * depth
   expect expand_text(source, ["D0<list<null>>"]) fails Problem { fault: :too_deep, .. }
 }
 
@@ -187,8 +188,8 @@ test "check counts its work against max_steps" {
 }
 
 test "a definition in the output can be too deep to parse again" {
-  (open, close) = ("list<".repeat(300), ">".repeat(300))
-  text = expand_text("type W<T> = {open}T{close}", ["W<{open}1{close}>"]).text()
-  expect text.cut('=').1 == " {open}{open}1{close}{close}"
-  expect parse(text) fails ParseError { message: "nested more than 500 levels deep", .. }
+  (body, argument) = (nested("list<_>", "T", 300), nested("list<_>", "1", 300))
+  text = expand_text("type W<T> = {body}", ["W<{argument}>"]).text()
+  expect text.cut('=').1 == " {nested("list<_>", "1", 600)}"
+  expect (parse(text)[0].name catch error { error.message }) == too_deep
 }

@@ -1,4 +1,5 @@
 import ../schemas { Definition, Entry, Field, Parameter, ParseError, Schema, parse, parse_schema }
+import ./support/pieces { nested, nesting_limit, too_deep }
 
 fn error_in(text: Str) -> Text {
   _ = parse(text) catch e { return "{e.line}:{e.column} {e.message}" }
@@ -50,9 +51,10 @@ expect error_in(`type A = "\q"`) == "1:10 expected a JSON string"
 expect error_in("type A = 9223372036854775808") == "1:10 expected a 64-bit integer"
 expect parse_schema("Page<User> extra") fails ParseError { column: 12, .. }
 
+// The column is that of the first level that's too deep, after `type A = ` and all the others.
 test "nesting is limited to what the stack holds" {
-  expect error_in("type A = {"list<".repeat(499)}null{">".repeat(499)}") == "accepted"
-  expect error_in("type A = {"list<".repeat(100_000)}") == "1:2510 nested more than 500 levels deep"
+  expect error_in("type A = {nested("list<_>", "null", nesting_limit - 1)}") == "accepted"
+  expect error_in("type A = {"list<".repeat(100_000)}") == "1:{10 + 5 * nesting_limit} {too_deep}"
 }
 
 test "any string can be a field's name or a literal" (name: Text, is_optional: Bool) {
@@ -101,4 +103,4 @@ expect error_in(`type A = { ..B }`) == "1:12 expected a field"
 expect error_in(`type A = { -1 }`) == "1:13 expected a field"
 expect error_in(`type A = { -a: 1 }`) == `1:14 expected "," or "}"`
 expect error_in(`type A = list<...B>`) == "1:15 expected a schema"
-expect error_in("type A = {`{...`.repeat(100_000)}") == "1:2010 nested more than 500 levels deep"
+expect error_in("type A = {`{...`.repeat(100_000)}") == "1:{10 + 4 * nesting_limit} {too_deep}"

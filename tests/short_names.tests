@@ -1,7 +1,7 @@
 // Names leave out the arguments that equal their defaults.
 
 import ../schemas { Problem, expand_text, to_json_schema }
-import ./support/pieces { repeated }
+import ./support/pieces { near_limit, nested, nesting_limit, repeated, too_deep }
 
 const shared = `
   type Page<T: { id: string }, Cursor = string> = { items: list<T>, next?: Cursor }
@@ -127,17 +127,18 @@ test "a large default costs little where something plainly different is given" {
 }
 
 test "an argument can be given in place of a default that would be too deep" {
-  deep = "{"list<".repeat(498)}1{">".repeat(498)}"
+  deep = nested("list<_>", "1", nesting_limit - 2)
   source = `type Inner<T, U = list<list<T>>> = 1 type N<T, U = list<Inner<T>>> = 1`
-  expect output(source, ["N<{deep}>"]).ends_with("nested more than 500 levels deep")
+  expect output(source, ["N<{deep}>"]).ends_with(too_deep)
   found = names(source, ["N<{deep}, list<1>>", "N<1>"])
   expect found[0].starts_with("N_of_list_of_") and found[1] == "N_of_1"
 }
 
 test "a deep default is left out deep in a body" {
-  (open, close) = (`{ a: `.repeat(490), " }".repeat(490))
-  source = "type N<T, U = {open}\{ ...\{ b: T } }{close}> = 1 type W<T> = {open}T{close}"
-  expect output(source, ["W<N<2>>"]) == "type N_of_2 = 1\ntype W_of_N_of_2 = {open}N_of_2{close}"
+  default = nested(`{ a: _ }`, `{ ...{ b: T } }`, near_limit)
+  source = "type N<T, U = {default}> = 1 type W<T> = {nested(`{ a: _ }`, "T", near_limit)}"
+  expect output(source, ["W<N<2>>"])
+    == "type N_of_2 = 1\ntype W_of_N_of_2 = {nested(`{ a: _ }`, "N_of_2", near_limit)}"
 }
 
 test "a name has a hash even if the application that has its words would be refused" {

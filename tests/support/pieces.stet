@@ -4,6 +4,18 @@
 // noticed.
 pub const nesting_limit = 500
 
+// A depth that leaves room for a few levels around or inside it.
+pub const near_limit = nesting_limit - 10
+
+// The end of the message for a text or a schema that's past the limit.
+pub const too_deep = "nested more than {nesting_limit} levels deep"
+
+// Puts a schema inside a wrapper such as `list<_>`, this many times over.
+pub fn nested(wrapper: Str, schema: Str, depth: Int) -> Text {
+  (open, close) = wrapper.cut('_')
+  open.repeat(depth) + schema + (close else panic("a wrapper has a _")).repeat(depth)
+}
+
 // Repeats a piece of text, with HERE for its number and NEXT for the following one.
 pub fn repeated(piece: Str, times: Int, first: Int = 0) -> Text {
   List.filled_by(times, n => with_number(piece, first + n)).join(" ")

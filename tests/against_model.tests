@@ -1,13 +1,9 @@
 import random
-import ../schemas { Definition, GrowthStep, Problem, Schema, check, expand, parse }
+import ../schemas { GrowthStep, Schema, expand, parse }
 import ./generators/samples
 import ./models/model { Model }
 import ./support/naming { clashes, with_uses }
-
-fn problem_with(definitions: [Definition]) -> Problem? {
-  check(definitions) catch problem { return problem }
-  none
-}
+import ./support/results { fault_kind, is_valid, problem_in }
 
 test "recursion is refused exactly when following it never ends" {
   set_time_limit(120s)
@@ -24,14 +20,7 @@ test "recursion is refused exactly when following it never ends" {
       "fine"
     }
 
-    actual = match problem_with(plain.all)?.fault {
-      none => "fine"
-      some(:endless_growth(_)) => "grows"
-      some(:circular_definition(_)) => "circular"
-      some(_) => "something else"
-    }
-
-    expect (seed, actual) == (seed, expected)
+    expect (seed, fault_kind(plain.all)) == (seed, expected)
     counts.increment(expected)
   }
 
@@ -57,7 +46,7 @@ test "each step of a reported cycle is in the definitions, and leads to the next
   for seed in 0..5000 {
     var rng = random.new(seed)
     plain = Model { all: samples.new(edit rng).definitions }
-    problem = problem_with(plain.all) else continue
+    problem = problem_in(plain.all) else continue
     :endless_growth(steps) = problem.fault else continue
     expect steps[0].wraps and problem.place == :definition(steps[0].definition)
     for at, step in steps {
@@ -79,7 +68,7 @@ test "the output has one stable definition for each use that the model reaches" 
     var rng = random.new(seed)
     sample = samples.new(edit rng)
     plain = Model { all: sample.definitions }
-    if problem_with(plain.all) is not none { continue }
+    if not is_valid(plain.all) { continue }
     roots = List.filled_by(2, _ => sample.use(edit rng))
     if not clashes(plain, roots).is_empty() { continue }
     expansion = expand(plain.all, roots)

@@ -1,12 +1,12 @@
 // Compares random built records with the model's, which writes each one out by hand.
 
 import random
-import ../schemas { Field, Schema, check, expand, parse }
+import ../schemas { Field, Schema, expand, parse }
 import ./generators/built_samples
 import ./models/model { Model }
 import ./models/naming_model { possible_names }
 import ./support/naming { with_uses }
-import ./support/results { is_valid }
+import ./support/results { fault_kind, is_valid }
 
 // The model sorts an argument's members by their text, which for records isn't the package's order.
 // So the members of a union that it may have sorted can be in any order.
@@ -102,25 +102,15 @@ test "definitions without parameters are refused exactly when the model can't bu
   for seed in 0..3000 {
     var rng = random.new(seed)
     plain = Model { all: built_samples.new(edit rng, has_parameters: false) }
-    verdict = {
-      check(plain.all)
-      "fine"
-    } catch problem {
-      match problem.fault {
-        // The model's comparisons wouldn't end.
-        :circular_definition(_) => continue
-        :spread_cycle(_) => "a cycle"
-        :not_a_record(_) => "not a record"
-        :nothing_to_remove(_) => "nothing to remove"
-        :unmet_requirement(_) => "unmet"
-        else => panic("{problem}")
-      }
-    }
+    kind = fault_kind(plain.all)
 
+    // The model's comparisons wouldn't end.
+    if kind == "circular" { continue }
     is_fine = plain.all[..3].all(definition => can_be_built(plain, definition.body))
-    expect (seed, verdict == "fine") == (seed, is_fine)
-    counts.increment(verdict)
+    expect (seed, kind == "fine") == (seed, is_fine)
+    counts.increment(kind)
   }
 
-  expect counts.size == 5 and counts.all((_, count) => count >= 100)
+  expect counts.keys().sorted() == ["a cycle", "fine", "not a record", "nothing to remove", "unmet"]
+  expect counts.all((_, count) => count >= 100)
 }

@@ -1,10 +1,11 @@
 // A built record as an argument or as a requirement.
 
 import ../schemas { expand_text }
-import ./support/resources { resources, with_resources }
+import ./support/resources { resources }
+import ./support/results { output }
 
 test "a built argument equals the same record written out, and gets its name" {
-  expect with_resources("", [
+  expect output(resources, [
     `Page<{ ...Secret, id: string }>`,
     `Page<{ id: string, hash: string }>`,
   ])
@@ -34,26 +35,26 @@ test "a copy of a definition isn't that definition" {
 
 test "a built record meets a requirement by the fields that it ends up with" {
   expect expand_text(resources, ["Page<Stored<Secret>>"]) succeeds
-  expect with_resources("", ["Page<Patch<User>>"])
+  expect output(resources, ["Page<Patch<User>>"])
     == `in root 1: Page<Patch<User>> requires T: { id: string }, but T.id is optional`
-  expect with_resources("", ["Page<New<User>>"])
+  expect output(resources, ["Page<New<User>>"])
     == `in root 1: Page<New<User>> requires T: { id: string }, but T.id is missing`
-  expect with_resources("", [`Page<{ ...Secret, id: 1 }>`])
-    == with_resources("", [`Page<{ hash: string, id: 1 }>`])
+  expect output(resources, [`Page<{ ...Secret, id: 1 }>`])
+    == output(resources, [`Page<{ hash: string, id: 1 }>`])
 }
 
 test "a built record can be a requirement" {
   source = `type Like<T: {}, U: { ...T, id: string }> = null type N<T: { ...User, -secret }> = 1`
-  expect with_resources(source, ["Like<Secret, Stored<Secret>>"]).starts_with("type Like_of_")
-  expect with_resources(source, ["Like<Secret, User>"])
+  expect output(resources + source, ["Like<Secret, Stored<Secret>>"]).starts_with("type Like_of_")
+  expect output(resources + source, ["Like<Secret, User>"])
     == `in root 1: Like<Secret, User> requires U: { hash: string, id: string }, but U.hash is missing`
-  expect with_resources(source, ["N<User>"]) == "type N_of_User = 1"
-  expect with_resources(source, ["N<New<User>>"]).ends_with("but T.id is missing")
+  expect output(resources + source, ["N<User>"]) == "type N_of_User = 1"
+  expect output(resources + source, ["N<New<User>>"]).ends_with("but T.id is missing")
 }
 
 test "a use is checked even if it's only spread, or its field is removed or replaced" {
   record =
     each(`{ ...Page<Secret> }`, `{ a: Page<Secret>, -a }`, `{ a: Page<Secret>, ...{ a: 1 } }`)
-  expect with_resources("type Early = \{ ...A } type A = {record}")
+  expect output("{resources} type Early = \{ ...A } type A = {record}")
     == `in A: Page<Secret> requires T: { id: string }, but T.id is missing`
 }

@@ -2,17 +2,19 @@
 
 import ../schemas { Problem, expand_text, to_json_schema }
 import ./support/pieces { chain, nested, nesting_limit }
-import ./support/resources { resources, with_resources }
+import ./support/resources { resources }
+import ./support/results { output }
 
 test "entries apply from left to right, and a field takes the place of the one it replaces" {
-  expect with_resources(`type Public = { ...User, url: string, -secret, age: integer }`, ["Public"])
-    == `type Public = { name: string, id: string, age: integer, url: string }`
-  expect with_resources(`type R = { a: 1, b: 2, -a, ...{ a: 3 } }`, ["R"])
+  expect output(resources + `type Public = { ...User, url: string, -secret, age: integer }`, [
+    "Public",
+  ]) == `type Public = { name: string, id: string, age: integer, url: string }`
+  expect output(resources + `type R = { a: 1, b: 2, -a, ...{ a: 3 } }`, ["R"])
     == `type R = { b: 2, a: 3 }`
 }
 
 test "a definition's fields are copied in its order, and a written argument's are sorted" {
-  expect with_resources("", ["Patch<New<User>>"]) == `
+  expect output(resources, ["Patch<New<User>>"]) == `
     type Patch_of_New_of_User = { name?: string, secret?: Secret, age?: integer }
     type Secret = { hash: string }
     `
@@ -61,7 +63,7 @@ test "a built record comes out as it would if it were written by hand" {
 
 test "an application that's only spread or removed takes no name" {
   source = `type Page_of_User = 1 type A = { ...Page<User>, -items, a: Page<User>, -a }`
-  expect with_resources(source, ["A", "Page_of_User"]) == "type A = \{}\ntype Page_of_User = 1"
+  expect output(resources + source, ["A", "Page_of_User"]) == "type A = \{}\ntype Page_of_User = 1"
 }
 
 // Each link of a chain in these tests defines CNEXT from CHERE.
@@ -72,7 +74,7 @@ test "200 spreads in a row work, in either order" {
   source = `type Same<T> = T type Copy<T: {}> = { ...T } `
     + chain(first, "type CNEXT = {link}", 200, each(false, true))
   count = if link.contains("NEXT") { 201 } else { 1 }
-  expect with_resources("{source} type A = \{ ...C200 }", ["A"])
+  expect output("{resources} {source} type A = \{ ...C200 }", ["A"])
     == "type A = \{ {List.filled_by(count, n => "f{n}: null").join(", ")} }"
 }
 
@@ -98,12 +100,12 @@ test "whether a chain is too deep depends on neither its order nor the roots" {
 
 test "aliases between spreads don't count as nesting" {
   aliases = chain(first, "type CNEXT = CHERE", 5000, each(false, true))
-  expect with_resources(aliases, [`{ ...C5000 }`]) == ""
+  expect output(resources + aliases, [`{ ...C5000 }`]) == ""
 }
 
 test "a definition that's spread twice at each step is laid out once" {
   source = chain(first, `type CNEXT = { ...CHERE, ...?CHERE }`, 100)
-  expect with_resources(source, ["C100"]) == `type C100 = { f0?: null }`
+  expect output(resources + source, ["C100"]) == `type C100 = { f0?: null }`
 }
 
 test "a deep argument can be spread deep in a body, just as it can be named there" {

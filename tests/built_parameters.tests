@@ -1,18 +1,20 @@
 // Inside a definition, a record that spreads a parameter has to meet a requirement whatever the
 // argument is.
 
-import ./support/resources { with_resources }
+import ./support/resources { resources }
+import ./support/results { output }
 
 test "a spread parameter may replace an earlier field" {
-  expect with_resources(`type Good<T: {}> = Page<{ ...T, id: string }>`) == ""
-  expect with_resources(`type Bad<T: {}> = Page<{ id: string, ...T }>`)
+  expect output(resources + `type Good<T: {}> = Page<{ ...T, id: string }>`) == ""
+  expect output(resources + `type Bad<T: {}> = Page<{ id: string, ...T }>`)
     == `in Bad: Page<{ id: string, ...T }> requires T: { id: string }, but T.id is optional`
-  expect with_resources(`type Bad<T: { id: "a" | "b" }> = Page<{ id: string, ...T }>`) == ""
+  expect output(resources + `type Bad<T: { id: "a" | "b" }> = Page<{ id: string, ...T }>`) == ""
 }
 
 fn passed_on(parameters: Str, argument: Str, requirement: Str) -> Text {
-  with_resources(
-    "type Needs<{parameters}, Given: {requirement}> = null"
+  output(
+    resources
+      + "type Needs<{parameters}, Given: {requirement}> = null"
       + " type Use<{parameters}> = Needs<T, U, {argument}>"
   )
 }
@@ -70,5 +72,5 @@ test "fields from two records that each fit a parameter may not fit it together"
     type Narrow<T, U: T> = null
     type Mix<T: {}, A: T, B: T> = Narrow<T, { ...A, ...{ ...B, a: 1, -a } }>
     `
-  expect with_resources(source).starts_with("in Mix: Narrow<")
+  expect output(resources + source).starts_with("in Mix: Narrow<")
 }

@@ -1,9 +1,9 @@
 // Recursion through built records.
 
-import ../schemas { Problem }
+import ../schemas { Problem, parse }
 import ./support/pieces { chain }
-import ./support/resources { with_resources }
-import ./support/results { problem_in, verdict }
+import ./support/resources { resources }
+import ./support/results { output, problem_in, verdict }
 
 test "a spread that leads back to its own definition is refused with the cycle" {
   (source, cycle) = each(
@@ -21,14 +21,14 @@ test "a spread that leads back to its own definition is refused with the cycle" 
     ),
   )
 
-  expect with_resources(source) == "in A: spreads need each other forever: {cycle}"
+  expect output(resources + source) == "in A: spreads need each other forever: {cycle}"
 }
 
-expect problem_in(`type A = { ...B } type B = { ...A }`)
+expect problem_in(parse(`type A = { ...B } type B = { ...A }`))
   == Problem { place: :definition("A"), fault: :spread_cycle(["A", "B"]) }
 
 test "recursion through a field that names a definition or an application is accepted" {
-  expect with_resources(`type Node = { kids: list<Stored<Node>> }`, ["Node"]) == `
+  expect output(resources + `type Node = { kids: list<Stored<Node>> }`, ["Node"]) == `
     type Node = { kids: list<Stored_of_Node> }
     type Stored_of_Node = { kids: list<Stored_of_Node>, id: string, created: string }
     `
@@ -39,13 +39,13 @@ test "recursion through a field that names a definition or an application is acc
     (`type A = { ...B<{ a: 1 }> } type B<T: { ...A }> = { a: 1 }`, `type A = { a: 1 }`),
   )
 
-  expect with_resources(source, ["A"]) == expected
+  expect output(resources + source, ["A"]) == expected
 }
 
 test "the old faults of recursion are the same beside spreads" {
   source = each(`type A = B type B = A | null`, `type A<T> = A<list<T>>`)
-  expect with_resources("type First = \{ ...Stored<User> } {source}") == verdict(source)
-  expect with_resources(`type B = { ...A } type A = A`) == verdict("type A = A")
+  expect output("{resources} type First = \{ ...Stored<User> } {source}") == verdict(source)
+  expect output(resources + `type B = { ...A } type A = A`) == verdict("type A = A")
 }
 
 test "an argument grows by the record that it builds" {
@@ -73,7 +73,7 @@ test "a parameter that's spread counts as wrapped" {
     == "in G: recursion grows forever: G wraps T in G<{argument}>"
 }
 
-expect with_resources(`type G<T: {}> = { next: G<{ ...T, x: string }> }`)
+expect output(resources + `type G<T: {}> = { next: G<{ ...T, x: string }> }`)
   == `in G: recursion grows forever: G wraps T in G<{ ...T, x: string }>`
 
 test "a message shows what's left of a record that spreads parameters" {
@@ -85,7 +85,7 @@ test "a message shows what's left of a record that spreads parameters" {
     (`{ ...T, ...New<T> }`, `{ ...T, ...{ ...T, -id } }`),
   )
 
-  expect with_resources("type G<T: \{ id: string }, U: \{}> = list<G<{argument}, \{}>>")
+  expect output("{resources} type G<T: \{ id: string }, U: \{}> = list<G<{argument}, \{}>>")
     == "in G: recursion grows forever: G wraps T in G<{shown}, \{}>"
 }
 

@@ -1,22 +1,22 @@
 // Records that can't be built.
 
-import ../schemas { NotARecord, Problem }
-import ./support/resources { with_resources }
-import ./support/results { problem_in }
+import ../schemas { NotARecord, Problem, parse }
+import ./support/resources { resources }
+import ./support/results { output, problem_in }
 
 const aliases = `type Same<T> = T type Counts = map<integer> type Outer<T: {}> = list<Stored<T>> `
 
 test "only a record can be spread" {
   source = each(`map<string>`, `Secret | User`, `list<User>`, `any`, `"a"`)
   reason = "{source} can't be spread, since it isn't a record"
-  expect with_resources("type A = list<\{ a: \{ ...{source} }, -a }>") == "in A: {reason}"
-  expect with_resources("", ["User", "\{ ...?{source} }"]) == "in root 2: {reason}"
+  expect output("{resources} type A = list<\{ a: \{ ...{source} }, -a }>") == "in A: {reason}"
+  expect output(resources, ["User", "\{ ...?{source} }"]) == "in root 2: {reason}"
 }
 
 test "a name is followed through its aliases" {
-  expect with_resources(aliases + `type A = { ...Same<Counts> }`)
+  expect output(resources + aliases + `type A = { ...Same<Counts> }`)
     == "in A: Same<Counts> can't be spread, since it may be map<integer>, which isn't a record"
-  expect problem_in(`type A = { ...B } type B = 1`) == Problem {
+  expect problem_in(parse(`type A = { ...B } type B = 1`)) == Problem {
     place: :definition("A"),
     fault: :not_a_record(NotARecord { schema: "B", leads_to: "1" }),
   }
@@ -29,13 +29,13 @@ test "a parameter can be spread only if its requirement could be" {
     (`T: Secret | User`, `Secret | User`),
     (`T: U, U`, `any`),
   )
-  expect with_resources("{aliases} type Y<{parameters}> = \{ ...T }")
+  expect output("{resources} {aliases} type Y<{parameters}> = \{ ...T }")
     == "in Y: T can't be spread, since it may be {end}, which isn't a record"
 }
 
 test "a requirement can lead to its record through aliases, parameters and spreads" {
   parameters = each(`T: Same<User>`, `T: U, U: {}`, `T: { ...U }, U: {}`, `T: { next?: Patch<T> }`)
-  expect with_resources("{aliases} type Y<{parameters}> = \{ ...Same<T> }") == ""
+  expect output("{resources} {aliases} type Y<{parameters}> = \{ ...Same<T> }") == ""
 }
 
 test "a requirement can't spread its own parameter" {
@@ -45,7 +45,7 @@ test "a requirement can't spread its own parameter" {
     (`T: A<T>`, "T -> T"),
     (`T: U, U: { ...T }`, "T -> U -> T"),
   )
-  expect with_resources("type A<{parameters}> = \{ ...T }")
+  expect output("{resources} type A<{parameters}> = \{ ...T }")
     == "in A: a parameter is its own requirement: {cycle}"
 }
 
@@ -61,47 +61,48 @@ test "a bad argument is refused where it's written, however it's passed on" {
   source = "type Early = list<X> {aliases} {passer}"
   argument = each(`map<string>`, `Secret | User`)
   reason = "{argument} can't be spread, since it isn't a record"
-  expect with_resources("{source} type X = P<{argument}>") == "in X: {reason}"
-  expect with_resources("{source} type X = P<User>", ["P<{argument}>"]) == "in root 1: {reason}"
+  expect output("{resources} {source} type X = P<{argument}>") == "in X: {reason}"
+  expect output("{resources} {source} type X = P<User>", ["P<{argument}>"]) == "in root 1: {reason}"
 }
 
 test "a default passes a parameter on, even where the argument is given" {
-  expect with_resources(`type F<T: {}, U: {} = T> = { ...U }`, ["F<map<string>, User>"])
+  expect output(resources + `type F<T: {}, U: {} = T> = { ...U }`, ["F<map<string>, User>"])
     == "in root 1: map<string> can't be spread, since it isn't a record"
 }
 
 test "a map or a union can't be passed on to a spread, but a record can" {
-  expect with_resources(aliases + `type X = Outer<map<string>>`)
+  expect output(resources + aliases + `type X = Outer<map<string>>`)
     == "in X: map<string> can't be spread, since it isn't a record"
-  expect with_resources(aliases + `type X = Outer<User | Secret>`)
+  expect output(resources + aliases + `type X = Outer<User | Secret>`)
     == "in X: Secret | User can't be spread, since it isn't a record"
-  expect with_resources(aliases + `type X = Outer<User>`) == ""
-  expect with_resources(aliases + `type X<T: map<any>> = Outer<T>`)
+  expect output(resources + aliases + `type X = Outer<User>`) == ""
+  expect output(resources + aliases + `type X<T: map<any>> = Outer<T>`)
     == "in X: T can't be spread, since it may be map<any>, which isn't a record"
 }
 
 test "a parameter that's only a field or a requirement of what's spread needn't be a record" {
   source = `type A<T: {}, U: T> = { ...U, ...{ t: T } } type X = A<map<any>, User>`
-  expect with_resources(source) == ""
+  expect output(resources + source) == ""
 }
 
 test "a definition that relies on a bad one isn't blamed for it" {
   early = each(`Page<Bad>`, `{ ...Bad }`, `Stored<Bad>`)
   bad = each(`Copy<User | { id: "a" }>`, `{ ...User | { id: "a" } }`, `Copy<1>`)
   source = "type Early = {early} type Bad = {bad} type Copy<T: \{}> = \{ ...T }"
-  expect with_resources(source).starts_with("in Bad: ")
+  expect output(resources + source).starts_with("in Bad: ")
 }
 
 test "a bad default is refused in its own definition" {
   parameters = each(`U: {} = map<1>`, `T: {} = map<1>, U: {} = T`)
-  expect with_resources("type Early = A type A<{parameters}> = \{ ...U }")
+  expect output("{resources} type Early = A type A<{parameters}> = \{ ...U }")
     == "in A: map<1> can't be spread, since it isn't a record"
 }
 
 test "an argument that doesn't meet its requirement is refused for that" {
   reason = `Stored<1> requires T: {}, but T may be 1, which doesn't fit {}`
-  expect with_resources(`type A = { ...Stored<1> }`) == "in A: {reason}"
-  expect with_resources(`type A<T: {} = 1> = { ...T }`) == "in A: {reason.replace("Stored", "A")}"
+  expect output(resources + `type A = { ...Stored<1> }`) == "in A: {reason}"
+  expect output(resources + `type A<T: {} = 1> = { ...T }`)
+    == "in A: {reason.replace("Stored", "A")}"
 }
 
 fn not_there(place: Str, field: Str) -> Text {
@@ -109,9 +110,9 @@ fn not_there(place: Str, field: Str) -> Text {
 }
 
 test "a field that isn't there can't be removed" {
-  expect with_resources(`type Z = { ...User, -secrte }`) == not_there("Z", "secrte")
-  expect with_resources("", [`Page<{ id: "a", -"a b" }>`]) == not_there("root 1", `"a b"`)
-  expect problem_in(`type A = { -a }`)
+  expect output(resources + `type Z = { ...User, -secrte }`) == not_there("Z", "secrte")
+  expect output(resources, [`Page<{ id: "a", -"a b" }>`]) == not_there("root 1", `"a b"`)
+  expect problem_in(parse(`type A = { -a }`))
     == Problem { place: :definition("A"), fault: :nothing_to_remove("a") }
 
   record = each(
@@ -121,7 +122,8 @@ test "a field that isn't there can't be removed" {
     `{ id: 1, ...{ -id } }`,
     `{ a: list<{ -id }>, -a }`,
   )
-  expect with_resources("type Early = Page<\{ ...A }> type A = {record}") == not_there("A", "id")
+  expect output("{resources} type Early = Page<\{ ...A }> type A = {record}")
+    == not_there("A", "id")
 }
 
 test "a parameter's field is there only if its requirement lists it without a ?" {
@@ -134,7 +136,7 @@ test "a parameter's field is there only if its requirement lists it without a ?"
     `type W<T: User> = { ...New<T>, -id }`,
     `type W<T: {}, U = { ...T, -id }> = null`,
   )
-  expect with_resources(source) == not_there("W", "id")
+  expect output(resources + source) == not_there("W", "id")
 }
 
 test "a field can be removed if it's there for every argument" {
@@ -147,7 +149,7 @@ test "a field can be removed if it's there for every argument" {
     `type W<T: User> = { ...T, ...New<T>, -id }`,
     `type W<T: {}> = { ...Stored<T>, -id }`,
   )
-  expect with_resources(source) == ""
+  expect output(resources + source) == ""
 }
 
 test "an argument that lacks a field which is removed from it doesn't meet its requirement" {
@@ -158,5 +160,6 @@ test "an argument that lacks a field which is removed from it doesn't meet its r
       "F<Secret, \{ hash: string }>",
     ),
   )
-  expect with_resources(source) == "in A: {use} requires T: \{ id: string }, but T.id is missing"
+  expect output(resources + source)
+    == "in A: {use} requires T: \{ id: string }, but T.id is missing"
 }

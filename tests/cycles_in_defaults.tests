@@ -1,6 +1,6 @@
 // Tests that a cycle of spreads names the defaults that its spreads are written in.
 
-import ../schemas { CycleInDefaults, DefaultOf, Problem, expand_text }
+import ../schemas { CycleInDefaults, DefaultOf, Problem, expand_text, parse }
 import ./support/results { problem_in, verdict }
 
 const shared = `
@@ -21,7 +21,7 @@ test "a cycle names the default that has its spread" {
 
 test "a calling program gets each such default as a value" {
   source = `type A = { a: Change<B> } type B = { b: Hold } type Hold<T = { ...A }> = null`
-  expect problem_in("{shared} {source}") == Problem {
+  expect problem_in(parse("{shared} {source}")) == Problem {
     place: :definition("A"),
     fault: :spread_cycle_in_defaults(CycleInDefaults {
       definitions: ["A", "B"],

@@ -1,4 +1,5 @@
 import ../schemas { Problem, expand_text }
+import ./support/results { output }
 
 const source = `
   type User = { name: string, id: Id<User>, team?: Id<Team> }
@@ -15,12 +16,8 @@ const source = `
   type Box_of_null = "written by hand"
   `
 
-fn output(roots: [Str]) -> Text {
-  expand_text(source, roots).text() catch e { "{e}" }
-}
-
 test "the output has what the roots reach, and not an argument that's never used" {
-  expect output(["Result<Page<User>>"]) == `
+  expect output(source, ["Result<Page<User>>"]) == `
     type Error = { message: string }
     type Id_of_Team = string
     type Id_of_User = string
@@ -28,7 +25,7 @@ test "the output has what the roots reach, and not an argument that's never used
     type Result_of_Page_of_User = { ok: true, value: Page_of_User } | { ok: false, error: Error }
     type User = { name: string, id: Id_of_User, team?: Id_of_Team }
     `
-  expect output([]) == ""
+  expect output(source, []) == ""
 }
 
 test "a root can be any schema, and an instance says where it came from" {
@@ -41,12 +38,12 @@ test "a root can be any schema, and an instance says where it came from" {
 }
 
 test "recursion refers back to the same definitions" {
-  expect output(["Tree<1>"]) == `type Tree_of_1 = { value: 1, children: list<Tree_of_1> }`
-  expect output(["Swap<1, 2>"]) == `
+  expect output(source, ["Tree<1>"]) == `type Tree_of_1 = { value: 1, children: list<Tree_of_1> }`
+  expect output(source, ["Swap<1, 2>"]) == `
     type Swap_of_1_and_2 = { head: 1, tail?: Swap_of_2_and_1 }
     type Swap_of_2_and_1 = { head: 2, tail?: Swap_of_1_and_2 }
     `
-  expect output(["Loose<1>"]) == `
+  expect output(source, ["Loose<1>"]) == `
     type Loose_of_1 = { item: 1, next?: Loose_of_1_or_null }
     type Loose_of_1_or_null = { item: 1 | null, next?: Loose_of_1_or_null }
     `
@@ -61,26 +58,26 @@ test "equal applications share one definition, whichever comes first" {
 
   both = expand_text(source, [first, second])
   expect both.roots[0] == both.roots[1]
-  expect both.text() == output([first]) and both.text() == output([second])
+  expect both.text() == output(source, [first]) and both.text() == output(source, [second])
 }
 
 test "a union is flattened once its arguments are in place" {
-  expect output(["Maybe<null | string>"]) == "type Maybe_of_null_or_string = null | string"
-  expect output(["Maybe<null>"]) == "type Maybe_of_null = null"
+  expect output(source, ["Maybe<null | string>"]) == "type Maybe_of_null_or_string = null | string"
+  expect output(source, ["Maybe<null>"]) == "type Maybe_of_null = null"
 }
 
 test "a root is checked as any use is" {
-  expect output(["User", "Page<Error>"])
+  expect output(source, ["User", "Page<Error>"])
     == `in root 2: Page<Error, string> requires T: { id: string }, but T.id is missing`
-  expect output(["Id<Page<Error>>"]).ends_with("T.id is missing")
-  expect output(["Box<T>"]) == "in root 1: T isn't defined"
-  expect output(["Box"]) == "in root 1: Box takes 1 argument, but is given 0"
+  expect output(source, ["Id<Page<Error>>"]).ends_with("T.id is missing")
+  expect output(source, ["Box<T>"]) == "in root 1: T isn't defined"
+  expect output(source, ["Box"]) == "in root 1: Box takes 1 argument, but is given 0"
 }
 
 test "a name that was written by hand is never shared with an application" {
-  expect output(["Box<null>", "Box_of_null"])
+  expect output(source, ["Box<null>", "Box_of_null"])
     == "in root 2: Box<null> and Box_of_null would both be named Box_of_null"
-  expect output(["Box_of_null"]) == `type Box_of_null = "written by hand"`
+  expect output(source, ["Box_of_null"]) == `type Box_of_null = "written by hand"`
 }
 
 test "an argument whose name copies a hash is refused, and doesn't share that name" {
@@ -128,7 +125,7 @@ test "an alias stays in the output, as a reference" {
 
 test "an alias that has its own application's name is refused only once a root reaches it" {
   definitions = "{page_of_users} type Page_of_User = Page<User>"
-  expect (expand_text(definitions, ["Page_of_User"]).text() catch e { "{e}" })
+  expect output(definitions, ["Page_of_User"])
     == "in Page_of_User: Page_of_User and Page<User> would both be named Page_of_User"
   expect expand_text(definitions, []) succeeds
 }

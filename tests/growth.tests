@@ -1,4 +1,4 @@
-import ../schemas { GrowthStep, Problem }
+import ../schemas { GrowthStep, Problem, parse }
 import ./support/results { problem_in, verdict }
 
 test "ordinary recursion is accepted" {
@@ -44,7 +44,7 @@ test "the cycle responsible is reported, and nothing that only leads to it" {
     ]),
   }
 
-  expect problem_in(source) == expected
+  expect problem_in(parse(source)) == expected
 }
 
 test "growth that takes two rounds is found" {

@@ -1,11 +1,11 @@
 import random
 import ../schemas {
-  Concrete, Definition, Expansion, Problem, Schema, check, expand, expand_text, parse,
-  to_json_schema,
+  Concrete, Definition, Expansion, Problem, Schema, expand, expand_text, parse, to_json_schema,
 }
 import ./generators/built_samples
 import ./generators/samples
 import ./support/pieces { chain, nested, nesting_limit, repeated, too_deep }
+import ./support/results { problem_in }
 
 test "max_steps stops each kind of exponential work" {
   source = each(
@@ -176,15 +176,9 @@ test "no description is larger than max_steps allows, whatever it's of and whate
 
 test "check counts its work against max_steps" {
   definitions = parse(`type A = { a: list<string> } type B = A`)
-  message = {
-    check(definitions, 0)
-    "accepted"
-  } catch problem {
-    "{problem}"
-  }
-
-  expect message == "in A: the work takes more than max_steps, which is 0"
-  expect check(definitions, 1000) succeeds
+  expect problem_in(definitions, 0)?.text()
+    == "in A: the work takes more than max_steps, which is 0"
+  expect problem_in(definitions, 1000) is none
 }
 
 test "a definition in the output can be too deep to parse again" {

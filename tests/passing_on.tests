@@ -1,25 +1,11 @@
 // Tests that a definition which passes its parameters on is refused only if it has to be.
 
 import random { Rng }
-import ../schemas { Definition, Field, Parameter, Problem, Schema, check, expand }
+import ../schemas { Definition, Field, Parameter, Problem, Schema, expand }
 import ./generators/samples { Sample }
 import ./models/model { Model }
 import ./support/naming { clashes }
-import ./support/results { is_valid }
-
-fn verdict_on(definitions: [Definition]) -> Text {
-  check(definitions) catch problem {
-    return match problem.fault {
-      :endless_growth(_) => "grows"
-      :circular_definition(_) => "circular"
-      :circular_requirement(_) => "circular bound"
-      :unmet_requirement(_) => "unmet"
-      else => "{problem}"
-    }
-  }
-
-  "fine"
-}
+import ./support/results { fault_kind, is_valid }
 
 test "definitions with requirements, and their roots, are accepted exactly when the model's are" {
   set_time_limit(120s)
@@ -29,7 +15,7 @@ test "definitions with requirements, and their roots, are accepted exactly when 
     sample = samples.new(edit rng, has_requirements: true)
     plain = Model { all: sample.definitions }
     expected = plain.verdict()
-    expect (seed, verdict_on(plain.all)) == (seed, expected)
+    expect (seed, fault_kind(plain.all)) == (seed, expected)
     counts.increment(expected)
     if expected != "fine" { continue }
 
@@ -117,8 +103,8 @@ test "a parameter can be passed on exactly when the widest argument that it allo
     if not has_parameter or not is_valid(plain.all) { continue }
 
     requirement = widened(edit rng, sample, worst, [])
-    expected = verdict_on(plain.all + passing(bounds, worst, requirement))
-    expect (seed, verdict_on(plain.all + passing(bounds, argument, requirement)))
+    expected = fault_kind(plain.all + passing(bounds, worst, requirement))
+    expect (seed, fault_kind(plain.all + passing(bounds, argument, requirement)))
       == (seed, expected)
     if expected == "fine" { accepted += 1 } else { refused += 1 }
   }
@@ -144,7 +130,7 @@ test "requirements that mention parameters are met exactly when the model's rule
     requirement = widened(edit rng, sample, start, names)
     plain = Model { all: sample.definitions + passing(bounds, argument, requirement) }
     expected = plain.verdict()
-    expect (seed, verdict_on(plain.all)) == (seed, expected)
+    expect (seed, fault_kind(plain.all)) == (seed, expected)
     counts.increment(expected)
   }
 
@@ -162,7 +148,7 @@ test "stating a definition's own requirements is always enough to use it" {
       if definition.parameters.any(parameter => parameter.name == definition.name) { continue }
       arguments: List<Schema> = definition.parameters.map(parameter => :named(parameter.name, []))
       alias = Definition { ..definition, name: "Alias", body: :named(definition.name, arguments) }
-      expect (seed, verdict_on(all + [alias])) == (seed, "fine")
+      expect (seed, fault_kind(all + [alias])) == (seed, "fine")
       checked += definition.parameters.count(parameter => parameter.requirement is not none)
     }
   }

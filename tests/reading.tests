@@ -3,15 +3,11 @@
 import random { Rng }
 import ../schemas { ParseError, RootParseError, expand_text, parse, parse_schema }
 import ./generators/samples
+import ./support/results { output }
 
 const api = "type Page<T> = \{ items: list<T> }\ntype User = \{ id: string }"
 
 const byte_order_mark = "\u{feff}"
-
-// Returns the expansion's definitions, or else the failure, as they print.
-fn output(source: Str, roots: [Str]) -> Text {
-  expand_text(source, roots).text() catch e { "{e}" }
-}
 
 test "a typo in a root says which root it's in, and where in that root" {
   expect output(api, ["User", "Page<User"])

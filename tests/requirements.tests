@@ -1,5 +1,5 @@
 import ../schemas { expand_text }
-import ./support/results { verdict }
+import ./support/results { output, verdict }
 
 const shared = `
   type Id = string
@@ -111,10 +111,6 @@ test "what was assumed while checking one member of a union isn't kept if it's r
 
   expect verdict(source)
     == "in Second: Strict<B> requires T: WantB, but T.a.tag may be 1, which doesn't fit 2"
-}
-
-fn output(source: Str, roots: [Str]) -> Text {
-  expand_text(source, roots).text() catch e { "{e}" }
 }
 
 test "a schema that has no finite value meets a requirement by its shape" {

@@ -2,6 +2,7 @@
 
 import ../schemas { Problem, expand_text, to_json_schema }
 import ./support/pieces { near_limit, nested, nesting_limit, repeated, too_deep }
+import ./support/results { output }
 
 const shared = `
   type Page<T: { id: string }, Cursor = string> = { items: list<T>, next?: Cursor }
@@ -12,10 +13,6 @@ const shared = `
 
 const box = `type Box<T = string> = { value: T }`
 
-fn output(source: Str, roots: [Str]) -> Text {
-  expand_text("{shared} {source}", roots).text() catch failure { "{failure}" }
-}
-
 fn names(source: Str, roots: [Str]) -> List<Text> {
   expand_text("{shared} {source}", roots).roots.map(root => "{root}")
 }
@@ -23,7 +20,7 @@ fn names(source: Str, roots: [Str]) -> List<Text> {
 test "a default is left out of a name, whether it's written or filled in" {
   roots: List<Str> = ["Page<User>", "Page<User, string>"]
   expect names("", roots) == ["Page_of_User", "Page_of_User"]
-  expect output("", roots) == `
+  expect output(shared, roots) == `
     type Page_of_User = { items: list<User>, next?: string }
     type User = { id: string }
     `
@@ -32,7 +29,7 @@ test "a default is left out of a name, whether it's written or filled in" {
 test "descriptions and messages still show every argument" {
   instance = expand_text(shared, ["Page<User>"]).definitions["Page_of_User"]
   expect instance.application == "Page<User, string>"
-  expect output("", ["Page<Problem>"])
+  expect output(shared, ["Page<Problem>"])
     == `in root 1: Page<Problem, string> requires T: { id: string }, but T.id is missing`
 }
 
@@ -42,7 +39,7 @@ test "an argument that isn't the default stays, even if it's an alias of it" {
 }
 
 test "defaults are left out inside arguments, and in JSON Schema" {
-  expect output("", ["Result<Page<User>>"]) == `
+  expect output(shared, ["Result<Page<User>>"]) == `
     type Page_of_User = { items: list<User>, next?: string }
     type Problem = { code: string }
     type Result_of_Page_of_User = { value: Page_of_User } | { error: Problem }
@@ -64,7 +61,7 @@ test "only the last arguments are left out" {
 test "if no argument is left, the name is the definition's" {
   expect names(box, ["Box", "Box<string>", "Box<null>", "Result<Box>"])
     == ["Box", "Box", "Box_of_null", "Result_of_Box"]
-  expect output(box, ["Box"]) == `type Box = { value: string }`
+  expect output(shared + box, ["Box"]) == `type Box = { value: string }`
   expect names(box, ["Result<null | Box>"]) == ["Result_of_Box_or_null"]
   odd = each("Terms_of_Use", "x".repeat(100))
   expect names("type {odd}<T = 1> = T", [odd]) == [odd]
@@ -72,7 +69,7 @@ test "if no argument is left, the name is the definition's" {
 
 test "an argument is compared with its default as applications are" {
   change = `type Change<T: {}, Body = { ...?T }> = { before: T, patch: Body }`
-  expect output(change, ["Change<User>", `Change<User, { id?: string }>`]) == `
+  expect output(shared + change, ["Change<User>", `Change<User, { id?: string }>`]) == `
     type Change_of_User = { before: User, patch: { id?: string } }
     type User = { id: string }
     `
@@ -111,9 +108,9 @@ test "words that only one application has need no hash" {
 }
 
 test "a short name is never shared with a definition's own" {
-  expect output("type Page_of_User = 1", ["Page<User>", "Page_of_User"])
+  expect output("{shared} type Page_of_User = 1", ["Page<User>", "Page_of_User"])
     == "in root 2: Page<User, string> and Page_of_User would both be named Page_of_User"
-  expect output("type Page_of_User<T = 1> = T", ["Page<User>", "Page_of_User"])
+  expect output("{shared} type Page_of_User<T = 1> = T", ["Page<User>", "Page_of_User"])
     == "in root 2: Page<User, string> and Page_of_User<1> would both be named Page_of_User"
 }
 
@@ -129,7 +126,7 @@ test "a large default costs little where something plainly different is given" {
 test "an argument can be given in place of a default that would be too deep" {
   deep = nested("list<_>", "1", nesting_limit - 2)
   source = `type Inner<T, U = list<list<T>>> = 1 type N<T, U = list<Inner<T>>> = 1`
-  expect output(source, ["N<{deep}>"]).ends_with(too_deep)
+  expect output(shared + source, ["N<{deep}>"]).ends_with(too_deep)
   found = names(source, ["N<{deep}, list<1>>", "N<1>"])
   expect found[0].starts_with("N_of_list_of_") and found[1] == "N_of_1"
 }
@@ -137,7 +134,7 @@ test "an argument can be given in place of a default that would be too deep" {
 test "a deep default is left out deep in a body" {
   default = nested(`{ a: _ }`, `{ ...{ b: T } }`, near_limit)
   source = "type N<T, U = {default}> = 1 type W<T> = {nested(`{ a: _ }`, "T", near_limit)}"
-  expect output(source, ["W<N<2>>"])
+  expect output(shared + source, ["W<N<2>>"])
     == "type N_of_2 = 1\ntype W_of_N_of_2 = {nested(`{ a: _ }`, "N_of_2", near_limit)}"
 }
 

@@ -1,5 +1,3 @@
-import ../../schemas
-
 // The definitions that the tests of built records share.
 pub const resources = `
   type Stored<T: {}> = { ...T, id: string, created: string }
@@ -9,8 +7,3 @@ pub const resources = `
   type Secret = { hash: string }
   type User = { name: string, id: string, secret: Secret, age?: integer }
   `
-
-// Adds some definitions to those, and returns the expansion or the failure, as it prints.
-pub fn with_resources(source: Str, roots: [Str] = []) -> Text {
-  schemas.expand_text("{resources} {source}", roots).text() catch failure { "{failure}" }
-}

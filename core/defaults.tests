@@ -47,7 +47,7 @@ test "arguments aren't needed from the last back, while they equal their default
   expect needed([written]) == [count]
 }
 
-test "a default that's too deep to fill in isn't equal, and leaves nothing open" {
+test "a default that's too deep for one use isn't equal there, and is filled in for the next" {
   deep = nested("list<_>", "1", nesting_limit - 2)
   expect needed(["Outer<{deep}, Inner<1>>", "Outer<2>"]) == [2, 1]
 }

@@ -20,7 +20,7 @@ fn owner_of(written: Str) -> Text? {
   resolver.describe(try owner(edit resolver, generics, words))
 }
 
-test "an argument goes to the innermost application that can take it" {
+test "in a name's words, an argument goes to the innermost application that can take it" {
   (words, expected) = each(
     ("Page<0> 1", "Page<1, string>"),
     ("Result<0> Page<0> 1 2", "Result<Page<1, 2>, null>"),
@@ -32,12 +32,12 @@ test "an argument goes to the innermost application that can take it" {
   expect owner_of(words) == expected
 }
 
-test "an application can't take an argument that an outer one has to have" {
+test "in a name's words, an application can't take an argument that an outer one has to have" {
   expect owner_of("Pair<0,0> Page<0> 1 2") == "Pair<Page<1, string>, 2>"
   expect owner_of("Pair<0,0> Page<0> 1 Page<0> 2 3") == "Pair<Page<1, Page<2, string>>, 3>"
 }
 
-test "an application can't end with an argument that it would leave out" {
+test "in a name's words, an application can't end with an argument that it would leave out" {
   expect owner_of("Result<0> Page<0> 1 string") == "Result<Page<1, string>, string>"
   expect owner_of("Result<0> Echo<0> 1 1") == "Result<Echo<1, 1>, 1>"
   expect owner_of("Result<0> Echo<0> 1 2") == "Result<Echo<1, 2>, null>"

@@ -50,7 +50,7 @@ test "a union's order doesn't depend on what was seen first" {
   expect results[1].1 == "User | list<1> | list<2> | null"
 }
 
-test "members that differ only inside have one order, however they're written" {
+test "a union's members that differ only inside have one order, however they're written" {
   (first, second) = each(
     (`list<1 | 2>`, `list<1 | 2 | 3>`),
     (`list<1 | 2 | 3>`, `list<1 | 3>`),

@@ -1,3 +1,5 @@
+// Compares recursion and expansion with the model's, on random definitions.
+
 import random
 import ../schemas { GrowthStep, Schema, expand, parse }
 import ./generators/samples

@@ -27,7 +27,7 @@ fn is_same(ours: Schema, by_hand: Schema) -> Bool {
   }
 }
 
-test "whatever is accepted can be built, meets its requirements, and comes out as by hand" {
+test "an accepted built record can be built by hand, meets its requirements and is the same" {
   set_time_limit(120s)
   var compared = 0
   for seed in 0..12_000 {

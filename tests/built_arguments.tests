@@ -12,7 +12,7 @@ test "a built argument equals the same record written out, and gets its name" {
     == `type Page_of_record_hash_id_d72450be4b91b64f = { items: list<{ hash: string, id: string }> }`
 }
 
-test "it does so wherever it is in the argument" {
+test "a built record anywhere in an argument equals the same record written out" {
   (built, by_hand) = each(
     (`list<{ ...?Secret }>`, `list<{ hash?: string }>`),
     (`{ a: map<{ ...New<User>, -secret, -name }> }`, `{ a: map<{ age?: integer }> }`),
@@ -27,7 +27,7 @@ test "it does so wherever it is in the argument" {
     == expand_text(source, ["Hold<{by_hand}, \{ x: {by_hand} }>"])
 }
 
-test "a copy of a definition isn't that definition" {
+test "a record that spreads a definition isn't the same argument as that definition" {
   [copied, named] = expand_text(resources, [`Page<{ ...User }>`, "Page<User>"]).roots
     else panic("there are two roots")
   expect copied != named

@@ -23,7 +23,7 @@ test "a definition's fields are copied in its order, and a written argument's ar
     == [`{ id: string, z: null, created: string }`]
 }
 
-test "README.md's three forms of a resource" {
+test "the three forms of a resource come out as README.md shows" {
   source = `
     type Stored<T: {}> = { ...T, id: string, created: string }
     type New<T: { id: string }> = { ...T, -id }
@@ -69,7 +69,7 @@ test "an application that's only spread or removed takes no name" {
 // Each link of a chain in these tests defines CNEXT from CHERE.
 const first = `type C0 = { f0: null }`
 
-test "200 spreads in a row work, in either order" {
+test "a chain of 200 spreads is built, whichever end is defined first" {
   link = each(`{ ...CHERE, fNEXT: null }`, `Same<{ ...Same<Copy<CHERE>> }>`, `Copy<CHERE>`)
   source = `type Same<T> = T type Copy<T: {}> = { ...T } `
     + chain(first, "type CNEXT = {link}", 200, each(false, true))
@@ -78,13 +78,13 @@ test "200 spreads in a row work, in either order" {
     == "type A = \{ {List.filled_by(count, n => "f{n}: null").join(", ")} }"
 }
 
-test "the last of such a chain has every field in order, well within a million steps" {
+test "a chain of 200 spreads that each add a field gives them all in order, within 200,000 steps" {
   source = chain(first, `type CNEXT = { ...CHERE, fNEXT: null }`, 200, each(false, true))
   expect expand_text(source, ["C200"], 200_000).text()
     == "type C200 = \{ {List.filled_by(201, n => "f{n}: null").join(", ")} }"
 }
 
-test "whether a chain is too deep depends on neither its order nor the roots" {
+test "whether a chain of spreads is too deep depends on neither its order nor the roots" {
   (link, longest) = each(
     (`{ ...CHERE }`, nesting_limit),
     (`{ ...Patch<CHERE> }`, nesting_limit / 2),
@@ -103,7 +103,7 @@ test "aliases between spreads don't count as nesting" {
   expect output(resources + aliases, [`{ ...C5000 }`]) == ""
 }
 
-test "a definition that's spread twice at each step is laid out once" {
+test "a definition that's spread twice in each link of a chain is laid out once" {
   source = chain(first, `type CNEXT = { ...CHERE, ...?CHERE }`, 100)
   expect output(resources + source, ["C100"]) == `type C100 = { f0?: null }`
 }

@@ -19,7 +19,7 @@ fn passed_on(parameters: Str, argument: Str, requirement: Str) -> Text {
   )
 }
 
-test "a requirement is met if it is for every argument" {
+test "a record that spreads a parameter meets a requirement if it would with every argument" {
   (parameters, argument, requirement) = each(
     (`T: {}, U`, `Stored<T>`, `{ id: string }`),
     (`T: User, U`, `{ id: 1, ...New<T> }`, `{ id: 1, name: string }`),
@@ -46,7 +46,7 @@ test "a requirement is met if it is for every argument" {
   expect passed_on(parameters, argument, requirement) == ""
 }
 
-test "a requirement isn't met if some argument would break it" {
+test "a record that spreads a parameter fails a requirement that some argument would break" {
   (parameters, argument, requirement) = each(
     (`T: User, U`, `Patch<T>`, `{ id: string }`),
     (`T: User, U`, `{ ...T, -id }`, `{ id?: string }`),

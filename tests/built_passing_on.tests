@@ -111,7 +111,7 @@ fn tried(seed: Int, in_requirement: [Text]) -> (Trial, Bool)? {
   (trial, true)
 }
 
-test "a plain requirement is met inside a definition exactly when it is for every argument" {
+test "a plain requirement is met inside a definition exactly when every argument would meet it" {
   set_time_limit(120s)
   var accepted = 0, refused = 0
   for seed in 0..3000 {
@@ -125,7 +125,7 @@ test "a plain requirement is met inside a definition exactly when it is for ever
 }
 
 // NOTES.md says which such requirements are refused though every argument would meet them.
-test "a requirement that spreads parameters is met only if it is for every argument" {
+test "a requirement that spreads parameters is met only if every argument would meet it" {
   set_time_limit(120s)
   var accepted = 0
   for seed in 0..15_000 {

@@ -42,7 +42,7 @@ test "recursion through a field that names a definition or an application is acc
   expect output(resources + source, ["A"]) == expected
 }
 
-test "the old faults of recursion are the same beside spreads" {
+test "a circle of aliases, or growth, is reported the same beside spreads as without them" {
   source = each(`type A = B type B = A | null`, `type A<T> = A<list<T>>`)
   expect output("{resources} type First = \{ ...Stored<User> } {source}") == verdict(source)
   expect output(resources + `type B = { ...A } type A = A`) == verdict("type A = A")
@@ -67,7 +67,7 @@ test "growth is refused in a field that's replaced" {
     == "in A: recursion grows forever: A wraps T in A<list<T>>"
 }
 
-test "a parameter that's spread counts as wrapped" {
+test "a parameter that's spread in an argument counts as wrapped, and so as growth" {
   argument = each(`{ ...T, x: string }`, `{ ...T }`, `{ x: string, ...?T }`, `{ ...T, -id }`)
   expect verdict("type G<T: \{ id: 1 }> = \{ next: G<{argument}> }")
     == "in G: recursion grows forever: G wraps T in G<{argument}>"
@@ -89,7 +89,7 @@ test "a message shows what's left of a record that spreads parameters" {
     == "in G: recursion grows forever: G wraps T in G<{shown}, \{}>"
 }
 
-test "a parameter that's spread twice at each step is built quickly" {
+test "a parameter that's spread twice in each link of a chain is built quickly" {
   link = `type DNEXT<T: {}> = { ...DHERE<T>, fNEXT: 1, ...DHERE<T> }`
   source = chain(`type D0<T: {}> = { ...T }`, link, 99)
   expect verdict(source) == "accepted"

@@ -13,7 +13,7 @@ test "only a record can be spread" {
   expect output(resources, ["User", "\{ ...?{source} }"]) == "in root 2: {reason}"
 }
 
-test "a name is followed through its aliases" {
+test "a name that's spread is followed through its aliases" {
   expect output(resources + aliases + `type A = { ...Same<Counts> }`)
     == "in A: Same<Counts> can't be spread, since it may be map<integer>, which isn't a record"
   expect problem_in(parse(`type A = { ...B } type B = 1`)) == Problem {
@@ -33,7 +33,7 @@ test "a parameter can be spread only if its requirement could be" {
     == "in Y: T can't be spread, since it may be {end}, which isn't a record"
 }
 
-test "a requirement can lead to its record through aliases, parameters and spreads" {
+test "a spread parameter's requirement may be a record through aliases, parameters and spreads" {
   parameters = each(`T: Same<User>`, `T: U, U: {}`, `T: { ...U }, U: {}`, `T: { next?: Patch<T> }`)
   expect output("{resources} {aliases} type Y<{parameters}> = \{ ...Same<T> }") == ""
 }
@@ -49,7 +49,7 @@ test "a requirement can't spread its own parameter" {
     == "in A: a parameter is its own requirement: {cycle}"
 }
 
-test "a bad argument is refused where it's written, however it's passed on" {
+test "an argument that can't be spread is refused where it's written, however it's passed on" {
   passer = each(
     `type P<T: {}> = Outer<T>`,
     `type P<T: {}> = { a: Patch<Same<T>>, -a }`,
@@ -65,7 +65,7 @@ test "a bad argument is refused where it's written, however it's passed on" {
   expect output("{resources} {source} type X = P<User>", ["P<{argument}>"]) == "in root 1: {reason}"
 }
 
-test "a default passes a parameter on, even where the argument is given" {
+test "a default passes a parameter on to a spread, even where the argument is given" {
   expect output(resources + `type F<T: {}, U: {} = T> = { ...U }`, ["F<map<string>, User>"])
     == "in root 1: map<string> can't be spread, since it isn't a record"
 }
@@ -85,20 +85,20 @@ test "a parameter that's only a field or a requirement of what's spread needn't 
   expect output(resources + source) == ""
 }
 
-test "a definition that relies on a bad one isn't blamed for it" {
+test "a definition that relies on a record which can't be built isn't blamed for it" {
   early = each(`Page<Bad>`, `{ ...Bad }`, `Stored<Bad>`)
   bad = each(`Copy<User | { id: "a" }>`, `{ ...User | { id: "a" } }`, `Copy<1>`)
   source = "type Early = {early} type Bad = {bad} type Copy<T: \{}> = \{ ...T }"
   expect output(resources + source).starts_with("in Bad: ")
 }
 
-test "a bad default is refused in its own definition" {
+test "a default that can't be spread is refused in its own definition" {
   parameters = each(`U: {} = map<1>`, `T: {} = map<1>, U: {} = T`)
   expect output("{resources} type Early = A type A<{parameters}> = \{ ...U }")
     == "in A: map<1> can't be spread, since it isn't a record"
 }
 
-test "an argument that doesn't meet its requirement is refused for that" {
+test "an argument that can't be spread is refused for its requirement, if it fails that too" {
   reason = `Stored<1> requires T: {}, but T may be 1, which doesn't fit {}`
   expect output(resources + `type A = { ...Stored<1> }`) == "in A: {reason}"
   expect output(resources + `type A<T: {} = 1> = { ...T }`)
@@ -126,7 +126,7 @@ test "a field that isn't there can't be removed" {
     == not_there("A", "id")
 }
 
-test "a parameter's field is there only if its requirement lists it without a ?" {
+test "a parameter's field can be removed only if its requirement lists it without a ?" {
   source = each(
     `type W<T: {}> = { ...T, -id }`,
     `type W<T: { id?: string }> = { ...T, -id }`,

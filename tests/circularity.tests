@@ -1,3 +1,5 @@
+// Definitions and requirements that are only themselves.
+
 import ./support/results { verdict }
 
 const circular = "recursion has to pass through a list, a map or a record"
@@ -14,7 +16,7 @@ test "a definition can't be only itself" {
   expect verdict(source) == "in A: {circular}: A -> A"
 }
 
-test "the definitions in the circle are named" {
+test "a circle of aliases is reported with just the definitions that are in it" {
   expect verdict(`type Start = A type A = B | null type B = A`) == "in A: {circular}: A -> B -> A"
 }
 

@@ -19,7 +19,7 @@ test "a cycle names the default that has its spread" {
     == "{cycle}, through a spread in the default of Change.Body"
 }
 
-test "a calling program gets each such default as a value" {
+test "a cycle of spreads has each default that it passes through as a value" {
   source = `type A = { a: Change<B> } type B = { b: Hold } type Hold<T = { ...A }> = null`
   expect problem_in(parse("{shared} {source}")) == Problem {
     place: :definition("A"),
@@ -33,7 +33,7 @@ test "a calling program gets each such default as a value" {
   }
 }
 
-test "a default that isn't filled in isn't named" {
+test "a cycle of spreads doesn't name a default that isn't filled in" {
   expect with_history(`list<Change<User, { ...?User }>>`) == cycle
   expect with_history("list<Change<User, null>>") == "accepted"
 }

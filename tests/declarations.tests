@@ -1,3 +1,5 @@
+// The rules that can be seen in one definition: its names, parameters and counts of arguments.
+
 import ../schemas { Definition, Problem, Schema, check }
 import ./support/pieces { nesting_limit }
 import ./support/results { verdict }

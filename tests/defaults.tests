@@ -1,3 +1,5 @@
+// Defaults that use other defaults.
+
 import ./support/pieces { chain, nesting_limit, too_deep }
 import ./support/results { verdict }
 
@@ -12,7 +14,7 @@ test "a default that needs itself is refused, even if nothing uses it" {
     == "in C: defaults need each other forever: A.T -> B.V -> A.T"
 }
 
-test "defaults that double at each step are resolved quickly" {
+test "defaults that double in each link of a chain are resolved quickly" {
   source = chain("type D0<T = null> = T", `type DNEXT<T = { a: DHERE, b: DHERE }> = T`, 99)
   expect verdict(source) == "accepted"
 }

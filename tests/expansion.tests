@@ -1,3 +1,5 @@
+// Which definitions are in the output, and what each contains.
+
 import ../schemas { Problem, expand_text }
 import ./support/results { output }
 
@@ -66,7 +68,7 @@ test "a union is flattened once its arguments are in place" {
   expect output(source, ["Maybe<null>"]) == "type Maybe_of_null = null"
 }
 
-test "a root is checked as any use is" {
+test "a root's names, arguments and requirements are checked as a definition's are" {
   expect output(source, ["User", "Page<Error>"])
     == `in root 2: Page<Error, string> requires T: { id: string }, but T.id is missing`
   expect output(source, ["Id<Page<Error>>"]).ends_with("T.id is missing")

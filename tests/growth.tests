@@ -1,3 +1,5 @@
+// Telling recursion that grows forever from ordinary recursion.
+
 import ../schemas { GrowthStep, Problem, parse }
 import ./support/results { problem_in, verdict }
 
@@ -27,7 +29,7 @@ test "each way of wrapping an argument is growth" {
     == "in A: recursion grows forever: A wraps T in A<{argument}>"
 }
 
-test "the cycle responsible is reported, and nothing that only leads to it" {
+test "growth is reported with the cycle responsible, and nothing that only leads to it" {
   source = """
     type Start<T> = list<A<map<T>>>
     type A<X> = list<B<null, X>>

@@ -1,3 +1,5 @@
+// Writing an expansion as JSON Schema.
+
 import json { Tree }
 import random
 import ../schemas { expand, expand_text, to_json_definitions, to_json_schema }
@@ -25,7 +27,7 @@ test "each kind of schema is written as JSON Schema" {
   expect to_json_definitions(expansion, "#/x/").json() == "\{\"A\":{expected}}"
 }
 
-test "a document has the roots and the definitions" {
+test "a JSON Schema document has the roots and the definitions" {
   start = `{"$schema":"https://json-schema.org/draft/2020-12/schema",`
   expect to_json_schema(expand_text("type Same<T> = T", ["Same<1>", "null"])).json()
     == start

@@ -24,7 +24,7 @@ test "each of many events can be put in an envelope that takes any of them" {
   expect expand_text(source, ["Root"], 1_000_000).definitions.size == 2001
 }
 
-test "the wrong list of codes is refused for what it is" {
+test "a long list of the wrong codes is refused as an unmet requirement, within a million steps" {
   source = """
     type Language = {repeated(`| "languageHERE"`, 1000)}
     type Region = {repeated(`| "regionHERE"`, 1000)}
@@ -85,7 +85,7 @@ test "a union's own members meet it in steps that grow only with its size" {
   expect expand_text("{with_members(member, each(groupings))} {use}", [], max_steps) succeeds
 }
 
-test "other codes are refused by a union of codes in steps that grow only with its size" {
+test "a union of codes refuses codes that it lacks in steps that grow only with its size" {
   set_time_limit(120s)
   source = with_members(each(`HERE`, `"HERE"`, `CodeHERE`), each(groupings))
   others = "type Other = {repeated(`| "otherHERE"`, size)}"

@@ -1,3 +1,5 @@
+// The limits on steps and on depth.
+
 import random
 import ../schemas {
   Concrete, Definition, Expansion, Problem, Schema, expand, expand_text, parse, to_json_schema,
@@ -96,7 +98,7 @@ fn try_each_limit(seed: Int, definitions: [Definition], root: Schema) -> (Int, B
   (stopped, true)
 }
 
-test "wherever a limit runs out it says so, and otherwise it changes nothing" {
+test "with plain records, max_steps either runs out and says so, or changes nothing" {
   set_time_limit(120s)
   var stopped = 0, expanded = 0
   for seed in 0..150 {
@@ -111,7 +113,7 @@ test "wherever a limit runs out it says so, and otherwise it changes nothing" {
   expect stopped >= 5000 and expanded >= 30
 }
 
-test "the same goes for built records" {
+test "with built records, max_steps either runs out and says so, or changes nothing" {
   set_time_limit(120s)
   var stopped = 0, expanded = 0
   for seed in 0..40 {
@@ -126,7 +128,7 @@ test "the same goes for built records" {
   expect stopped >= 5000 and expanded >= 8
 }
 
-test "max_steps stops copies that double" {
+test "max_steps stops spreads that double the output in each link of a chain" {
   source = chain(`type D0 = { a: null }`, `type DNEXT = { l: { ...DHERE }, r: { ...DHERE } }`, 60)
   expect expand_text(source, [], 1_000_000) succeeds
   expect expand_text(source, ["D60"], 1_000_000) fails Problem {

@@ -12,7 +12,7 @@ fn without_default(parameter: Parameter) -> Parameter { Parameter { ..parameter,
 
 test "a name is the model's, however its defaults are written" {
   set_time_limit(120s)
-  var shorter = 0, unchanged = 0
+  var shorter = 0, in_full = 0
   for seed in 0..4000 {
     var rng = random.new(seed)
     sample = samples.new(edit rng)
@@ -31,14 +31,14 @@ test "a name is the model's, however its defaults are written" {
       expect name_of(plain.all, use) == name and name_of(plain.all, short) == name
       if words_of(short) == words_of(use) {
         expect name == name_of(no_defaults, use)
-        unchanged += 1
+        in_full += 1
       } else {
         shorter += 1
       }
     }
   }
 
-  expect shorter >= 1000 and unchanged >= 1000
+  expect shorter >= 1000 and in_full >= 1000
 }
 
 // Returns every schema of up to `most` parts that's made from the leaves, lists and definitions,

@@ -1,3 +1,5 @@
+// Parsing and printing the notation.
+
 import ../schemas { Definition, Entry, Field, Parameter, ParseError, Schema, parse, parse_schema }
 import ./support/pieces { nested, nesting_limit, too_deep }
 

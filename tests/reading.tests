@@ -15,14 +15,14 @@ test "a typo in a root says which root it's in, and where in that root" {
   expect output(api, ["User", ""]) == "in root 2: expected a schema, on line 1, column 1"
 }
 
-test "a caller gets the root's index, the message and the place as values" {
+test "a typo in a root has the root's index, the message and the place as values" {
   expect expand_text(api, ["User", "Page<User"]) fails RootParseError {
     index: 1,
     error: ParseError { message: `expected "," or ">"`, offset: 9, line: 1, column: 10 },
   }
 }
 
-test "a schema that's parsed by itself isn't called a root" {
+test "a typo in a schema that's parsed by itself isn't said to be in a root" {
   message = parse_schema("Page<User").text() catch e { "{e}" }
   expect message == `expected "," or ">", on line 1, column 10`
 }
@@ -64,7 +64,7 @@ test "a byte order mark at the start of a text is skipped, and isn't a column" {
   expect parse(byte_order_mark).is_empty()
 }
 
-test "any other byte order mark is refused, unless it's in a string or a comment" {
+test "a byte order mark after the start of a text is refused, except in a string or a comment" {
   expect output("type A = string\n{byte_order_mark}type B = A", ["A"])
     == `expected "type", on line 2, column 1`
   expect output(" {byte_order_mark}type A = null", ["A"]) == `expected "type", on line 1, column 2`

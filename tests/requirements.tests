@@ -1,3 +1,5 @@
+// Which arguments meet which requirements, and what's said of those that don't.
+
 import ../schemas { expand_text }
 import ./support/results { output, verdict }
 

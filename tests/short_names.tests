@@ -26,14 +26,14 @@ test "a default is left out of a name, whether it's written or filled in" {
     `
 }
 
-test "descriptions and messages still show every argument" {
+test "descriptions and messages show the arguments that a name leaves out" {
   instance = expand_text(shared, ["Page<User>"]).definitions["Page_of_User"]
   expect instance.application == "Page<User, string>"
   expect output(shared, ["Page<Problem>"])
     == `in root 1: Page<Problem, string> requires T: { id: string }, but T.id is missing`
 }
 
-test "an argument that isn't the default stays, even if it's an alias of it" {
+test "an argument that isn't the default stays in the name, even if it's an alias of it" {
   expect names("type Token = string", ["Page<User, integer>", "Page<User, Token>"])
     == ["Page_of_User_and_integer", "Page_of_User_and_Token"]
 }
@@ -51,14 +51,14 @@ test "defaults are left out inside arguments, and in JSON Schema" {
     == ["Result_of_list_of_Page_of_User"]
 }
 
-test "only the last arguments are left out" {
+test "only the last arguments are left out of a name" {
   feed =
     `type Feed<T, Cursor = string, Size = integer> = { items: list<T>, next: Cursor, size: Size }`
   expect names(feed, ["Feed<User>", "Feed<User, null, integer>", "Feed<User, string, 10>"])
     == ["Feed_of_User", "Feed_of_User_and_null", "Feed_of_User_and_string_and_10"]
 }
 
-test "if no argument is left, the name is the definition's" {
+test "if every argument is left out, the name is the definition's" {
   expect names(box, ["Box", "Box<string>", "Box<null>", "Result<Box>"])
     == ["Box", "Box", "Box_of_null", "Result_of_Box"]
   expect output(shared + box, ["Box"]) == `type Box = { value: string }`
@@ -77,7 +77,7 @@ test "an argument is compared with its default as applications are" {
   expect names(flag, ["Flag<User, null | true>"]) == ["Flag_of_User"]
 }
 
-test "a hash keeps its digits, and what's left out doesn't count toward the length" {
+test "a name's hash covers the defaults that are left out, but its length doesn't count them" {
   expect names("", [`Page<{ id: string }>`, "Result<Result<Result<Result<Page<User>>>>>"]) == [
     "Page_of_record_id_052e17fc510e3b04", "Result_of_Result_of_Result_of_Result_of_Page_of_User",
   ]
@@ -94,7 +94,7 @@ test "of two applications with the same words, the one whose inner application h
   expect roots.flat_map(root => names("", [root])) == expected
 }
 
-test "defining the inner argument gives the other a plain name too" {
+test "defining an inner argument gives a plain name to an application that would have a hash" {
   expect names("type Users = Page<User>", ["Result<Users, integer>"])
     == ["Result_of_Users_and_integer"]
 }
@@ -131,7 +131,7 @@ test "an argument can be given in place of a default that would be too deep" {
   expect found[0].starts_with("N_of_list_of_") and found[1] == "N_of_1"
 }
 
-test "a deep default is left out deep in a body" {
+test "a deep default is left out of a name that's deep in a body" {
   default = nested(`{ a: _ }`, `{ ...{ b: T } }`, near_limit)
   source = "type N<T, U = {default}> = 1 type W<T> = {nested(`{ a: _ }`, "T", near_limit)}"
   expect output(shared + source, ["W<N<2>>"])

@@ -6,7 +6,7 @@ import ./generators/tagged_samples { one_of, record, shared }
 import ./models/model { Model }
 import ./support/results { is_valid }
 
-test "the model agrees on which records meet a union" {
+test "the model agrees on which tagged records meet a union" {
   set_time_limit(120s)
   plain = Model { all: parse(shared) }
   var accepted = 0, refused = 0

@@ -27,7 +27,7 @@ test "a record with an event's tag still has to fit the rest of it" {
   }
 }
 
-test "a field that's shared, optional or wider than one value rules no record out" {
+test "a tag that's shared, optional or wider than one value rules no member of a union out" {
   source = `
     type A = { kind: "a", n: integer }
     type B = { kind: "a", s: string }
@@ -92,7 +92,7 @@ test "a union of tagged records is met in steps that grow only with its size" {
   expect expand_text(source, [], max_steps) succeeds
 }
 
-test "so is one whose records use a parameter" {
+test "a union of tagged records that use a parameter is met in steps that grow only with its size" {
   (member, argument) = each(
     (`{ kind: HERE, body: P }`, `{ kind: HERE, body: P, more: 1 }`),
     (`{ ...P, kind: HERE }`, `{ more: 1, ...P, kind: HERE }`),
@@ -106,7 +106,7 @@ test "so is one whose records use a parameter" {
   expect expand_text(source, [], max_steps) succeeds
 }
 
-test "records with other tags are refused in steps that grow only with their number" {
+test "a union refuses records whose tags it lacks in steps that grow only with their number" {
   others = repeated(`| { kind: HERE, id: string }`, size, first: size)
   use = "type Needs<T: {repeated("| RHERE", size)}> = null type Use = Needs<{others}>"
   expect expand_text("{with_records(each(records))} {use}", [], max_steps) fails Problem {
@@ -146,7 +146,7 @@ test "2,000 tagged records are compared with their counterparts within a million
   expect compatibility(changed, 1_000_000) == "unmet"
 }
 
-test "two versions take steps that grow only with their size, however they're linked" {
+test "comparing two versions of a tagged API takes steps that grow only with their size" {
   set_time_limit(120s)
   links = each(
     "next: ONE | TWO",

@@ -1,7 +1,8 @@
 # schemas
-A Stet package that expands schemas with type parameters, such as a page of anything, into concrete named definitions, for tools that accept nothing else. It checks each use against its requirements, and refuses recursion that would expand forever.
+This is a Stet package that expands schemas with type parameters into concrete named definitions. You define a page, a result or a tree once, and it writes out each one that you use, for tools that accept only concrete schemas, such as code generators and JSON Schema validators. It checks each use against its requirements, and refuses recursion that would expand forever.
 
-Add it to your project with `stet add DIR team/schemas`, where DIR is this folder.
+## Getting started
+In your own Stet project, run `stet add DIR team/schemas`, where DIR is this folder. Then save this program as example.stet.
 
 ```stet
 import team/schemas
@@ -17,19 +18,42 @@ fn main() {
   Console.print("{expansion}")
 }
 ```
+
+`stet run example.stet` prints this.
+
 ```text
 type Page_of_User = { items: list<User>, next?: string }
 type Tree_of_Page_of_User = { value: Page_of_User, children: list<Tree_of_Page_of_User> }
 type User = { id: string, role: "admin" | "member" }
 ```
 
-demo/main.stet also writes JSON Schema, and shows these two refusals. Build it with `stet build demo/main.stet -o tmp/demo`.
+A definition with its arguments, such as `Page<User>`, is an *application*. The schemas that you ask for, here just `Tree<Page<User>>`, are the *roots*. The output has one definition for each application that the roots reach. To get it as JSON Schema, print `schemas.to_json_schema(expansion).json()` instead.
+
+If something is wrong, the call fails, and says where and why. `Page` requires an id, so the root `Page<{ name: string }>` is refused with this message.
+
 ```text
-in root 1: Page<Error, string> requires T: { id: string }, but T.id is missing
-in Nest: recursion grows forever: Nest wraps T in Step<list<T>>; Step passes U in Nest<U>
+in root 1: Page<{ name: string }, string> requires T: { id: string }, but T.id is missing
 ```
 
-## The forms of a resource
+For a longer example, run `stet run demo/main.stet` in this folder.
+
+## Notation
+| Write | For |
+|-|-|
+| `type Name<T, U: Requirement = Default> = …` | A definition. Its parameters are optional, and so are their requirements and defaults. |
+| `any`, `null`, `boolean`, `integer`, `number`, `string` | JSON's kinds of value. |
+| `"admin"`, `42`, `true` | Just that value. |
+| `list<T>`, `map<T>` | An array, or an object with any keys. |
+| `{ id: string, "content-type"?: T }` | A record. `?` marks a field that may be absent. |
+| `{ ...S }`, `{ ...?S }` | Among a record's fields, a copy of those of `S`. With `?`, each copy is optional. |
+| `{ ...S, -id, -"any name" }` | Among a record's fields, the removal of one. The record stays open. |
+| `A \| B` | A value of either. |
+| `Name`, `Name<A, B>` | A parameter, or a use of a definition. |
+| `// …` | A comment, up to the next line feed or carriage return. |
+
+One byte order mark (U+FEFF) at the very start of a text is skipped, and isn't counted in columns. Anywhere else it's a character in a string or a comment, and a parse error outside them.
+
+## Building records from others
 A record can be built from others, so the stored form of a resource, the one that creates it and the one that patches it are each defined once.
 ```text
 type Stored<T: {}> = { ...T, id: string, created: string }
@@ -75,46 +99,29 @@ You can print each failure, or match on its parts (core/problems.stet). `expand_
 | `RootParseError` | A root that you gave to `expand_text` can't be parsed. | The first such root's `index`, from 0, and its `error`, which is a `ParseError` within that root. It prints counting from 1, as in `in root 2: expected a schema, on line 1, column 1`. |
 | `Problem` | A definition or a root is refused. | The first problem's `place` and `fault`. |
 
-A finite expansion can still be exponentially large. If you don't trust the input, pass `max_steps` to `check`, `expand` or `expand_text`. A step is about one part of a schema, or 64 bytes of a name or a string, each time that it's handled. A million steps allow some tens of thousands of small definitions. There's no such limit by default.
-
-Nesting is always limited to 500 levels, and each spread in a chain counts as a level. The limit is the same natively, in JavaScript and in Wasm, and is what fits on Wasm's default stack.
-
-Each field that a spread copies takes a few steps. A chain of 200 definitions that each add a field to the last copies 20,000. If they also pass a parameter along, each is built from the start, which takes several million steps and about a second.
-
-A requirement that's a large union is quick to meet with its own members, however they're grouped. So it is if its records each have a different value for one *tag*, and the argument has that tag too. A tag is a required field that's one string, number or boolean, directly or through aliases, as in `kind: "created"`. Any other record, list or map is compared with each such member of the union, so 300 records against 300 others take over a million steps. Two records whose tags differ are compared no further, so checking one version of a tagged API against another takes steps in proportion to its size.
-
-## Notation
-| Write | For |
-|-|-|
-| `type Name<T, U: Requirement = Default> = …` | A definition. Its parameters are optional, and so are their requirements and defaults. |
-| `any`, `null`, `boolean`, `integer`, `number`, `string` | JSON's kinds of value. |
-| `"admin"`, `42`, `true` | Just that value. |
-| `list<T>`, `map<T>` | An array, or an object with any keys. |
-| `{ id: string, "content-type"?: T }` | A record. `?` marks a field that may be absent. |
-| `{ ...S }`, `{ ...?S }` | Among a record's fields, a copy of those of `S`. With `?`, each copy is optional. |
-| `{ ...S, -id, -"any name" }` | Among a record's fields, the removal of one. The record stays open. |
-| `A \| B` | A value of either. |
-| `Name`, `Name<A, B>` | A parameter, or a use of a definition. |
-| `// …` | A comment, up to the next line feed or carriage return. |
-
-One byte order mark (U+FEFF) at the very start of a text is skipped, and isn't counted in columns. Anywhere else it's a character in a string or a comment, and a parse error outside them.
-
 ## Rules
-**Equal applications** have the same arguments once defaults are filled in. The order of a record's fields doesn't count, and nor does the order, grouping or repetition of a union's members. A definition that's an argument is compared by its name, so that the name survives in the output: given `type UserId = string`, `Box<UserId>` isn't equal to `Box<string>`.
+These are the main rules. NOTES.md has those for rarer cases.
 
-**Names** depend only on the application. They spell out its arguments, as in `Page_of_User_and_integer`.
+### Equal applications
+Equal applications have the same arguments once defaults are filled in. The order of a record's fields doesn't count, and nor does the order, grouping or repetition of a union's members. A definition that's an argument is compared by its name, so that the name survives in the output: given `type UserId = string`, `Box<UserId>` isn't equal to `Box<string>`.
+
+### Names
+Names depend only on the application. They spell out its arguments, as in `Page_of_User_and_integer`.
 - From the last argument back, each is left out while it equals its default, whether you wrote it or not, and at any depth. So `Page<User>` and `Page<User, string>` are both `Page_of_User`. With no argument left, the name is the definition's, even if that clashes with an application's. Messages and an instance's `application` still show every argument.
 - If the words would be ambiguous or longer than 80 characters, as with a record for an argument, they end with a hash of the whole application, so `Page<{ id: string }>` is `Page_of_record_id_052e17fc510e3b04`. To get a better name, define the argument.
 - If leaving defaults out gives two applications the same words, each `and` goes to the innermost application that can take it. Given `type Result<T, E = Error>`, `Result_of_Page_of_User_and_integer` is `Result<Page<User, integer>>`, and `Result<Page<User>, integer>` has a hash after those words. To give that one a plain name, define its inner argument: with `type Users = Page<User>`, `Result<Users, integer>` is `Result_of_Users_and_integer`.
 
-**Requirements** are schemas, and an argument meets one if its values are all values of it. So `User` meets `{ id: string }`, and `1 | 2` meets `number`.
+### Requirements
+Requirements are schemas, and an argument meets one if its values are all values of it. So `User` meets `{ id: string }`, and `1 | 2` meets `number`.
 - A record may have fields that it doesn't list, with any value. So `{ id: string }` doesn't meet `{ age?: integer }` or `map<string>`.
 - Each member of a union has to fit one member of the requirement by itself. So `{ a: 1 | 2 }` doesn't meet `{ a: 1 } | { a: 2 }`, though that has all its values. Trying each combination of a record's fields could take exponential time.
 - A definition that passes its parameter on has to require enough of it, so that a fault is reported where it was made. If `Page` requires an id, `type Feed<T> = Page<T>` is refused, even if `Feed` is only ever given things that have one.
 
-**Recursion** is refused if a parameter comes back to itself wrapped in a list, a map, a record or an application. Trees, swapped arguments and `A<T | null>` are all finite, and accepted. Recursion also has to pass through a list, a map or a record, since `type A = A` describes nothing.
+### Recursion
+Recursion is refused if a parameter comes back to itself wrapped in a list, a map, a record or an application. Trees, swapped arguments and `A<T | null>` are all finite, and accepted. Recursion also has to pass through a list, a map or a record, since `type A = A` describes nothing.
 
-**Built records** are those with spreads or removals, which in a `Schema` are `:built(entries)`. Their entries apply from left to right, and a field whose name is already there replaces the earlier one whole, and takes its place. The result is a plain record, with the name, the output and the requirements of the same record written out. What's only spread, removed or replaced isn't in the output, but its uses are checked.
+### Built records
+Built records are those with spreads or removals, which in a `Schema` are `:built(entries)`. Their entries apply from left to right, and a field whose name is already there replaces the earlier one whole, and takes its place. The result is a plain record, with the name, the output and the requirements of the same record written out. What's only spread, removed or replaced isn't in the output, but its uses are checked.
 - What's spread has to lead to a record, through any aliases. A parameter can be spread if its requirement could be, and then its argument or default has to lead to a record too.
 - A field that's removed has to be there. A parameter's is only if its requirement lists it without `?`.
 - Removing a field doesn't forbid it, since a record may have fields that it doesn't list. The JSON Schema of `{ ...User, -password }` accepts a value with any `password`.
@@ -122,12 +129,23 @@ One byte order mark (U+FEFF) at the very start of a text is skipped, and isn't c
 - Spreading a definition needs every spread in its body, so that can't lead back to it. A field can still name it, as in `type Node = { kids: list<Stored<Node>> }`. For growth, a parameter that's spread is wrapped.
 - A default's spreads count in each body that fills it in. So given `type Change<T: {}, Body = { ...?T }>`, `User` can't have a field that's a `Change<User>`, though it can if the default is `Patch<T>`. A cycle through one is a `spread_cycle_in_defaults`, which has the definition and the parameter of each such default.
 
+A record that can't be built is refused with one of these faults.
+
 | Fault | Example |
 |-|-|
 | `not_a_record` | `in X: map<string> can't be spread, since it isn't a record` |
 | `nothing_to_remove` | `in Z: the field secrte can't be removed, since it isn't there` |
 | `spread_cycle` | `in A: spreads need each other forever: A -> B -> A` |
 | `spread_cycle_in_defaults` | `in User: spreads need each other forever: User -> User, through a spread in the default of Change.Body` |
+
+## Limits
+**Depth.** A schema can be nested at most 500 levels deep, and each spread in a chain counts as a level. The limit is the same natively, in JavaScript and in Wasm. The deepest inputs take most of Wasm's default stack, so there, don't call the package from deep in a recursion of your own.
+
+**Input that you don't trust.** A finite expansion can still be exponentially large, and there's no limit on the work by default. To set one, pass `max_steps` to `check`, `expand` or `expand_text`. A step is about one part of a schema, or 64 bytes of a name or a string, each time that it's handled. A million steps allow some tens of thousands of small definitions.
+
+**Long chains of spreads.** Each field that a spread copies takes a few steps. A chain of 200 definitions that each add a field to the last copies 20,000 fields. If they also pass a parameter along, each is built from the start, which takes several million steps and up to a second.
+
+**Large unions.** A requirement that's a large union is quick to meet with its own members, however they're grouped. It's also quick if its records each have a different value for one *tag*, and the argument has that tag too. A tag is a required field that's one string, number or boolean, directly or through aliases, as in `kind: "created"`. Any other record, list or map is compared with each such member of the union, so 300 records against 300 others take over a million steps. Two records whose tags differ are compared no further, so checking one version of a tagged API against another takes steps in proportion to its size.
 
 ## What's proved
 The proofs are about calls that return. They don't say that a valid input is accepted, or that a call ends or never panics. They stop at the `Expansion`, so its text and its JSON Schema are only tested.
@@ -143,14 +161,14 @@ No parameter, spread or removal can remain in the output: its types have no way 
 The requirements of each definition in the output are checked again, with its real arguments. That check's own rules are only tested.
 
 ## What's only tested
-Most of these tests run on thousands of random sets of definitions. Their names, strings and fields are chosen to be confused with each other, and their parameters often hide definitions.
+Everything else is only tested, mostly on thousands of random sets of definitions.
 
-- **Recursion and expansion.** A plain model has to agree on which recursion is refused, on each step of a reported cycle, on which definitions are created and on what each contains.
-- **Names.** Two applications have the same name exactly when the model finds them equal, even if a definition or a string copies an argument's words. Names and definitions stay the same when other definitions and roots are added or reordered. A model of names has to agree on what's left out, on the words and on the hash. Every small application of a few definitions with defaults is tried, and of those that have the same words, exactly one has to have no hash.
-- **Requirements.** The model has to agree on what's accepted and what's refused, including where a definition passes its parameters on. Without relying on the model's rules, random values of an accepted argument have to be values of its requirement, and a parameter has to be accepted exactly where the widest argument that it allows is. Random records with tags have to meet a union just when the model says so, or inside a definition, just when they meet one of its members.
-- **Built records.** A model writes each one out by hand. What's accepted has to be something that it can build, with every requirement met, and has to come out with its names, its fields and their order. Definitions without parameters have to be refused exactly when it can't build them. Inside a definition, small records are tried with each kind of argument: a requirement may be accepted only if they all meet it, and has to be if it's a plain record. Where each refusal is reported, growth through a spread, and a built record's JSON Schema are tested by examples. So is which defaults a cycle names, on 1,600 cycles.
-- **Reading text.** A text has to parse the same with random blanks, comments and line ends, and with a byte order mark. With typos put at random in the definitions and the roots, the failure has to give the first such text, and the typo's line and column.
-- **JSON Schema.** A small validator in tests/ has to accept just the random values that the written schemas do.
-- **`max_steps`.** test/hostile.stet runs about 175 inputs, most of which multiply a large union, record, string or list of parameters by many uses or spreads, or put one in a default that turns out too deep. Under a limit of a million steps, each has to be refused or written out within 3 seconds, and usually takes under 0.5. Other tests keep messages within the limit. Memory was only measured by hand: the whole script peaks at about 270 MB. Nothing proves that every kind of work is counted.
-- **Depth.** test/deep.stet runs each way of nesting in each place, near the limit and past it, and inside each other way. Under test/other_builds.sh, JavaScript and Wasm have to give the native answers, and write them out. The deepest cases take about five sixths of Wasm's stack, so don't call the package from deep in a recursion of your own.
-- **Size.** test/large.stet runs inputs of up to 150,000 definitions, each in a second or two. Meeting a union of 500 members with its own members has to take at most 100 steps for each. Meeting a union of 300 tagged records, or comparing two versions of them, has to take at most 200 for each.
+- **Expansion, names, requirements and built records** are compared with slow, plain models, which share no code with the package. Random values of each accepted argument also have to be values of its requirement.
+- **Reading text** is tested with random layouts, line ends and typos.
+- **The JSON Schema** has to accept just the random values that the written schemas do, by a small validator of our own. A built record's JSON Schema is only tested by examples.
+- **Messages** are mostly tested by examples, as is where each refusal is reported, and growth through a spread.
+- **`max_steps`** has to stop or finish about 175 hostile inputs within seconds. Nothing proves that every kind of work is counted, and memory has only been measured by hand.
+- **Depth** is tested near the limit and past it, and JavaScript and Wasm have to give the native answers.
+- **Size** is tested on inputs of up to 150,000 definitions, which each take a second or two.
+
+`stet test` runs the tests, which are mostly in tests/. `stet test --scripts` also runs the programs in test/, which try the hostile, deep and large inputs. AGENTS.md has a map of the code and the tests.

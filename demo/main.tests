@@ -1,6 +1,6 @@
 import system { FakeLog, FakeStdout }
 
-test "the demo shows an expansion, and the refusals that README.md quotes" {
+test "the demo shows an expansion, an unmet requirement and endless growth" {
   var stdout = FakeStdout.new()
   code = with Console = edit stdout, Log = FakeLog.new() { main() }
   lines = stdout.out.utf8_lossy().lines().map(line => Text(line))

@@ -136,3 +136,18 @@ test "a literal is one member of a union, however it's spelled" {
   expect expand_text(`type A = 007 | 7 | -0 | 0 | "\u0061" | "a"`, ["A"]).text()
     == `type A = 7 | 0 | "a"`
 }
+
+test "the first example in README.md gives what it shows" {
+  api = `
+    type Page<T: { id: string }, Cursor = string> = { items: list<T>, next?: Cursor }
+    type Tree<T> = { value: T, children: list<Tree<T>> }
+    type User = { id: string, role: "admin" | "member" }
+    `
+  expect output(api, ["Tree<Page<User>>"]) == `
+    type Page_of_User = { items: list<User>, next?: string }
+    type Tree_of_Page_of_User = { value: Page_of_User, children: list<Tree_of_Page_of_User> }
+    type User = { id: string, role: "admin" | "member" }
+    `
+  expect output(api, [`Page<{ name: string }>`])
+    == `in root 1: Page<{ name: string }, string> requires T: { id: string }, but T.id is missing`
+}

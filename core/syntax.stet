@@ -3,7 +3,7 @@
 import json
 
 // Schemas are walked by recursion, so their depth is limited to what Wasm's stack holds, with about
-// a sixth of it to spare. Only `resolve` and `render` may recurse at the same time, so whatever
+// an eighth of it to spare. Only resolving and rendering may recurse at the same time, so whatever
 // else they call has to loop. test/deep.stet tries the worst cases.
 pub const max_nesting = 500
 

@@ -12,6 +12,8 @@ pub const too_deep = "nested more than {nesting_limit} levels deep"
 
 // Puts a schema inside a wrapper such as `list<_>`, this many times over.
 pub fn nested(wrapper: Str, schema: Str, depth: Int) -> Text {
+  require wrapper.has('_')
+
   (open, close) = wrapper.cut('_')
   open.repeat(depth) + schema + (close else panic("a wrapper has a _")).repeat(depth)
 }
